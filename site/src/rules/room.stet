@@ -1,0 +1,40 @@
+// A room of the toy house, seen from above.
+import ./charge { Carpet }
+import ./thing { Thing }
+import ./vector { Vector }
+
+pub const width = 960.0
+pub const height = 600.0
+
+// The rules treat the slipper as a disc.
+pub const slipper_radius = 20.0
+pub const mat_radius = 52.0
+
+pub data Room {
+  start: Vector,
+  bed: Thing,
+  things: List<Thing> = [],
+  sock: Vector? = none,
+  needs_doorknob: Bool = false,
+}
+
+// The middle of the bedside mat, which lies on the side of the bed that has more floor.
+pub fn Room.mat(self) -> Vector {
+  side = if @bed.at.x < width / 2.0 { 1.0 } else { -1.0 }
+  @bed.at + Vector { x: side * (@bed.size.x / 2.0 + mat_radius) }
+}
+
+pub fn Room.is_on_mat(self, point: Vector) -> Bool { point.distance_to(@mat()) <= mat_radius }
+
+// Where rugs overlap, the later one lies on top. The mat is cotton, and lies on top of them all.
+pub fn Room.carpet_at(self, point: Vector) -> Carpet? {
+  if @is_on_mat(point) { return none }
+  for thing in reverse @things {
+    if thing.kind.role is :rug(carpet) and thing.covers(point) { return carpet }
+  }
+
+  none
+}
+
+// The clear floor between a thing and a slipper that's at `point`.
+pub fn gap(thing: Thing, point: Vector) -> F64 { thing.distance_to(point) - slipper_radius }
