@@ -1,0 +1,105 @@
+import ./shove { Strength }
+import ./thing { Kind, Thing }
+
+// The slipper starts at the left, and the bed is out of the way in the bottom right corner.
+pub fn test_room(things: [Thing]) -> Room {
+  Room { start: Vector { x: 100.0, y: 200.0 }, bed: Thing(:bed, 900.0, 500.0), things }
+}
+
+pub fn slide_right(things: [Thing], strength: Strength) -> Trail {
+  trail_of(test_room(things), Shove { bearing: 90, strength })
+}
+
+// Sliding across this gives five units.
+fn rug(kind: Kind) -> Thing { Thing(kind, 240.0, 200.0).sized(176.0, 100.0) }
+
+fn end_of(trail: Trail) -> Mark { trail[trail.size - 1] }
+
+test "on bare boards, each step of strength carries the slipper sixteen further" {
+  for strength in [1, 10, 50] {
+    end = end_of(slide_right([], strength))
+    expect end.at.distance_to(Vector { x: 100.0 + F64(strength * 16), y: 200.0 }) < 3.0
+    expect end.charge == 0
+  }
+}
+
+test "a wall sends it back with seven tenths of its speed" {
+  // It has 1,600 − 840 left to go at the wall, and 0.7² of that is 372.
+  expect end_of(slide_right([], 100)).at.x.is_near(940.0 - 372.0, 5.0)
+}
+
+test "it curves toward an opposite balloon, and away from a like one" {
+  for (carpet, like, opposite) in [(Kind.wool, Kind.plus, Kind.minus), (:nylon, :minus, :plus)] {
+    expect end_of(slide_right([rug(carpet), Thing(opposite, 500.0, 400.0)], 40)).at.y > 240.0
+    expect end_of(slide_right([rug(carpet), Thing(like, 500.0, 400.0)], 40)).at.y < 160.0
+  }
+}
+
+test "a balloon does nothing to an empty slipper" {
+  expect slide_right([Thing(:plus, 500.0, 260.0)], 40) == slide_right([], 40)
+}
+
+test "a slipper that a balloon turns back doesn't stop at the turn" {
+  trail = slide_right([rug(:wool), Thing(:plus, 600.0, 200.0)], 45)
+  furthest = trail.map(mark => mark.at.x).max() else 0.0
+  expect end_of(trail).at.x < furthest - 20.0
+}
+
+test "a spark empties the slipper, and from there its path is straight" {
+  things = [rug(:wool), Thing(:minus, 560.0, 400.0), Thing(:bucket, 480.0, 130.0)]
+  trail = slide_right(things, 45)
+  zap = trail.find_where(mark => mark.spark is not none) else panic("no spark")
+  expect trail[zap].spark == Spark { target: 2, charge: 5 }
+  expect trail[zap].at.y > 201.0 and trail[zap..].all(mark => mark.charge == 0)
+
+  heading = (trail[zap + 1].at - trail[zap].at).angle()
+  expect (end_of(trail).at - trail[zap].at).angle().is_near(heading, 1e-9)
+}
+
+test "the sock clings only to a slipper that's charged" {
+  sock = Vector { x: 500.0, y: 230.0 }
+  shove = Shove { bearing: 90, strength: 40 }
+  expect end_of(trail_of(Room { ..test_room([rug(:nylon)]), sock }, shove)).has_sock
+  expect not end_of(trail_of(Room { ..test_room([]), sock }, shove)).has_sock
+}
+
+type Column = Int where 2 <= it <= 9
+type Row = Int where 0 <= it <= 6
+
+fn scattered(places: [(Kind, Column, Row)]) -> List<Thing> {
+  places.map(((kind, column, row)) => Thing(kind, F64(column * 100), F64(row * 100)))
+}
+
+test "in any clutter, the slipper stays in the room" (
+  places: List<(Kind, Column, Row)>,
+  shove: Shove,
+) {
+  for mark in trail_of(test_room(scattered(places[..min(places.size, 12)])), shove) {
+    expect 20.0 <= mark.at.x <= 940.0 and 20.0 <= mark.at.y <= 580.0
+  }
+}
+
+// This works out the charge from the path alone, as a physicist would. Friction acts along the
+// path, so whatever bends it is the balloon.
+test "the charge on each mark is the one that bent the path there" {
+  shove = Shove { bearing: each(70, 85, 100), strength: each(45, 90) }
+  balloon = Thing(:minus, 520.0, 330.0)
+  nylon = Thing(:nylon, 640.0, 200.0).sized(320.0, 400.0)
+  place = test_room([rug(:wool), nylon, balloon, Thing(:bucket, 700.0, 60.0)])
+  trail = trail_of(place, shove)
+  var checked = 0
+  for i in 1..trail.size - 1 {
+    (before, mark, after) = (trail[i - 1], trail[i], trail[i + 1])
+    (step, next_step) = (mark.at - before.at, after.at - mark.at)
+    if mark.bump is not none or after.bump is not none or next_step.length() < 0.5 { continue }
+
+    sideways = Vector { x: -next_step.y, y: next_step.x }.with_length(1.0)
+    bend = -step.dot(sideways) * 120.0 * 120.0
+    away = mark.at - balloon.at
+    per_unit = away.with_length(1.0).dot(sideways) * -1e6 / (away.dot(away) + 2500.0)
+    expect bend.is_near(per_unit * F64(mark.charge), 1e-4)
+    if mark.charge != 0 { checked += 1 }
+  }
+
+  expect checked > 20
+}
