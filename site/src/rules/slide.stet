@@ -9,7 +9,7 @@ import ./vector { Vector }
 
 // The slipper has stopped once it has moved less than this in each of so many ticks. A single tick
 // wouldn't do, since a slipper that a balloon turns back is still for a moment.
-const creep = 0.03
+const creep = 0.05
 const ticks_to_settle = 12
 
 pub const most_ticks = 20 * ticks_per_second
