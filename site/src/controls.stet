@@ -1,0 +1,55 @@
+// Aiming and shoving without the pointer on the room, for fine changes.
+import icons { Icon }
+import ./game
+import ./rules/shove { Shove }
+
+fn nudge(turn: i32, harder: i32) { game.take_aim(game.aim.nudged(turn, harder)) }
+
+pub view Controls() {
+  <section class="controls" aria-label="The shove">
+    <Dial
+      name="Direction"
+      amount={game.aim.bearing}
+      unit="°"
+      least={0}
+      most={359}
+      on.set={game.take_aim(Shove { ..game.aim, bearing: value })}
+      on.nudge={nudge(value, 0)}
+    />
+    <Dial
+      name="Strength"
+      amount={game.aim.strength}
+      unit=""
+      least={1}
+      most={100}
+      on.set={game.take_aim(Shove { ..game.aim, strength: value })}
+      on.nudge={nudge(0, value)}
+    />
+    <div class="buttons">
+      <button class="primary" aria-disabled={game.phase == :sliding} on.click={game.shove()}>
+        "Shove"
+      </button>
+    </div>
+  </section>
+}
+
+view Dial(name: Str, amount: Int, unit: Str, least: Int, most: Int, on.set: Int, on.nudge: i32) {
+  <div class="dial">
+    <span>{name}</span>
+    <b>"{amount}{unit}"</b>
+    <button class="icon" aria-label="{name} down" on.click={on.nudge(-1)}>
+      <Icon name={icons.chevron_left}/>
+    </button>
+    <input
+      type="range"
+      aria-label={name}
+      min={least}
+      max={most}
+      value={amount}
+      on.input={on.set(value)}
+    />
+    <button class="icon" aria-label="{name} up" on.click={on.nudge(1)}>
+      <Icon name={icons.chevron_right}/>
+    </button>
+  </div>
+}

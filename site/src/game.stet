@@ -1,0 +1,70 @@
+// The room that's being played, the shove that's being aimed, and the latest slide.
+import ./rules/house { Level }
+import ./rules/motion { ticks_per_second }
+import ./rules/shove { Shove }
+import ./rules/slide { Mark, Trail, trail_of }
+import ./rules/verdict { verdict_on }
+
+const first_aim = Shove { bearing: 90, strength: 30 }
+
+pub type Phase = aiming | sliding | finished
+
+pub var level = Level.landing
+pub var phase = Phase.aiming
+pub var aim = first_aim
+
+// The latest slide in this room, and the position of the mark that the slipper is on.
+pub var marks = List<Mark>()
+pub var playhead = 0
+
+pub live place = @level.room()
+pub live planned = trail_of(@place, @aim)
+pub live now = if @phase == :aiming { @planned[0] } else { @marks[@playhead] }
+pub live outcome = if @phase == :finished { verdict_on(@place, @planned) } else { none }
+
+// Aiming during a slide skips to its end, so that nobody has to sit through a miss.
+pub fn take_aim(shove: Shove) {
+  finish()
+  @aim = shove
+  @phase = :aiming
+}
+
+pub fn shove() {
+  if @phase == :sliding { return }
+  @marks = @planned
+  @playhead = 0
+  @phase = :sliding
+  play()
+}
+
+action play() {
+  restart if running
+
+  var last_frame = await Window.next_frame()
+  var seconds = 0.0
+  while @playhead < @marks.size - 1 {
+    frame = await Window.next_frame()
+
+    // A hidden tab gets no frames, so a long gap counts as a short one.
+    seconds += min(frame - last_frame, 100.0) / 1000.0
+    last_frame = frame
+    @playhead = (seconds * F64(ticks_per_second)).to_int_clamped(0, @marks.size - 1)
+  }
+
+  arrive()
+}
+
+fn finish() {
+  if @phase != :sliding { return }
+  play.stop()
+  arrive()
+}
+
+fn arrive() {
+  @playhead = @marks.size - 1
+  @phase = :finished
+}
+
+pub fn wind_to(tick: Int) {
+  if @phase == :finished { @playhead = tick.clamp(0, @marks.size - 1) }
+}

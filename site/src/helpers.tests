@@ -1,0 +1,36 @@
+import test_tabs { BrowserTab, TestColor, css, open_blank_tab, wait }
+import ./rules/shove { Shove }
+
+pub const room_canvas = css("#room")
+
+pub fn open_game(address: Str = "/") -> BrowserTab {
+  tab = open_blank_tab()
+  tab.set_frame_rate(5)
+  tab.visit(address)
+  tab
+}
+
+pub fn set_aim(tab: BrowserTab, aim: Shove) {
+  tab.type("Direction", "{aim.bearing}")
+  tab.type("Strength", "{aim.strength}")
+}
+
+pub fn play(tab: BrowserTab, aim: Shove) {
+  set_aim(tab, aim)
+  tab.click("Shove")
+  wait(6s)
+}
+
+// Where a point of the room is on a wide canvas, which shows 22 units of wall on each side.
+pub fn on_canvas(tab: BrowserTab, x: F64, y: F64) -> (F64, F64) {
+  scale = tab.bounding_box(room_canvas).width / 1004.0
+  ((x + 22.0) * scale, (y + 22.0) * scale)
+}
+
+pub fn color_in_room(tab: BrowserTab, x: F64, y: F64, layer: Str = "#room") -> TestColor {
+  wait(250ms)
+  (across, down) = on_canvas(tab, x, y)
+  tab.color_at(css(layer), across, down)
+}
+
+pub fn shown_charge(tab: BrowserTab) -> Text { tab.texts(css("#charge")).join("") }

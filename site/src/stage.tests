@@ -1,0 +1,58 @@
+import test_tabs { TestColor, css, wait }
+import ./helpers { color_in_room, open_game, play, set_aim, shown_charge }
+import ./rules/shove { Shove }
+
+with test_tabs
+
+const plus = TestColor { r: 255, g: 138, b: 107, a: 255 }
+const empty = TestColor { r: 230, g: 220, b: 203, a: 255 }
+
+// On the landing, this runs along y = 400 from x = 170 to 810. The wool is from 310 to 590, so the
+// slipper has +1 at 342 and +8 from 566. That reaches the cat from 638.
+const past_the_cat = Shove { bearing: 90, strength: 40 }
+
+test "the wool is painted where it lies" {
+  tab = open_game()
+  on_rug = color_in_room(tab, 320.0, 400.0, layer: "#backdrop")
+  off_rug = color_in_room(tab, 300.0, 400.0, layer: "#backdrop")
+  expect on_rug.r > 130 and on_rug.g < 80 and off_rug.r < 130
+}
+
+test "the trail has the color of the charge at each point, and is wider for more" {
+  tab = open_game()
+  play(tab, past_the_cat)
+  colors = [280.0, 359.0, 605.0, 720.0].map(x => color_in_room(tab, x, 400.0))
+  expect colors == [empty, plus, plus, empty]
+  expect color_in_room(tab, 605.0, 403.5) == plus
+  expect color_in_room(tab, 359.0, 403.5) != plus
+}
+
+test "the trail doesn't run ahead of the slipper" {
+  tab = open_game()
+  set_aim(tab, past_the_cat)
+  tab.click("Shove")
+  wait(600ms)
+  expect color_in_room(tab, 250.0, 400.0) == empty
+  expect color_in_room(tab, 720.0, 400.0).a == 0
+}
+
+test "winding back shows the charge that the slipper had" {
+  tab = open_game()
+  expect tab.is_disabled("Replay")
+  play(tab, past_the_cat)
+  expect shown_charge(tab) == "0"
+
+  // After three quarters of a second, it has gone 438 × 0.75 − 75 × 0.75², to x = 456.
+  tab.type("Replay", "90")
+  expect shown_charge(tab) == "+4" and tab.count(css(".plus .lit")) == 4
+  expect color_in_room(tab, 720.0, 400.0) == empty
+}
+
+test "the last try stays on the floor, faintly, while the next is aimed" {
+  tab = open_game()
+  play(tab, past_the_cat)
+  tab.click("Direction down")
+  ghost = color_in_room(tab, 605.0, 400.0)
+  expect 50 < ghost.a < 220 and ghost.r > ghost.b + 50
+  expect tab.is_disabled("Replay")
+}
