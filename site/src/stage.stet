@@ -25,20 +25,35 @@ fn paint_backdrop(canvas: HTMLCanvasElement) {
 }
 
 fn paint_scene(canvas: HTMLCanvasElement) {
+  var delivered_at: F64? = none
   loop {
-    _ = await Window.next_frame()
-    if Brush.on_blank(canvas, camera_for(canvas)) is some(blank) { paint_frame(blank) }
+    seconds = await Window.next_frame() / 1000.0
+    delivered_at = if game.outcome == :delivered { delivered_at else seconds } else { none }
+    blank = Brush.on_blank(canvas, camera_for(canvas)) else continue
+
+    // For someone who has asked for less motion, nothing idles and the confetti is already over.
+    if Window.matches_media("(prefers-reduced-motion: reduce)") {
+      paint_frame(blank, 0.0, delivered_at.map(_ => F64.infinity()))
+    } else {
+      paint_frame(blank, seconds, delivered_at.map(then => seconds - then))
+    }
   }
 }
 
-fn paint_frame(blank: Brush) {
+fn paint_frame(blank: Brush, seconds: F64, seconds_since_delivery: F64?) {
   (place, planned, marks) = (game.place, game.planned, game.marks)
-  start = Scene { place, aim: game.aim, so_far: planned[..1] }
+  start = Scene { place, aim: game.aim, seconds, so_far: planned[..1] }
   so_far = marks[..min(game.playhead + 1, marks.size)]
   scene.draw(blank, match game.phase {
     :aiming => Scene { ..start, ghost: marks, preview: trail.opening(planned, preview_length) }
-    :sliding => Scene { ..start, so_far, trail: so_far }
-    :finished => Scene { ..start, so_far, trail: marks }
+    :sliding => Scene { ..start, so_far, trail: so_far, is_moving: true }
+    :finished => Scene {
+      ..start,
+      so_far,
+      trail: marks,
+      is_moving: so_far.size < marks.size,
+      seconds_since_delivery,
+    }
   })
 }
 

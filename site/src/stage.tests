@@ -56,3 +56,22 @@ test "the last try stays on the floor, faintly, while the next is aimed" {
   expect 50 < ghost.a < 220 and ghost.r > ghost.b + 50
   expect tab.is_disabled("Replay")
 }
+
+test "the cat's fur stands on end once it's zapped, and settles for the next try" {
+  tab = open_game()
+  under_the_cat = List.filled_by(8, i => 730.0 + F64(i) * 3.0)
+  expect under_the_cat.all(x => color_in_room(tab, x, 533.0).a < 255)
+  play(tab, past_the_cat)
+  expect under_the_cat.any(x => color_in_room(tab, x, 533.0).a == 255)
+  tab.click("Strength down")
+  expect under_the_cat.all(x => color_in_room(tab, x, 533.0).a < 255)
+}
+
+test "the ring round the slipper is as wide as a spark can reach" {
+  tab = open_game()
+
+  // This stops at x = 457 with +4, so the ring is 20 + 40 from its middle.
+  play(tab, Shove { bearing: 90, strength: 18 })
+  expect shown_charge(tab) == "+4"
+  expect color_in_room(tab, 457.0, 456.0).a > 0 and color_in_room(tab, 457.0, 464.0).a == 0
+}

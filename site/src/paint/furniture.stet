@@ -91,7 +91,7 @@ fn bed(brush: Brush, length: F64, depth: F64) {
   brush.box(3.0, 0.0, length - 20.0, depth - 12.0, "#e8e2f2", corner: 8.0)
   brush.box(-58.0, 0.0, 38.0, 76.0, "#ffffff", corner: 13.0)
   brush.box(30.0, 0.0, 118.0, depth - 6.0, "#7d68b8", corner: 9.0)
-  brush.oval(18.0, 0.0, 52.0, 28.0, "#8d79c6")
+  brush.oval(22.0, 0.0, 48.0, 28.0, "#8d79c6")
   brush.box(-24.0, 0.0, 16.0, depth - 6.0, "#b9abe4", corner: 5.0)
   for dot in 0..12 {
     y = F64(dot % 4) * 24.0 - 42.0 + F64(dot / 4 % 2) * 12.0

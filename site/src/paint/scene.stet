@@ -1,33 +1,89 @@
 // All that moves in a room, put together for one frame.
-import ../rules/room { Room }
+import ../rules/room { Room, gap }
 import ../rules/shove { Shove }
 import ../rules/slide { Mark }
+import ../rules/spark
+import ../rules/thing { Thing }
 import ../rules/trail
+import ../rules/verdict { bumps_cat, zaps }
 import ./brush { Brush }
+import ./cat { Mood }
+import ./effects
+import ./figures
 import ./slipper
 import ./track
+
+const confetti_seconds = 1.6
 
 pub data Scene {
   place: read Room,
   aim: Shove,
+  // The clock for things that idle, such as the cat's breathing.
+  seconds: F64,
   // The slide up to where the slipper is, which is a single mark before it's shoved.
   so_far: [Mark],
+  is_moving: Bool = false,
   // The trail to show, which goes on past the slipper when a slide is wound back.
   trail: [Mark] = [],
   // While the player aims, these are the last try and the start of the next.
   ghost: [Mark] = [],
   preview: [Mark] = [],
+  seconds_since_delivery: F64? = none,
 }
 
 pub fn draw(brush: Brush, scene: Scene) {
   now = scene.so_far.last() else return
-  brush.faded(0.45, () => track.draw(brush, scene.ghost))
+  place = scene.place
+  brush.faded(0.45, () => draw_trail(brush, place, scene.ghost))
   slipper.reach(brush, now)
-  track.draw(brush, scene.trail)
+  draw_figures(brush, scene, now)
+  draw_trail(brush, place, scene.trail)
   if not scene.preview.is_empty() {
     track.preview(brush, scene.preview)
     slipper.arrow(brush, now.at, scene.aim)
   }
 
-  slipper.draw(brush, now, trail.heading(scene.so_far) else scene.aim.direction())
+  heading = trail.heading(scene.so_far) else scene.aim.direction()
+  if now.has_sock {
+    figures.sock(brush, now.at - heading.with_length(34.0), heading.angle() + 1.2)
+  }
+
+  slipper.draw(brush, now, heading)
+  if scene.is_moving { effects.flashes(brush, place, scene.so_far) }
+  if scene.seconds_since_delivery is some(since) and since < confetti_seconds {
+    effects.confetti(brush, place.mat(), since / confetti_seconds)
+  }
+}
+
+fn draw_trail(brush: Brush, place: Room, marks: [Mark]) {
+  effects.bolts(brush, place, marks)
+  track.draw(brush, marks)
+}
+
+fn draw_figures(brush: Brush, scene: Scene, now: Mark) {
+  (place, seconds) = (scene.place, scene.seconds)
+  figures.sleeper(brush, place.bed, scene.seconds_since_delivery is not none, seconds)
+  if place.sock is some(sock) and not now.has_sock {
+    brush.glow(sock, 40.0, "155 227 181", 0.3)
+    figures.sock(brush, sock, 0.4 + (seconds * 1.5).sin() * 0.08)
+  }
+
+  for thing in place.things {
+    if thing.kind == :cat {
+      cat.draw(brush, thing.at, mood_of(thing, scene, now), seconds)
+    }
+
+    if thing.kind.role is :balloon(held) {
+      figures.tug(brush, thing.at, held, now, seconds)
+      figures.balloon(brush, thing.at, held, now, seconds)
+    }
+  }
+}
+
+fn mood_of(the_cat: Thing, scene: Scene, now: Mark) -> Mood {
+  if scene.so_far.any(mark => zaps(scene.place, mark, :cat)) { return :zapped }
+  if scene.so_far.any(mark => bumps_cat(scene.place, mark)) { return :bumped }
+  if now.charge == 0 { return :asleep(0.0) }
+  margin = gap(the_cat, now.at) - spark.reach(now.charge)
+  :asleep((1.0 - margin / 110.0).clamp(0.0, 1.0))
 }
