@@ -2,14 +2,92 @@
 
 @palette { color: #ffd166 }
 
-.stage {
-  position: relative;
-  aspect-ratio: 1004 / 644;
+/* It's always night in the toy house. Plus and minus match paint/brush.stet. */
+:root, .dark {
+  --night: #191528;
+  --panel: #252039;
+  --raised: #352e50;
+  --cream: #fff4dc;
+  --dim: #bdb3d4;
+  --gold: #ffd166;
+  --plus: #ff8a6b;
+  --minus: #6cc5ff;
+  --good: #9be3b5;
+  --bad: #ff9db0;
+  --radius: 12px;
+  --font-size: 15px;
+  --font-sans: ui-rounded, system-ui, sans-serif;
+  --font-heading: "Iowan Old Style", Palatino, Georgia, serif;
 }
 
-.stage canvas {
-  position: absolute;
-  inset: 0;
-  width: 100%;
-  height: 100%;
+body {
+  background: radial-gradient(120% 90% at 35% 30%, #2a2345, var(--night)) fixed var(--night);
+}
+
+/* The board is as wide as the window allows, while leaving height for what's above and below it. */
+.house {
+  --side: 19.5rem;
+  --board: max(30rem, calc((100dvh - 10.5rem) * 1004 / 644));
+  display: grid;
+  align-content: center;
+  gap: 0.75rem;
+  max-width: calc(var(--board) + var(--side) + 3.75rem);
+  min-height: 100dvh;
+  margin: auto;
+  padding: 0.75rem 1.25rem;
+  color: var(--cream);
+  background: none;
+}
+
+.house > header {
+  display: flex;
+  align-items: center;
+  gap: 0.4rem;
+}
+
+h1 {
+  display: flex;
+  align-items: center;
+  gap: 0.5rem;
+  margin-inline-end: auto;
+  font-size: 1.7rem;
+  white-space: nowrap;
+}
+
+h1 svg {
+  color: var(--gold);
+  fill: var(--gold);
+}
+
+main {
+  display: grid;
+  grid-template-columns: minmax(0, 1fr) var(--side);
+  gap: 1.25rem;
+}
+
+.board {
+  display: grid;
+  align-content: start;
+  gap: 0.75rem;
+}
+
+aside {
+  display: flex;
+  flex-direction: column;
+  gap: 0.85rem;
+  padding: 1.1rem;
+  border-radius: 16px;
+  background: var(--panel);
+}
+
+button:not(.primary, .ghost, .plain) {
+  background: var(--raised);
+}
+
+.eyebrow {
+  color: var(--gold);
+  font-size: 0.75rem;
+  font-weight: 700;
+  letter-spacing: 0.08em;
+  text-transform: uppercase;
 }

@@ -1,11 +1,26 @@
+// A game about a slipper, some static and a cat.
+import icons { Icon }
+import ./brief { Brief, Goals, Outcome }
 import ./controls { Controls }
 import ./meter { Meter }
 import ./stage { Stage }
 
 view Page() {
-  <main class="dark">
-    <Stage/>
-    <Meter/>
-    <Controls/>
-  </main>
+  <div class="house dark">
+    <header>
+      <h1><Icon name={icons.zap}/>"Mind the Doorknob"</h1>
+    </header>
+    <main>
+      <div class="board">
+        <Stage/>
+        <Meter/>
+      </div>
+      <aside>
+        <Brief/>
+        <Goals/>
+        <Outcome/>
+        <Controls/>
+      </aside>
+    </main>
+  </div>
 }

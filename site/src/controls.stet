@@ -35,8 +35,7 @@ pub view Controls() {
 
 view Dial(name: Str, amount: Int, unit: Str, least: Int, most: Int, on.set: Int, on.nudge: i32) {
   <div class="dial">
-    <span>{name}</span>
-    <b>"{amount}{unit}"</b>
+    <p>"{name} " <b>"{amount}{unit}"</b></p>
     <button class="icon" aria-label="{name} down" on.click={on.nudge(-1)}>
       <Icon name={icons.chevron_left}/>
     </button>

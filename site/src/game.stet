@@ -20,6 +20,14 @@ pub var playhead = 0
 pub live place = @level.room()
 pub live planned = trail_of(@place, @aim)
 pub live now = if @phase == :aiming { @planned[0] } else { @marks[@playhead] }
+
+// As much of the slide as the player has watched, which winding back doesn't undo.
+pub live seen: List<Mark> = match @phase {
+  :aiming => []
+  :sliding => @marks[..=@playhead]
+  :finished => @marks
+}
+
 pub live outcome = if @phase == :finished { verdict_on(@place, @planned) } else { none }
 
 // Aiming during a slide skips to its end, so that nobody has to sit through a miss.
@@ -46,7 +54,7 @@ action play() {
     frame = await Window.next_frame()
 
     // A hidden tab gets no frames, so a long gap counts as a short one.
-    seconds += min(frame - last_frame, 100.0) / 1000.0
+    seconds += min(frame - last_frame, 250.0) / 1000.0
     last_frame = frame
     @playhead = (seconds * F64(ticks_per_second)).to_int_clamped(0, @marks.size - 1)
   }

@@ -34,3 +34,4 @@ pub fn color_in_room(tab: BrowserTab, x: F64, y: F64, layer: Str = "#room") -> T
 }
 
 pub fn shown_charge(tab: BrowserTab) -> Text { tab.texts(css("#charge")).join("") }
+pub fn headline(tab: BrowserTab) -> Text { tab.texts(css(".outcome strong")).join("") }

@@ -1,0 +1,45 @@
+import test_tabs { css, wait }
+import ./helpers { headline, open_game, play, set_aim }
+import ./rules/shove { Shove }
+
+with test_tabs
+
+const goals = css(".goals li")
+
+test "a delivery ticks off every goal" {
+  tab = open_game()
+  expect tab.texts(goals) == ["Stop on the bedside mat", "Spare the cat"]
+  play(tab, Shove { bearing: 76, strength: 45 })
+  expect headline(tab) == "Delivered!"
+  expect tab.texts(goals) == ["Stop on the bedside mat (met)", "Spare the cat (met)"]
+}
+
+test "a slide that falls short misses only the mat" {
+  tab = open_game()
+  play(tab, Shove { bearing: 76, strength: 20 })
+  expect headline(tab) == "Not on the mat."
+  expect tab.texts(goals) == ["Stop on the bedside mat (missed)", "Spare the cat (met)"]
+}
+
+test "the cat is crossed out when it's zapped, and the verdict waits for the end" {
+  tab = open_game()
+  set_aim(tab, Shove { bearing: 90, strength: 40 })
+  tab.click("Shove")
+  wait(1s)
+  expect tab.texts(goals) == ["Stop on the bedside mat", "Spare the cat"]
+  wait(1s)
+  expect tab.texts(goals) == ["Stop on the bedside mat", "Spare the cat (missed)"]
+  expect headline(tab) == ""
+  wait(2s)
+  expect headline(tab) == "You zapped the cat!"
+}
+
+test "a second press of Shove doesn't start the slide again" {
+  tab = open_game()
+  set_aim(tab, Shove { bearing: 76, strength: 45 })
+  tab.click("Shove")
+  wait(2s)
+  tab.press_in("Shove", "enter")
+  wait(1s)
+  expect headline(tab) == "Delivered!"
+}

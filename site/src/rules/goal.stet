@@ -1,0 +1,33 @@
+// A room's goals one by one, for ticking off as a slide goes on.
+import ./room { Room }
+import ./slide { Mark, Trail }
+import ./verdict { bumps_cat, verdict_on, zaps }
+
+pub table Goal | label: Str {
+  mat          | "Stop on the bedside mat"
+  doorknob     | "Zap the doorknob"
+  cat          | "Spare the cat"
+}
+
+pub type Standing = open | met | missed
+
+pub fn goals_of(place: Room) -> List<Goal> {
+  if place.needs_doorknob { [:mat, :doorknob, :cat] } else { [:mat, :cat] }
+}
+
+// A doorknob is ticked off, and the cat crossed out, as soon as it happens. The rest has to wait.
+pub fn Goal.standing(self, place: Room, so_far: [Mark], is_over: Bool) -> Standing {
+  match self {
+    :doorknob if so_far.any(mark => zaps(place, mark, :doorknob)) => :met
+    :cat if so_far.any(mark => zaps(place, mark, :cat) or bumps_cat(place, mark)) => :missed
+    _ if not is_over => :open
+    :mat => if so_far.last() is some(end) and place.is_on_mat(end.at) { :met } else { :missed }
+    :doorknob => :missed
+    :cat => :met
+  }
+}
+
+pub proof fn the_ticks_agree_with_the_verdict(place: Room, trail: Trail) {
+  claim (verdict_on(place, trail) == :delivered)
+    == goals_of(place).all(goal => { goal.standing(place, trail, true) == :met })
+}
