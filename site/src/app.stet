@@ -2,11 +2,12 @@
 import icons { Icon }
 import ./brief { Brief, Goals, Outcome }
 import ./controls { Controls }
+import ./keys
 import ./meter { Meter }
 import ./stage { Stage }
 
 view Page() {
-  <div class="house dark">
+  <div class="house dark" on.keydown={keys.press(event)}>
     <header>
       <h1><Icon name={icons.zap}/>"Mind the Doorknob"</h1>
     </header>

@@ -44,7 +44,7 @@ pub view Outcome() {
       (headline, advice) = words_for(outcome)
       <p><strong>{headline}</strong>" {advice}"</p>
     } else if game.phase == :aiming {
-      <p>"Set the direction and the strength, and shove."</p>
+      <p>"Press anywhere in the room, pull back like a catapult, and let go."</p>
     }
   </div>
 }

@@ -3,8 +3,6 @@ import icons { Icon }
 import ./game
 import ./rules/shove { Shove }
 
-fn nudge(turn: i32, harder: i32) { game.take_aim(game.aim.nudged(turn, harder)) }
-
 pub view Controls() {
   <section class="controls" aria-label="The shove">
     <Dial
@@ -14,7 +12,7 @@ pub view Controls() {
       least={0}
       most={359}
       on.set={game.take_aim(Shove { ..game.aim, bearing: value })}
-      on.nudge={nudge(value, 0)}
+      on.nudge={game.nudge(value, 0)}
     />
     <Dial
       name="Strength"
@@ -23,7 +21,7 @@ pub view Controls() {
       least={1}
       most={100}
       on.set={game.take_aim(Shove { ..game.aim, strength: value })}
-      on.nudge={nudge(0, value)}
+      on.nudge={game.nudge(0, value)}
     />
     <div class="buttons">
       <button class="primary" aria-disabled={game.phase == :sliding} on.click={game.shove()}>

@@ -37,6 +37,8 @@ pub fn take_aim(shove: Shove) {
   @phase = :aiming
 }
 
+pub fn nudge(turn: i32, harder: i32) { take_aim(@aim.nudged(turn, harder)) }
+
 pub fn shove() {
   if @phase == :sliding { return }
   @marks = @planned

@@ -35,3 +35,17 @@ pub fn color_in_room(tab: BrowserTab, x: F64, y: F64, layer: Str = "#room") -> T
 
 pub fn shown_charge(tab: BrowserTab) -> Text { tab.texts(css("#charge")).join("") }
 pub fn headline(tab: BrowserTab) -> Text { tab.texts(css(".outcome strong")).join("") }
+
+pub fn shown_aim(tab: BrowserTab) -> List<Text> { tab.texts(css(".dial b")) }
+
+pub fn point_in_room(tab: BrowserTab, x: F64, y: F64) {
+  (across, down) = on_canvas(tab, x, y)
+  tab.point_at(room_canvas, across, down)
+}
+
+// Presses at one point of the room and moves to another, without letting go.
+pub fn drag_in_room(tab: BrowserTab, from: (F64, F64), to: (F64, F64)) {
+  point_in_room(tab, from.0, from.1)
+  tab.pointer_down()
+  point_in_room(tab, to.0, to.1)
+}

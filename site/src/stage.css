@@ -12,3 +12,10 @@ canvas {
   width: 100%;
   height: 100%;
 }
+
+#room {
+  cursor: crosshair;
+  touch-action: none;
+  user-select: none;
+  outline-offset: -3px;
+}

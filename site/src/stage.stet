@@ -1,10 +1,12 @@
 // The room on the screen, which is two canvases, one over the other.
 import browser
+import ./rules/vector { Vector }
 import ./game
 import ./paint/backdrop
 import ./paint/brush { Brush, camera_for }
 import ./paint/camera { Camera }
 import ./paint/scene { Scene }
+import ./pulling
 import ./rules/room { Room }
 import ./rules/trail
 
@@ -42,7 +44,7 @@ fn paint_scene(canvas: HTMLCanvasElement) {
 
 fn paint_frame(blank: Brush, seconds: F64, seconds_since_delivery: F64?) {
   (place, planned, marks) = (game.place, game.planned, game.marks)
-  start = Scene { place, aim: game.aim, seconds, so_far: planned[..1] }
+  start = Scene { place, aim: game.aim, seconds, so_far: planned[..1], pull: pulling.band }
   so_far = marks[..min(game.playhead + 1, marks.size)]
   scene.draw(blank, match game.phase {
     :aiming => Scene { ..start, ghost: marks, preview: trail.opening(planned, preview_length) }
@@ -57,6 +59,10 @@ fn paint_frame(blank: Brush, seconds: F64, seconds_since_delivery: F64?) {
   })
 }
 
+fn point_of(event: PointerEvent) -> Vector {
+  Camera { width: event.width, height: event.height }.in_room(event.x, event.y)
+}
+
 pub view Stage() {
   <div class="stage">
     <canvas id="backdrop" aria-hidden="true" on.mount={await paint_backdrop(element)}></canvas>
@@ -64,7 +70,12 @@ pub view Stage() {
       id="room"
       role="img"
       aria-label="The room, from above"
+      tabindex="0"
       on.mount={await paint_scene(element)}
+      on.pointerdown={if event.button == 0 { pulling.begin(event.id, point_of(event)) }}
+      on.pointermove={pulling.move(event.id, point_of(event))}
+      on.pointerup={pulling.release(event.id)}
+      on.pointercancel={pulling.cancel()}
     ></canvas>
   </div>
 }

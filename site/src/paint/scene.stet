@@ -5,6 +5,7 @@ import ../rules/slide { Mark }
 import ../rules/spark
 import ../rules/thing { Thing }
 import ../rules/trail
+import ../rules/vector { Vector }
 import ../rules/verdict { bumps_cat, zaps }
 import ./brush { Brush }
 import ./cat { Mood }
@@ -28,6 +29,8 @@ pub data Scene {
   // While the player aims, these are the last try and the start of the next.
   ghost: [Mark] = [],
   preview: [Mark] = [],
+  // The two ends of the band that's being pulled.
+  pull: (Vector, Vector)? = none,
   seconds_since_delivery: F64? = none,
 }
 
@@ -49,6 +52,7 @@ pub fn draw(brush: Brush, scene: Scene) {
   }
 
   slipper.draw(brush, now, heading)
+  if scene.pull is some((from, to)) { slipper.band(brush, from, to) }
   if scene.is_moving { effects.flashes(brush, place, scene.so_far) }
   if scene.seconds_since_delivery is some(since) and since < confetti_seconds {
     effects.confetti(brush, place.mat(), since / confetti_seconds)

@@ -56,3 +56,11 @@ pub fn arrow(brush: Brush, from: Vector, aim: Shove, color: Str = cream) {
     brush.curve(path, color, 5.0)
   })
 }
+
+pub fn band(brush: Brush, from: Vector, to: Vector) {
+  brush.faded(0.6, () => {
+    brush.ring(from.x, from.y, 14.0, cream, 2.0)
+    brush.polyline([from, to], cream, 2.5)
+    brush.disc(to.x, to.y, 7.0, cream)
+  })
+}

@@ -1,0 +1,37 @@
+// The keyboard.
+import browser
+import widgets/shortcuts { Command }
+import ./game
+import ./pulling
+
+pub type Act = shove | nudge(turn: i32, harder: i32) | cancel
+
+pub const commands: List<Command<Act>> = [
+  Command { id: :shove, label: "Shove", keys: "space" },
+  Command { id: :nudge(-1, 0), label: "Turn left", keys: "left" },
+  Command { id: :nudge(1, 0), label: "Turn right", keys: "right" },
+  Command { id: :nudge(0, 1), label: "Harder", keys: "up" },
+  Command { id: :nudge(0, -1), label: "Softer", keys: "down" },
+  Command { id: :cancel, label: "Drop a pull", keys: "escape" },
+]
+
+var listener = shortcuts.Listener()
+
+pub fn press(event: KeyEvent) {
+  if belongs_to_a_control(event) { return }
+  act = @listener.press(event, commands) else return
+  match act {
+    :shove => if not event.repeat { game.shove() }
+    :nudge(turn, harder) => game.nudge(turn, harder)
+    :cancel => pulling.cancel()
+  }
+}
+
+// A button that has the focus keeps Space, and a slider keeps the arrows.
+fn belongs_to_a_control(event: KeyEvent) -> Bool {
+  match document.active_element?.tag_name else "" {
+    "BUTTON" => event.key == " "
+    "INPUT" => event.key.starts_with("Arrow")
+    else => false
+  }
+}
