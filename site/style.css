@@ -91,3 +91,24 @@ button:not(.primary, .ghost, .plain) {
   letter-spacing: 0.08em;
   text-transform: uppercase;
 }
+
+dialog {
+  color: var(--cream);
+  background: var(--panel);
+}
+
+dialog header {
+  display: flex;
+  align-items: center;
+  justify-content: space-between;
+}
+
+h2, dialog h2 {
+  font-family: var(--font-heading);
+  font-size: 1.7rem;
+}
+
+.tally {
+  color: var(--gold);
+  font-variant-numeric: tabular-nums;
+}

@@ -1,15 +1,41 @@
 // A game about a slipper, some static and a cat.
 import icons { Icon }
-import ./brief { Brief, Goals, Outcome }
+import ./brief { Brief, Goals, Outcome, Stars }
 import ./controls { Controls }
+import ./floor_plan { FloorPlan }
+import ./game
 import ./keys
 import ./meter { Meter }
+import ./rules/house { Level }
+import ./rules/verdict { Star }
 import ./stage { Stage }
+
+var shows_plan = false
+
+action go_to(level: Level) {
+  restart if running
+
+  game.enter(level)
+  @shows_plan = false
+
+  // The room takes the focus once the dialog has gone, so that Space shoves.
+  await next_draw()
+  Window.focus("room")
+}
+
+fn go_on() {
+  if game.next_level is some(level) { go_to(level) } else { @shows_plan = true }
+}
 
 view Page() {
   <div class="house dark" on.keydown={keys.press(event)}>
     <header>
       <h1><Icon name={icons.zap}/>"Mind the Doorknob"</h1>
+      <button aria-label="Rooms" on.click={@shows_plan = true}>
+        <Icon name={icons.house}/>
+        <span class="wide-only">"Rooms"</span>
+        <span class="tally">"★ {game.progress.total()}/{Level.all.size * Star.all.size}"</span>
+      </button>
     </header>
     <main>
       <div class="board">
@@ -19,9 +45,13 @@ view Page() {
       <aside>
         <Brief/>
         <Goals/>
-        <Outcome/>
+        <Stars level={game.level}/>
+        <Outcome on.next={go_on()}/>
         <Controls/>
       </aside>
     </main>
+    if @shows_plan {
+      <FloorPlan on.choose={go_to(value)} on.close={@shows_plan = false}/>
+    }
   </div>
 }

@@ -1,7 +1,5 @@
 .brief h2 {
   margin-block: 0.1rem 0.3rem;
-  font-family: var(--font-heading);
-  font-size: 1.7rem;
 }
 
 .brief p:last-child {
@@ -27,10 +25,47 @@
 [data-standing=met] { color: var(--good) }
 [data-standing=missed] { color: var(--bad) }
 
+.stars {
+  display: grid;
+  grid-template-columns: repeat(3, 1fr);
+  margin: 0;
+  padding: 0.7rem 0 0;
+  border-top: 1px solid var(--raised);
+  list-style: none;
+}
+
+.stars li {
+  display: grid;
+  align-content: start;
+  justify-items: center;
+  gap: 0.2rem;
+  margin: 0;
+  color: var(--dim);
+  font-size: 0.75rem;
+  line-height: 1.2;
+  text-align: center;
+}
+
+.stars :global(svg) { font-size: 1.35rem }
+.stars .won { color: var(--gold) }
+
+.stars .won :global(svg) {
+  fill: currentColor;
+  animation: pop 0.5s ease-out;
+}
+
+@keyframes pop {
+  from { transform: scale(2.2) rotate(-70deg) }
+}
+
+@media (prefers-reduced-motion: reduce) {
+  .stars .won :global(svg) { animation: none }
+}
+
 /* This keeps its height when it's empty, so that the controls never move under the pointer. */
 .outcome {
-  display: grid;
-  align-content: center;
+  display: flex;
+  align-items: center;
   gap: 0.5rem;
   min-height: 5.5rem;
   margin-top: auto;
@@ -40,7 +75,10 @@
   background: var(--night);
 }
 
-.outcome p { margin: 0 }
+.outcome p {
+  flex: 1;
+  margin: 0;
+}
 
 .outcome strong {
   display: block;
@@ -49,3 +87,9 @@
 }
 
 .outcome[data-verdict=delivered] strong { color: var(--good) }
+
+.outcome .next {
+  color: var(--night);
+  background: var(--good);
+  font-weight: 700;
+}

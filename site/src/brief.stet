@@ -3,7 +3,7 @@ import icons { Icon }
 import ./game
 import ./rules/goal { goals_of }
 import ./rules/house { Level, lesson_of }
-import ./rules/verdict { Verdict }
+import ./rules/verdict { Star, Verdict }
 
 pub view Brief() {
   <hgroup class="brief">
@@ -30,21 +30,51 @@ pub view Goals() {
   </ul>
 }
 
+table name_of(star: Star) -> Str {
+  :delivery => "Deliver it"
+  :neatness => "Land on the moon"
+  :sock     => "Bring the sock"
+}
+
+pub view Stars(level: Level) {
+  <ul class="stars" aria-label="Stars">
+    for star in Star.all {
+      is_won = game.progress.has(level, star)
+      <li class.won={is_won}>
+        <Icon name={icons.star}/>
+        {name_of(star)}
+        if is_won { <span class="sr-only">"(won)"</span> }
+      </li>
+    }
+  </ul>
+}
+
 table words_for(outcome: Verdict) -> (Str, Str) {
-  :delivered       => ("Delivered!", "Warm toes in the morning.")
+  :delivered       => ("Delivered!", "Warm toes at last.")
   :cat_zapped      => ("You zapped the cat!", "Keep further off, or lose the charge first.")
   :cat_bumped      => ("You bumped the cat!", "Even an empty slipper has to go round.")
   :off_the_mat     => ("Not on the mat.", "The trail stays, to help with your next shove.")
   :doorknob_missed => ("Mind the doorknob!", "It needs a spark on the way to the mat.")
 }
 
-pub view Outcome() {
-  <div class="outcome" role="status" data-verdict={game.outcome?.name}>
-    if game.outcome is some(outcome) {
-      (headline, advice) = words_for(outcome)
-      <p><strong>{headline}</strong>" {advice}"</p>
-    } else if game.phase == :aiming {
-      <p>"Press anywhere in the room, pull back like a catapult, and let go."</p>
+pub view Outcome(on.next) {
+  <div class="outcome" data-verdict={game.outcome?.name}>
+    <p role="status">
+      if game.outcome == :delivered and game.next_level is none and game.progress.is_complete() {
+        <strong>"Good night!"</strong>
+        " Every bed has its slipper."
+      } else if game.outcome is some(outcome) {
+        (headline, advice) = words_for(outcome)
+        <strong>{headline}</strong>
+        " {advice}"
+      } else if game.phase == :aiming {
+        "Press anywhere in the room, pull back like a catapult, and let go."
+      }
+    </p>
+    if game.outcome == :delivered {
+      <button class="next" on.click={on.next()}>
+        if game.next_level is none { "All rooms" } else { "Next room" }
+      </button>
     }
   </div>
 }

@@ -1,15 +1,20 @@
 // The room that's being played, the shove that's being aimed, and the latest slide.
+import storage
 import ./rules/house { Level }
 import ./rules/motion { ticks_per_second }
+import ./rules/progress { Progress }
 import ./rules/shove { Shove }
 import ./rules/slide { Mark, Trail, trail_of }
-import ./rules/verdict { verdict_on }
+import ./rules/verdict { stars_for, verdict_on }
 
-const first_aim = Shove { bearing: 90, strength: 30 }
+pub const first_aim = Shove { bearing: 90, strength: 30 }
 
 pub type Phase = aiming | sliding | finished
 
-pub var level = Level.landing
+live saved = storage.slot("progress", Progress {})
+pub live progress = @saved.value
+
+pub var level = @saved.value.last_level
 pub var phase = Phase.aiming
 pub var aim = first_aim
 
@@ -17,6 +22,7 @@ pub var aim = first_aim
 pub var marks = List<Mark>()
 pub var playhead = 0
 
+pub live next_level = Level.all.get(Int(@level) + 1)
 pub live place = @level.room()
 pub live planned = trail_of(@place, @aim)
 pub live now = if @phase == :aiming { @planned[0] } else { @marks[@playhead] }
@@ -29,6 +35,13 @@ pub live seen: List<Mark> = match @phase {
 }
 
 pub live outcome = if @phase == :finished { verdict_on(@place, @planned) } else { none }
+
+pub fn enter(chosen: Level) {
+  take_aim(first_aim)
+  @marks = []
+  @level = chosen
+  @saved.change(it => it.last_level = chosen)
+}
 
 // Aiming during a slide skips to its end, so that nobody has to sit through a miss.
 pub fn take_aim(shove: Shove) {
@@ -73,6 +86,8 @@ fn finish() {
 fn arrive() {
   @playhead = @marks.size - 1
   @phase = :finished
+  (played, stars) = (@level, stars_for(@place, @planned))
+  if not stars.is_empty() { @saved.change(it => it.record(played, stars)) }
 }
 
 pub fn wind_to(tick: Int) {

@@ -49,3 +49,10 @@ pub fn drag_in_room(tab: BrowserTab, from: (F64, F64), to: (F64, F64)) {
   tab.pointer_down()
   point_in_room(tab, to.0, to.1)
 }
+
+pub fn choose_room(tab: BrowserTab, name: Str) {
+  tab.click("Rooms")
+  tab.click(css("dialog button", showing: name))
+}
+
+pub fn room_title(tab: BrowserTab) -> Text { tab.texts(css(".brief h2")).join("") }

@@ -1,0 +1,85 @@
+import test_tabs { BrowserTab, css, wait }
+import ./helpers { choose_room, color_in_room, headline, open_game, play, room_title, set_aim }
+import ./rules/shove { Shove }
+
+with test_tabs
+
+const plain_delivery = Shove { bearing: 76, strength: 40 }
+const with_the_sock = Shove { bearing: 43, strength: 90 }
+
+fn tally(tab: BrowserTab) -> Text { tab.texts(css(".tally")).join("") }
+
+test "the whole house can be played through, one room after another" {
+  set_time_limit(120s)
+  tab = open_game()
+  for level in Level.all {
+    expect room_title(tab) == level.title
+    play(tab, level.hint)
+    if level == :bedroom { break }
+    expect headline(tab) == "Delivered!"
+    tab.click("Next room")
+  }
+
+  expect headline(tab) == "Good night!"
+  tab.click("All rooms")
+  expect tab.count(css("dialog canvas")) == 12
+}
+
+test "the last room alone doesn't end the game" {
+  tab = open_game()
+  choose_room(tab, "Big Bedroom")
+  play(tab, Level.bedroom.hint)
+  expect headline(tab) == "Delivered!"
+}
+
+test "stars add up over tries, and they and the room outlast a reload" {
+  tab = open_game()
+  play(tab, with_the_sock)
+  expect tab.texts(css(".stars .won")) == ["Deliver it (won)", "Bring the sock (won)"]
+  play(tab, plain_delivery)
+  play(tab, Shove { bearing: 90, strength: 40 })
+  expect tally(tab) == "★ 2/36"
+
+  choose_room(tab, "Den")
+  tab.reload()
+  expect room_title(tab) == "The Den" and tally(tab) == "★ 2/36"
+  expect tab.count(css(".stars .won")) == 0
+  tab.click("Rooms")
+  expect tab.is_visible("The Landing, 2 stars") and tab.is_visible("The Den, 0 stars")
+}
+
+test "a slide that's cut short by leaving counts in its own room, and leaves no trail in the next" {
+  tab = open_game()
+  set_aim(tab, plain_delivery)
+  tab.click("Shove")
+  wait(600ms)
+  choose_room(tab, "Den")
+  wait(5s)
+  expect headline(tab) == "" and color_in_room(tab, 250.0, 380.0).a < 20
+  tab.click("Rooms")
+  expect tab.is_visible("The Landing, 1 star") and tab.is_visible("The Den, 0 stars")
+}
+
+test "two tabs keep each other's stars" {
+  (first, second) = (open_game(), open_game())
+  choose_room(second, "Hall")
+  set_aim(first, with_the_sock)
+  first.click("Shove")
+  play(second, Shove { bearing: 37, strength: 85 })
+  expect tally(first) == "★ 3/36" and tally(second) == "★ 3/36"
+}
+
+test "progress that can't be read starts the game afresh" {
+  tab = open_game()
+  tab.store(:local, "progress", `{"last_level": "dungeon"}`)
+  tab.reload()
+  expect room_title(tab) == "The Landing" and tally(tab) == "★ 0/36"
+}
+
+test "a delivery without its doorknob wins nothing" {
+  tab = open_game()
+  choose_room(tab, "Hall")
+  play(tab, Shove { bearing: 85, strength: 45 })
+  expect headline(tab) == "Mind the doorknob!" and tally(tab) == "★ 0/36"
+  expect tab.texts(css("[data-standing=missed]")) == ["Zap the doorknob (missed)"]
+}

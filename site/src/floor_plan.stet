@@ -1,0 +1,62 @@
+// The whole house, for choosing a room. None of them is locked.
+import browser
+import icons { Icon }
+import widgets/dialog
+import ./game
+import ./paint/backdrop
+import ./paint/brush { Brush }
+import ./paint/camera { Camera }
+import ./paint/scene { Scene }
+import ./rules/house { Level }
+import ./rules/room { Room }
+import ./rules/slide { Mark }
+import ./rules/verdict { Star }
+
+pub view FloorPlan(on.choose: Level, on.close) {
+  <dialog.Dialog class="plan" aria-label="The house" on.close={on.close()}>
+    <header>
+      <h2>"The house"</h2>
+      <button class="ghost icon" aria-label="Close" on.click={on.close()}>
+        <Icon name={icons.x}/>
+      </button>
+    </header>
+    <ol>
+      for level in Level.all {
+        <li><RoomButton level={level} on.choose={on.choose(level)}/></li>
+      }
+    </ol>
+  </dialog.Dialog>
+}
+
+view RoomButton(level: Level, on.choose) {
+  live stars = game.progress.stars_in(level)
+
+  <button
+    class="plain"
+    aria-label="{level.title}, {@stars.with_noun("star")}"
+    aria-current={game.level == level}
+    autofocus={game.level == level}
+    on.click={on.choose()}
+  >
+    <canvas on.mount={paint_thumbnail(element, level.room())}></canvas>
+    <span class="name">
+      "{Int(level) + 1}. {level.title.strip_prefix("The ") else level.title}"
+    </span>
+    <span class="score">
+      for star in Star.all {
+        <Icon name={icons.star} class.won={game.progress.has(level, star)}/>
+      }
+    </span>
+  </button>
+}
+
+fn paint_thumbnail(canvas: HTMLCanvasElement, place: Room) {
+  blank = Brush.on_blank(canvas, Camera { width: 502.0, height: 322.0 }) else return
+  backdrop.draw(blank, place)
+  scene.draw(blank, Scene {
+    place,
+    aim: game.first_aim,
+    seconds: 0.0,
+    so_far: [Mark { at: place.start }],
+  })
+}
