@@ -20,9 +20,8 @@
   --font-heading: "Iowan Old Style", Palatino, Georgia, serif;
 }
 
-body {
-  background: radial-gradient(120% 90% at 35% 30%, #2a2345, var(--night)) fixed var(--night);
-}
+html { background: var(--night) }
+body { background: radial-gradient(120% 90% at 35% 30%, #2a2345, var(--night)) }
 
 /* The board is as wide as the window allows, while leaving height for what's above and below it. */
 .house {
@@ -49,7 +48,7 @@ h1 {
   display: flex;
   align-items: center;
   gap: 0.5rem;
-  margin-inline-end: auto;
+  margin: 0 auto 0 0;
   font-size: 1.7rem;
   white-space: nowrap;
 }
@@ -111,4 +110,40 @@ h2, dialog h2 {
 .tally {
   color: var(--gold);
   font-variant-numeric: tabular-nums;
+}
+
+/* On a tablet that's held upright, or a phone, everything goes in one column. */
+@media (max-width: 52rem) and (orientation: portrait) {
+  .house {
+    align-content: start;
+    gap: 0.5rem;
+    padding: 0.5rem 0.75rem 1rem;
+  }
+
+  h1 { font-size: clamp(1rem, 4.8vw, 1.7rem) }
+
+  main {
+    grid-template-columns: minmax(0, 1fr);
+    gap: 0.6rem;
+  }
+
+  .board, aside { display: contents }
+  .brief, .goals { order: -2 }
+  .stage, .outcome { order: -1 }
+  .readout { order: 1 }
+  .stars { order: 2 }
+}
+
+/* On a phone that's held sideways, the room stays in view while the panel scrolls. */
+@media (max-height: 32rem) and (orientation: landscape) {
+  .house {
+    --side: 16rem;
+    --board: calc((100dvh - 4.5rem) * 1004 / 644);
+    gap: 0.4rem;
+    padding-block: 0.4rem;
+  }
+
+  h1 { font-size: 1.2rem }
+  .board { position: sticky; top: 0.4rem; align-self: start }
+  .outcome { order: -1 }
 }

@@ -4,6 +4,7 @@ import ./brief { Brief, Goals, Outcome, Stars }
 import ./controls { Controls }
 import ./floor_plan { FloorPlan }
 import ./game
+import ./help { Help }
 import ./keys
 import ./meter { Meter }
 import ./rules/house { Level }
@@ -11,6 +12,7 @@ import ./rules/verdict { Star }
 import ./stage { Stage }
 
 var shows_plan = false
+var shows_help = false
 
 action go_to(level: Level) {
   restart if running
@@ -36,6 +38,9 @@ view Page() {
         <span class="wide-only">"Rooms"</span>
         <span class="tally">"★ {game.progress.total()}/{Level.all.size * Star.all.size}"</span>
       </button>
+      <button class="icon" aria-label="How to play" on.click={@shows_help = true}>
+        <Icon name={icons.circle_question_mark}/>
+      </button>
     </header>
     <main>
       <div class="board">
@@ -50,6 +55,7 @@ view Page() {
         <Controls/>
       </aside>
     </main>
+    if @shows_help { <Help on.close={@shows_help = false}/> }
     if @shows_plan {
       <FloorPlan on.choose={go_to(value)} on.close={@shows_plan = false}/>
     }

@@ -93,3 +93,28 @@
   background: var(--good);
   font-weight: 700;
 }
+
+@media (max-width: 52rem) and (orientation: portrait) {
+  .brief h2 {
+    margin: 0;
+    font-size: 1.3rem;
+  }
+
+  .brief p:last-child { font-size: 0.87rem }
+
+  .goals {
+    display: flex;
+    flex-wrap: wrap;
+    gap: 0 0.8rem;
+    font-size: 0.75rem;
+  }
+
+  .goals li { gap: 0.25rem }
+
+  .outcome {
+    min-height: 4.4rem;
+    padding-block: 0.2rem;
+    background: var(--panel);
+    font-size: 0.87rem;
+  }
+}

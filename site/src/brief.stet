@@ -32,7 +32,7 @@ pub view Goals() {
 
 table name_of(star: Star) -> Str {
   :delivery => "Deliver it"
-  :neatness => "Land on the moon"
+  :neatness => "Stop on the moon"
   :sock     => "Bring the sock"
 }
 
@@ -57,6 +57,16 @@ table words_for(outcome: Verdict) -> (Str, Str) {
   :doorknob_missed => ("Mind the doorknob!", "It needs a spark on the way to the mat.")
 }
 
+fn prompt() -> Str {
+  hint = game.level.hint
+  if game.hints_taken > 1 and game.aim == hint { return "This one works. Press Shove." }
+  if game.hints_taken > 0 and game.aim.bearing == hint.bearing {
+    return "This direction works. Find the strength, or take another hint."
+  }
+
+  "Press anywhere in the room, pull back like a catapult, and let go."
+}
+
 pub view Outcome(on.next) {
   <div class="outcome" data-verdict={game.outcome?.name}>
     <p role="status">
@@ -68,7 +78,9 @@ pub view Outcome(on.next) {
         <strong>{headline}</strong>
         " {advice}"
       } else if game.phase == :aiming {
-        "Press anywhere in the room, pull back like a catapult, and let go."
+        {prompt()}
+      } else {
+        "Sliding…"
       }
     </p>
     if game.outcome == :delivered {

@@ -1,10 +1,11 @@
 import test_tabs { css, wait }
-import ./helpers { headline, open_game, play, set_aim }
+import ./helpers { headline, open_game, play, set_aim, shown_aim }
 import ./rules/shove { Shove }
 
 with test_tabs
 
 const goals = css(".goals li")
+const status = css("[role=status]")
 
 test "a delivery ticks off every goal" {
   tab = open_game()
@@ -42,4 +43,31 @@ test "a second press of Shove doesn't start the slide again" {
   tab.press_in("Shove", "enter")
   wait(1s)
   expect headline(tab) == "Delivered!"
+}
+
+test "the first hint gives the direction, the second the strength, and the next room starts over" {
+  tab = open_game()
+  tab.click("Hint")
+  expect shown_aim(tab) == ["76°", "30"] and tab.has_text(status, "This direction works.")
+  tab.click("Hint")
+  expect tab.has_text(status, "This one works.")
+
+  // The words go as soon as they're no longer true.
+  tab.click("Direction up")
+  expect tab.has_text(status, "Press anywhere")
+  tab.click("Hint")
+  tab.click("Shove")
+  wait(4s)
+  tab.click("Next room")
+  tab.click("Hint")
+  expect shown_aim(tab) == ["98°", "30"]
+}
+
+test "the keys don't reach the game while the help is open" {
+  tab = open_game()
+  tab.click("How to play")
+  expect tab.is_visible("Turn left")
+  tab.press("left")
+  tab.press("escape")
+  expect not tab.is_visible("Turn left") and shown_aim(tab) == ["90°", "30"]
 }

@@ -17,6 +17,7 @@ pub live progress = @saved.value
 pub var level = @saved.value.last_level
 pub var phase = Phase.aiming
 pub var aim = first_aim
+pub var hints_taken = 0
 
 // The latest slide in this room, and the position of the mark that the slipper is on.
 pub var marks = List<Mark>()
@@ -39,6 +40,7 @@ pub live outcome = if @phase == :finished { verdict_on(@place, @planned) } else 
 pub fn enter(chosen: Level) {
   take_aim(first_aim)
   @marks = []
+  @hints_taken = 0
   @level = chosen
   @saved.change(it => it.last_level = chosen)
 }
@@ -51,6 +53,14 @@ pub fn take_aim(shove: Shove) {
 }
 
 pub fn nudge(turn: i32, harder: i32) { take_aim(@aim.nudged(turn, harder)) }
+
+// The first hint in a room gives away the direction, and the second the strength too.
+pub fn take_hint() {
+  @hints_taken += 1
+  take_aim(
+    if @hints_taken == 1 { Shove { ..@aim, bearing: @level.hint.bearing } } else { @level.hint }
+  )
+}
 
 pub fn shove() {
   if @phase == :sliding { return }

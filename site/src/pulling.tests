@@ -1,4 +1,4 @@
-import test_tabs { wait }
+import test_tabs { css, wait }
 import ./helpers { drag_in_room, headline, open_game, play, point_in_room, room_canvas, shown_aim }
 
 with test_tabs
@@ -41,4 +41,15 @@ test "a second finger neither aims nor shoves, and an interrupted touch is dropp
   tab.cancel_touch()
   wait(6s)
   expect headline(tab) == "" and shown_aim(tab) == ["90°", "30"]
+}
+
+test "on a phone the page fits, and pulling down sends the slipper up the turned room" {
+  tab = open_game()
+  tab.resize(360, 740)
+  expect not tab.overflows_horizontally(css("html"))
+  tab.finger_down(room_canvas, 150.0, 200.0)
+  tab.finger_move(room_canvas, 150.0, 260.0)
+  expect shown_aim(tab)[0] == "90°"
+  tab.finger_move(room_canvas, 210.0, 260.0)
+  expect shown_aim(tab)[0] == "45°"
 }

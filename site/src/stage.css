@@ -19,3 +19,12 @@ canvas {
   user-select: none;
   outline-offset: -3px;
 }
+
+/* On a phone, the room is drawn on its side (paint/camera.stet), and leaves room to scroll by. */
+@media (max-width: 36rem) and (orientation: portrait) {
+  .stage {
+    justify-self: center;
+    width: min(100%, max(16rem, (100svh - 16.5rem) * 644 / 1004));
+    aspect-ratio: 644 / 1004;
+  }
+}

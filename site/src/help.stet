@@ -1,0 +1,41 @@
+// The rules, in the player's words.
+import icons { Icon }
+import widgets/dialog
+import widgets/shortcuts
+import ./keys
+
+pub view Help(on.close) {
+  <dialog.Dialog class="help" aria-label="How to play" on.close={on.close()}>
+    <header>
+      <h2>"How to play"</h2>
+      <button class="ghost icon" aria-label="Close" on.click={on.close()}>
+        <Icon name={icons.x}/>
+      </button>
+    </header>
+    <p>
+      "You get one shove. Make the slipper stop on the bedside mat, and leave the cat in peace."
+    </p>
+    <ul>
+      <li>
+        <b>"Carpets charge it. "</b>
+        "Wool gives " <b class="plus">"plus"</b> " and nylon gives " <b class="minus">"minus"</b>
+        ", one unit at a time, up to nine. The trail shows the charge at every point."
+      </li>
+      <li>
+        <b>"Balloons bend it. "</b>
+        "Like kinds repel and opposite kinds attract, and more charge makes a tighter curve."
+      </li>
+      <li>
+        <b>"A spark empties it. "</b>
+        "The dashed ring shows how far a spark can jump. When it touches metal or the cat, "
+        "the nearest one gets the lot."
+      </li>
+      <li>
+        <b>"There are three stars in a room. "</b>
+        "One is for a delivery, one for stopping on the mat's golden moon, and one for bringing "
+        "the lost sock, which clings only to a charged slipper. You needn't win them all at once."
+      </li>
+    </ul>
+    <shortcuts.Sheet class="wide-only" commands={keys.commands}/>
+  </dialog.Dialog>
+}
