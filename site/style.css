@@ -120,7 +120,8 @@ h2, dialog h2 {
     padding: 0.5rem 0.75rem 1rem;
   }
 
-  h1 { font-size: clamp(1rem, 4.8vw, 1.7rem) }
+  h1 { font-size: clamp(0.9rem, 4.3vw, 1.7rem) }
+  h1 svg { display: none }
 
   main {
     grid-template-columns: minmax(0, 1fr);

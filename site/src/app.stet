@@ -9,6 +9,7 @@ import ./keys
 import ./meter { Meter }
 import ./rules/house { Level }
 import ./rules/verdict { Star }
+import ./sound
 import ./stage { Stage }
 
 var shows_plan = false
@@ -37,6 +38,14 @@ view Page() {
         <Icon name={icons.house}/>
         <span class="wide-only">"Rooms"</span>
         <span class="tally">"★ {game.progress.total()}/{Level.all.size * Star.all.size}"</span>
+      </button>
+      <button
+        class="icon"
+        aria-label="Mute"
+        aria-pressed={sound.is_muted}
+        on.click={sound.toggle()}
+      >
+        <Icon name={if sound.is_muted { icons.volume_x } else { icons.volume_2 }}/>
       </button>
       <button class="icon" aria-label="How to play" on.click={@shows_help = true}>
         <Icon name={icons.circle_question_mark}/>

@@ -83,3 +83,11 @@ test "a delivery without its doorknob wins nothing" {
   expect headline(tab) == "Mind the doorknob!" and tally(tab) == "★ 0/36"
   expect tab.texts(css("[data-standing=missed]")) == ["Zap the doorknob (missed)"]
 }
+
+test "muting outlasts a reload" {
+  tab = open_game()
+  expect tab.attribute("Mute", "aria-pressed") == "false"
+  tab.click("Mute")
+  tab.reload()
+  expect tab.attribute("Mute", "aria-pressed") == "true"
+}

@@ -1,5 +1,7 @@
 // The room that's being played, the shove that's being aimed, and the latest slide.
 import storage
+import ./rules/cue { cues_in }
+import ./sound
 import ./rules/house { Level }
 import ./rules/motion { ticks_per_second }
 import ./rules/progress { Progress }
@@ -67,6 +69,7 @@ pub fn shove() {
   @marks = @planned
   @playhead = 0
   @phase = :sliding
+  sound.play(:swish)
   play()
 }
 
@@ -81,10 +84,13 @@ action play() {
     // A hidden tab gets no frames, so a long gap counts as a short one.
     seconds += min(frame - last_frame, 250.0) / 1000.0
     last_frame = frame
-    @playhead = (seconds * F64(ticks_per_second)).to_int_clamped(0, @marks.size - 1)
+    reached = (seconds * F64(ticks_per_second)).to_int_clamped(@playhead, @marks.size - 1)
+    for heard in cues_in(@place, @marks[@playhead..=reached]) { sound.play(heard) }
+    @playhead = reached
   }
 
   arrive()
+  sound.play(if @outcome == :delivered { :chime } else { :sigh })
 }
 
 fn finish() {
