@@ -1,0 +1,121 @@
+// A room that the player furnishes. Each change gives a new layout, or none if it's refused.
+import ./room { Room, gap, slipper_radius }
+import ./thing { Kind, Thing }
+import ./vector { Vector }
+
+pub const most_things = 24
+
+// A doorknob's middle is this far from its wall.
+const knob_stem = 18.0
+
+// Something that can be picked up. A thing is named by its position in the room's list.
+pub type Piece = slipper | bed | thing(Size)
+
+// There's always a cat to spare, and the slipper never starts inside anything.
+pub type Layout { pub readonly place: Room }
+  claim is_playable(@place)
+
+fn is_playable(place: Room) -> Bool {
+  place.things.size <= most_things
+    and place.things.any(it => it.kind == :cat)
+    and gap(place.bed, place.start) > 1.0
+    and place.things.all(it => not it.is_solid() or gap(it, place.start) > 1.0)
+}
+
+// Puts everything inside the walls, on whole numbers. A doorknob has to be zapped if there is one.
+pub fn Layout.of(start: Vector, bed: Thing, things: [Thing]) -> Layout? {
+  place = Room {
+    start: inside(start, Vector { x: slipper_radius, y: slipper_radius }),
+    bed: fitted(bed),
+    things: things.map(fitted),
+    needs_doorknob: things.any(it => it.kind == :doorknob),
+  }
+
+  if is_playable(place) { Layout { place } } else { none }
+}
+
+pub fn Layout.first() -> Layout {
+  things = [
+    Thing(:wool, 290.0, 450.0),
+    Thing(:minus, 470.0, 340.0),
+    Thing(:nylon, 600.0, 190.0),
+    Thing(:cat, 250.0, 170.0),
+    Thing(:bucket, 780.0, 480.0),
+  ]
+
+  Layout.of(Vector { x: 110.0, y: 470.0 }, Thing(:bed, 896.0, 190.0), things)
+    else panic("the first layout is playable")
+}
+
+fn inside(point: Vector, margin: Vector) -> Vector {
+  Vector {
+    x: point.x.round().clamp(margin.x, room.width - margin.x),
+    y: point.y.round().clamp(margin.y, room.height - margin.y),
+  }
+}
+
+fn fitted(thing: Thing) -> Thing {
+  if thing.kind != :doorknob {
+    return Thing { ..thing, at: inside(thing.at, thing.size / 2.0) }
+  }
+
+  at = inside(thing.at, Vector { x: knob_stem, y: knob_stem })
+  on_walls = [
+    Vector { ..at, y: knob_stem },
+    Vector { ..at, y: room.height - knob_stem },
+    Vector { ..at, x: knob_stem },
+    Vector { ..at, x: room.width - knob_stem },
+  ]
+
+  Thing { ..thing, at: on_walls.min_by(spot => spot.distance_to(at)) else at }
+}
+
+// What a press at `point` picks up, which is whatever is drawn on top there.
+pub fn Layout.piece_at(self, point: Vector) -> Piece? {
+  if point.distance_to(@place.start) <= slipper_radius + 8.0 { return :slipper }
+  solid = @place.things.find_last_where(it => it.is_solid() and it.distance_to(point) <= 8.0)
+  if solid is some(index) { return :thing(index) }
+  if @place.bed.covers(point) or @place.is_on_mat(point) { return :bed }
+  :thing(try @place.things.find_last_where(it => it.covers(point)))
+}
+
+// A piece's middle and its size.
+pub fn Layout.bounds(self, piece: Piece) -> (Vector, Vector) {
+  match piece {
+    :slipper => (@place.start, Vector { x: 54.0, y: 54.0 })
+    :bed => (@place.bed.at, @place.bed.size)
+    :thing(index) => (@place.things[index].at, @place.things[index].size)
+  }
+}
+
+pub fn Layout.moving(self, piece: Piece, to: Vector) -> Layout? {
+  match piece {
+    :slipper => Layout.of(to, @place.bed, @place.things)
+    :bed => Layout.of(@place.start, Thing { ..@place.bed, at: to }, @place.things)
+    :thing(index) => @replacing(index, [Thing { ..@place.things[index], at: to }])
+  }
+}
+
+pub fn Layout.turning(self, index: Size) -> Layout? {
+  @replacing(index, [@place.things[index].turned()])
+}
+
+pub fn Layout.removing(self, index: Size) -> Layout? { @replacing(index, []) }
+
+fn Layout.replacing(self, index: Size, others: [Thing]) -> Layout? {
+  Layout.of(@place.start, @place.bed, @place.things[..index] + others + @place.things[index + 1..])
+}
+
+// A new thing goes last in the list, on the emptiest of a few spots on the floor.
+pub fn Layout.adding(self, kind: Kind) -> Layout? {
+  spots = List.filled_by(24, i => Vector { x: F64(180 + i % 6 * 120), y: F64(120 + i / 6 * 120) })
+  spot = try spots.max_by(it => @clearance_at(it))
+  Layout.of(@place.start, @place.bed, @place.things + [Thing(kind, spot.x, spot.y)])
+}
+
+// The slipper counts as wide enough that even a sofa can't be put down on it.
+fn Layout.clearance_at(self, point: Vector) -> F64 {
+  var least = min(point.distance_to(@place.start) - 130.0, point.distance_to(@place.mat()) - 100.0)
+  for thing in @place.things { least = min(least, max(thing.distance_to(point), 0.0)) }
+  least
+}

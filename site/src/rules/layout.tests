@@ -1,0 +1,39 @@
+fn moved(piece: Piece, x: F64, y: F64) -> Vector? {
+  (try Layout.first().moving(piece, Vector { x, y })).bounds(piece).0
+}
+
+test "a piece stops at the walls, and can't be put on the slipper unless it's a rug" {
+  expect moved(:thing(3), -50.0, 100.4) == Vector { x: 36.0, y: 100.0 }
+  expect moved(:slipper, 480.0, 900.0) == Vector { x: 480.0, y: 580.0 }
+  expect moved(:thing(3), 120.0, 470.0) is none and moved(:bed, 120.0, 470.0) is none
+  expect moved(:slipper, 780.0, 470.0) is none
+  expect moved(:thing(0), 120.0, 470.0) is not none
+}
+
+test "a press picks up what's on top" {
+  layout = Layout.first().moving(:thing(3), Vector { x: 600.0, y: 190.0 }) else panic("refused")
+  points = [(110.0, 470.0), (600.0, 190.0), (510.0, 190.0), (786.0, 190.0), (480.0, 560.0)]
+  expect points.map(((x, y)) => layout.piece_at(Vector { x, y }))
+    == [some(:slipper), some(:thing(3)), some(:thing(2)), some(:bed), none]
+}
+
+test "the last cat stays" {
+  expect Layout.first().removing(3) is none
+  expect Layout.first().adding(:cat)?.removing(3) is not none
+}
+
+test "a doorknob keeps to the nearest wall, and has to be zapped for as long as it's there" {
+  layout = Layout.first().adding(:doorknob) else panic("refused")
+  expect layout.place.needs_doorknob and layout.removing(5)?.place.needs_doorknob == false
+  dragged = layout.moving(:thing(5), Vector { x: 800.0, y: 350.0 })
+  expect dragged?.bounds(:thing(5)).0 == Vector { x: 942.0, y: 350.0 }
+}
+
+test "anything can be added until the room is full" (kinds: List<Kind>) {
+  var layout = Layout.first()
+  for kind in kinds + kinds {
+    bigger = layout.adding(kind)
+    expect (bigger is none) == (layout.place.things.size == 24)
+    layout = bigger else return
+  }
+}

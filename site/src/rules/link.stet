@@ -1,0 +1,56 @@
+// A layout and a shove as text that's safe in an address, such as
+// "90.45_110.470_896.190_wool.290.450_sofa.500.100.t". The shove comes first, then the slipper, the
+// bed and each thing. A "t" marks a thing that has been turned.
+import ./layout { Layout }
+import ./shove { Bearing, Shove, Strength }
+import ./thing { Kind, Thing }
+import ./vector { Vector }
+
+pub data Design { layout: Layout, aim: Shove }
+
+pub fn write(design: Design) -> Text {
+  (aim, place) = (design.aim, design.layout.place)
+  var text = "{aim.bearing}.{aim.strength}_{write_point(place.start)}_{write_point(place.bed.at)}"
+  for thing in place.things {
+    text.add("_{thing.kind.name}.{write_point(thing.at)}")
+    if thing.size.x != thing.kind.width { text.add(".t") }
+  }
+
+  text
+}
+
+fn write_point(point: Vector) -> Text { "{point.x.to_fixed(0)}.{point.y.to_fixed(0)}" }
+
+// The text may come from anywhere, and is none unless it describes a playable room.
+pub fn read(text: Str) -> Design? {
+  parts = text.split('_').list()
+  [aim_text, start_text, bed_text, ..] = parts else return none
+  (bearing, strength) = try read_pair(aim_text)
+  aim = Shove { bearing: try Bearing.of(bearing), strength: try Strength.of(strength) }
+  bed = try read_point(bed_text)
+  var things = List<Thing>()
+  for part in parts[3..] { things.push(try read_thing(part)) }
+  Design {
+    aim,
+    layout: try Layout.of(try read_point(start_text), Thing(:bed, bed.x, bed.y), things),
+  }
+}
+
+fn read_thing(text: Str) -> Thing? {
+  (name, some(rest)) = text.cut('.') else return none
+  kind = try Kind.from_name(name)
+  if kind == :bed { return none }
+  at = try read_point(rest.strip_suffix(".t") else rest)
+  thing = Thing(kind, at.x, at.y)
+  if rest.ends_with(".t") { thing.turned() } else { thing }
+}
+
+fn read_point(text: Str) -> Vector? {
+  (x, y) = try read_pair(text)
+  Vector { x: F64(x), y: F64(y) }
+}
+
+fn read_pair(text: Str) -> (Int, Int)? {
+  (first, some(second)) = text.cut('.') else return none
+  (try first.to_int(), try second.to_int())
+}

@@ -1,0 +1,44 @@
+const sample = "90.45_110.470_896.190_cat.250.170_sofa.500.100.t"
+
+test "a link is read as it's described" {
+  design = read(sample) else panic("unread")
+  place = design.layout.place
+  expect design.aim == Shove { bearing: 90, strength: 45 }
+  expect place.start == Vector { x: 110.0, y: 470.0 } and place.bed == Thing(:bed, 896.0, 190.0)
+  expect place.things == [Thing(:cat, 250.0, 170.0), Thing(:sofa, 500.0, 100.0).sized(200.0, 84.0)]
+}
+
+test "whatever is built reads back the same" (aim: Shove, steps: List<(Kind, i16, i16, Bool)>) {
+  var layout = Layout.first()
+  for (kind, x, y, is_turned) in steps {
+    if kind == :bed { continue }
+    layout = layout.adding(kind) else break
+    newest = layout.place.things.size - 1
+    layout = layout.moving(:thing(newest), Vector { x: F64(x) / 7.0, y: F64(y) / 7.0 }) else layout
+    if is_turned { layout = layout.turning(newest) else layout }
+  }
+
+  expect read(write(Design { layout, aim })) == Design { layout, aim }
+}
+
+test "a link that's damaged, or whose room can't be played, is refused" {
+  text = each(
+    "",
+    "90.45_110.470",
+    sample.replace("90.45", "360.45"),
+    sample.replace("90.45", "90.0"),
+    sample.replace("cat", "dog"),
+    sample.replace("cat", "robot"),
+    sample.replace("sofa", "bed"),
+    sample.replace("250.170", "110.470"),
+    sample.replace(".t", ".x"),
+    sample + "_plus.500.300".repeat(23),
+  )
+
+  expect read(text) is none
+}
+
+test "a place that's far outside the room is brought in" {
+  design = read(sample.replace("250.170", "9000000000000000.-5"))
+  expect design?.layout.place.things[0].at == Vector { x: 924.0, y: 36.0 }
+}
