@@ -1,5 +1,7 @@
 // A game about a slipper, some static and a cat.
 import icons { Icon }
+import widgets/tooltips
+import ./tray { Tray }
 import ./brief { Brief, Goals, Outcome, Stars }
 import ./controls { Controls }
 import ./floor_plan { FloorPlan }
@@ -7,6 +9,7 @@ import ./game
 import ./help { Help }
 import ./keys
 import ./meter { Meter }
+import ./playroom
 import ./rules/house { Level }
 import ./rules/verdict { Star }
 import ./sound
@@ -18,7 +21,7 @@ var shows_help = false
 action go_to(level: Level) {
   restart if running
 
-  game.enter(level)
+  game.enter(:house(level))
   @shows_plan = false
 
   // The room takes the focus once the dialog has gone, so that Space shoves.
@@ -30,14 +33,24 @@ fn go_on() {
   if game.next_level is some(level) { go_to(level) } else { @shows_plan = true }
 }
 
+fn toggle_playroom() {
+  if game.is_building { go_to(game.progress.last_level) } else { playroom.open() }
+}
+
 view Page() {
   <div class="house dark" on.keydown={keys.press(event)}>
     <header>
       <h1><Icon name={icons.zap}/>"Mind the Doorknob"</h1>
+      <button aria-label="Playroom" aria-pressed={game.is_building} on.click={toggle_playroom()}>
+        <Icon name={icons.blocks}/>
+        <span class="wide-only">"Playroom"</span>
+      </button>
       <button aria-label="Rooms" on.click={@shows_plan = true}>
         <Icon name={icons.house}/>
         <span class="wide-only">"Rooms"</span>
-        <span class="tally">"★ {game.progress.total()}/{Level.all.size * Star.all.size}"</span>
+        <span class="tally wide-only">
+          "★ {game.progress.total()}/{Level.all.size * Star.all.size}"
+        </span>
       </button>
       <button
         class="icon"
@@ -58,12 +71,13 @@ view Page() {
       </div>
       <aside>
         <Brief/>
-        <Goals/>
-        <Stars level={game.level}/>
+        if game.is_building { <Tray/> } else { <Goals/> }
+        if game.level is some(level) { <Stars level={level}/> }
         <Outcome on.next={go_on()}/>
         <Controls/>
       </aside>
     </main>
+    <tooltips.Tooltips/>
     if @shows_help { <Help on.close={@shows_help = false}/> }
     if @shows_plan {
       <FloorPlan on.choose={go_to(value)} on.close={@shows_plan = false}/>

@@ -6,10 +6,19 @@ import ./rules/house { Level, lesson_of }
 import ./rules/verdict { Star, Verdict }
 
 pub view Brief() {
+  (eyebrow, title, lesson) = match game.venue {
+    :house(level) => ("Room {Int(level) + 1} of {Level.all.size}", level.title, lesson_of(level))
+    :playroom(_) => (
+      "Build your own",
+      "The Playroom",
+      "Drag things about, and watch the whole trail bend. To aim, pull back from bare floor.",
+    )
+  }
+
   <hgroup class="brief">
-    <p class="eyebrow">"Room {Int(game.level) + 1} of {Level.all.size}"</p>
-    <h2>{game.level.title}</h2>
-    <p>{lesson_of(game.level)}</p>
+    <p class="eyebrow">{eyebrow}</p>
+    <h2>{title}</h2>
+    <p>{lesson}</p>
   </hgroup>
 }
 
@@ -57,10 +66,18 @@ table words_for(outcome: Verdict) -> (Str, Str) {
   :doorknob_missed => ("Mind the doorknob!", "It needs a spark on the way to the mat.")
 }
 
+table forecast_of(outcome: Verdict) -> Str {
+  :delivered       => "This shove would deliver the slipper."
+  :cat_zapped      => "This shove would zap the cat."
+  :cat_bumped      => "This shove would bump the cat."
+  :off_the_mat     => "This shove would miss the mat."
+  :doorknob_missed => "This shove would miss the doorknob."
+}
+
 fn prompt() -> Str {
-  hint = game.level.hint
-  if game.hints_taken > 1 and game.aim == hint { return "This one works. Press Shove." }
-  if game.hints_taken > 0 and game.aim.bearing == hint.bearing {
+  if game.is_building { return forecast_of(game.forecast) }
+  if game.hints_taken > 1 and game.aim == game.hint { return "This one works. Press Shove." }
+  if game.hints_taken > 0 and game.aim.bearing == game.hint?.bearing {
     return "This direction works. Find the strength, or take another hint."
   }
 
@@ -70,7 +87,7 @@ fn prompt() -> Str {
 pub view Outcome(on.next) {
   <div class="outcome" data-verdict={game.outcome?.name}>
     <p role="status">
-      if game.outcome == :delivered and game.next_level is none and game.progress.is_complete() {
+      if game.outcome == :delivered and game.level == :bedroom and game.progress.is_complete() {
         <strong>"Good night!"</strong>
         " Every bed has its slipper."
       } else if game.outcome is some(outcome) {
@@ -83,7 +100,7 @@ pub view Outcome(on.next) {
         "Sliding…"
       }
     </p>
-    if game.outcome == :delivered {
+    if game.outcome == :delivered and not game.is_building {
       <button class="next" on.click={on.next()}>
         if game.next_level is none { "All rooms" } else { "Next room" }
       </button>

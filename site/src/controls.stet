@@ -24,7 +24,9 @@ pub view Controls() {
       on.nudge={game.nudge(0, value)}
     />
     <div class="buttons">
-      <button on.click={game.take_hint()}><Icon name={icons.lightbulb}/>"Hint"</button>
+      if game.hint is not none {
+        <button on.click={game.take_hint()}><Icon name={icons.lightbulb}/>"Hint"</button>
+      }
       <button class="primary" aria-disabled={game.phase == :sliding} on.click={game.shove()}>
         "Shove"
       </button>

@@ -5,18 +5,20 @@ import ./sound
 import ./rules/house { Level }
 import ./rules/motion { ticks_per_second }
 import ./rules/progress { Progress }
+import ./rules/room { Room }
 import ./rules/shove { Shove }
 import ./rules/slide { Mark, Trail, trail_of }
 import ./rules/verdict { stars_for, verdict_on }
 
 pub const first_aim = Shove { bearing: 90, strength: 30 }
 
+pub type Venue = house(Level) | playroom(Room)
 pub type Phase = aiming | sliding | finished
 
 live saved = storage.slot("progress", Progress {})
 pub live progress = @saved.value
 
-pub var level = @saved.value.last_level
+pub var venue = Venue.house(@saved.value.last_level)
 pub var phase = Phase.aiming
 pub var aim = first_aim
 pub var hints_taken = 0
@@ -25,9 +27,18 @@ pub var hints_taken = 0
 pub var marks = List<Mark>()
 pub var playhead = 0
 
-pub live next_level = Level.all.get(Int(@level) + 1)
-pub live place = @level.room()
+pub live level = if @venue is :house(it) { it } else { none }
+pub live next_level = if @level is some(it) { Level.all.get(Int(it) + 1) } else { none }
+pub live is_building = @venue is :playroom(_)
+pub live hint = @level?.hint
+
+pub live place = match @venue {
+  :house(it) => it.room()
+  :playroom(it) => it
+}
+
 pub live planned = trail_of(@place, @aim)
+pub live forecast = verdict_on(@place, @planned)
 pub live now = if @phase == :aiming { @planned[0] } else { @marks[@playhead] }
 
 // As much of the slide as the player has watched, which winding back doesn't undo.
@@ -37,14 +48,14 @@ pub live seen: List<Mark> = match @phase {
   :finished => @marks
 }
 
-pub live outcome = if @phase == :finished { verdict_on(@place, @planned) } else { none }
+pub live outcome = if @phase == :finished { @forecast } else { none }
 
-pub fn enter(chosen: Level) {
-  take_aim(first_aim)
+pub fn enter(chosen: Venue, shove: Shove = first_aim) {
+  take_aim(shove)
   @marks = []
   @hints_taken = 0
-  @level = chosen
-  @saved.change(it => it.last_level = chosen)
+  @venue = chosen
+  if chosen is :house(entered) { @saved.change(it => it.last_level = entered) }
 }
 
 // Aiming during a slide skips to its end, so that nobody has to sit through a miss.
@@ -58,10 +69,9 @@ pub fn nudge(turn: i32, harder: i32) { take_aim(@aim.nudged(turn, harder)) }
 
 // The first hint in a room gives away the direction, and the second the strength too.
 pub fn take_hint() {
+  answer = @hint else return
   @hints_taken += 1
-  take_aim(
-    if @hints_taken == 1 { Shove { ..@aim, bearing: @level.hint.bearing } } else { @level.hint }
-  )
+  take_aim(if @hints_taken == 1 { Shove { ..@aim, bearing: answer.bearing } } else { answer })
 }
 
 pub fn shove() {
@@ -102,7 +112,8 @@ fn finish() {
 fn arrive() {
   @playhead = @marks.size - 1
   @phase = :finished
-  (played, stars) = (@level, stars_for(@place, @planned))
+  played = @level else return
+  stars = stars_for(@place, @planned)
   if not stars.is_empty() { @saved.change(it => it.record(played, stars)) }
 }
 

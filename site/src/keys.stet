@@ -2,11 +2,13 @@
 import browser
 import widgets/shortcuts { Command }
 import ./game
+import ./playroom
 import ./pulling
+import ./rules/vector { Vector }
 
-pub type Act = shove | nudge(turn: i32, harder: i32) | cancel
+pub type Act = shove | nudge(turn: i32, harder: i32) | cancel | shift(Vector) | remove
 
-pub const commands: List<Command<Act>> = [
+const for_playing: List<Command<Act>> = [
   Command { id: :shove, label: "Shove", keys: "space" },
   Command { id: :nudge(-1, 0), label: "Turn left", keys: "left" },
   Command { id: :nudge(1, 0), label: "Turn right", keys: "right" },
@@ -15,15 +17,28 @@ pub const commands: List<Command<Act>> = [
   Command { id: :cancel, label: "Drop a pull", keys: "escape" },
 ]
 
+const for_building: List<Command<Act>> = [
+  Command { id: :shift(Vector { x: -10.0 }), label: "Move the piece left", keys: "shift+left" },
+  Command { id: :shift(Vector { x: 10.0 }), label: "Move the piece right", keys: "shift+right" },
+  Command { id: :shift(Vector { y: -10.0 }), label: "Move the piece up", keys: "shift+up" },
+  Command { id: :shift(Vector { y: 10.0 }), label: "Move the piece down", keys: "shift+down" },
+  Command { id: :remove, label: "Remove the piece", keys: "delete" },
+  Command { id: :remove, label: "Remove it, on a Mac", keys: "backspace" },
+]
+
+pub live commands = if game.is_building { for_playing + for_building } else { for_playing }
+
 var listener = shortcuts.Listener()
 
 pub fn press(event: KeyEvent) {
   if belongs_to_a_control(event) { return }
-  act = @listener.press(event, commands) else return
+  act = @listener.press(event, @commands) else return
   match act {
     :shove => if not event.repeat { game.shove() }
     :nudge(turn, harder) => game.nudge(turn, harder)
     :cancel => pulling.cancel()
+    :shift(step) => playroom.shift(step)
+    :remove => playroom.remove()
   }
 }
 

@@ -6,6 +6,7 @@ import ./paint/backdrop
 import ./paint/brush { Brush, camera_for }
 import ./paint/camera { Camera }
 import ./paint/scene { Scene }
+import ./playroom
 import ./pulling
 import ./rules/room { Room }
 import ./rules/trail
@@ -44,10 +45,24 @@ fn paint_scene(canvas: HTMLCanvasElement) {
 
 fn paint_frame(blank: Brush, seconds: F64, seconds_since_delivery: F64?) {
   (place, planned, marks) = (game.place, game.planned, game.marks)
-  start = Scene { place, aim: game.aim, seconds, so_far: planned[..1], pull: pulling.band }
+  start = Scene {
+    place,
+    aim: game.aim,
+    seconds,
+    so_far: planned[..1],
+    pull: pulling.band,
+    selection: playroom.outline,
+  }
+
   so_far = marks[..min(game.playhead + 1, marks.size)]
   scene.draw(blank, match game.phase {
-    :aiming => Scene { ..start, ghost: marks, preview: trail.opening(planned, preview_length) }
+    :aiming if game.is_building => Scene { ..start, is_aiming: true, trail: planned }
+    :aiming => Scene {
+      ..start,
+      is_aiming: true,
+      ghost: marks,
+      preview: trail.opening(planned, preview_length),
+    }
     :sliding => Scene { ..start, so_far, trail: so_far, is_moving: true }
     :finished => Scene {
       ..start,
@@ -72,10 +87,22 @@ pub view Stage() {
       aria-label="The room, from above"
       tabindex="0"
       on.mount={await paint_scene(element)}
-      on.pointerdown={if event.button == 0 { pulling.begin(event.id, point_of(event)) }}
-      on.pointermove={pulling.move(event.id, point_of(event))}
-      on.pointerup={pulling.release(event.id)}
-      on.pointercancel={pulling.cancel()}
+      on.pointerdown={
+        if event.button != 0 or playroom.grab(event.id, point_of(event)) { return }
+        pulling.begin(event.id, point_of(event))
+      }
+      on.pointermove={
+        playroom.drag(event.id, point_of(event))
+        pulling.move(event.id, point_of(event))
+      }
+      on.pointerup={
+        playroom.drop(event.id)
+        pulling.release(event.id)
+      }
+      on.pointercancel={
+        playroom.drop(event.id)
+        pulling.cancel()
+      }
     ></canvas>
   </div>
 }

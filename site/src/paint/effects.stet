@@ -1,4 +1,5 @@
-// Sparks, and the confetti for a delivery.
+// Sparks, the confetti for a delivery, and the outline of a selection.
+import browser
 import math { tau }
 import ../rules/motion { ticks_per_second }
 import ../rules/room { Room }
@@ -73,5 +74,13 @@ pub fn confetti(brush: Brush, at: Vector, age: F64) {
         brush.box(0.0, 0.0, 11.0, 6.0, colors[piece % colors.size], corner: 1.5)
       })
     }
+  })
+}
+
+pub fn outline(brush: Brush, at: Vector, size: Vector) {
+  (width, height) = (size.x + 14.0, size.y + 14.0)
+  brush.placed(at, 0.0, () => {
+    brush.pen.set_line_dash([7.0, 7.0])
+    brush.curve("M{-width / 2.0} {-height / 2.0}h{width}v{height}h{-width}Z", gold, 2.5)
   })
 }

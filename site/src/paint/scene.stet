@@ -23,6 +23,7 @@ pub data Scene {
   seconds: F64,
   // The slide up to where the slipper is, which is a single mark before it's shoved.
   so_far: [Mark],
+  is_aiming: Bool = false,
   is_moving: Bool = false,
   // The trail to show, which goes on past the slipper when a slide is wound back.
   trail: [Mark] = [],
@@ -31,6 +32,8 @@ pub data Scene {
   preview: [Mark] = [],
   // The two ends of the band that's being pulled.
   pull: (Vector, Vector)? = none,
+  // The middle and the size of what's selected in the playroom.
+  selection: (Vector, Vector)? = none,
   seconds_since_delivery: F64? = none,
 }
 
@@ -40,11 +43,9 @@ pub fn draw(brush: Brush, scene: Scene) {
   brush.faded(0.45, () => draw_trail(brush, place, scene.ghost))
   slipper.reach(brush, now)
   draw_figures(brush, scene, now)
+  track.preview(brush, scene.preview)
+  if scene.is_aiming { slipper.arrow(brush, now.at, scene.aim) }
   draw_trail(brush, place, scene.trail)
-  if not scene.preview.is_empty() {
-    track.preview(brush, scene.preview)
-    slipper.arrow(brush, now.at, scene.aim)
-  }
 
   heading = trail.heading(scene.so_far) else scene.aim.direction()
   if now.has_sock {
@@ -52,6 +53,7 @@ pub fn draw(brush: Brush, scene: Scene) {
   }
 
   slipper.draw(brush, now, heading)
+  if scene.selection is some((at, size)) { effects.outline(brush, at, size) }
   if scene.pull is some((from, to)) { slipper.band(brush, from, to) }
   if scene.is_moving { effects.flashes(brush, place, scene.so_far) }
   if scene.seconds_since_delivery is some(since) and since < confetti_seconds {

@@ -48,12 +48,12 @@ pub fn reach(brush: Brush, mark: Mark) {
   })
 }
 
-pub fn arrow(brush: Brush, from: Vector, aim: Shove, color: Str = cream) {
+pub fn arrow(brush: Brush, from: Vector, aim: Shove) {
   tip = 52.0 + F64(aim.strength) * 1.1
   path = "M36 0H{tip}M{tip - 11.0} -10L{tip} 0L{tip - 11.0} 10"
   brush.placed(from, aim.direction().angle(), () => {
     brush.curve(path, ink, 9.0)
-    brush.curve(path, color, 5.0)
+    brush.curve(path, cream, 5.0)
   })
 }
 

@@ -1,0 +1,103 @@
+import test_tabs { BrowserTab, css, wait }
+import ./helpers {
+  choose_room, color_in_room, drag_in_room, headline, open_game, play, point_in_room, set_aim,
+  shown_aim,
+}
+
+with test_tabs
+
+// The slipper is at (110, 100), and a strength of 51 takes it straight to the mat's middle.
+pub const corridor = "90.51_110.100_896.100_wool.300.100_cat.500.400"
+
+pub fn open_playroom() -> BrowserTab {
+  tab = open_game()
+  tab.store(:local, "playroom", "\"{corridor}\"")
+  tab.click("Playroom")
+  tab
+}
+
+fn forecast(tab: BrowserTab) -> Text { tab.texts(css(".outcome p")).join("") }
+fn selection(tab: BrowserTab) -> Text { tab.texts(css("#selected, #count")).join(" ") }
+
+test "the whole trail and its forecast follow a thing as it's dragged" {
+  tab = open_playroom()
+  expect forecast(tab) == "This shove would deliver the slipper."
+  expect color_in_room(tab, 680.0, 100.0).b == 107
+
+  // It's held by its edge, so its middle comes to (500, 200), which +6 can reach.
+  drag_in_room(tab, (500.0, 430.0), (500.0, 230.0))
+  expect forecast(tab) == "This shove would zap the cat."
+  expect color_in_room(tab, 680.0, 100.0).b == 203
+  tab.pointer_up()
+  point_in_room(tab, 500.0, 500.0)
+  wait(5s)
+  expect forecast(tab) == "This shove would zap the cat." and shown_aim(tab) == ["90°", "51"]
+}
+
+test "a thing can be added, moved by the keys and removed, but the only cat stays" {
+  tab = open_playroom()
+  tab.click("Add a doorknob")
+  expect selection(tab) == "3/24 The doorknob" and tab.is_disabled("Turn")
+  tab.press("delete")
+  expect selection(tab) == "2/24 Nothing selected"
+
+  drag_in_room(tab, (500.0, 400.0), (500.0, 224.0))
+  tab.pointer_up()
+  tab.press("delete")
+  expect selection(tab) == "2/24 The only cat" and tab.is_disabled("Remove")
+  expect forecast(tab) == "This shove would deliver the slipper."
+  tab.press("shift+up")
+  expect forecast(tab) == "This shove would zap the cat."
+}
+
+test "removing a thing in the middle of its drag moves nothing else" {
+  tab = open_playroom()
+  drag_in_room(tab, (300.0, 100.0), (310.0, 100.0))
+  tab.press("delete")
+  point_in_room(tab, 500.0, 100.0)
+  tab.pointer_up()
+  expect selection(tab) == "1/24 Nothing selected"
+  expect forecast(tab) == "This shove would deliver the slipper."
+}
+
+test "a turned rug lies the other way" {
+  tab = open_playroom()
+  drag_in_room(tab, (300.0, 100.0), (300.0, 300.0))
+  tab.pointer_up()
+  expect color_in_room(tab, 330.0, 395.0, layer: "#backdrop").r < 130
+  tab.click("Turn")
+  expect color_in_room(tab, 330.0, 395.0, layer: "#backdrop").r > 130
+}
+
+test "the playroom and its aim are kept, and a delivery there wins no stars" {
+  tab = open_playroom()
+  tab.click("Add a tin robot")
+  tab.press("delete")
+  tab.click("Add a pot plant")
+  play(tab, Shove { bearing: 90, strength: 45 })
+  expect headline(tab) == "Delivered!" and tab.texts(css(".tally")) == ["★ 0/36"]
+  choose_room(tab, "Den")
+  tab.reload()
+  tab.click("Playroom")
+  expect selection(tab) == "3/24 Nothing selected" and shown_aim(tab) == ["90°", "45"]
+}
+
+test "the first playroom works as it is, and the same button leads back to the house" {
+  tab = open_game()
+  choose_room(tab, "Den")
+  tab.click("Playroom")
+  expect forecast(tab) == "This shove would deliver the slipper."
+  tab.click("Playroom")
+  expect helpers.room_title(tab) == "The Den"
+}
+
+test "two tabs build one playroom, and neither undoes the other's work" {
+  (first, second) = (open_playroom(), open_game())
+  second.click("Playroom")
+  first.click("Add a bucket")
+  second.click("Add a sofa")
+  first.click("Strength up")
+  for tab in [first, second] {
+    expect selection(tab).starts_with("4/24") and shown_aim(tab) == ["90°", "52"]
+  }
+}

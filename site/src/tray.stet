@@ -1,0 +1,56 @@
+// The playroom's tray of things to add, and its buttons for the piece that's selected.
+import browser
+import icons { Icon }
+import ./paint/token
+import ./playroom
+import ./rules/layout { most_things }
+import ./rules/thing { Kind }
+
+live is_full = playroom.plan.place.things.size == most_things
+
+live note = match playroom.selected {
+  some(:slipper) => "The slipper"
+  some(:bed) => "The bed"
+  some(:thing(_)) if playroom.removed is none => "The only cat"
+  some(:thing(index)) => "The {playroom.plan.place.things[index].kind.label}"
+  none => "Nothing selected"
+}
+
+pub view Tray() {
+  <section class="tray" aria-label="Things">
+    <div class="kinds">
+      for kind in Kind.all if kind != :bed {
+        <button
+          aria-label="Add a {kind.label}"
+          data-tip="Add a {kind.label}"
+          disabled={@is_full}
+          on.click={playroom.add(kind)}
+        >
+          <canvas width="96" height="96" on.mount={token.draw(element, kind)}></canvas>
+        </button>
+      }
+      <small id="count">"{playroom.plan.place.things.size}/{most_things}"</small>
+    </div>
+    <div class="selection">
+      <span id="selected">{@note}</span>
+      <button
+        class="icon"
+        aria-label="Turn"
+        data-tip="Turn"
+        disabled={playroom.turned is none or playroom.turned == playroom.plan}
+        on.click={playroom.turn()}
+      >
+        <Icon name={icons.rotate_cw}/>
+      </button>
+      <button
+        class="icon"
+        aria-label="Remove"
+        data-tip="Remove"
+        disabled={playroom.removed is none}
+        on.click={playroom.remove()}
+      >
+        <Icon name={icons.trash}/>
+      </button>
+    </div>
+  </section>
+}
