@@ -1,5 +1,7 @@
 // A game about a slipper, some static and a cat.
 import icons { Icon }
+import site
+import widgets/toasts
 import widgets/tooltips
 import ./tray { Tray }
 import ./brief { Brief, Goals, Outcome, Stars }
@@ -14,6 +16,8 @@ import ./rules/house { Level }
 import ./rules/verdict { Star }
 import ./sound
 import ./stage { Stage }
+
+const config = site.Config { base: "./" }
 
 var shows_plan = false
 var shows_help = false
@@ -78,6 +82,7 @@ view Page() {
       </aside>
     </main>
     <tooltips.Tooltips/>
+    <toasts.ToastList/>
     if @shows_help { <Help on.close={@shows_help = false}/> }
     if @shows_plan {
       <FloorPlan on.choose={go_to(value)} on.close={@shows_plan = false}/>

@@ -8,6 +8,11 @@ import ./rules/verdict { Star, Verdict }
 pub view Brief() {
   (eyebrow, title, lesson) = match game.venue {
     :house(level) => ("Room {Int(level) + 1} of {Level.all.size}", level.title, lesson_of(level))
+    :visit(..) => (
+      "From a link",
+      "A Friend's Room",
+      "Wool gives plus, nylon gives minus, and like repels like. Sparks jump to metal, or to cats.",
+    )
     :playroom(_) => (
       "Build your own",
       "The Playroom",

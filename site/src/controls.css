@@ -31,7 +31,7 @@
   margin-top: 0.35rem;
 }
 
-.buttons button { min-height: 2.75rem }
+.buttons > :global(button) { min-height: 2.75rem }
 
 .buttons .primary {
   flex: 1;

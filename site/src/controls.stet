@@ -1,5 +1,6 @@
 // Aiming and shoving without the pointer on the room, for fine changes.
 import icons { Icon }
+import ./sharing { ShareButton }
 import ./game
 import ./rules/shove { Shove }
 
@@ -24,6 +25,7 @@ pub view Controls() {
       on.nudge={game.nudge(0, value)}
     />
     <div class="buttons">
+      if game.is_building { <ShareButton/> }
       if game.hint is not none {
         <button on.click={game.take_hint()}><Icon name={icons.lightbulb}/>"Hint"</button>
       }

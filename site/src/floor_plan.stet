@@ -1,7 +1,7 @@
 // The whole house, for choosing a room. None of them is locked.
 import browser
 import icons { Icon }
-import widgets/dialog
+import ./titled_dialog { TitledDialog }
 import ./game
 import ./paint/backdrop
 import ./paint/brush { Brush }
@@ -13,19 +13,13 @@ import ./rules/slide { Mark }
 import ./rules/verdict { Star }
 
 pub view FloorPlan(on.choose: Level, on.close) {
-  <dialog.Dialog class="plan" aria-label="The house" on.close={on.close()}>
-    <header>
-      <h2>"The house"</h2>
-      <button class="ghost icon" aria-label="Close" on.click={on.close()}>
-        <Icon name={icons.x}/>
-      </button>
-    </header>
+  <TitledDialog class="plan" title="The house" on.close={on.close()}>
     <ol>
       for level in Level.all {
         <li><RoomButton level={level} on.choose={on.choose(level)}/></li>
       }
     </ol>
-  </dialog.Dialog>
+  </TitledDialog>
 }
 
 view RoomButton(level: Level, on.choose) {

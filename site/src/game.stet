@@ -12,7 +12,7 @@ import ./rules/verdict { stars_for, verdict_on }
 
 pub const first_aim = Shove { bearing: 90, strength: 30 }
 
-pub type Venue = house(Level) | playroom(Room)
+pub type Venue = house(Level) | playroom(Room) | visit(place: Room, hint: Shove?)
 pub type Phase = aiming | sliding | finished
 
 live saved = storage.slot("progress", Progress {})
@@ -30,11 +30,11 @@ pub var playhead = 0
 pub live level = if @venue is :house(it) { it } else { none }
 pub live next_level = if @level is some(it) { Level.all.get(Int(it) + 1) } else { none }
 pub live is_building = @venue is :playroom(_)
-pub live hint = @level?.hint
+pub live hint = if @venue is :visit(_, given) { given } else { @level?.hint }
 
 pub live place = match @venue {
   :house(it) => it.room()
-  :playroom(it) => it
+  :playroom(it) | :visit(it, _) => it
 }
 
 pub live planned = trail_of(@place, @aim)

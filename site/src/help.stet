@@ -1,17 +1,10 @@
 // The rules, in the player's words.
-import icons { Icon }
-import widgets/dialog
 import widgets/shortcuts
+import ./titled_dialog { TitledDialog }
 import ./keys
 
 pub view Help(on.close) {
-  <dialog.Dialog class="help" aria-label="How to play" on.close={on.close()}>
-    <header>
-      <h2>"How to play"</h2>
-      <button class="ghost icon" aria-label="Close" on.click={on.close()}>
-        <Icon name={icons.x}/>
-      </button>
-    </header>
+  <TitledDialog class="help" title="How to play" on.close={on.close()}>
     <p>
       "You get one shove. Make the slipper stop on the bedside mat, and leave the cat in peace."
     </p>
@@ -37,5 +30,5 @@ pub view Help(on.close) {
       </li>
     </ul>
     <shortcuts.Sheet class="wide-only" commands={keys.commands}/>
-  </dialog.Dialog>
+  </TitledDialog>
 }

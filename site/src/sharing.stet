@@ -1,0 +1,72 @@
+// Sending a room to a friend as a link, and playing one that a friend has sent.
+import browser
+import icons { Icon }
+import router
+import widgets/toasts
+import ./game
+import ./playroom
+import ./rules/link { Design }
+import ./rules/slide { trail_of }
+import ./rules/verdict { verdict_on }
+import ./titled_dialog { TitledDialog }
+
+task follow_link {
+  text = router.query("room") else return
+  if link.read(text) is some(design) {
+    // The builder's shove becomes the hint, unless the link has been edited so that it misses.
+    place = design.layout.place
+    works = verdict_on(place, trail_of(place, design.aim)) == :delivered
+    game.enter(:visit(place, if works { design.aim } else { none }))
+    await until game.venue is not :visit(..)
+  } else {
+    toasts.show("That link is damaged, so here's the house instead.", kind: :error)
+  }
+
+  // From here on, a reload shouldn't lead back to the link.
+  router.replace("/")
+}
+
+pub view ShareButton() {
+  var address: Text? = none
+
+  fn share() {
+    if game.forecast != :delivered {
+      toasts.show("First find a shove that delivers the slipper, so that your friend can too.")
+      return
+    }
+
+    text = link.write(Design { layout: playroom.plan, aim: game.aim })
+    @address = "{window.origin}{window.location.pathname}?room={text}"
+  }
+
+  <button on.click={share()}><Icon name={icons.link}/>"Share"</button>
+  if @address is some(address) {
+    <LinkDialog address={address} on.close={@address = none}/>
+  }
+}
+
+view LinkDialog(address: Text, on.close) {
+  var notice = ""
+
+  action copy_link() {
+    skip if running
+
+    is_copied = await Clipboard.write(address)
+    @notice = if is_copied {
+      "Copied."
+    } else {
+      "This browser wouldn't copy it, so select it above."
+    }
+  }
+
+  <TitledDialog title="Share this room" on.close={on.close()}>
+    <div class="stack">
+      <p>"Your friend plays it as a puzzle, with your shove as the hint."</p>
+      <label>"Link" <input readonly value={address}/></label>
+      <div class="row">
+        <button class="primary" autofocus on.click={copy_link()}>"Copy"</button>
+        <span role="status">{@notice}</span>
+      </div>
+    </div>
+  </TitledDialog>
+}

@@ -1,0 +1,50 @@
+import test_tabs { css, wait }
+import ./helpers { choose_room, color_in_room, headline, open_game, room_title, shown_aim }
+import ./playroom { corridor, open_playroom }
+
+with test_tabs
+
+test "a room that works is copied as a link" {
+  tab = open_playroom()
+  tab.click("Share")
+  tab.click("Copy")
+  expect tab.is_visible("Copied.") and tab.copied() == tab.value("Link")
+  expect tab.value("Link").ends_with("/?room={corridor}")
+}
+
+test "a room can't be shared until a shove delivers the slipper" {
+  tab = open_playroom()
+  tab.type("Strength", "10")
+  tab.click("Share")
+  expect tab.count(css("dialog")) == 0 and tab.has_text(css(".toast"), "First find a shove")
+}
+
+test "a friend gets the room without its answer, and the builder's shove as the hint" {
+  tab = open_game(address: "/?room={corridor}")
+  expect room_title(tab) == "A Friend's Room" and shown_aim(tab) == ["90°", "30"]
+  expect color_in_room(tab, 550.0, 100.0).a == 0
+  tab.click("Hint")
+  tab.click("Hint")
+  tab.click("Shove")
+  wait(4s)
+  expect headline(tab) == "Delivered!" and tab.texts(css(".tally")) == ["★ 0/36"]
+}
+
+test "a link whose shove misses has no hint" {
+  tab = open_game(address: "/?room={corridor.replace("90.51", "90.5")}")
+  expect room_title(tab) == "A Friend's Room" and not tab.is_visible("Hint")
+}
+
+test "a reload stays in a friend's room, until the player has left it" {
+  tab = open_game(address: "/?room={corridor}")
+  tab.reload()
+  expect room_title(tab) == "A Friend's Room"
+  choose_room(tab, "Hall")
+  tab.reload()
+  expect room_title(tab) == "The Hall"
+}
+
+test "a damaged link says so, and opens the house" {
+  tab = open_game(address: "/?room=90.51_110")
+  expect tab.has_text(css(".toast"), "That link is damaged") and room_title(tab) == "The Landing"
+}
