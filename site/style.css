@@ -112,6 +112,18 @@ h2, dialog h2 {
   font-variant-numeric: tabular-nums;
 }
 
+/* On a laptop with little height, a wider and tighter panel keeps Shove in view. */
+@media (min-width: 64rem) and (max-height: 46rem) {
+  .house { --side: 24rem }
+
+  aside {
+    gap: 0.45rem;
+    padding-block: 0.75rem;
+  }
+
+  .house .outcome { min-height: 4.25rem }
+}
+
 /* On a tablet that's held upright, or a phone, everything goes in one column. */
 @media (max-width: 52rem) and (orientation: portrait) {
   .house {
@@ -145,6 +157,11 @@ h2, dialog h2 {
   }
 
   h1 { font-size: 1.2rem }
-  .board { position: sticky; top: 0.4rem; align-self: start }
   .outcome { order: -1 }
+
+  .board {
+    position: sticky;
+    top: 0.4rem;
+    align-self: start;
+  }
 }

@@ -91,3 +91,10 @@ test "muting outlasts a reload" {
   tab.reload()
   expect tab.attribute("Mute", "aria-pressed") == "true"
 }
+
+test "clicking about at random breaks nothing" {
+  set_time_limit(120s)
+  tab = open_game()
+  if each(false, true) { tab.click("Playroom") }
+  tab.run_random_steps(60)
+}

@@ -5,7 +5,7 @@
 
 ol {
   display: grid;
-  grid-template-columns: repeat(auto-fill, minmax(clamp(8.5rem, 30%, 13rem), 1fr));
+  grid-template-columns: repeat(auto-fill, minmax(clamp(7.5rem, 30%, 13rem), 1fr));
   gap: 0.9rem;
   margin: 0;
   padding: 0;

@@ -14,6 +14,11 @@ import ./rules/trail
 // How much of a slide the player is shown while aiming.
 const preview_length = 300.0
 
+live is_new_here = game.level == :landing
+  and game.progress.total() == 0
+  and game.marks.is_empty()
+  and pulling.band is none
+
 fn paint_backdrop(canvas: HTMLCanvasElement) {
   var painted: (Room, Camera)? = none
   loop {
@@ -60,6 +65,7 @@ fn paint_frame(blank: Brush, seconds: F64, seconds_since_delivery: F64?) {
     :aiming => Scene {
       ..start,
       is_aiming: true,
+      is_coaching: @is_new_here,
       ghost: marks,
       preview: trail.opening(planned, preview_length),
     }

@@ -75,3 +75,12 @@ test "the ring round the slipper is as wide as a spark can reach" {
   expect shown_charge(tab) == "+4"
   expect color_in_room(tab, 457.0, 456.0).a > 0 and color_in_room(tab, 457.0, 464.0).a == 0
 }
+
+test "a newcomer is shown where to stop, until their first shove" {
+  tab = open_game()
+  under_the_mat = List.filled_by(6, i => 770.0 + F64(i) * 5.0)
+  expect under_the_mat.any(x => color_in_room(tab, x, 296.0).a == 255)
+  play(tab, past_the_cat)
+  tab.click("Strength down")
+  expect under_the_mat.all(x => color_in_room(tab, x, 296.0).a == 0)
+}

@@ -9,6 +9,7 @@ import ../rules/vector { Vector }
 import ../rules/verdict { bumps_cat, zaps }
 import ./brush { Brush }
 import ./cat { Mood }
+import ./coach
 import ./effects
 import ./figures
 import ./slipper
@@ -24,6 +25,7 @@ pub data Scene {
   // The slide up to where the slipper is, which is a single mark before it's shoved.
   so_far: [Mark],
   is_aiming: Bool = false,
+  is_coaching: Bool = false,
   is_moving: Bool = false,
   // The trail to show, which goes on past the slipper when a slide is wound back.
   trail: [Mark] = [],
@@ -53,6 +55,7 @@ pub fn draw(brush: Brush, scene: Scene) {
   }
 
   slipper.draw(brush, now, heading)
+  if scene.is_coaching { coach.draw(brush, place, scene.seconds) }
   if scene.selection is some((at, size)) { effects.outline(brush, at, size) }
   if scene.pull is some((from, to)) { slipper.band(brush, from, to) }
   if scene.is_moving { effects.flashes(brush, place, scene.so_far) }

@@ -21,7 +21,7 @@ pub table Level | title: Str        | hint: Shove {
 }
 
 pub table lesson_of(level: Level) -> Str {
-  :landing  => "Wool gives the slipper a plus for every little way that it slides. Watch the trail count up."
+  :landing  => "Wool rubs plus onto the slipper, one unit at a time. Watch the trail count up."
   :nursery  => "Opposites attract. Gather plus from the wool, and let the minus balloon swing you round."
   :den      => "Like repels like. A plus balloon will push a plus slipper back over the sofa."
   :sewing   => "Nylon gives minus, so now it's the plus balloon that pulls."
