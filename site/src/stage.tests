@@ -84,3 +84,11 @@ test "a newcomer is shown where to stop, until their first shove" {
   tab.click("Strength down")
   expect under_the_mat.all(x => color_in_room(tab, x, 296.0).a == 0)
 }
+
+test "on nylon the trail turns blue, and the meter counts down" {
+  // The nylon is from x = 190 to 410, which gives six units.
+  tab = open_game(address: "/?room=90.30_110.100_896.100_nylon.300.100_cat.500.400")
+  play(tab, Shove { bearing: 90, strength: 40 })
+  expect color_in_room(tab, 500.0, 100.0) == TestColor { r: 108, g: 197, b: 255, a: 255 }
+  expect shown_charge(tab) == "−6" and tab.count(css(".minus .lit")) == 6
+}

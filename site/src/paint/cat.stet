@@ -82,7 +82,11 @@ pub fn snore(brush: Brush, from: Vector, seconds: F64) {
   for letter in 0..2 {
     age = (seconds * 0.3 + F64(letter) * 0.5 + 0.2).floor_mod(1.0)
     brush.faded(min(age * 5.0, (1.0 - age) * 2.0), () => {
-      brush.write("z", from + Vector { x: 14.0, y: -26.0 } * age, 11.0 + age * 9.0, cream)
+      // This is a stroke and not a letter, since text at a new size in each frame is slow.
+      brush.upright(from + Vector { x: 14.0, y: -26.0 } * age, () => {
+        size = 5.0 + age * 5.0
+        brush.curve("M0 0h{size}l{-size} {size}h{size}", cream, 2.0)
+      })
     })
   }
 }
