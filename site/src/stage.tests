@@ -1,4 +1,7 @@
-import test_tabs { TestColor, css, wait }
+import test_tabs { BrowserTab, TestColor, css, wait }
+import ./rules/house { Level }
+import ./rules/slide
+import ./rules/vector { Vector }
 import ./helpers { color_in_room, open_game, play, set_aim, shown_charge }
 import ./rules/shove { Shove }
 
@@ -91,4 +94,32 @@ test "on nylon the trail turns blue, and the meter counts down" {
   play(tab, Shove { bearing: 90, strength: 40 })
   expect color_in_room(tab, 500.0, 100.0) == TestColor { r: 108, g: 197, b: 255, a: 255 }
   expect shown_charge(tab) == "−6" and tab.count(css(".minus .lit")) == 6
+}
+
+// Whether each of a row of points, to either side of one in the room, is painted dark.
+fn ink_across(tab: BrowserTab, at: Vector, offsets: [Int]) -> List<Bool> {
+  offsets.map(offset => color_in_room(tab, at.x + F64(offset), at.y).r < 170)
+}
+
+test "a spark leaves a bolt to its conductor, and a lone 0 on the trail" {
+  tab = open_game()
+  play(tab, past_the_cat)
+
+  // Halfway from the slipper at (639, 400) to the cat's edge at (713, 466), the bolt zigzags by.
+  expect List
+    .filled_by(9, i => 660.0 + F64(i) * 4.0)
+    .any(x => color_in_room(tab, x, 433.0).a == 255)
+
+  marks = slide.trail_of(Level.landing.room(), past_the_cat)
+  bead = marks.first_where(mark => mark.spark is not none)?.at else panic("no spark")
+  expect ink_across(tab, bead, [-4, -3, -2]).has(true)
+    and ink_across(tab, bead, [2, 3, 4]).has(true)
+  expect not ink_across(tab, bead, [-8, -7, 7, 8]).has(true)
+}
+
+test "a balloon wears the sign of its charge" {
+  tab = open_game(address: "/?room=90.30_110.100_896.100_plus.300.400_minus.500.400_cat.700.400")
+
+  // Only a plus has a stroke above its middle.
+  expect color_in_room(tab, 300.0, 393.0).r < 60 and color_in_room(tab, 500.0, 393.0).b > 240
 }
