@@ -3,7 +3,6 @@ import icons { Icon }
 import site
 import widgets/toasts
 import widgets/tooltips
-import ./tray { Tray }
 import ./brief { Brief, Goals, Outcome, Stars }
 import ./controls { Controls }
 import ./floor_plan { FloorPlan }
@@ -16,6 +15,7 @@ import ./rules/house { Level }
 import ./rules/verdict { Star }
 import ./sound
 import ./stage { Stage }
+import ./tray { Tray }
 
 const config = site.Config { base: "./" }
 

@@ -29,15 +29,15 @@ pub view Brief() {
 
 pub view Goals() {
   <ul class="goals" aria-label="Goals">
-    for aim in goals_of(game.place) {
-      standing = aim.standing(game.place, game.seen, game.phase == :finished)
+    for wanted in goals_of(game.place) {
+      standing = wanted.standing(game.place, game.seen, game.phase == :finished)
       <li data-standing={standing.name}>
         match standing {
           :open => <Icon name={icons.circle}/>
           :met => <Icon name={icons.circle_check}/>
           :missed => <Icon name={icons.circle_x}/>
         }
-        {aim.label}
+        {wanted.label}
         if standing != :open { <span class="sr-only">"({standing.name})"</span> }
       </li>
     }

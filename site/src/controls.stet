@@ -1,8 +1,8 @@
 // Aiming and shoving without the pointer on the room, for fine changes.
 import icons { Icon }
-import ./sharing { ShareButton }
 import ./game
 import ./rules/shove { Shove }
+import ./sharing { ShareButton }
 
 pub view Controls() {
   <section class="controls" aria-label="The shove">

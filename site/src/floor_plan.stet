@@ -1,7 +1,6 @@
 // The whole house, for choosing a room. None of them is locked.
 import browser
 import icons { Icon }
-import ./titled_dialog { TitledDialog }
 import ./game
 import ./paint/backdrop
 import ./paint/brush { Brush }
@@ -11,6 +10,7 @@ import ./rules/house { Level }
 import ./rules/room { Room }
 import ./rules/slide { Mark }
 import ./rules/verdict { Star }
+import ./titled_dialog { TitledDialog }
 
 pub view FloorPlan(on.choose: Level, on.close) {
   <TitledDialog class="plan" title="The house" on.close={on.close()}>

@@ -1,14 +1,14 @@
 // The room that's being played, the shove that's being aimed, and the latest slide.
 import storage
 import ./rules/cue { cues_in }
-import ./sound
 import ./rules/house { Level }
 import ./rules/motion { ticks_per_second }
 import ./rules/progress { Progress }
 import ./rules/room { Room }
 import ./rules/shove { Shove }
-import ./rules/slide { Mark, Trail, trail_of }
+import ./rules/slide { Mark, trail_of }
 import ./rules/verdict { stars_for, verdict_on }
+import ./sound
 
 pub const first_aim = Shove { bearing: 90, strength: 30 }
 

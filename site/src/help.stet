@@ -1,7 +1,7 @@
 // The rules, in the player's words.
 import widgets/shortcuts
-import ./titled_dialog { TitledDialog }
 import ./keys
+import ./titled_dialog { TitledDialog }
 
 pub view Help(on.close) {
   <TitledDialog class="help" title="How to play" on.close={on.close()}>

@@ -1,6 +1,5 @@
 // The room on the screen, which is two canvases, one over the other.
 import browser
-import ./rules/vector { Vector }
 import ./game
 import ./paint/backdrop
 import ./paint/brush { Brush, camera_for }
@@ -10,6 +9,7 @@ import ./playroom
 import ./pulling
 import ./rules/room { Room }
 import ./rules/trail
+import ./rules/vector { Vector }
 
 // How much of a slide the player is shown while aiming.
 const preview_length = 300.0

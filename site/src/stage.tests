@@ -1,9 +1,9 @@
 import test_tabs { BrowserTab, TestColor, css, wait }
+import ./helpers { color_in_room, open_game, play, set_aim, shown_charge }
 import ./rules/house { Level }
+import ./rules/shove { Shove }
 import ./rules/slide
 import ./rules/vector { Vector }
-import ./helpers { color_in_room, open_game, play, set_aim, shown_charge }
-import ./rules/shove { Shove }
 
 with test_tabs
 

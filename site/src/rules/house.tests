@@ -1,6 +1,6 @@
+import ./slide
 import ./thing { Kind }
 import ./verdict { Verdict, stars_for, verdict_on }
-import ./slide
 
 pub table neat_shove(level: Level) -> Shove {
   :landing  => Shove { bearing: 73, strength: 52 }
