@@ -39,7 +39,7 @@ These hold for every room and every shove. The claims are in site/src/rules.
 - The push of one balloon points away from it for like kinds, toward it for opposite kinds, and is nothing for an empty slipper. It grows with each unit of charge. That's for any two points of a room that are at least 1 apart across or down. Adding up the pushes and moving the slipper by them is only tested.
 - In each tick there's a spark just if a conductor is within the charge's range, no conductor is nearer than the one that it takes, and the slipper is left with nothing. Measuring the gap to a thing is only tested.
 - The stretches that the trail is painted in cover all of it, and each has the charge that was recorded at every point in it. Painting them is only tested.
-- A slide is a delivery just if it ends on the mat, no cat was zapped or touched at any point of the trail, and a doorknob was zapped if the room asks. The ticked goals agree with that verdict, and nothing else wins a star.
+- A slide is a delivery just if it ends on the mat, no cat was zapped or touched at any point of the trail, and a doorknob was zapped if the room asks. The ticked goals agree with that verdict, and only a delivery earns stars. Where the mat lies, and the other two stars, are only tested.
 - Recording a slide's stars adds just those, to that room, and takes none away.
 
 A playroom, or a room from a link, always has a cat, at most 24 things, and a slipper that's clear of them. That's checked on every change, and it's proved that no layout gets round the check.
@@ -62,4 +62,4 @@ Of the numbers on the trail, a test reads back only the 0 at a spark. The others
 | game, pulling, playroom, sound | The page's state. |
 | The other files | Its views and keys. |
 
-It uses Stet's look, icons, dialog, shortcuts, toasts and tooltips. The page has no table, tabs, menu or list to reorder, so it needs none of the other parts. Things in the playroom are dragged by hand-written code, since they're shapes on a canvas.
+It uses Stet's look, icons, dialog, shortcuts, toasts and tooltips. The page has no table, tabs, menu or list to reorder, so it needs none of the other parts. It leaves extra/gestures, which pans and zooms, since the room is always seen whole and a drag here aims or moves one thing.

@@ -43,7 +43,7 @@ task save {
   if text != @saved.value { @saved.set(text) }
 }
 
-fn change_to(proposal: Layout?) {
+fn change_to(take proposal: Layout?) {
   @plan = proposal else return
   game.enter(:playroom(@plan.place), shove: game.aim)
 }
@@ -52,7 +52,7 @@ pub fn add(kind: Kind) {
   bigger = @plan.adding(kind) else return
   @grip = none
   change_to(bigger)
-  @selected = :thing(bigger.place.things.size - 1)
+  @selected = :thing(@plan.place.things.size - 1)
 }
 
 pub fn turn() { change_to(@turned) }
