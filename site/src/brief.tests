@@ -35,6 +35,16 @@ test "the cat is crossed out when it's zapped, and the verdict waits for the end
   expect headline(tab) == "You zapped the cat!"
 }
 
+test "a slide that never stops is judged after twenty seconds" {
+  heap = "_minus.560.160".repeat(8)
+  tab = open_game(address: "/?room=90.30_110.100_896.100_wool.300.100_cat.500.500{heap}")
+  tab.click("Shove")
+  wait(19500ms)
+  expect tab.texts(status).has("Sliding…")
+  wait(1s)
+  expect headline(tab) == "Not on the mat."
+}
+
 test "a second press of Shove doesn't start the slide again" {
   tab = open_game()
   set_aim(tab, Shove { bearing: 76, strength: 45 })

@@ -71,14 +71,33 @@ fn is_by_sock(place: Room, point: Vector) -> Bool {
 
 pub type Trail = List<Mark> where it.size >= 1
 
+// Whether the slipper hardly moved on its way to this mark.
+spec fn is_still(marks: [Mark], at: Int) -> Bool {
+  1 <= at < marks.size and marks[at].at.distance_to(marks[at - 1].at) < 0.05
+}
+
+// Whether it has been still for the tenth of a second that ends at this mark.
+spec fn is_at_rest(marks: [Mark], last: Int) -> Bool {
+  every i in last - 11..=last { is_still(marks, i) }
+}
+
 pub fn trail_of(place: Room, shove: Shove) -> Trail {
   claim result[0].charge == 0 and identical(result[0].at, place.start)
   claim every i in 1..result.size { follows(place, result[i - 1], result[i]) }
 
+  // It ends as soon as the slipper is at rest, or else after 20 seconds of 120 ticks.
+  spec ticks = result.size - 1
+  claim ticks == 20 * 120 or (ticks < 20 * 120 and is_at_rest(result, ticks))
+  claim every i in 0..ticks { not is_at_rest(result, i) }
+
   var slipper = Slipper { motion: Motion(place.start, shove) }
   var marks: List<Mark> = [Mark { at: place.start }]
   var still_ticks = 0
-  while still_ticks < ticks_to_settle and marks.size < most_ticks {
+  while still_ticks < ticks_to_settle and marks.size <= most_ticks {
+    invariant 0 <= still_ticks <= 12 and not is_still(marks, marks.size - 1 - still_ticks)
+    invariant every i in marks.size - still_ticks..marks.size { is_still(marks, i) }
+    invariant every i in 0..marks.size - 1 { not is_at_rest(marks, i) }
+
     before = marks[marks.size - 1]
     mark = slipper.advance(place, before)
     still_ticks = if mark.at.distance_to(before.at) < creep { still_ticks + 1 } else { 0 }

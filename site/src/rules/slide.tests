@@ -103,3 +103,10 @@ test "the charge on each mark is the one that bent the path there" {
 
   expect checked > 20
 }
+
+test "a slipper that would never stop is cut off after twenty seconds" {
+  // A heap of balloons pulls harder than the floor holds, so it goes round and round them.
+  trail = slide_right([rug(:wool)] + List.filled(8, Thing(:minus, 500.0, 260.0)), 40)
+  expect F64(trail.size - 1) / F64(ticks_per_second) == 20.0
+  expect end_of(trail).at.distance_to(trail[trail.size - 2].at) > 1.0
+}
