@@ -23,12 +23,15 @@ pub data Static { charge: Charge = 0, rubbed: F64 = 0.0 }
 pub fn Static.after_sliding(self, carpet: Carpet?, distance: F64) -> Static {
   claim if carpet is none { identical(result, self) }
   claim if carpet == :wool {
-    result.charge == if @rubbed + distance >= rub_per_unit { min(@charge + 1, 9) } else { @charge }
+    count = @rubbed + distance
+    result.charge == (if count >= 32.0 { min(@charge + 1, 9) } else { @charge })
+      and identical(result.rubbed, if count >= 32.0 { count - 32.0 } else { count })
   }
 
   claim if carpet == :nylon {
-    result.charge
-      == if @rubbed - distance <= -rub_per_unit { max(@charge - 1, -9) } else { @charge }
+    count = @rubbed - distance
+    result.charge == (if count <= -32.0 { max(@charge - 1, -9) } else { @charge })
+      and identical(result.rubbed, if count <= -32.0 { count + 32.0 } else { count })
   }
 
   kind = carpet else return self
@@ -41,7 +44,7 @@ pub fn Static.after_sliding(self, carpet: Carpet?, distance: F64) -> Static {
   if not has_whole_unit { return Static { charge: @charge, rubbed } }
   Static {
     charge: (@charge + gain).clamp(-most_charge, most_charge),
-    rubbed: rubbed - F64(gain) * rub_per_unit,
+    rubbed: if gain > 0 { rubbed - rub_per_unit } else { rubbed + rub_per_unit },
   }
 }
 

@@ -28,6 +28,16 @@ pub fn Room.is_on_mat(self, point: Vector) -> Bool { point.distance_to(@mat()) <
 
 // Where rugs overlap, the later one lies on top. The mat is cotton, and lies on top of them all.
 pub fn Room.carpet_at(self, point: Vector) -> Carpet? {
+  spec underfoot = @things.filter(it => it.kind is :wool | :nylon and it.covers(point))
+  claim result
+    == if @is_on_mat(point) or underfoot.is_empty() {
+      none
+    } else if underfoot[underfoot.size - 1].kind == :wool {
+      some(Carpet.wool)
+    } else {
+      some(Carpet.nylon)
+    }
+
   if @is_on_mat(point) { return none }
   for thing in reverse @things {
     if thing.kind.role is :rug(carpet) and thing.covers(point) { return carpet }

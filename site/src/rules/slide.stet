@@ -1,6 +1,6 @@
 // A whole slide, from the shove until the slipper stops. It's worked out at once, as a trail with
 // a mark for each tick. The page shows the slipper, its trail and the meter from those same marks.
-import ./charge { Carpet, Charge, Static }
+import ./charge { Charge, Static }
 import ./motion { Bump, Motion, ticks_per_second }
 import ./room { Room }
 import ./shove { Shove }
@@ -24,6 +24,8 @@ pub data Spark { target: Size, charge: Charge }
 pub data Mark {
   at: Vector,
   charge: Charge = 0,
+  // The sliding that hasn't yet made a whole unit.
+  rubbed: F64 = 0.0,
   spark: Spark? = none,
   bump: Bump? = none,
   has_sock: Bool = false,
@@ -32,37 +34,44 @@ pub data Mark {
 // The charge that the slipper had gathered at this mark, before any spark took it.
 pub fn Mark.gathered(self) -> Charge { @spark?.charge else @charge }
 
-spec fn could_gather(carpet: Carpet?, before: Int, after: Int) -> Bool {
-  after == before
-    or (carpet == :wool and after == before + 1)
-    or (carpet == :nylon and after == before - 1)
-}
-
-// The rules of charge, as they look to someone who reads one mark of a trail and then the next.
-pub spec fn follows(place: Room, before: Mark, after: Mark) -> Bool {
-  could_gather(place.carpet_at(after.at), before.charge, after.gathered())
-    and after.spark?.target == spark.target(place.things, after.at, after.gathered())
-    and (after.spark is none or after.charge == 0)
-}
-
-type Slipper { motion: Motion, static: Static = Static {} }
-
-fn Slipper.advance(edit self, place: Room, before: Mark) -> Mark {
-  proved require before.charge == @static.charge
-  claim result.charge == @static.charge and identical(result.at, @motion.at)
-  claim follows(place, before, result)
-
-  bump = @motion.advance(place, @static.charge)
-  at = @motion.at
-  @static = @static.after_sliding(place.carpet_at(at), at.distance_to(before.at))
-  gathered = @static.charge
-  has_sock = before.has_sock or (gathered != 0 and is_by_sock(place, at))
-  if spark.target(place.things, at, gathered) is some(target) {
-    @static = Static {}
-    return Mark { at, charge: 0, spark: Spark { target, charge: gathered }, bump, has_sock }
+// Each 32 of sliding on a carpet makes a unit, up to nine. What's left over is kept, until a spark.
+pub spec fn gathers(place: Room, before: Mark, after: Mark) -> Bool {
+  distance = after.at.distance_to(before.at)
+  (more, less) = (before.rubbed + distance, before.rubbed - distance)
+  (gain, left_over) = match place.carpet_at(after.at) {
+    some(:wool) => if more >= 32.0 { (1, more - 32.0) } else { (0, more) }
+    some(:nylon) => if less <= -32.0 { (-1, less + 32.0) } else { (0, less) }
+    none => (0, before.rubbed)
   }
 
-  Mark { at, charge: gathered, bump, has_sock }
+  after.gathered() == max(-9, min(before.charge + gain, 9))
+    and (after.spark is not none or identical(after.rubbed, left_over))
+}
+
+// A spark jumps just when it can, and takes every unit and any part of one.
+pub spec fn sparks(place: Room, mark: Mark) -> Bool {
+  mark.spark?.target == spark.target(place.things, mark.at, mark.gathered())
+    and (mark.spark is none or (mark.charge == 0 and mark.rubbed == 0.0))
+}
+
+// The rules, as they look to someone who reads one mark of a trail and then the next.
+pub spec fn follows(place: Room, before: Mark, after: Mark) -> Bool {
+  gathers(place, before, after) and sparks(place, after)
+}
+
+fn advance(edit slipper: Motion, place: Room, before: Mark) -> Mark {
+  claim follows(place, before, result)
+
+  bump = slipper.advance(place, before.charge)
+  at = slipper.at
+  carried = Static { charge: before.charge, rubbed: before.rubbed }
+  Static { charge, rubbed } = carried.after_sliding(place.carpet_at(at), at.distance_to(before.at))
+  has_sock = before.has_sock or (charge != 0 and is_by_sock(place, at))
+  if spark.target(place.things, at, charge) is some(target) {
+    return Mark { at, spark: Spark { target, charge }, bump, has_sock }
+  }
+
+  Mark { at, charge, rubbed, bump, has_sock }
 }
 
 fn is_by_sock(place: Room, point: Vector) -> Bool {
@@ -82,7 +91,7 @@ spec fn is_at_rest(marks: [Mark], last: Int) -> Bool {
 }
 
 pub fn trail_of(place: Room, shove: Shove) -> Trail {
-  claim result[0].charge == 0 and identical(result[0].at, place.start)
+  claim identical(result[0].at, place.start) and result[0].charge == 0 and result[0].rubbed == 0.0
   claim every i in 1..result.size { follows(place, result[i - 1], result[i]) }
 
   // It ends as soon as the slipper is at rest, or else after 20 seconds of 120 ticks.
@@ -90,7 +99,7 @@ pub fn trail_of(place: Room, shove: Shove) -> Trail {
   claim ticks == 20 * 120 or (ticks < 20 * 120 and is_at_rest(result, ticks))
   claim every i in 0..ticks { not is_at_rest(result, i) }
 
-  var slipper = Slipper { motion: Motion(place.start, shove) }
+  var slipper = Motion(place.start, shove)
   var marks: List<Mark> = [Mark { at: place.start }]
   var still_ticks = 0
   while still_ticks < ticks_to_settle and marks.size <= most_ticks {
@@ -99,7 +108,7 @@ pub fn trail_of(place: Room, shove: Shove) -> Trail {
     invariant every i in 0..marks.size - 1 { not is_at_rest(marks, i) }
 
     before = marks[marks.size - 1]
-    mark = slipper.advance(place, before)
+    mark = advance(edit slipper, place, before)
     still_ticks = if mark.at.distance_to(before.at) < creep { still_ticks + 1 } else { 0 }
     marks.push(mark)
   }

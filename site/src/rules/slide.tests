@@ -56,6 +56,19 @@ test "a spark empties the slipper, and from there its path is straight" {
   expect (end_of(trail).at - trail[zap].at).angle().is_near(heading, 1e-9)
 }
 
+test "a spark takes the part of a unit too" {
+  // The first rug gives a unit and 24 over. The second is 24 long, so it needs that part.
+  (carpet, unit) = each((Kind.wool, 1), (Kind.nylon, -1))
+  rugs = [
+    Thing(carpet, 200.0, 200.0).sized(56.0, 100.0),
+    Thing(carpet, 500.0, 200.0).sized(24.0, 100.0),
+  ]
+
+  expect end_of(slide_right(rugs, 40)).charge == 2 * unit
+  zapped = slide_right(rugs + [Thing(:bucket, 350.0, 250.0)], 40)
+  expect zapped.filter_map(mark => mark.spark?.charge) == [unit] and end_of(zapped).charge == 0
+}
+
 test "the sock clings only to a slipper that's charged" {
   sock = Vector { x: 500.0, y: 230.0 }
   shove = Shove { bearing: 90, strength: 40 }
@@ -77,6 +90,15 @@ test "in any clutter, the slipper stays in the room" (
   for mark in trail_of(test_room(scattered(places[..min(places.size, 12)])), shove) {
     expect 20.0 <= mark.at.x <= 940.0 and 20.0 <= mark.at.y <= 580.0
   }
+}
+
+// A tick gives one unit at most, so the charge would lag behind a slipper that went further.
+test "in any clutter, no tick carries it as far as a unit takes" (
+  places: List<(Kind, Column, Row)>,
+  shove: Shove,
+) {
+  trail = trail_of(test_room([rug(:wool)] + scattered(places[..min(places.size, 23)])), shove)
+  expect every i in 1..trail.size { trail[i].at.distance_to(trail[i - 1].at) < 32.0 }
 }
 
 // This works out the charge from the path alone, as a physicist would. Friction acts along the
