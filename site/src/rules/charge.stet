@@ -1,6 +1,6 @@
 // How the slipper gathers static, and how charges push each other. Distances are in the room's
 // units, of which a room is 960 across.
-import ./vector { Vector }
+import ./vector { Vector, is_within, rightward }
 
 pub const most_charge = 9
 
@@ -67,7 +67,7 @@ pub fn push(charge: Charge, balloon: Charge, offset: Vector) -> Vector {
 }
 
 // Whether two points that are this far apart could both be in one room, and not on the same spot.
-spec fn is_across_a_room(offset: Vector) -> Bool {
+pub spec fn is_across_a_room(offset: Vector) -> Bool {
   offset.x.abs() <= 1000.0
     and offset.y.abs() <= 1000.0
     and (offset.x.abs() >= 1.0 or offset.y.abs() >= 1.0)
@@ -119,6 +119,37 @@ proof fn larger_factor(x: F64, less: F64, more: F64) {
   require 1e-6 <= x.abs() <= 1e6, less.abs() + 0.5 <= more.abs() <= 81.0
 
   claim (x * less).abs() < (x * more).abs()
+}
+
+// A slipper that's passing a balloon is pushed off to its own side of it, or pulled to the other.
+pub proof fn pushes_sideways(charge: Charge, balloon: Charge, offset: Vector, velocity: Vector) {
+  require is_across_a_room(offset), is_within(velocity, 2000.0), balloon.abs() == 5, charge != 0
+  require rightward(velocity, offset).abs() >= 10.0
+
+  spec force = push(charge, balloon, offset)
+  claim is_within(force, 5e6) and rightward(velocity, force).abs() >= 4e-4
+  claim (rightward(velocity, force) > 0.0)
+    == ((rightward(velocity, offset) > 0.0) == (charge * balloon > 0))
+
+  scaling_keeps_the_side(
+    velocity,
+    offset,
+    falloff(max(offset.length(), 1.0)),
+    F64(charge * balloon),
+  )
+}
+
+proof fn scaling_keeps_the_side(velocity: Vector, offset: Vector, scale: F64, product: F64) {
+  require is_within(velocity, 2000.0), is_within(offset, 1000.0)
+  require 1e-5 <= scale <= 100.0, 5.0 <= product.abs() <= 45.0
+
+  spec force = Vector { x: offset.x * scale, y: offset.y * scale } * product
+  spec (before, after) = (rightward(velocity, offset), rightward(velocity, force))
+  claim is_within(force, 5e6)
+  claim if before >= 10.0 and product > 0.0 { after >= 4e-4 }
+  claim if before >= 10.0 and product < 0.0 { after <= -4e-4 }
+  claim if before <= -10.0 and product > 0.0 { after <= -4e-4 }
+  claim if before <= -10.0 and product < 0.0 { after >= 4e-4 }
 }
 
 // A charge as it's written on the page, with a real minus sign.

@@ -26,24 +26,78 @@ pub fn Motion.new(start: Vector, shove: Shove) -> Motion {
   Motion { at: start, velocity: shove.direction() * (2.0 * friction * shove.distance()).sqrt() }
 }
 
+// The pushes of the balloons among the first `count` things, added up.
+pub spec fn sum_of_pushes(things: [Thing], count: Int, point: Vector, carried: Charge) -> Vector {
+  require 0 <= count <= things.size
+  decreases count
+
+  if count == 0 { return Vector {} }
+  (others, thing) = (sum_of_pushes(things, count - 1, point, carried), things[count - 1])
+  match thing.kind {
+    :plus => others + charge.push(carried, 5, point - thing.at)
+    :minus => others + charge.push(carried, -5, point - thing.at)
+    else => others
+  }
+}
+
 // What all of a room's balloons do, together, to a slipper at `point`.
 pub fn push_at(place: Room, point: Vector, carried: Charge) -> Vector {
+  claim if carried == 0 {
+    result == Vector {}
+  } else {
+    identical(result, sum_of_pushes(place.things, place.things.size, point, carried))
+  }
+
+  if carried == 0 { return Vector {} }
   var total = Vector {}
-  for thing in place.things {
+  for done, thing in place.things {
+    invariant identical(total, sum_of_pushes(place.things, done, point, carried))
+
     if thing.kind.role is :balloon(held) { total += charge.push(carried, held, point - thing.at) }
   }
 
   total
 }
 
+// Where a tick takes the slipper if nothing's in the way. The balloons add to its velocity, and
+// then the floor takes some speed off, without turning it.
+pub spec fn glide(place: Room, carried: Charge, before: Motion) -> Motion {
+  pushed = before.velocity + push_at(place, before.at, carried) * (1.0 / 120.0)
+  loss = (if place.is_on_mat(before.at) { 520.0 } else { 150.0 }) * (1.0 / 120.0)
+  velocity = pushed.with_length((pushed.length() - loss).clamp(0.0, 1200.0))
+  Motion { at: before.at + velocity * (1.0 / 120.0), velocity }
+}
+
+spec fn is_clear_of(thing: Thing, point: Vector) -> Bool {
+  not thing.is_solid() or gap(thing, point) >= 0.0
+}
+
+// Whether a slipper at `point` is clear of the walls and of everything solid.
+pub spec fn is_open_floor(place: Room, point: Vector) -> Bool {
+  20.0 <= point.x <= 940.0
+    and 20.0 <= point.y <= 580.0
+    and is_clear_of(place.bed, point)
+    and every thing in place.things { is_clear_of(thing, point) }
+}
+
 pub fn Motion.advance(edit self, place: Room, carried: Charge) -> Bump? {
+  spec glided = glide(place, carried, old self)
+  claim (result is none) == is_open_floor(place, glided.at)
+  claim if result is none { identical(self, glided) }
+  claim not (@at.x < 20.0 or @at.x > 940.0 or @at.y < 20.0 or @at.y > 580.0)
+
   @velocity += push_at(place, @at, carried) * tick
   slowing = (if place.is_on_mat(@at) { mat_friction } else { friction }) * tick
   @velocity = @velocity.with_length((@velocity.length() - slowing).clamp(0.0, top_speed))
   @at += @velocity * tick
 
   var bump = @bounce_off(place.bed)
-  for thing in place.things {
+  for done, thing in place.things {
+    invariant if bump is none { identical(self, glided) }
+    invariant (bump is none)
+      == (is_clear_of(place.bed, glided.at)
+        and every i in 0..done { is_clear_of(place.things[i], glided.at) })
+
     if @bounce_off(thing) is some(hit) { bump = hit }
   }
 
@@ -52,6 +106,9 @@ pub fn Motion.advance(edit self, place: Room, carried: Charge) -> Bump? {
 }
 
 fn Motion.bounce_off(edit self, thing: Thing) -> Bump? {
+  claim (result is none) == is_clear_of(thing, old @at)
+  claim if result is none { identical(self, old self) }
+
   if not thing.is_solid() { return none }
   overlap = -gap(thing, @at)
   if overlap <= 0.0 { return none }

@@ -1,7 +1,7 @@
 // A whole slide, from the shove until the slipper stops. It's worked out at once, as a trail with
 // a mark for each tick. The page shows the slipper, its trail and the meter from those same marks.
 import ./charge { Charge, Static }
-import ./motion { Bump, Motion, ticks_per_second }
+import ./motion { Bump, Motion, glide, is_open_floor, ticks_per_second }
 import ./room { Room }
 import ./shove { Shove }
 import ./spark
@@ -23,6 +23,7 @@ pub data Spark { target: Size, charge: Charge }
 // Where the slipper was at the end of a tick, the charge that it had there, and what happened.
 pub data Mark {
   at: Vector,
+  velocity: Vector = Vector {},
   charge: Charge = 0,
   // The sliding that hasn't yet made a whole unit.
   rubbed: F64 = 0.0,
@@ -30,6 +31,8 @@ pub data Mark {
   bump: Bump? = none,
   has_sock: Bool = false,
 }
+
+pub fn Mark.motion(self) -> Motion { Motion { at: @at, velocity: @velocity } }
 
 // The charge that the slipper had gathered at this mark, before any spark took it.
 pub fn Mark.gathered(self) -> Charge { @spark?.charge else @charge }
@@ -54,24 +57,40 @@ pub spec fn sparks(place: Room, mark: Mark) -> Bool {
     and (mark.spark is none or (mark.charge == 0 and mark.rubbed == 0.0))
 }
 
-// The rules, as they look to someone who reads one mark of a trail and then the next.
-pub spec fn follows(place: Room, before: Mark, after: Mark) -> Bool {
-  gathers(place, before, after) and sparks(place, after)
+// Unless the slipper hits something, it's the charge on the trail that steers it.
+pub spec fn moves(place: Room, before: Mark, after: Mark) -> Bool {
+  glided = glide(place, before.charge, before.motion())
+  (after.bump is none) == is_open_floor(place, glided.at)
+    and (after.bump is not none or identical(after.motion(), glided))
 }
 
-fn advance(edit slipper: Motion, place: Room, before: Mark) -> Mark {
+// The rules, as they look to someone who reads one mark of a trail and then the next.
+pub spec fn follows(place: Room, before: Mark, after: Mark) -> Bool {
+  opaque
+
+  moves(place, before, after) and gathers(place, before, after) and sparks(place, after)
+}
+
+fn first_mark(place: Room, shove: Shove) -> Mark {
+  claim identical(result, Mark { at: place.start, velocity: result.velocity })
+
+  Mark { at: place.start, velocity: Motion(place.start, shove).velocity }
+}
+
+fn mark_after(place: Room, before: Mark) -> Mark {
   claim follows(place, before, result)
 
+  var slipper = before.motion()
   bump = slipper.advance(place, before.charge)
-  at = slipper.at
+  Motion { at, velocity } = slipper
   carried = Static { charge: before.charge, rubbed: before.rubbed }
   Static { charge, rubbed } = carried.after_sliding(place.carpet_at(at), at.distance_to(before.at))
   has_sock = before.has_sock or (charge != 0 and is_by_sock(place, at))
   if spark.target(place.things, at, charge) is some(target) {
-    return Mark { at, spark: Spark { target, charge }, bump, has_sock }
+    return Mark { at, velocity, spark: Spark { target, charge }, bump, has_sock }
   }
 
-  Mark { at, charge, rubbed, bump, has_sock }
+  Mark { at, velocity, charge, rubbed, bump, has_sock }
 }
 
 fn is_by_sock(place: Room, point: Vector) -> Bool {
@@ -99,18 +118,22 @@ pub fn trail_of(place: Room, shove: Shove) -> Trail {
   claim ticks == 20 * 120 or (ticks < 20 * 120 and is_at_rest(result, ticks))
   claim every i in 0..ticks { not is_at_rest(result, i) }
 
-  var slipper = Motion(place.start, shove)
-  var marks: List<Mark> = [Mark { at: place.start }]
+  var marks: List<Mark> = [first_mark(place, shove)]
   var still_ticks = 0
   while still_ticks < ticks_to_settle and marks.size <= most_ticks {
-    invariant 0 <= still_ticks <= 12 and not is_still(marks, marks.size - 1 - still_ticks)
+    invariant 1 <= marks.size <= 2401 and 0 <= still_ticks <= min(12, marks.size - 1)
+    invariant every i in 1..marks.size { follows(place, marks[i - 1], marks[i]) }
+    invariant not is_still(marks, marks.size - 1 - still_ticks)
     invariant every i in marks.size - still_ticks..marks.size { is_still(marks, i) }
     invariant every i in 0..marks.size - 1 { not is_at_rest(marks, i) }
 
     before = marks[marks.size - 1]
-    mark = advance(edit slipper, place, before)
+    mark = mark_after(place, before)
     still_ticks = if mark.at.distance_to(before.at) < creep { still_ticks + 1 } else { 0 }
+    spec earlier = marks
     marks.push(mark)
+    prove every i in -12..earlier.size { is_still(marks, i) == is_still(earlier, i) }
+    prove is_still(marks, earlier.size) == (still_ticks > 0)
   }
 
   marks

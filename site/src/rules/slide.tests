@@ -101,6 +101,52 @@ test "in any clutter, no tick carries it as far as a unit takes" (
   expect every i in 1..trail.size { trail[i].at.distance_to(trail[i - 1].at) < 32.0 }
 }
 
+// The proofs about curves take this limit on speed for granted, and say nothing of bounces.
+test "in any clutter, it keeps to a likely speed and never sinks into anything solid" (
+  places: List<(Kind, Column, Row)>,
+  shove: Shove,
+) {
+  place = test_room([rug(:wool)] + scattered(places[..min(places.size, 23)]))
+  solids = [place.bed] + place.things.filter(it => it.is_solid())
+  if solids.any(it => room.gap(it, place.start) < 0.0) { return }
+  for mark in trail_of(place, shove) {
+    expect mark.velocity.length() < 2000.0
+    expect solids.all(it => not it.covers(mark.at))
+  }
+}
+
+test "each solid thing sends it back with its own share of the speed" {
+  (kind, share) = each((Kind.cat, 0.2), (Kind.sofa, 0.25), (Kind.plus, 0.4), (Kind.shelf, 0.65))
+  thing = Thing(kind, 500.0, 200.0)
+  trail = slide_right([thing], 60)
+  hit = trail.find_where(mark => mark.bump is not none) else panic("no bump")
+  arriving = trail[hit - 1].velocity.x - 150.0 / 120.0
+  expect trail[hit].bump?.kind == kind and trail[hit].velocity.x.is_near(-share * arriving, 1e-9)
+  expect trail[hit].at.x.is_near(500.0 - kind.width / 2.0 - 20.0, 1e-9)
+}
+
+test "a glancing blow keeps the speed along the wall" {
+  trail = trail_of(test_room([]), Shove { bearing: 45, strength: 60 })
+  hit = trail.find_where(mark => mark.bump is not none) else panic("no bump")
+  (before, after) = (trail[hit - 1].velocity, trail[hit].velocity)
+  expect after.x.is_near(before.x, 1.0) and after.y.is_near(-0.7 * before.y, 1.0)
+}
+
+// This is `a_balloon_curves_the_path` on real slides, to show that they meet its conditions.
+test "it curves the right way in every tick that it spends passing a balloon" {
+  (carpet, kind) = (each(Kind.wool, Kind.nylon), each(Kind.plus, Kind.minus))
+  balloon = Thing(kind, 500.0, 400.0)
+  trail = slide_right([rug(carpet), balloon], 40)
+  charged = trail.find_where(mark => mark.charge != 0) else panic("no charge")
+  for i in charged..charged + 100 {
+    (before, after) = (trail[i].velocity, trail[i + 1].velocity)
+    right = Vector { x: -before.y, y: before.x }
+    expect trail[i + 1].bump is none and after.length() >= 1.0
+    expect right.dot(balloon.at - trail[i].at) >= 10.0
+    expect (right.dot(after) > 0.0) == ((carpet == :wool) == (kind == :minus))
+  }
+}
+
 // This works out the charge from the path alone, as a physicist would. Friction acts along the
 // path, so whatever bends it is the balloon.
 test "the charge on each mark is the one that bent the path there" {

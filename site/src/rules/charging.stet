@@ -1,5 +1,5 @@
-// What a player can count on over a whole slide. Each of these is proved from the rules for one
-// tick, and none of it is built into the page.
+// How the charge on a whole trail measures the sliding. This is proved from the rules for one tick,
+// and none of it is built into the page.
 import ./room { Room }
 import ./shove { Shove }
 import ./slide { Mark, gathers, trail_of }
