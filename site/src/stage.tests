@@ -1,5 +1,5 @@
 import test_tabs { BrowserTab, TestColor, css, wait }
-import ./helpers { color_in_room, open_game, play, set_aim, shown_charge }
+import ./helpers { color_in_room, on_canvas, open_game, play, room_canvas, set_aim, shown_charge }
 import ./rules/house { Level }
 import ./rules/shove { Shove }
 import ./rules/slide
@@ -115,6 +115,77 @@ test "a spark leaves a bolt to its conductor, and a lone 0 on the trail" {
   expect ink_across(tab, bead, [-4, -3, -2]).has(true)
     and ink_across(tab, bead, [2, 3, 4]).has(true)
   expect not ink_across(tab, bead, [-8, -7, 7, 8]).has(true)
+}
+
+// A corridor whose carpet is from x = 190 to 410, so the slipper gains a unit at 222, 254 and so
+// on.
+fn open_corridor(carpet: Str) -> BrowserTab {
+  tab = open_game(address: "/?room=90.30_110.100_896.100_{carpet}.300.100_cat.500.400")
+  tab.resize(1280, 800, pixel_ratio: 2.0)
+  tab
+}
+
+// How tall the writing is between two offsets from the middle of a number's bead.
+fn ink_height(tab: BrowserTab, bead: Vector, left: Int, right: Int) -> Int {
+  (x, y) = on_canvas(tab, bead.x, bead.y)
+  scale = x / (bead.x + 22.0)
+  var height = 0
+  for down in -7..=7 {
+    for across in left..=right {
+      if tab.color_at(room_canvas, x + F64(across) * scale, y + F64(down) * scale).r < 80 {
+        height += 1
+        break
+      }
+    }
+  }
+
+  height
+}
+
+test "a number on the trail has the sign of the charge, and then a digit" {
+  set_time_limit(120s)
+  carpet = each("wool", "nylon")
+  tab = open_corridor(carpet)
+  play(tab, Shove { bearing: 90, strength: 40 })
+
+  // The first and the last of six units come in the ticks that end here.
+  for bead in [Vector { x: 221.3, y: 100.0 }, Vector { x: 382.3, y: 100.0 }] {
+    sign = ink_height(tab, bead, -6, -2)
+    expect if carpet == "wool" { sign >= 5 } else { 1 <= sign <= 3 }
+    expect ink_height(tab, bead, 2, 6) >= 8
+  }
+}
+
+test "the aiming dots have the color of the charge to come, and stop after 300" {
+  set_time_limit(120s)
+  (carpet, color) = each(("wool", "coral"), ("nylon", "blue"))
+  tab = open_corridor(carpet)
+  set_aim(tab, Shove { bearing: 90, strength: 25 })
+  wait(250ms)
+  expect hues_along(tab, 197, 218) == ["cream"]
+  expect hues_along(tab, 230, 330) == [color]
+  expect hues_along(tab, 370, 405) == [color] and hues_along(tab, 418, 450) == []
+}
+
+// The hues, apart from ink, that are painted on part of the corridor's middle line.
+fn hues_along(tab: BrowserTab, from: Int, to: Int) -> List<Text> {
+  (left, y) = on_canvas(tab, 0.0, 100.0)
+  var hues = List<Text>()
+  for x in from..=to by 2 {
+    seen = tab.color_at(room_canvas, left / 22.0 * F64(x + 22), y)
+    if seen.a == 0 or seen.g < 100 { continue }
+    hue = if seen.r > seen.b + 50 {
+      "coral"
+    } else if seen.b > seen.r + 50 {
+      "blue"
+    } else {
+      "cream"
+    }
+
+    if not hues.has(hue) { hues.push(hue) }
+  }
+
+  hues
 }
 
 test "a balloon wears the sign of its charge" {

@@ -12,6 +12,9 @@ const sole = "M-26 0C-26 -12 -14 -12 -4 -12C6 -15 27 -19 27 0C27 19 6 15 -4 12C-
 const toe = "M0 -13C10 -16 27 -18 27 0C27 18 10 16 0 13Z"
 
 pub fn draw(brush: Brush, mark: Mark, heading: Vector) {
+  claim (mark.charge != 0) == (Brush.write called)
+  claim before Brush.write(_, text) { text == signed(mark.charge) }
+
   brush.placed(mark.at + Vector { x: 2.0, y: 4.0 }, heading.angle(), () => {
     brush.shape(sole, shadow)
   })

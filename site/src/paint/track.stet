@@ -5,7 +5,44 @@ import ../rules/trail { Stretch, stretches }
 import ../rules/vector { Vector }
 import ./brush { Brush, color_of, ink }
 
+spec fn changes_at(marks: [Mark], i: Int) -> Bool {
+  1 <= i < marks.size and marks[i].charge != marks[i - 1].charge
+}
+
+spec fn is_numbered(mark: Mark) -> Bool {
+  Brush.write(text: signed(mark.charge), at: mark.at) called
+}
+
+spec fn is_painted(marks: [Mark], part: Stretch) -> Bool {
+  part.from < part.to <= marks.size
+    and Brush.polyline(
+      points: points_of(marks, part),
+      color: color_of(part.charge),
+      width: 3.0 + F64(part.charge.abs()),
+    ) called
+}
+
 pub fn draw(brush: Brush, marks: [Mark]) {
+  // Each stretch gets a line of its own charge's color and width, and there's no other but the
+  // edging.
+  claim every part in stretches(marks) { is_painted(marks, part) }
+  claim before Brush.polyline(_, points, color) {
+    color == ink or any part in stretches(marks) {
+      identical(points, points_of(marks, part)) and color == color_of(part.charge)
+    }
+  }
+
+  // The charge is written wherever it changed, and nothing else is.
+  claim every i in 1..marks.size {
+    if changes_at(marks, i) { is_numbered(marks[i]) }
+  }
+
+  claim before Brush.write(_, text, at) {
+    any i in 1..marks.size {
+      changes_at(marks, i) and identical(at, marks[i].at) and text == signed(marks[i].charge)
+    }
+  }
+
   parts = stretches(marks)
   for part in parts {
     brush.polyline(points_of(marks, part), ink, width_of(part) + 4.0)
@@ -15,7 +52,11 @@ pub fn draw(brush: Brush, marks: [Mark]) {
     brush.polyline(points_of(marks, part), color_of(part.charge), width_of(part))
   }
 
-  for part in parts {
+  for done, part in parts {
+    invariant every i in 1..(if done == 0 { 0 } else { parts[done - 1].to }) {
+      if changes_at(marks, i) { is_numbered(marks[i]) }
+    }
+
     if part.from > 0 { bead(brush, marks[part.from]) }
   }
 }
@@ -24,6 +65,10 @@ fn width_of(part: Stretch) -> F64 { 3.0 + F64(part.charge.abs()) }
 
 // The slipper carries a mark's charge as far as the next mark.
 fn points_of(marks: [Mark], part: Stretch) -> List<Vector> {
+  proved require part.from < part.to <= marks.size
+  claim result.size == min(part.to + 1, marks.size) - part.from
+  claim every i, point in result { identical(point, marks[part.from + i].at) }
+
   marks[part.from..min(part.to + 1, marks.size)].map(mark => mark.at)
 }
 
@@ -35,6 +80,13 @@ fn bead(brush: Brush, mark: Mark) {
 
 // The start of a slide that hasn't been made yet, as dots that fade out.
 pub fn preview(brush: Brush, marks: [Mark]) {
+  // A dot is on the coming trail, in the color of the charge there.
+  claim before Brush.disc(_, x, y, _, color) {
+    any mark in marks {
+      identical(mark.at, Vector { x, y }) and (color == ink or color == color_of(mark.charge))
+    }
+  }
+
   var last_dot = marks.first()?.at else return
   for i, mark in marks {
     if mark.at.distance_to(last_dot) < 15.0 { continue }

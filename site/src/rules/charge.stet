@@ -154,5 +154,10 @@ proof fn scaling_keeps_the_side(velocity: Vector, offset: Vector, scale: F64, pr
 
 // A charge as it's written on the page, with a real minus sign.
 pub fn signed(charge: Charge) -> Text {
+  spec digit = "0123456789"[charge.abs()..charge.abs() + 1]
+  claim if charge == 0 { result == "0" }
+  claim if charge > 0 { result == "+" + digit }
+  claim if charge < 0 { result == "−" + digit }
+
   if charge > 0 { "+{charge}" } else if charge < 0 { "−{-charge}" } else { "0" }
 }

@@ -25,13 +25,16 @@ pub fn stretches(marks: [Mark]) -> List<Stretch> {
 }
 
 // The stretches run end to end over the first `count` marks, and each has its marks' charge.
+// No two in a row have the same.
 spec fn covers(parts: [Stretch], marks: [Mark], count: Int) -> Bool {
   (if parts.is_empty() {
     count == 0
   } else {
     parts[0].from == 0 and parts[parts.size - 1].to == count
   })
-    and (every i in 1..parts.size { parts[i].from == parts[i - 1].to })
+    and (every i in 1..parts.size {
+      parts[i].from == parts[i - 1].to and parts[i].charge != parts[i - 1].charge
+    })
     and every part in parts {
       part.from < part.to <= marks.size
         and every i in part.from..part.to { marks[i].charge == part.charge }
