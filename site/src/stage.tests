@@ -117,8 +117,7 @@ test "a spark leaves a bolt to its conductor, and a lone 0 on the trail" {
   expect not ink_across(tab, bead, [-8, -7, 7, 8]).has(true)
 }
 
-// A corridor whose carpet is from x = 190 to 410, so the slipper gains a unit at 222, 254 and so
-// on.
+// A corridor whose carpet is from x = 190 to 410, which gives a unit near 222, 254 and so on.
 fn open_corridor(carpet: Str) -> BrowserTab {
   tab = open_game(address: "/?room=90.30_110.100_896.100_{carpet}.300.100_cat.500.400")
   tab.resize(1280, 800, pixel_ratio: 2.0)

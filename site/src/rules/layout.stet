@@ -1,4 +1,5 @@
 // A room that the player furnishes. Each change gives a new layout, or none if it's refused.
+import ./motion
 import ./room { Room, gap, slipper_radius }
 import ./thing { Kind, Thing }
 import ./vector { Vector }
@@ -11,12 +12,16 @@ const knob_stem = 18.0
 // Something that can be picked up. A thing is named by its position in the room's list.
 pub type Piece = slipper | bed | thing(Size)
 
-// There's always a cat to spare, and the slipper never starts inside anything.
+// There's always a cat to spare, the slipper never starts inside anything, and a doorknob has to be
+// zapped just if there is one.
 pub type Layout { pub readonly place: Room }
-  claim is_playable(@place)
+  claim @place.things.size <= 24 and any thing in @place.things { thing.kind == :cat }
+  claim motion.is_open_floor(@place, @place.start)
+  claim @place.needs_doorknob == any thing in @place.things { thing.kind == :doorknob }
 
 fn is_playable(place: Room) -> Bool {
   place.things.size <= most_things
+    and not (place.start.x.is_nan() or place.start.y.is_nan())
     and place.things.any(it => it.kind == :cat)
     and gap(place.bed, place.start) > 1.0
     and place.things.all(it => not it.is_solid() or gap(it, place.start) > 1.0)

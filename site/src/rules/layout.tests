@@ -10,6 +10,10 @@ test "a piece stops at the walls, and can't be put on the slipper unless it's a 
   expect moved(:thing(0), 120.0, 470.0) is not none
 }
 
+test "the slipper can't be put at a place that isn't a number" {
+  expect moved(:slipper, 480.0, F64.nan()) is none and moved(:slipper, F64.nan(), 590.0) is none
+}
+
 test "a press picks up what's on top" {
   layout = Layout.first().moving(:thing(3), Vector { x: 600.0, y: 190.0 }) else panic("refused")
   points = [(110.0, 470.0), (600.0, 190.0), (510.0, 190.0), (786.0, 190.0), (480.0, 560.0)]

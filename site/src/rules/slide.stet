@@ -64,11 +64,20 @@ pub spec fn moves(place: Room, before: Mark, after: Mark) -> Bool {
     and (after.bump is not none or identical(after.motion(), glided))
 }
 
+// The sock clings to a charged slipper that comes within 34 of it, and then stays on.
+spec fn clings(place: Room, before: Mark, after: Mark) -> Bool {
+  is_near = place.sock is some(sock) and sock.distance_to(after.at) <= 34.0
+  after.has_sock == (before.has_sock or (is_near and after.gathered() != 0))
+}
+
 // The rules, as they look to someone who reads one mark of a trail and then the next.
 pub spec fn follows(place: Room, before: Mark, after: Mark) -> Bool {
   opaque
 
-  moves(place, before, after) and gathers(place, before, after) and sparks(place, after)
+  moves(place, before, after)
+    and gathers(place, before, after)
+    and sparks(place, after)
+    and clings(place, before, after)
 }
 
 fn first_mark(place: Room, shove: Shove) -> Mark {
@@ -110,7 +119,7 @@ spec fn is_at_rest(marks: [Mark], last: Int) -> Bool {
 }
 
 pub fn trail_of(place: Room, shove: Shove) -> Trail {
-  claim identical(result[0].at, place.start) and result[0].charge == 0 and result[0].rubbed == 0.0
+  claim identical(result[0], Mark { at: place.start, velocity: result[0].velocity })
   claim every i in 1..result.size { follows(place, result[i - 1], result[i]) }
 
   // It ends as soon as the slipper is at rest, or else after 20 seconds of 120 ticks.

@@ -51,6 +51,12 @@ pub fn verdict_on(place: Room, trail: Trail) -> Verdict {
 
 pub fn stars_for(place: Room, trail: Trail) -> List<Star> {
   claim result.is_empty() == (verdict_on(place, trail) != :delivered)
+  claim if verdict_on(place, trail) == :delivered {
+    last = trail[trail.size - 1]
+    result.has(:delivery)
+      and result.has(:neatness) == (last.at.distance_to(place.mat()) <= 20.0)
+      and result.has(:sock) == last.has_sock
+  }
 
   if verdict_on(place, trail) != :delivered { return [] }
   end = trail[trail.size - 1]
