@@ -50,6 +50,9 @@ pub live seen: List<Mark> = match @phase {
 
 pub live outcome = if @phase == :finished { @forecast } else { none }
 
+// The verdict and the stars are worked out from `planned`, so that has to be the slide on show.
+tested claim if @phase != :aiming { @marks == @planned and 0 <= @playhead < @marks.size }
+
 pub fn enter(chosen: Venue, shove: Shove = first_aim) {
   take_aim(shove)
   @marks = []

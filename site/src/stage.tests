@@ -47,6 +47,7 @@ test "winding back shows the charge that the slipper had" {
 
   // After three quarters of a second, it has gone 438 × 0.75 − 75 × 0.75², to x = 456.
   tab.type("Replay", "90")
+  expect tab.value("Replay") == "90"
   expect shown_charge(tab) == "+4" and tab.count(css(".plus .lit")) == 4
   expect color_in_room(tab, 720.0, 400.0) == empty
 }
@@ -58,6 +59,13 @@ test "the last try stays on the floor, faintly, while the next is aimed" {
   ghost = color_in_room(tab, 605.0, 400.0)
   expect 50 < ghost.a < 220 and ghost.r > ghost.b + 50
   expect tab.is_disabled("Replay")
+}
+
+test "a second shove lays its own trail, in place of the first" {
+  tab = open_game()
+  play(tab, past_the_cat)
+  play(tab, Shove { bearing: 90, strength: 18 })
+  expect shown_charge(tab) == "+4" and color_in_room(tab, 605.0, 400.0).a == 0
 }
 
 test "the cat's fur stands on end once it's zapped, and settles for the next try" {

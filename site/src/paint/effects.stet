@@ -37,7 +37,13 @@ pub fn flashes(brush: Brush, place: Room, marks: [Mark]) {
   }
 }
 
+// Where a spark met the conductor that took it.
 fn landing_point(place: Room, mark: Mark) -> Vector? {
+  claim (result is none) == (mark.spark is none)
+  claim every index, thing in place.things {
+    if mark.spark?.target == index { identical(result, some(thing.edge_nearest(mark.at))) }
+  }
+
   place.things[(try mark.spark).target].edge_nearest(mark.at)
 }
 

@@ -39,7 +39,15 @@ pub data Scene {
   seconds_since_delivery: F64? = none,
 }
 
+spec fn is_latest(mark: Mark, marks: [Mark]) -> Bool {
+  not marks.is_empty() and identical(mark, marks[marks.size - 1])
+}
+
 pub fn draw(brush: Brush, scene: Scene) {
+  // The slipper wears the charge of the point that it's on, even when a slide is wound back.
+  claim before slipper.draw(_, mark) { is_latest(mark, scene.so_far) }
+  claim before slipper.reach(_, mark) { is_latest(mark, scene.so_far) }
+
   now = scene.so_far.last() else return
   place = scene.place
   brush.faded(0.45, () => draw_trail(brush, place, scene.ghost))

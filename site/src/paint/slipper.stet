@@ -13,7 +13,9 @@ const toe = "M0 -13C10 -16 27 -18 27 0C27 18 10 16 0 13Z"
 
 pub fn draw(brush: Brush, mark: Mark, heading: Vector) {
   claim (mark.charge != 0) == (Brush.write called)
-  claim before Brush.write(_, text) { text == signed(mark.charge) }
+  claim before Brush.write(_, text, _, _, color) {
+    text == signed(mark.charge) and color == color_of(mark.charge)
+  }
 
   brush.placed(mark.at + Vector { x: 2.0, y: 4.0 }, heading.angle(), () => {
     brush.shape(sole, shadow)
@@ -42,6 +44,11 @@ fn badge(brush: Brush, mark: Mark) {
 
 // A spark jumps as soon as this ring touches a conductor.
 pub fn reach(brush: Brush, mark: Mark) {
+  claim (mark.charge != 0) == (Brush.ring called)
+  claim before Brush.ring(_, x, y, radius) {
+    identical(Vector { x, y }, mark.at) and radius == 20.0 + F64(mark.charge.abs()) * 10.0
+  }
+
   if mark.charge == 0 { return }
   radius = slipper_radius + spark.reach(mark.charge)
   brush.faded(0.13, () => brush.disc(mark.at.x, mark.at.y, radius, color_of(mark.charge)))

@@ -22,6 +22,13 @@ spec fn is_painted(marks: [Mark], part: Stretch) -> Bool {
     ) called
 }
 
+// A dot is on the trail, and has the color of the charge there unless it's the edging.
+spec fn is_dot_on(marks: [Mark], at: Vector, color: Str) -> Bool {
+  any mark in marks {
+    identical(mark.at, at) and (color == ink or color == color_of(mark.charge))
+  }
+}
+
 pub fn draw(brush: Brush, marks: [Mark]) {
   // Each stretch gets a line of its own charge's color and width, and there's no other but the
   // edging.
@@ -42,6 +49,8 @@ pub fn draw(brush: Brush, marks: [Mark]) {
       changes_at(marks, i) and identical(at, marks[i].at) and text == signed(marks[i].charge)
     }
   }
+
+  claim before Brush.disc(_, x, y, _, color) { is_dot_on(marks, Vector { x, y }, color) }
 
   parts = stretches(marks)
   for part in parts {
@@ -80,12 +89,7 @@ fn bead(brush: Brush, mark: Mark) {
 
 // The start of a slide that hasn't been made yet, as dots that fade out.
 pub fn preview(brush: Brush, marks: [Mark]) {
-  // A dot is on the coming trail, in the color of the charge there.
-  claim before Brush.disc(_, x, y, _, color) {
-    any mark in marks {
-      identical(mark.at, Vector { x, y }) and (color == ink or color == color_of(mark.charge))
-    }
-  }
+  claim before Brush.disc(_, x, y, _, color) { is_dot_on(marks, Vector { x, y }, color) }
 
   var last_dot = marks.first()?.at else return
   for i, mark in marks {

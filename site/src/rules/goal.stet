@@ -17,6 +17,15 @@ pub fn goals_of(place: Room) -> List<Goal> {
 
 // A doorknob is ticked off, and the cat crossed out, as soon as it happens. The rest has to wait.
 pub fn Goal.standing(self, place: Room, so_far: [Mark], is_over: Bool) -> Standing {
+  claim if not is_over {
+    (result == :met) == (self == :doorknob and any mark in so_far { zaps(place, mark, :doorknob) })
+  }
+
+  claim if not is_over {
+    (result == :missed)
+      == (self == :cat and any mark in so_far { zaps(place, mark, :cat) or bumps_cat(place, mark) })
+  }
+
   match self {
     :doorknob if so_far.any(mark => zaps(place, mark, :doorknob)) => :met
     :cat if so_far.any(mark => zaps(place, mark, :cat) or bumps_cat(place, mark)) => :missed

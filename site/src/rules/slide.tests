@@ -115,7 +115,7 @@ test "in any clutter, it keeps to a likely speed and never sinks into anything s
   }
 }
 
-test "each solid thing sends it back with its own share of the speed" {
+test "a solid thing sends it back with its own share of the speed" {
   (kind, share) = each((Kind.cat, 0.2), (Kind.sofa, 0.25), (Kind.plus, 0.4), (Kind.shelf, 0.65))
   thing = Thing(kind, 500.0, 200.0)
   trail = slide_right([thing], 60)
