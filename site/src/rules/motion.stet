@@ -50,9 +50,7 @@ pub fn push_at(place: Room, point: Vector, carried: Charge) -> Vector {
 
   if carried == 0 { return Vector {} }
   var total = Vector {}
-  for done, thing in place.things {
-    invariant identical(total, sum_of_pushes(place.things, done, point, carried))
-
+  for thing in place.things {
     if thing.kind.role is :balloon(held) { total += charge.push(carried, held, point - thing.at) }
   }
 

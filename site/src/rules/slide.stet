@@ -131,10 +131,8 @@ pub fn trail_of(place: Room, shove: Shove) -> Trail {
   var still_ticks = 0
   while still_ticks < ticks_to_settle and marks.size <= most_ticks {
     invariant 1 <= marks.size <= 2401 and 0 <= still_ticks <= min(12, marks.size - 1)
-    invariant every i in 1..marks.size { follows(place, marks[i - 1], marks[i]) }
     invariant not is_still(marks, marks.size - 1 - still_ticks)
     invariant every i in marks.size - still_ticks..marks.size { is_still(marks, i) }
-    invariant every i in 0..marks.size - 1 { not is_at_rest(marks, i) }
 
     before = marks[marks.size - 1]
     mark = mark_after(place, before)

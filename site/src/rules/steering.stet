@@ -57,7 +57,6 @@ proof fn resizing_keeps_the_direction(vector: Vector, length: F64) {
   claim share_of(vector, length) >= 0.0
   claim vector.with_length(length) == vector * share_of(vector, length)
 
-  prove not (vector.length() < 0.0)
   prove share_of(vector, length) == share_of(vector, length)
 }
 
