@@ -78,11 +78,15 @@ pub spec fn is_open_floor(place: Room, point: Vector) -> Bool {
     and every thing in place.things { is_clear_of(thing, point) }
 }
 
+pub spec fn is_past_a_wall(point: Vector) -> Bool {
+  point.x < 20.0 or point.x > 940.0 or point.y < 20.0 or point.y > 580.0
+}
+
 pub fn Motion.advance(edit self, place: Room, carried: Charge) -> Bump? {
   spec glided = glide(place, carried, old self)
   claim (result is none) == is_open_floor(place, glided.at)
   claim if result is none { identical(self, glided) }
-  claim not (@at.x < 20.0 or @at.x > 940.0 or @at.y < 20.0 or @at.y > 580.0)
+  claim not is_past_a_wall(@at)
 
   @velocity += push_at(place, @at, carried) * tick
   slowing = (if place.is_on_mat(@at) { mat_friction } else { friction }) * tick

@@ -1,7 +1,7 @@
 // A whole slide, from the shove until the slipper stops. It's worked out at once, as a trail with
 // a mark for each tick. The page shows the slipper, its trail and the meter from those same marks.
 import ./charge { Charge, Static }
-import ./motion { Bump, Motion, glide, is_open_floor, ticks_per_second }
+import ./motion { Bump, Motion, glide, is_open_floor, is_past_a_wall, ticks_per_second }
 import ./room { Room }
 import ./shove { Shove }
 import ./spark
@@ -62,6 +62,7 @@ pub spec fn moves(place: Room, before: Mark, after: Mark) -> Bool {
   glided = glide(place, before.charge, before.motion())
   (after.bump is none) == is_open_floor(place, glided.at)
     and (after.bump is not none or identical(after.motion(), glided))
+    and not is_past_a_wall(after.at)
 }
 
 // The sock clings to a charged slipper that comes within 34 of it, and then stays on.
