@@ -29,35 +29,60 @@ A room is 960 by 600, and the slipper counts as a disc of radius 20.
 - **The trail** shows the charge at each point by its color and width, with a number wherever it changed.
 - **A delivery** stops with the slipper's middle on the mat. The cat must be neither zapped nor touched.
 - **The other two stars** are for a delivery that stops on the mat's moon, and one that brings the sock. Only a charged slipper picks that up, and it stays on after a spark.
-- **A slide is cut off after 20 seconds,** and judged where it is. No shove in the twelve rooms has been seen to last that long.
+- **A slide is cut off after 20 seconds,** and judged where it is. A heap of balloons in the playroom can keep one going that long. In the twelve rooms the longest is about 13 seconds, by a sweep of every shove that the tests don't repeat.
 
 ## What's proved
 
-These hold for every room and every shove. The claims are in site/src/rules.
+These hold for every room and every shove, unless they say otherwise. The claims are in site/src/rules and site/src/paint.
 
-- The slipper starts empty. In each tick its charge stays the same, or goes up one on wool, or down one on nylon, or is emptied by a spark. It changes by a unit just when enough rubbing has been counted, and never passes nine. Counting that rubbing, and finding which rug is underfoot, are only tested.
-- The push of one balloon points away from it for like kinds, toward it for opposite kinds, and is nothing for an empty slipper. It grows with each unit of charge. That's for any two points of a room that are at least 1 apart across or down. Adding up the pushes and moving the slipper by them is only tested.
-- In each tick there's a spark just if a conductor is within the charge's range, no conductor is nearer than the one that it takes, and the slipper is left with nothing. Measuring the gap to a thing is only tested.
-- The stretches that the trail is painted in cover all of it, and each has the charge that was recorded at every point in it. Painting them is only tested.
-- A slide is a delivery just if it ends on the mat, no cat was zapped or touched at any point of the trail, and a doorknob was zapped if the room asks. The ticked goals agree with that verdict, and only a delivery earns stars. Where the mat lies, and the other two stars, are only tested.
+**Charge**
+
+- The slipper starts empty. Each tick adds the distance that it slid on wool to its rubbing, or takes away the distance on nylon, going by the topmost rug where the tick ends. Each 32 makes a unit, up to nine, and the rest is kept.
+- So since the start or the last spark, its charge is its sliding on wool less its sliding on nylon, over 32, to within a unit. That's until it first reaches nine, and provided that no tick moves it more than 32, which is only tested.
+- In each tick there's a spark just if a conductor is within the charge's range, and no conductor is nearer than the one that it takes. It leaves no charge, and no part of a unit.
+
+**The path**
+
+- A tick has a bump just if it would end inside a wall or something solid. In every other tick, the slipper is moved by the sum of the balloons' pushes on the charge that the trail records, and slowed by the floor. What a bump does is only tested, except that it never leaves the slipper past a wall.
+- One balloon's push points away from it for like kinds and toward it for opposite kinds, and grows with each unit of charge. That's for any two points of a room that are at least 1 apart across or down. How it fades with distance is only tested.
+- In a room with one balloon, the path curves toward it for opposite kinds and away for like kinds. With several, it curves to the side of their total push. That leaves out a tick with a bump, a slipper that has all but stopped, a push that's almost dead ahead or behind, and speeds or pushes far beyond any in the game.
+- After a spark, the path is straight between bumps until the slipper gathers another unit, whatever balloons there are.
+- A slide ends as soon as the slipper has been still for a tenth of a second, or else after 2,400 ticks. That the page plays those in 20 seconds is only tested.
+
+**The trail**
+
+- It's painted in stretches that cover all of it, each in the color and width for the charge that was recorded at every point in it.
+- The charge is written, with its sign, at each point where it changed, and nothing else is written. A later number may be painted over an earlier one.
+- Each number's bead, and each aiming dot, is on the trail and has the color for the charge there. The number and the ring on the slipper are those of the point that it's drawn at.
+
+Those three are about what the brush is asked to paint. Which trail is handed over, which color goes with which kind, and the pixels are only tested.
+
+**Winning**
+
+- A slide is a delivery just if it ends on the mat, no cat was zapped or touched at any point of the trail, and a doorknob was zapped if the room asks. The ticked goals agree with that verdict, and only a delivery earns stars.
+- A delivery earns the second star just if it stops within 20 of the mat's middle, and the third just if it has the sock. The sock clings just when a charged slipper comes within 34, and stays on.
 - Recording a slide's stars adds just those, to that room, and takes none away.
 
-A playroom, or a room from a link, always has a cat, at most 24 things, and a slipper that's clear of them. That's checked on every change, and it's proved that no layout gets round the check.
+**Where they all stop.** The claims measure with the game's own geometry, so the distance to a point or to a thing's outline, and where the mat lies, are only tested. So is which things conduct.
+
+A playroom, or a room from a link, always has a cat, at most 24 things, and a slipper that's inside the walls and clear of everything solid. That's checked on every change, and it's proved that the check is enough and that no layout gets round it. That a fair change is accepted is only tested.
 
 ## What's only tested
 
-- Friction and bounces, that the slipper stays in the room, that the path is straight after a spark, and that the charge on the trail is the one that bent the path.
+- The speed and direction that a shove gives, bounces, and that the slipper never sinks into furniture.
+- Every kind of thing's distance, against points all round its outline.
 - That every room's hint works, with one step of leeway each way, and that all 36 stars can be won.
 - That a link reads back as the room that made it, and that damaged ones are refused.
-- The page: pulls that are dropped or interrupted, a second finger, the keys, two tabs, reloads, the playroom, and a game played from the first room to the last. Tests read pixels of the trail, the spark's ring and bolt, the rugs and the balloons' signs.
+- That the slide on show is the one that's judged, after every event in the page's tests.
+- The page: pulls that are dropped or interrupted, a second finger, the keys, two tabs, reloads, the playroom, and a game played from the first room to the last. Tests read pixels of the trail, the signs of its numbers, the aiming dots, the spark's ring and bolt, the rugs and the balloons' signs.
 
-Of the numbers on the trail, a test reads back only the 0 at a spark. The others, and the rest of the artwork, were checked by eye. Which sounds a slide asks for is tested, but nobody has listened to them.
+No test tells one painted digit from another. The rest of the artwork was checked by eye. Which sounds a slide asks for is tested, but nobody has listened to them.
 
 ## The code
 
 | In site/src | What's there |
 |-|-|
-| rules/ | The physics, the verdict, the rooms and the links, with no vars or views. slide.stet works out a whole slide at once, and the slipper, the trail, the meter and the sounds are all read from that. |
+| rules/ | The physics, the verdict, the rooms and the links, with no vars or views. slide.stet works out a whole slide at once, and the slipper, the trail, the meter and the sounds are all read from that. charging.stet and steering.stet have only proofs, about whole slides. |
 | paint/ | The drawing. backdrop.stet has what stands still, and scene.stet what moves. |
 | game, pulling, playroom, sound | The page's state. |
 | The other files | Its views and keys. |
