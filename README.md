@@ -45,7 +45,7 @@ These hold for every room and every shove, unless they say otherwise. The claims
 
 - A tick has a bump just if it would end inside a wall or something solid. In every other tick, the slipper is moved by the sum of the balloons' pushes on the charge that the trail records, and slowed by the floor. What a bump does is only tested, except that it never leaves the slipper past a wall.
 - One balloon's push points away from it for like kinds and toward it for opposite kinds, and grows with each unit of charge. That's for any two points of a room that are at least 1 apart across or down. How it fades with distance is only tested.
-- In a room with one balloon, the path curves toward it for opposite kinds and away for like kinds. With several, it curves to the side of their total push. That leaves out a tick with a bump, a slipper that has all but stopped, a push that's almost dead ahead or behind, and speeds or pushes far beyond any in the game.
+- In a room with one balloon, the path curves toward it for opposite kinds and away for like kinds. With several, it curves to the side of their total push. That leaves out a tick with a bump, a slipper that has all but stopped, a push with next to no sideways part, and speeds or pushes far beyond any in the game.
 - After a spark, the path is straight between bumps until the slipper gathers another unit, whatever balloons there are.
 - A slide ends as soon as the slipper has been still for a tenth of a second, or else after 2,400 ticks. That the page plays those in 20 seconds is only tested.
 
@@ -69,7 +69,7 @@ A playroom, or a room from a link, always has a cat, at most 24 things, and a sl
 
 ## What's only tested
 
-- The speed and direction that a shove gives, bounces, and that the slipper never sinks into furniture.
+- The speed and direction that a shove gives, bounces, and that the slipper's middle never gets inside anything solid.
 - Every kind of thing's distance, against points all round its outline.
 - That every room's hint works, with one step of leeway each way, and that all 36 stars can be won.
 - That a link reads back as the room that made it, and that damaged ones are refused.

@@ -4,7 +4,7 @@ import ./charge { Charge, is_across_a_room, push, pushes_sideways }
 import ./motion { Motion, glide, push_at, sum_of_pushes }
 import ./room { Room }
 import ./shove { Shove }
-import ./slide { Mark, follows, trail_of }
+import ./slide { Mark, moves, trail_of }
 import ./thing { Thing }
 import ./vector { Vector, is_within, rightward }
 
@@ -29,7 +29,7 @@ pub proof fn a_spark_straightens_the_path(place: Room, shove: Shove, zap: Size, 
 }
 
 proof fn an_empty_slipper_goes_straight(place: Room, before: Mark, after: Mark) {
-  require follows(place, before, after), before.charge == 0
+  require moves(place, before, after), before.charge == 0
 
   claim if after.bump is none { goes_straight(before.motion(), after.motion()) }
 
@@ -40,9 +40,19 @@ proof fn an_empty_slipper_goes_straight(place: Room, before: Mark, after: Mark) 
     prove identical(after.velocity, pushed.with_length(speed))
     prove after.velocity == after.velocity
     resizing_keeps_the_direction(pushed, speed)
-    prove pushed == before.velocity
+    no_push_is_no_change(before.velocity, push_at(place, before.at, 0), share_of(pushed, speed))
     prove after.velocity == before.velocity * share_of(pushed, speed)
   }
+}
+
+proof fn no_push_is_no_change(velocity: Vector, force: Vector, share: F64) {
+  spec slowed = (velocity + force * (1.0 / 120.0)) * share
+
+  require force == Vector {}, slowed == slowed
+
+  claim slowed == velocity * share
+
+  prove velocity + force * (1.0 / 120.0) == velocity
 }
 
 // What `with_length` multiplies a vector by.
@@ -151,7 +161,7 @@ proof fn one_push_is_the_sum(
 pub proof fn the_path_curves_with_the_push(place: Room, before: Mark, after: Mark) {
   spec force = push_at(place, before.at, before.charge)
 
-  require follows(place, before, after), is_under_way(before, after), is_within(force, 5e6)
+  require moves(place, before, after), is_under_way(before, after), is_within(force, 5e6)
 
   spec turn = rightward(before.velocity, after.velocity)
   claim if rightward(before.velocity, force) >= 4e-4 { turn > 0.0 }
