@@ -1,5 +1,7 @@
 import test_tabs { BrowserTab, TestColor, css, wait }
-import ./helpers { color_in_room, on_canvas, open_game, play, room_canvas, set_aim, shown_charge }
+import ./helpers {
+  choose_room, color_in_room, on_canvas, open_game, play, room_canvas, set_aim, shown_charge,
+}
 import ./rules/house { Level }
 import ./rules/shove { Shove }
 import ./rules/slide
@@ -8,6 +10,7 @@ import ./rules/vector { Vector }
 with test_tabs
 
 const plus = TestColor { r: 255, g: 138, b: 107, a: 255 }
+const minus = TestColor { r: 108, g: 197, b: 255, a: 255 }
 const empty = TestColor { r: 230, g: 220, b: 203, a: 255 }
 
 // On the landing, this runs along y = 400 from x = 170 to 810. The wool is from 310 to 590, so the
@@ -100,7 +103,7 @@ test "on nylon the trail turns blue, and the meter counts down" {
   // The nylon is from x = 190 to 410, which gives six units.
   tab = open_game(address: "/?room=90.30_110.100_896.100_nylon.300.100_cat.500.400")
   play(tab, Shove { bearing: 90, strength: 40 })
-  expect color_in_room(tab, 500.0, 100.0) == TestColor { r: 108, g: 197, b: 255, a: 255 }
+  expect color_in_room(tab, 500.0, 100.0) == minus
   expect shown_charge(tab) == "−6" and tab.count(css(".minus .lit")) == 6
 }
 
@@ -123,6 +126,22 @@ test "a spark leaves a bolt to its conductor, and a lone 0 on the trail" {
   expect ink_across(tab, bead, [-4, -3, -2]).has(true)
     and ink_across(tab, bead, [2, 3, 4]).has(true)
   expect not ink_across(tab, bead, [-8, -7, 7, 8]).has(true)
+}
+
+test "a unit that sparks away in the tick that brought it is still shown" {
+  tab = open_game()
+  choose_room(tab, "Library")
+
+  // This comes onto the nylon empty, and gets its first minus within reach of the cat.
+  shove = Shove { bearing: 234, strength: 100 }
+  marks = slide.trail_of(Level.library.room(), shove)
+  expect marks.all(mark => mark.charge == 0)
+  zap = marks.first_where(mark => mark.spark?.charge == -1) else panic("no spark")
+  play(tab, shove)
+
+  toward_the_cat = (Vector { x: 700.0, y: 350.0 } - zap.at).with_length(2.0)
+  way = List.filled_by(25, i => zap.at + toward_the_cat * F64(i))
+  expect way.any(point => color_in_room(tab, point.x, point.y) == minus)
 }
 
 // A corridor whose carpet is from x = 190 to 410, which gives a unit near 222, 254 and so on.
