@@ -1,4 +1,5 @@
 // All that moves in a room, put together for one frame.
+import ../rules/charge { signed }
 import ../rules/room { Room, gap }
 import ../rules/shove { Shove }
 import ../rules/slide { Mark }
@@ -73,6 +74,13 @@ pub fn draw(brush: Brush, scene: Scene) {
 }
 
 fn draw_trail(brush: Brush, place: Room, marks: [Mark]) {
+  // Every charge that the slipper comes to is written, even if a spark takes it in the same tick.
+  claim every i in 1..marks.size {
+    if marks[i].gathered() != marks[i - 1].charge {
+      Brush.write(text: signed(marks[i].gathered())) called
+    }
+  }
+
   effects.bolts(brush, place, marks)
   track.draw(brush, marks)
 }
