@@ -26,7 +26,7 @@ A room is 960 by 600, and the slipper counts as a disc of radius 20.
 - **Charge** is a whole number from −9 to +9. Each 32 of sliding gives +1 on wool or −1 on nylon. Part of a unit is kept until a spark, so the other carpet has to undo that first.
 - **Balloons** are tied down and keep their charge. Like kinds repel and opposite kinds attract, in proportion to the slipper's charge.
 - **A spark** crosses a gap of up to 10 for each unit, measured edge to edge, and passes over furniture. It goes only to the nearest conductor, and empties the slipper. Metal conducts, and so does the cat.
-- **The trail** shows the charge at each point by its color and width, with a number wherever it changed.
+- **The trail** shows the charge at each point by its color and width, with a number wherever it changed. A spark leaves a bolt, numbered with the charge that it carried.
 - **A delivery** stops with the slipper's middle on the mat. The cat must be neither zapped nor touched.
 - **The other two stars** are for a delivery that stops on the mat's moon, and one that brings the sock. Only a charged slipper picks that up, and it stays on after a spark.
 - **A slide is cut off after 20 seconds,** and judged where it is. A heap of balloons in the playroom can keep one going that long. In the twelve rooms the longest is about 13 seconds, by a sweep of every shove that the tests don't repeat.
@@ -52,8 +52,8 @@ These hold for every room and every shove, unless they say otherwise. The claims
 **The trail**
 
 - It's painted in stretches that cover all of it, each in the color and width for the charge that was recorded at every point in it.
-- The charge is written, with its sign, at each point where it changed, and nothing else is written. A later number may be painted over an earlier one.
-- Each number's bead, and each aiming dot, is on the trail and has the color for the charge there. The number and the ring on the slipper are those of the point that it's drawn at.
+- The charge is written, with its sign, at each point where it changed, and so is the charge that each spark carried. So every charge that the slipper comes to is written, even one that's gone in the same tick. No other number is. A later number may be painted over an earlier one, and where a bolt's number goes is only tested.
+- Each bead of the trail, and each aiming dot, is on the path and has the color for the charge there. The number and the ring on the slipper are those of the point that it's drawn at.
 
 Those three are about what the brush is asked to paint. Which trail is handed over, which color goes with which kind, and the pixels are only tested.
 

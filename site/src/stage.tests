@@ -11,6 +11,7 @@ with test_tabs
 
 const plus = TestColor { r: 255, g: 138, b: 107, a: 255 }
 const minus = TestColor { r: 108, g: 197, b: 255, a: 255 }
+const gold = TestColor { r: 255, g: 209, b: 102, a: 255 }
 const empty = TestColor { r: 230, g: 220, b: 203, a: 255 }
 
 // On the landing, this runs along y = 400 from x = 170 to 810. The wool is from 310 to 590, so the
@@ -112,14 +113,13 @@ fn ink_across(tab: BrowserTab, at: Vector, offsets: [Int]) -> List<Bool> {
   offsets.map(offset => color_in_room(tab, at.x + F64(offset), at.y).r < 170)
 }
 
-test "a spark leaves a bolt to its conductor, and a lone 0 on the trail" {
+test "a spark leaves a numbered bolt to its conductor, and a lone 0 on the trail" {
   tab = open_game()
   play(tab, past_the_cat)
 
-  // Halfway from the slipper at (639, 400) to the cat's edge at (713, 466), the bolt zigzags by.
-  expect List
-    .filled_by(9, i => 660.0 + F64(i) * 4.0)
-    .any(x => color_in_room(tab, x, 433.0).a == 255)
+  // The bolt runs from the slipper at (639, 400) to the cat's edge at (713, 466), with +8 on it.
+  expect color_in_room(tab, 670.0, 436.0) == plus
+  expect List.filled_by(25, i => 680.0 + F64(i)).any(x => color_in_room(tab, x, 447.0) == gold)
 
   marks = slide.trail_of(Level.landing.room(), past_the_cat)
   bead = marks.first_where(mark => mark.spark is not none)?.at else panic("no spark")

@@ -1,5 +1,5 @@
 // The trail on the floor, whose color, width and numbers all give the slipper's charge.
-import ../rules/charge { signed }
+import ../rules/charge { Charge, signed }
 import ../rules/slide { Mark }
 import ../rules/trail { Stretch, stretches }
 import ../rules/vector { Vector }
@@ -66,7 +66,7 @@ pub fn draw(brush: Brush, marks: [Mark]) {
       if changes_at(marks, i) { is_numbered(marks[i]) }
     }
 
-    if part.from > 0 { bead(brush, marks[part.from]) }
+    if part.from > 0 { bead(brush, marks[part.from].at, part.charge) }
   }
 }
 
@@ -81,10 +81,10 @@ fn points_of(marks: [Mark], part: Stretch) -> List<Vector> {
   marks[part.from..min(part.to + 1, marks.size)].map(mark => mark.at)
 }
 
-fn bead(brush: Brush, mark: Mark) {
-  brush.disc(mark.at.x, mark.at.y, 13.0, ink)
-  brush.disc(mark.at.x, mark.at.y, 11.5, color_of(mark.charge))
-  brush.write(signed(mark.charge), mark.at, 12.5, ink)
+pub fn bead(brush: Brush, at: Vector, shown: Charge) {
+  brush.disc(at.x, at.y, 13.0, ink)
+  brush.disc(at.x, at.y, 11.5, color_of(shown))
+  brush.write(signed(shown), at, 12.5, ink)
 }
 
 // The start of a slide that hasn't been made yet, as dots that fade out.
