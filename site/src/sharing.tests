@@ -48,3 +48,12 @@ test "a damaged link says so, and opens the house" {
   tab = open_game(address: "/?room=90.51_110")
   expect tab.has_text(css(".toast"), "That link is damaged") and room_title(tab) == "The Landing"
 }
+
+// A test can't serve the site from a folder, so another name for its page stands in for one.
+test "a game that isn't at the top of its site stays put after a link, and shares from there" {
+  tab = open_game(address: "/slipper.html?room={each(corridor, "damaged")}")
+  tab.click("Playroom")
+  expect tab.address() == "/slipper.html"
+  tab.click("Share")
+  expect tab.value("Link").contains("/slipper.html?")
+}
