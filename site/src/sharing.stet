@@ -22,8 +22,8 @@ task follow_link {
     toasts.show("That link is damaged, so here's the house instead.", kind: :error)
   }
 
-  // From here on, a reload shouldn't lead back to the link.
-  router.replace("/")
+  // From here on, a reload shouldn't lead back to the link. The game may be served from any folder.
+  if Href.on_this_site(window.location.pathname) is some(here) { router.replace(here) }
 }
 
 pub view ShareButton() {
