@@ -49,6 +49,14 @@ test "a damaged link says so, and opens the house" {
   expect tab.has_text(css(".toast"), "That link is damaged") and room_title(tab) == "The Landing"
 }
 
+test "a link that has lost its last digit is damaged too" {
+  tab = open_playroom()
+  tab.click("Share")
+  query = tab.value("Link").cut('?').1 else panic("no query")
+  tab.visit("/?{query[..query.size - 1]}")
+  expect room_title(tab) == "The Landing" and tab.has_text(css(".toast"), "That link is damaged")
+}
+
 // A test can't serve the site from a folder, so another name for its page stands in for one.
 test "a game that isn't at the top of its site stays put after a link, and shares from there" {
   tab = open_game(address: "/slipper.html?room={each(corridor, "damaged")}")
