@@ -8,7 +8,8 @@ test "a link is read as it's described" {
   expect place.things == [Thing(:cat, 250.0, 170.0), Thing(:sofa, 500.0, 100.0).sized(200.0, 84.0)]
 }
 
-test "whatever is built reads back the same" (aim: Shove, steps: List<(Kind, i16, i16, Bool)>) {
+// The first playroom, with things added, moved and turned.
+fn built(steps: [(Kind, i16, i16, Bool)]) -> Layout {
   var layout = Layout.first()
   for (kind, x, y, is_turned) in steps {
     if kind == :bed { continue }
@@ -18,7 +19,17 @@ test "whatever is built reads back the same" (aim: Shove, steps: List<(Kind, i16
     if is_turned { layout = layout.turning(newest) else layout }
   }
 
-  expect read(write(Design { layout, aim })) == Design { layout, aim }
+  layout
+}
+
+test "whatever is built reads back the same" (aim: Shove, steps: List<(Kind, i16, i16, Bool)>) {
+  design = Design { layout: built(steps), aim }
+  expect read(write(design)) == design
+}
+
+test "a link is refused wherever it's cut" (aim: Shove, steps: List<(Kind, i16, i16, Bool)>) {
+  text = write(Design { layout: built(steps), aim })
+  for kept in 0..text.size { expect read(text[..kept]) is none }
 }
 
 test "a link that's damaged, or whose room can't be played, is refused" {
