@@ -39,7 +39,7 @@ task save {
   run while game.is_building
   restart on @plan, game.aim
 
-  text = link.write(Design { layout: @plan, aim: game.aim })
+  text = link.describe(Design { layout: @plan, aim: game.aim })
   if text != @saved.value { @saved.set(text) }
 }
 

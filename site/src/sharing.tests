@@ -9,7 +9,9 @@ test "a room that works is copied as a link" {
   tab.click("Share")
   tab.click("Copy")
   expect tab.is_visible("Copied.") and tab.copied() == tab.value("Link")
-  expect tab.value("Link").ends_with("/?room={corridor}")
+  expect tab.value("Link").ends_with("/?room=46_{corridor}")
+  tab.visit("/?room=46_{corridor}")
+  expect room_title(tab) == "A Friend's Room"
 }
 
 test "a room can't be shared until a shove delivers the slipper" {

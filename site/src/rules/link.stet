@@ -8,7 +8,14 @@ import ./vector { Vector }
 
 pub data Design { layout: Layout, aim: Shove }
 
+// A link starts with the size of the rest, since most of a room reads as another room.
 pub fn write(design: Design) -> Text {
+  text = describe(design)
+  "{text.size}_{text}"
+}
+
+// The text without its size, which is how the browser keeps the playroom.
+pub fn describe(design: Design) -> Text {
   (aim, place) = (design.aim, design.layout.place)
   var text = "{aim.bearing}.{aim.strength}_{write_point(place.start)}_{write_point(place.bed.at)}"
   for thing in place.things {
@@ -21,8 +28,15 @@ pub fn write(design: Design) -> Text {
 
 fn write_point(point: Vector) -> Text { "{point.x.to_fixed(0)}.{point.y.to_fixed(0)}" }
 
-// The text may come from anywhere, and is none unless it describes a playable room.
+// The text may come from anywhere, and is none unless it describes a playable room. It needn't
+// start with a size, but if it does, that has to be right.
 pub fn read(text: Str) -> Design? {
+  (head, some(rest)) = text.cut('_') else return none
+  size = head.to_int() else return read_description(text)
+  if size == rest.size { read_description(rest) } else { none }
+}
+
+fn read_description(text: Str) -> Design? {
   parts = text.split('_').list()
   [aim_text, start_text, bed_text, ..] = parts else return none
   (bearing, strength) = try read_pair(aim_text)

@@ -24,7 +24,7 @@ fn built(steps: [(Kind, i16, i16, Bool)]) -> Layout {
 
 test "whatever is built reads back the same" (aim: Shove, steps: List<(Kind, i16, i16, Bool)>) {
   design = Design { layout: built(steps), aim }
-  expect read(write(design)) == design
+  expect read(write(design)) == design and read(describe(design)) == design
 }
 
 test "a link is refused wherever it's cut" (aim: Shove, steps: List<(Kind, i16, i16, Bool)>) {
