@@ -50,6 +50,16 @@ test "a thing can be added, moved by the keys and removed, but the only cat stay
   expect forecast(tab) == "This shove would zap the cat."
 }
 
+test "a thing that was already there can be selected and removed with the keys alone" {
+  tab = open_playroom()
+  tab.press("n")
+  tab.press("n")
+  tab.press("n")
+  expect selection(tab) == "2/24 The wool rug"
+  tab.press("delete")
+  expect selection(tab) == "1/24 Nothing selected"
+}
+
 test "removing a thing in the middle of its drag moves nothing else" {
   tab = open_playroom()
   drag_in_room(tab, (300.0, 100.0), (310.0, 100.0))
