@@ -60,6 +60,24 @@ test "a thing that was already there can be selected and removed with the keys a
   expect selection(tab) == "1/24 Nothing selected"
 }
 
+test "the keys reach every piece in either direction, and move just that one" {
+  // The slipper, the bed, the rug and the cat, before and after a step down.
+  places = [
+    ("110.100", "110.110"),
+    ("896.100", "896.110"),
+    ("300.100", "300.110"),
+    ("500.400", "500.410"),
+  ]
+
+  piece = each(0..places.size)
+  (key, presses) = each(("n", piece + 1), ("p", 4 - piece), ("n", piece + 5), ("p", 8 - piece))
+  tab = open_playroom()
+  for _ in 0..presses { tab.press(key) }
+  tab.press("shift+down")
+  (before, after) = places[piece]
+  expect tab.stored(:local, "playroom") == "\"{corridor.replace(before, after)}\""
+}
+
 test "removing a thing in the middle of its drag moves nothing else" {
   tab = open_playroom()
   drag_in_room(tab, (300.0, 100.0), (310.0, 100.0))
