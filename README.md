@@ -16,6 +16,7 @@ It's a web page in Stet that draws on a 2D canvas. Stet's pages are experimental
 - **Press anywhere in the room, pull back and let go.** The dots show how the slide will begin. Escape drops a pull.
 - **For fine changes,** use the sliders or the arrow keys, and shove with Space. Your last trail stays on the floor.
 - **Replay** winds a finished slide back and forth. **Hint** gives a direction that works, and then a strength.
+- **In the playroom,** drag a piece, or select one with N or P and move it with Shift and the arrows.
 
 The browser keeps your stars, your room and your playroom.
 

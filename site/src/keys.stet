@@ -6,7 +6,13 @@ import ./playroom
 import ./pulling
 import ./rules/vector { Vector }
 
-pub type Act = shove | nudge(turn: i32, harder: i32) | cancel | shift(Vector) | remove
+pub type Act =
+  | shove
+  | nudge(turn: i32, harder: i32)
+  | cancel
+  | select(is_onward: Bool)
+  | shift(Vector)
+  | remove
 
 const for_playing: List<Command<Act>> = [
   Command { id: :shove, label: "Shove", keys: "space" },
@@ -18,6 +24,8 @@ const for_playing: List<Command<Act>> = [
 ]
 
 const for_building: List<Command<Act>> = [
+  Command { id: :select(true), label: "Select the next piece", keys: "n" },
+  Command { id: :select(false), label: "Select the previous piece", keys: "p" },
   Command { id: :shift(Vector { x: -10.0 }), label: "Move the piece left", keys: "shift+left" },
   Command { id: :shift(Vector { x: 10.0 }), label: "Move the piece right", keys: "shift+right" },
   Command { id: :shift(Vector { y: -10.0 }), label: "Move the piece up", keys: "shift+up" },
@@ -37,6 +45,7 @@ pub fn press(event: KeyEvent) {
     :shove => if not event.repeat { game.shove() }
     :nudge(turn, harder) => game.nudge(turn, harder)
     :cancel => pulling.cancel()
+    :select(is_onward) => playroom.select(is_onward)
     :shift(step) => playroom.shift(step)
     :remove => playroom.remove()
   }

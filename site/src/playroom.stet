@@ -55,6 +55,14 @@ pub fn add(kind: Kind) {
   @selected = :thing(@plan.place.things.size - 1)
 }
 
+// Goes on to the next piece, or back to the one before, and round at either end.
+pub fn select(is_onward: Bool) {
+  pieces = if is_onward { @plan.pieces() } else { @plan.pieces().reversed() }
+  current = pieces.find_where(piece => piece == @selected) else -1
+  @grip = none
+  @selected = pieces[(current + 1) % pieces.size]
+}
+
 pub fn turn() { change_to(@turned) }
 
 pub fn remove() {

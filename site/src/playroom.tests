@@ -69,13 +69,15 @@ test "the keys reach every piece in either direction, and move just that one" {
     ("500.400", "500.410"),
   ]
 
-  piece = each(0..places.size)
-  (key, presses) = each(("n", piece + 1), ("p", 4 - piece), ("n", piece + 5), ("p", 8 - piece))
+  (key, order) = each(("n", [0, 1, 2, 3]), ("p", [3, 2, 1, 0]))
   tab = open_playroom()
-  for _ in 0..presses { tab.press(key) }
-  tab.press("shift+down")
-  (before, after) = places[piece]
-  expect tab.stored(:local, "playroom") == "\"{corridor.replace(before, after)}\""
+  for piece in order[..] + order {
+    (before, after) = places[piece]
+    tab.press(key)
+    tab.press("shift+down")
+    expect tab.stored(:local, "playroom") == "\"{corridor.replace(before, after)}\""
+    tab.press("shift+up")
+  }
 }
 
 test "removing a thing in the middle of its drag moves nothing else" {

@@ -32,7 +32,7 @@ pub view Tray() {
       <small id="count">"{playroom.plan.place.things.size}/{most_things}"</small>
     </div>
     <div class="selection">
-      <span id="selected">{@note}</span>
+      <span id="selected" aria-live="polite">{@note}</span>
       <button
         class="icon"
         aria-label="Turn"

@@ -84,6 +84,10 @@ pub fn Layout.piece_at(self, point: Vector) -> Piece? {
   :thing(try @place.things.find_last_where(it => it.covers(point)))
 }
 
+pub fn Layout.pieces(self) -> List<Piece> {
+  [Piece.slipper, Piece.bed] + List.filled_by(@place.things.size, index => Piece.thing(index))
+}
+
 // A piece's middle and its size.
 pub fn Layout.bounds(self, piece: Piece) -> (Vector, Vector) {
   match piece {
