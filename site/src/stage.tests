@@ -72,14 +72,26 @@ test "a second shove lays its own trail, in place of the first" {
   expect shown_charge(tab) == "+4" and color_in_room(tab, 605.0, 400.0).a == 0
 }
 
+// Whether the fur of a cat at this place stands out past its body.
+fn is_bristling(tab: BrowserTab, x: F64, y: F64) -> Bool {
+  List
+    .filled_by(8, i => x - 10.0 + F64(i) * 3.0)
+    .any(it => color_in_room(tab, it, y + 43.0).a == 255)
+}
+
 test "the cat's fur stands on end once it's zapped, and settles for the next try" {
   tab = open_game()
-  under_the_cat = List.filled_by(8, i => 730.0 + F64(i) * 3.0)
-  expect under_the_cat.all(x => color_in_room(tab, x, 533.0).a < 255)
+  expect not is_bristling(tab, 740.0, 490.0)
   play(tab, past_the_cat)
-  expect under_the_cat.any(x => color_in_room(tab, x, 533.0).a == 255)
+  expect is_bristling(tab, 740.0, 490.0)
   tab.click("Strength down")
-  expect under_the_cat.all(x => color_in_room(tab, x, 533.0).a < 255)
+  expect not is_bristling(tab, 740.0, 490.0)
+}
+
+test "a spark wakes only the cat that it jumped to" {
+  tab = open_game(address: "/?room=90.30_110.100_896.100_wool.300.100_cat.500.200_cat.200.450")
+  play(tab, Shove { bearing: 90, strength: 40 })
+  expect is_bristling(tab, 500.0, 200.0) and not is_bristling(tab, 200.0, 450.0)
 }
 
 test "the ring round the slipper is as wide as a spark can reach" {
