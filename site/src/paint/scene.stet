@@ -4,7 +4,6 @@ import ../rules/room { Room, gap }
 import ../rules/shove { Shove }
 import ../rules/slide { Mark }
 import ../rules/spark
-import ../rules/thing { Thing }
 import ../rules/trail
 import ../rules/vector { Vector }
 import ../rules/verdict { bumps_cat, zaps }
@@ -93,9 +92,9 @@ fn draw_figures(brush: Brush, scene: Scene, now: Mark) {
     figures.sock(brush, sock, 0.4 + (seconds * 1.5).sin() * 0.08)
   }
 
-  for thing in place.things {
+  for index, thing in place.things {
     if thing.kind == :cat {
-      cat.draw(brush, thing.at, mood_of(thing, scene, now), seconds)
+      cat.draw(brush, thing.at, mood_of(index, scene, now), seconds)
     }
 
     if thing.kind.role is :balloon(held) {
@@ -105,7 +104,17 @@ fn draw_figures(brush: Brush, scene: Scene, now: Mark) {
   }
 }
 
-fn mood_of(the_cat: Thing, scene: Scene, now: Mark) -> Mood {
+// `index` is the cat's position in the room's things.
+fn mood_of(index: Size, scene: Scene, now: Mark) -> Mood {
+  require scene.place.things.get(index)?.kind == :cat
+
+  // A cat wakes just for what has happened to it, and not to another.
+  spec is_zapped = any mark in scene.so_far { mark.spark?.target == index }
+  spec is_touched = any mark in scene.so_far { gap(scene.place.things[index], mark.at) < 1.0 }
+  claim (result is :zapped) == is_zapped
+  claim (result is :bumped) == (is_touched and not is_zapped)
+
+  the_cat = scene.place.things[index]
   if scene.so_far.any(mark => zaps(scene.place, mark, :cat)) { return :zapped }
   if scene.so_far.any(mark => bumps_cat(scene.place, mark)) { return :bumped }
   if now.charge == 0 { return :asleep(0.0) }
