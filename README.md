@@ -55,8 +55,9 @@ These hold for every room and every shove, unless they say otherwise. The claims
 - It's painted in stretches that cover all of it, each in the color and width for the charge that was recorded at every point in it.
 - The charge is written, with its sign, at each point where it changed, and so is the charge that each spark carried. So every charge that the slipper comes to is written, even one that's gone in the same tick. No other number is. A later number may be painted over an earlier one, and where a bolt's number goes is only tested.
 - Each bead of the trail, and each aiming dot, is on the path and has the color for the charge there. The number and the ring on the slipper are those of the point that it's drawn at.
+- A cat is shown as zapped or bumped just if that has happened to it, and not to another.
 
-Those three are about what the brush is asked to paint. Which trail is handed over, which color goes with which kind, and the pixels are only tested.
+Those four are about what's asked to be painted. Which trail is handed over, which color goes with which kind, and the pixels are only tested.
 
 **Winning**
 

@@ -6,7 +6,7 @@ import ../rules/slide { Mark }
 import ../rules/spark
 import ../rules/trail
 import ../rules/vector { Vector }
-import ../rules/verdict { bumps_cat, zaps }
+import ../rules/verdict { touches }
 import ./brush { Brush }
 import ./cat { Mood }
 import ./coach
@@ -106,8 +106,6 @@ fn draw_figures(brush: Brush, scene: Scene, now: Mark) {
 
 // `index` is the cat's position in the room's things.
 fn mood_of(index: Size, scene: Scene, now: Mark) -> Mood {
-  require scene.place.things.get(index)?.kind == :cat
-
   // A cat wakes just for what has happened to it, and not to another.
   spec is_zapped = any mark in scene.so_far { mark.spark?.target == index }
   spec is_touched = any mark in scene.so_far { gap(scene.place.things[index], mark.at) < 1.0 }
@@ -115,8 +113,8 @@ fn mood_of(index: Size, scene: Scene, now: Mark) -> Mood {
   claim (result is :bumped) == (is_touched and not is_zapped)
 
   the_cat = scene.place.things[index]
-  if scene.so_far.any(mark => zaps(scene.place, mark, :cat)) { return :zapped }
-  if scene.so_far.any(mark => bumps_cat(scene.place, mark)) { return :bumped }
+  if scene.so_far.any(mark => mark.spark?.target == index) { return :zapped }
+  if scene.so_far.any(mark => touches(the_cat, mark)) { return :bumped }
   if now.charge == 0 { return :asleep(0.0) }
   margin = gap(the_cat, now.at) - spark.reach(now.charge)
   :asleep((1.0 - margin / 110.0).clamp(0.0, 1.0))

@@ -1,7 +1,7 @@
 // Whether a slide did what its room asked.
 import ./room { Room, gap }
 import ./slide { Mark, Trail }
-import ./thing { Kind }
+import ./thing { Kind, Thing }
 
 // The cat feels a slipper that comes this close.
 const whiskers = 1.0
@@ -17,8 +17,10 @@ pub fn zaps(place: Room, mark: Mark, kind: Kind) -> Bool {
   place.things.get(spark.target)?.kind == kind
 }
 
+pub fn touches(the_cat: Thing, mark: Mark) -> Bool { gap(the_cat, mark.at) < whiskers }
+
 pub fn bumps_cat(place: Room, mark: Mark) -> Bool {
-  place.things.any(thing => thing.kind == :cat and gap(thing, mark.at) < whiskers)
+  place.things.any(thing => thing.kind == :cat and touches(thing, mark))
 }
 
 pub fn verdict_on(place: Room, trail: Trail) -> Verdict {
