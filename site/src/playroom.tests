@@ -90,6 +90,15 @@ test "removing a thing in the middle of its drag moves nothing else" {
   expect forecast(tab) == "This shove would deliver the slipper."
 }
 
+test "a press picks up the balloon that shows, and not the sofa that's under it" {
+  tab = open_game()
+  tab.store(:local, "playroom", "\"{corridor}_minus.700.400_sofa.700.400\"")
+  tab.click("Playroom")
+  expect color_in_room(tab, 700.0, 388.0).b == 255
+  drag_in_room(tab, (700.0, 388.0), (710.0, 388.0))
+  expect selection(tab) == "4/24 The minus balloon"
+}
+
 test "a turned rug lies the other way" {
   tab = open_playroom()
   drag_in_room(tab, (300.0, 100.0), (300.0, 300.0))
