@@ -15,8 +15,6 @@ pub fn draw(brush: Brush, place: Room) {
   floor.walls(brush)
   furniture.draw(brush, place.bed)
   for thing in place.things {
-    if thing.kind.role is :furniture | :conductor and thing.kind != :cat {
-      furniture.draw(brush, thing)
-    }
+    if thing.is_solid() and not thing.is_figure() { furniture.draw(brush, thing) }
   }
 }

@@ -75,8 +75,28 @@ fn fitted(thing: Thing) -> Thing {
   Thing { ..thing, at: on_walls.min_by(spot => spot.distance_to(at)) else at }
 }
 
+// Whether one solid thing is painted after another, and so hides it where they overlap.
+spec fn lies_over(things: [Thing], upper: Int, lower: Int) -> Bool {
+  require 0 <= upper < things.size, 0 <= lower < things.size
+
+  (is_figure, other_is_figure) = (things[upper].is_figure(), things[lower].is_figure())
+  if is_figure == other_is_figure { upper > lower } else { is_figure }
+}
+
 // What a press at `point` picks up, which is whatever is drawn on top there.
 pub fn Layout.piece_at(self, point: Vector) -> Piece? {
+  // Away from the slipper, a press on solid things takes one of them that none of the others hides.
+  spec things = @place.things
+  claim every index, thing in things {
+    if thing.is_solid() and thing.covers(point) and point.distance_to(@place.start) > 28.0 {
+      result is some(:thing(picked))
+        and picked < things.size
+        and things[picked].is_solid()
+        and things[picked].covers(point)
+        and not lies_over(things, index, picked)
+    }
+  }
+
   if point.distance_to(@place.start) <= slipper_radius + 8.0 { return :slipper }
   solid = @place.things.find_last_where(it => it.is_solid() and it.distance_to(point) <= 8.0)
   if solid is some(index) { return :thing(index) }

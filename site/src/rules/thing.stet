@@ -41,6 +41,9 @@ pub fn Thing.turned(self) -> Thing { @sized(@size.y, @size.x) }
 pub fn Thing.conducts(self) -> Bool { @kind.role == :conductor }
 pub fn Thing.is_solid(self) -> Bool { @kind.role is not :rug(_) }
 
+// Cats and balloons stir, so they're painted in each frame, over all that stands still.
+pub fn Thing.is_figure(self) -> Bool { @kind is :cat | :plus | :minus }
+
 // A thing's outline is everywhere `corner` away from a plain box, its core. This is the way to
 // `point` from the nearest part of that core.
 pub fn Thing.offset_of(self, point: Vector) -> Vector {
