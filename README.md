@@ -67,7 +67,7 @@ Those four are about what's asked to be painted. Which trail is handed over, whi
 
 **Where they all stop.** The claims measure with the game's own geometry, so the distance to a point or to a thing's outline, and where the mat lies, are only tested. So is which things conduct.
 
-A playroom, or a room from a link, always has a cat, at most 24 things, and a slipper that's inside the walls and clear of everything solid. That's checked on every change, and it's proved that the check is enough and that no layout gets round it. That a fair change is accepted is only tested.
+A playroom, or a room from a link, always has a cat, at most 24 things, and a slipper that's inside the walls and clear of everything solid. That's checked on every change, and it's proved that the check is enough and that no layout gets round it. That a fair change is accepted is only tested. Where solid things other than the bed overlap, a press takes the one on top, and that they're painted in that order is only tested.
 
 ## What's only tested
 

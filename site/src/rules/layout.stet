@@ -83,7 +83,8 @@ spec fn lies_over(things: [Thing], upper: Int, lower: Int) -> Bool {
   if is_figure == other_is_figure { upper > lower } else { is_figure }
 }
 
-// What a press at `point` picks up, which is whatever is drawn on top there.
+// What a press at `point` picks up, which is whatever is drawn on top there. A near miss will do
+// for something solid.
 pub fn Layout.piece_at(self, point: Vector) -> Piece? {
   // Away from the slipper, a press on solid things takes one of them that none of the others hides.
   spec things = @place.things
@@ -98,10 +99,18 @@ pub fn Layout.piece_at(self, point: Vector) -> Piece? {
   }
 
   if point.distance_to(@place.start) <= slipper_radius + 8.0 { return :slipper }
-  solid = @place.things.find_last_where(it => it.is_solid() and it.distance_to(point) <= 8.0)
-  if solid is some(index) { return :thing(index) }
+  if (@solid_within(0.0, point) else @solid_within(8.0, point)) is some(index) {
+    return :thing(index)
+  }
+
   if @place.bed.covers(point) or @place.is_on_mat(point) { return :bed }
   :thing(try @place.things.find_last_where(it => it.covers(point)))
+}
+
+// The uppermost of the solid things that are within `reach` of a point.
+fn Layout.solid_within(self, reach: F64, point: Vector) -> Size? {
+  @place.things.find_last_where(it => it.is_figure() and it.distance_to(point) <= reach)
+    else @place.things.find_last_where(it => it.is_solid() and it.distance_to(point) <= reach)
 }
 
 pub fn Layout.pieces(self) -> List<Piece> {

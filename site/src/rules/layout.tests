@@ -21,6 +21,13 @@ test "a press picks up what's on top" {
     == [some(:slipper), some(:thing(3)), some(:thing(2)), some(:bed), none]
 }
 
+test "a near miss picks up a solid thing, unless the press is on another" {
+  things = [Thing(:cat, 300.0, 300.0), Thing(:plant, 370.0, 300.0)]
+  layout = Layout.of(Vector { x: 50.0, y: 50.0 }, Thing(:bed, 896.0, 190.0), things)
+  expect [255.0, 257.0, 335.0, 339.0].map(x => layout?.piece_at(Vector { x, y: 300.0 }))
+    == [none, some(:thing(0)), some(:thing(0)), some(:thing(1))]
+}
+
 test "the last cat stays" {
   expect Layout.first().removing(3) is none
   expect Layout.first().adding(:cat)?.removing(3) is not none
