@@ -48,3 +48,11 @@ test "anything can be added until the room is full" (kinds: List<Kind>) {
     layout = bigger else return
   }
 }
+
+test "a doorknob can be added with the slipper by the wall, and the next goes somewhere else" {
+  by_the_wall = Layout.first().moving(:slipper, Vector { x: 640.0, y: 580.0 })
+  expect by_the_wall?.adding(:doorknob) is not none
+
+  three = Layout.first().adding(:doorknob)?.adding(:doorknob)?.adding(:doorknob)
+  expect three?.place.things[6].at != three?.place.things[7].at
+}
