@@ -56,3 +56,25 @@ test "a doorknob can be added with the slipper by the wall, and the next goes so
   three = Layout.first().adding(:doorknob)?.adding(:doorknob)?.adding(:doorknob)
   expect three?.place.things[6].at != three?.place.things[7].at
 }
+
+test "wherever the slipper and the bed are, a new thing's middle is clear of everything solid" (
+  slipper: (u8, u8),
+  bed: (u8, u8),
+) {
+  (start, bed_at) = (point_for(slipper), point_for(bed))
+  first = Layout.first().place.things
+  roomy = Layout.of(start, Thing(:bed, bed_at.x, bed_at.y), first) else return
+  for kind in Kind.all.filter(it => it != :bed) {
+    var layout = roomy
+    for _ in 0..3 {
+      solids = [layout.place.bed] + layout.place.things.filter(it => it.is_solid())
+      layout = layout.adding(kind) else panic("a {kind.label} was refused")
+      added = layout.place.things[layout.place.things.size - 1]
+      expect solids.all(it => not it.covers(added.at))
+    }
+  }
+}
+
+fn point_for(share: (u8, u8)) -> Vector {
+  Vector { x: F64(share.0) / 255.0 * room.width, y: F64(share.1) / 255.0 * room.height }
+}
