@@ -98,3 +98,15 @@ test "clicking about at random breaks nothing" {
   if each(false, true) { tab.click("Playroom") }
   tab.run_random_steps(60)
 }
+
+fn is_room_clear_of_the_words(tab: BrowserTab) -> Bool {
+  board = tab.bounding_boxes(css(".stage, .readout"))
+  words = tab.bounding_boxes(css(".brief, .goals, .tray, .outcome, .controls"))
+  board.all(part => not words.any(other => part.overlaps(other)))
+}
+
+test "on half of a phone's screen, the room doesn't cover the words" {
+  tab = open_game()
+  tab.resize(412, 400)
+  expect is_room_clear_of_the_words(tab)
+}
