@@ -110,3 +110,18 @@ test "on half of a phone's screen, the room doesn't cover the words" {
   tab.resize(412, 400)
   expect is_room_clear_of_the_words(tab)
 }
+
+test "in a window of any shape, the room is whole, of a size to play, and clear of the words" {
+  set_time_limit(120s)
+  tab = open_game()
+  if each(false, true) { tab.click("Playroom") }
+  for width in [320, 412, 544, 545, 568, 600, 740, 833, 1024, 1920] {
+    for height in [320, 400, 513, 560, 740, 1080] {
+      tab.resize(width, height)
+      stage = tab.bounding_box(css(".stage"))
+      (long, short) = (max(stage.width, stage.height), min(stage.width, stage.height))
+      expect (long / short).is_near(1004.0 / 644.0, 0.01) and long >= 220.0
+      expect is_room_clear_of_the_words(tab) and not tab.overflows_horizontally(css("html"))
+    }
+  }
+}
