@@ -124,8 +124,10 @@ h2, dialog h2 {
   .house .outcome { min-height: 4.25rem }
 }
 
-/* On a tablet that's held upright, or a phone, everything goes in one column. */
-@media (max-width: 52rem) and (orientation: portrait) {
+/* On an upright tablet or phone, or in any window that's too narrow for two, there's one column. */
+@media (max-width: 52rem) and (orientation: portrait),
+  (max-width: 40rem) and (height > 32rem),
+  (max-width: 34rem) {
   .house {
     align-content: start;
     gap: 0.5rem;
@@ -148,7 +150,7 @@ h2, dialog h2 {
 }
 
 /* On a phone that's held sideways, the room stays in view while the panel scrolls. */
-@media (max-height: 32rem) and (orientation: landscape) {
+@media (max-height: 32rem) and (width > 34rem) {
   .house {
     --side: 16rem;
     --board: calc((100dvh - 4.5rem) * 1004 / 644);

@@ -1,6 +1,6 @@
 .readout {
   display: grid;
-  grid-template-columns: repeat(auto-fit, minmax(15rem, 1fr));
+  grid-template-columns: repeat(auto-fit, minmax(min(15rem, 100%), 1fr));
   gap: 0.5rem 2rem;
   padding: 0.6rem 1rem;
   border-radius: 14px;
