@@ -76,7 +76,7 @@ A playroom, or a room from a link, always has a cat, at most 24 things, and a sl
 - That every room's hint works, with one step of leeway each way, and that all 36 stars can be won.
 - That a link reads back as the room that made it, and that it's refused if it's cut short anywhere, or describes no playable room. A link whose numbers were changed opens the changed room, and so does a cut one that doesn't start with its size, as the earliest links don't.
 - That the slide on show is the one that's judged, after every event in the page's tests.
-- The page: pulls that are dropped or interrupted, a second finger, the keys, two tabs, reloads, the playroom, windows of sixty shapes, and a game played from the first room to the last. Tests read pixels of the trail, the signs of its numbers, the aiming dots, the spark's ring and bolt, the rugs and the balloons' signs.
+- The page: pulls that are dropped or interrupted, a second finger, the keys, two tabs, reloads, the playroom, windows of sixty shapes, and a game played from the first room to the last. Tests read pixels of the trail, the signs of its numbers, the aiming dots, the spark's ring and bolt, the rugs, and the balloons' signs and dashes.
 
 No test tells one painted digit from another. The rest of the artwork was checked by eye. Which sounds a slide asks for is tested, but nobody has listened to them.
 

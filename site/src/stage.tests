@@ -3,6 +3,7 @@ import ./helpers {
   choose_room, color_in_room, on_canvas, open_game, play, room_canvas, set_aim, shown_charge,
 }
 import ./rules/house { Level }
+import ./rules/link
 import ./rules/shove { Shove }
 import ./rules/slide
 import ./rules/vector { Vector }
@@ -231,4 +232,36 @@ test "a balloon wears the sign of its charge" {
 
   // Only a plus has a stroke above its middle.
   expect color_in_room(tab, 300.0, 393.0).r < 60 and color_in_room(tab, 500.0, 393.0).b > 240
+}
+
+// How far along from `from` the strongest paint is, within one repeat of a band of dashes.
+fn dash_along(tab: BrowserTab, from: Vector, way: Vector) -> Int {
+  opacities = List.filled_by(14, i => {
+    point = from + way.with_length(F64(i))
+    (x, y) = on_canvas(tab, point.x, point.y)
+    tab.color_at(room_canvas, x, y).a
+  })
+
+  List.filled_by(14, i => i).max_by(i => opacities[i]) else panic("no points")
+}
+
+test "the dashes flow away from a balloon that pushes, and toward one that pulls" {
+  set_time_limit(120s)
+  kind = each("plus", "minus")
+  text = "90.40_110.100_896.100_wool.300.100_cat.800.500_{kind}.410.250"
+  design = link.read(text) else panic("unread")
+  tab = open_game(address: "/?room={text}")
+  play(tab, design.aim)
+  tab.type("Replay", "90")
+  tab.set_frame_rate(20)
+  wait(500ms)
+
+  // They move 3 in a twentieth of a second, and repeat every 14.
+  balloon = Vector { x: 410.0, y: 250.0 }
+  outward = slide.trail_of(design.layout.place, design.aim)[90].at - balloon
+  from = balloon + outward.with_length(45.0)
+  before = dash_along(tab, from, outward)
+  wait(50ms)
+  moved = (dash_along(tab, from, outward) - before).floor_mod(14)
+  expect if kind == "plus" { 1 <= moved <= 5 } else { 9 <= moved <= 13 }
 }

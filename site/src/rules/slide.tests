@@ -116,7 +116,17 @@ test "in any clutter, it keeps to a likely speed and never sinks into anything s
 }
 
 test "a solid thing sends it back with its own share of the speed" {
-  (kind, share) = each((Kind.cat, 0.2), (Kind.sofa, 0.25), (Kind.plus, 0.4), (Kind.shelf, 0.65))
+  (kinds, share): (List<Kind>, F64) = each(
+    ([:bed], 0.15),
+    ([:cat], 0.2),
+    ([:sofa], 0.25),
+    ([:plus, :minus], 0.4),
+    ([:plant], 0.5),
+    ([:doorknob, :radiator, :bucket, :robot], 0.6),
+    ([:shelf, :chest], 0.65),
+  )
+
+  kind = each(kinds)
   thing = Thing(kind, 500.0, 200.0)
   trail = slide_right([thing], 60)
   hit = trail.find_where(mark => mark.bump is not none) else panic("no bump")
