@@ -11,6 +11,11 @@ It's a web page in Stet that draws on a 2D canvas. Stet's pages are experimental
     stet test           # runs the tests, some of them in Chromium
     stet release        # writes the site to site/dist
 
+## Open questions for the owner
+
+1. **Should a slide that's cut off count as a delivery?** It does if the slipper happens to be over the mat at 20 seconds, however fast it's going. That can't happen in the twelve rooms, and wins no stars, but such a playroom can be shared as solved. The alternative is a miss of its own, such as "It never stopped."
+2. **Should a slipper that a balloon turns back always set off again?** If the push only just beats the floor, it's slow for long enough to count as stopped. About 1 shove in 100 in the house ends that way. Letting those go on makes one more shove a delivery, and makes some slides several seconds longer.
+
 ## Playing
 
 - **Press anywhere in the room, pull back and let go.** The dots show how the slide will begin. Escape drops a pull.
@@ -18,7 +23,7 @@ It's a web page in Stet that draws on a 2D canvas. Stet's pages are experimental
 - **Replay** winds a finished slide back and forth. **Hint** gives a direction that works, and then a strength.
 - **In the playroom,** drag a piece, or select one with N or P and move it with Shift and the arrows.
 
-The browser keeps your stars, your room and your playroom.
+The browser keeps your stars, your room and your playroom. A saved playroom that it can't read is replaced by the first one.
 
 ## The rules
 
@@ -30,7 +35,7 @@ A room is 960 by 600, and the slipper counts as a disc of radius 20.
 - **The trail** shows the charge at each point by its color and width, with a number wherever it changed. A spark leaves a bolt, numbered with the charge that it carried.
 - **A delivery** stops with the slipper's middle on the mat. The cat must be neither zapped nor touched.
 - **The other two stars** are for a delivery that stops on the mat's moon, and one that brings the sock. Only a charged slipper picks that up, and it stays on after a spark.
-- **A slide is cut off after 20 seconds,** and judged where it is. A heap of balloons in the playroom can keep one going that long. In the twelve rooms the longest is about 13 seconds, by a sweep of every shove that the tests don't repeat.
+- **A slide is cut off after 20 seconds,** and judged where it is. Two balloons together in the playroom can keep one going that long. In the twelve rooms the longest is about 13 seconds, by a sweep of every shove that the tests don't repeat.
 
 ## What's proved
 
@@ -48,7 +53,7 @@ These hold for every room and every shove, unless they say otherwise. The claims
 - One balloon's push points away from it for like kinds and toward it for opposite kinds, and grows with each unit of charge. That's for any two points of a room that are at least 1 apart across or down. How it fades with distance is only tested.
 - In a room with one balloon, the path curves toward it for opposite kinds and away for like kinds. With several, it curves to the side of their total push. That leaves out a tick with a bump, a slipper that has all but stopped, a push with next to no sideways part, and speeds or pushes far beyond any in the game.
 - After a spark, the path is straight between bumps until the slipper gathers another unit, whatever balloons there are.
-- A slide ends as soon as the slipper has been still for a tenth of a second, or else after 2,400 ticks. That the page plays those in 20 seconds is only tested.
+- A slide ends as soon as the slipper has been slower than 6 a second for a tenth of a second, even if a balloon is still pushing it, or else after 2,400 ticks. That the page plays those in 20 seconds is only tested.
 
 **The trail**
 
@@ -57,24 +62,26 @@ These hold for every room and every shove, unless they say otherwise. The claims
 - Each bead of the trail, and each aiming dot, is on the path and has the color for the charge there. The number and the ring on the slipper are those of the point that it's drawn at.
 - A cat is shown as zapped or bumped just if that has happened to it, and not to another.
 
-Those four are about what's asked to be painted. Which trail is handed over, which color goes with which kind, and the pixels are only tested.
+Those four are about what's asked to be painted. Which trail or cat is handed over, that any aiming dots are drawn, which color goes with which kind, and the pixels are only tested.
 
 **Winning**
 
-- A slide is a delivery just if it ends on the mat, no cat was zapped or touched at any point of the trail, and a doorknob was zapped if the room asks. The ticked goals agree with that verdict, and only a delivery earns stars.
+- A slide is a delivery just if it ends on the mat, at rest or not, no cat was zapped or touched at any point of the trail, and a doorknob was zapped if the room asks. Every goal ends up ticked just if it's a delivery, and only a delivery earns stars. Which reason is given for a miss is only tested.
 - A delivery earns the second star just if it stops within 20 of the mat's middle, and the third just if it has the sock. The sock clings just when a charged slipper comes within 34, and stays on.
 - Recording a slide's stars adds just those, to that room, and takes none away.
 
 **Where they all stop.** The claims measure with the game's own geometry, so the distance to a point or to a thing's outline, and where the mat lies, are only tested. So is which things conduct.
 
-A playroom, or a room from a link, always has a cat, at most 24 things, and a slipper that's inside the walls and clear of everything solid. That's checked on every change, and it's proved that the check is enough and that no layout gets round it. That a fair change is accepted is only tested. Where solid things other than the bed overlap, a press takes the one on top, and that they're painted in that order is only tested.
+A playroom, or a room from a link, always has a cat, at most 24 things, and a slipper that's inside the walls and clear of everything solid. That's checked on every change, and it's proved that the check is enough and that no layout gets round it. That a fair change is accepted is only tested.
+
+Where the playroom's solid things overlap, a press takes the one on top. That leaves out the bed and the slipper, and that they're painted in that order is only tested.
 
 ## What's only tested
 
 - The speed and direction that a shove gives, bounces, and that the slipper's middle never gets inside anything solid.
 - Every kind of thing's distance, against points all round its outline.
 - That every room's hint works, with one step of leeway each way, and that all 36 stars can be won.
-- That a link reads back as the room that made it, and that it's refused if it's cut short anywhere, or describes no playable room. A link whose numbers were changed opens the changed room, and so does a cut one that doesn't start with its size, as the earliest links don't.
+- That a link reads back as the room that made it, and is refused if it's cut short anywhere or describes no playable room. Other damage may open a different room. The earliest links don't start with their size, so a cut in one of those may go unnoticed too.
 - That the slide on show is the one that's judged, after every event in the page's tests.
 - The page: pulls that are dropped or interrupted, a second finger, the keys, two tabs, reloads, the playroom, windows of sixty shapes, and a game played from the first room to the last. Tests read pixels of the trail, the signs of its numbers, the aiming dots, the spark's ring and bolt, the rugs, and the balloons' signs and dashes.
 
