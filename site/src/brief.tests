@@ -1,5 +1,5 @@
 import test_tabs { css, wait }
-import ./helpers { headline, open_game, play, set_aim, shown_aim }
+import ./helpers { headline, open_game, play, set_aim, shown_aim, whirl }
 import ./rules/shove { Shove }
 
 with test_tabs
@@ -43,6 +43,15 @@ test "a slide that never stops is judged after twenty seconds" {
   expect tab.texts(status).has("Sliding…")
   wait(1s)
   expect headline(tab) == "Not on the mat."
+}
+
+test "a slipper that's cut off as it passes over the mat isn't delivered" {
+  set_time_limit(120s)
+  tab = open_game(address: "/?room={whirl}")
+  play(tab, Shove { bearing: 141, strength: 89 })
+  wait(15s)
+  expect headline(tab) == "It never stopped."
+  expect tab.texts(goals) == ["Stop on the bedside mat (missed)", "Spare the cat (met)"]
 }
 
 test "a second press of Shove doesn't start the slide again" {

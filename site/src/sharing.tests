@@ -1,5 +1,5 @@
 import test_tabs { css, wait }
-import ./helpers { choose_room, color_in_room, headline, open_game, room_title, shown_aim }
+import ./helpers { choose_room, color_in_room, headline, open_game, room_title, shown_aim, whirl }
 import ./playroom { corridor, open_playroom }
 
 with test_tabs
@@ -35,6 +35,20 @@ test "a friend gets the room without its answer, and the builder's shove as the 
 test "a link whose shove misses has no hint" {
   tab = open_game(address: "/?room={corridor.replace("90.51", "90.5")}")
   expect room_title(tab) == "A Friend's Room" and not tab.is_visible("Hint")
+}
+
+test "a link whose shove never stops has no hint" {
+  tab = open_game(address: "/?room={whirl}")
+  expect room_title(tab) == "A Friend's Room" and not tab.is_visible("Hint")
+}
+
+test "a shove that never stops is forecast as such, and can't be shared" {
+  tab = open_game()
+  tab.store(:local, "playroom", "\"{whirl}\"")
+  tab.click("Playroom")
+  expect tab.texts(css(".outcome p")) == ["This shove would never stop."]
+  tab.click("Share")
+  expect tab.count(css("dialog")) == 0 and tab.has_text(css(".toast"), "First find a shove")
 }
 
 test "a reload stays in a friend's room, until the player has left it" {
