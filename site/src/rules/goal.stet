@@ -1,6 +1,6 @@
 // A room's goals one by one, for ticking off as a slide goes on.
 import ./room { Room }
-import ./slide { Mark, Trail }
+import ./slide { Mark, Trail, is_at_rest }
 import ./verdict { bumps_cat, verdict_on, zaps }
 
 pub table Goal | label: Str {
@@ -24,6 +24,12 @@ pub fn Goal.standing(self, place: Room, so_far: [Mark], is_over: Bool) -> Standi
   claim if not is_over {
     (result == :missed)
       == (self == :cat and any mark in so_far { zaps(place, mark, :cat) or bumps_cat(place, mark) })
+  }
+
+  // However the cat fared, the mat is ticked off just for a slipper that has come to rest on it.
+  claim if is_over and self == :mat {
+    is_there = is_at_rest(so_far, so_far.size - 1) and place.is_on_mat(so_far[so_far.size - 1].at)
+    result == if is_there { :met } else { :missed }
   }
 
   match self {

@@ -115,7 +115,7 @@ spec fn is_still(marks: [Mark], at: Int) -> Bool {
 }
 
 // Whether it has been still for the tenth of a second that ends at this mark.
-spec fn is_at_rest(marks: [Mark], last: Int) -> Bool {
+pub spec fn is_at_rest(marks: [Mark], last: Int) -> Bool {
   every i in last - 11..=last { is_still(marks, i) }
 }
 

@@ -1,6 +1,6 @@
 // Whether a slide did what its room asked.
 import ./room { Room, gap }
-import ./slide { Mark, Trail }
+import ./slide { Mark, Trail, is_at_rest }
 import ./thing { Kind, Thing }
 
 // The cat feels a slipper that comes this close.
@@ -37,7 +37,8 @@ pub fn verdict_on(place: Room, trail: Trail) -> Verdict {
   }
 
   claim (result == :delivered)
-    == (place.is_on_mat(trail[trail.size - 1].at)
+    == (is_at_rest(trail, trail.size - 1)
+      and place.is_on_mat(trail[trail.size - 1].at)
       and is_cat_spared
       and (is_doorknob_zapped or not place.needs_doorknob))
 
