@@ -11,11 +11,6 @@ It's a web page in Stet that draws on a 2D canvas. Stet's pages are experimental
     stet test           # runs the tests, some of them in Chromium
     stet release        # writes the site to site/dist
 
-## Open questions for the owner
-
-1. **Should a slide that's cut off count as a delivery?** It does if the slipper happens to be over the mat at 20 seconds, however fast it's going. That can't happen in the twelve rooms, and wins no stars, but such a playroom can be shared as solved. The alternative is a miss of its own, such as "It never stopped."
-2. **Should a slipper that a balloon turns back always set off again?** If the push only just beats the floor, it's slow for long enough to count as stopped. About 1 shove in 100 in the house ends that way. Letting those go on makes one more shove a delivery, and makes some slides several seconds longer.
-
 ## Playing
 
 - **Press anywhere in the room, pull back and let go.** The dots show how the slide will begin. Escape drops a pull.
@@ -33,9 +28,10 @@ A room is 960 by 600, and the slipper counts as a disc of radius 20.
 - **Balloons** are tied down and keep their charge. Like kinds repel and opposite kinds attract, in proportion to the slipper's charge.
 - **A spark** crosses a gap of up to 10 for each unit, measured edge to edge, and passes over furniture. It goes only to the nearest conductor, and empties the slipper. Metal conducts, and so does the cat.
 - **The trail** shows the charge at each point by its color and width, with a number wherever it changed. A spark leaves a bolt, numbered with the charge that it carried.
+- **The slipper has stopped** once it has been slower than 6 a second for a tenth of a second, even if a balloon is still pushing it.
 - **A delivery** stops with the slipper's middle on the mat. The cat must be neither zapped nor touched.
 - **The other two stars** are for a delivery that stops on the mat's moon, and one that brings the sock. Only a charged slipper picks that up, and it stays on after a spark.
-- **A slide is cut off after 20 seconds,** and judged where it is. Two balloons together in the playroom can keep one going that long. In the twelve rooms the longest is about 13 seconds, by a sweep of every shove that the tests don't repeat.
+- **A slide is cut off after 20 seconds.** Unless the slipper has stopped by the last tick, that's a miss wherever it is: "It never stopped." A zapped or bumped cat is the reason given before that one, and the mat and the doorknob come after it. Two balloons together in the playroom can keep one going that long. In the twelve rooms the longest is about 13 seconds, by a sweep of every shove that the tests don't repeat.
 
 ## What's proved
 
@@ -66,7 +62,8 @@ Those four are about what's asked to be painted. Which trail or cat is handed ov
 
 **Winning**
 
-- A slide is a delivery just if it ends on the mat, at rest or not, no cat was zapped or touched at any point of the trail, and a doorknob was zapped if the room asks. Every goal ends up ticked just if it's a delivery, and only a delivery earns stars. Which reason is given for a miss is only tested.
+- A slide is a delivery just if the slipper has come to rest on the mat, no cat was zapped or touched at any point of the trail, and a doorknob was zapped if the room asks. Every goal ends up ticked just if it's a delivery, and only a delivery earns stars. The mat's goal is ticked just if it has come to rest there.
+- A slide is judged never to have stopped just if it ends with the slipper not at rest and the cats spared. Which other reason is given for a miss is only tested.
 - A delivery earns the second star just if it stops within 20 of the mat's middle, and the third just if it has the sock. The sock clings just when a charged slipper comes within 34, and stays on.
 - Recording a slide's stars adds just those, to that room, and takes none away.
 

@@ -67,6 +67,7 @@ table words_for(outcome: Verdict) -> (Str, Str) {
   :delivered       => ("Delivered!", "Warm toes at last.")
   :cat_zapped      => ("You zapped the cat!", "Keep further off, or lose the charge first.")
   :cat_bumped      => ("You bumped the cat!", "Even an empty slipper has to go round.")
+  :never_stopped   => ("It never stopped.", "Try less charge, or keep further from the balloons.")
   :off_the_mat     => ("Not on the mat.", "The trail stays, to help with your next shove.")
   :doorknob_missed => ("Mind the doorknob!", "It needs a spark on the way to the mat.")
 }
@@ -75,6 +76,7 @@ table forecast_of(outcome: Verdict) -> Str {
   :delivered       => "This shove would deliver the slipper."
   :cat_zapped      => "This shove would zap the cat."
   :cat_bumped      => "This shove would bump the cat."
+  :never_stopped   => "This shove would never stop."
   :off_the_mat     => "This shove would miss the mat."
   :doorknob_missed => "This shove would miss the doorknob."
 }

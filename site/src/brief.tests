@@ -1,6 +1,7 @@
 import test_tabs { css, wait }
-import ./helpers { headline, open_game, play, set_aim, shown_aim, whirl }
+import ./helpers { headline, open_game, play, set_aim, shown_aim }
 import ./rules/shove { Shove }
+import ./rules/verdict { whirl }
 
 with test_tabs
 
@@ -36,13 +37,14 @@ test "the cat is crossed out when it's zapped, and the verdict waits for the end
 }
 
 test "a slide that never stops is judged after twenty seconds" {
+  set_time_limit(120s)
   heap = "_minus.560.160".repeat(8)
   tab = open_game(address: "/?room=90.30_110.100_896.100_wool.300.100_cat.500.500{heap}")
   tab.click("Shove")
   wait(19500ms)
   expect tab.texts(status).has("Sliding…")
   wait(1s)
-  expect headline(tab) == "Not on the mat."
+  expect headline(tab) == "It never stopped."
 }
 
 test "a slipper that's cut off as it passes over the mat isn't delivered" {

@@ -3,9 +3,6 @@ import ./rules/shove { Shove }
 
 pub const room_canvas = css("#room")
 
-// A room whose six balloons keep this shove going round, and over the mat when it's cut off.
-pub const whirl = "141.89_175.567_349.167_wool.525.283_cat.206.127" + "_minus.534.194".repeat(6)
-
 pub fn open_game(address: Str = "/") -> BrowserTab {
   tab = open_blank_tab()
   tab.set_frame_rate(5)

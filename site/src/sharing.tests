@@ -1,6 +1,7 @@
 import test_tabs { css, wait }
-import ./helpers { choose_room, color_in_room, headline, open_game, room_title, shown_aim, whirl }
+import ./helpers { choose_room, color_in_room, headline, open_game, room_title, shown_aim }
 import ./playroom { corridor, open_playroom }
+import ./rules/verdict { whirl }
 
 with test_tabs
 

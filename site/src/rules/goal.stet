@@ -1,6 +1,6 @@
 // A room's goals one by one, for ticking off as a slide goes on.
 import ./room { Room }
-import ./slide { Mark, Trail, is_at_rest }
+import ./slide { Mark, Trail, has_stopped, is_at_rest }
 import ./verdict { bumps_cat, verdict_on, zaps }
 
 pub table Goal | label: Str {
@@ -36,8 +36,8 @@ pub fn Goal.standing(self, place: Room, so_far: [Mark], is_over: Bool) -> Standi
     :doorknob if so_far.any(mark => zaps(place, mark, :doorknob)) => :met
     :cat if so_far.any(mark => zaps(place, mark, :cat) or bumps_cat(place, mark)) => :missed
     _ if not is_over => :open
-    :mat => if so_far.last() is some(end) and place.is_on_mat(end.at) { :met } else { :missed }
-    :doorknob => :missed
+    :mat if has_stopped(so_far) and place.is_on_mat(so_far[so_far.size - 1].at) => :met
+    :mat | :doorknob => :missed
     :cat => :met
   }
 }

@@ -119,6 +119,15 @@ pub spec fn is_at_rest(marks: [Mark], last: Int) -> Bool {
   every i in last - 11..=last { is_still(marks, i) }
 }
 
+// This is false for a slide that was cut off, unless it came to rest on its very last tick.
+pub fn has_stopped(marks: [Mark]) -> Bool {
+  claim result == is_at_rest(marks, marks.size - 1)
+
+  marks.size > ticks_to_settle and every i in marks.size - ticks_to_settle..marks.size {
+    marks[i].at.distance_to(marks[i - 1].at) < creep
+  }
+}
+
 pub fn trail_of(place: Room, shove: Shove) -> Trail {
   claim identical(result[0], Mark { at: place.start, velocity: result[0].velocity })
   claim every i in 1..result.size { follows(place, result[i - 1], result[i]) }

@@ -1,6 +1,6 @@
 // Whether a slide did what its room asked.
 import ./room { Room, gap }
-import ./slide { Mark, Trail, is_at_rest }
+import ./slide { Mark, Trail, has_stopped, is_at_rest }
 import ./thing { Kind, Thing }
 
 // The cat feels a slipper that comes this close.
@@ -9,7 +9,14 @@ const whiskers = 1.0
 // A neat delivery stops this close to the middle of the mat.
 pub const neat_radius = 20.0
 
-pub type Verdict = delivered | cat_zapped | cat_bumped | off_the_mat | doorknob_missed
+pub type Verdict =
+  | delivered
+  | cat_zapped
+  | cat_bumped
+  | never_stopped
+  | off_the_mat
+  | doorknob_missed
+
 pub type Star = delivery | neatness | sock
 
 pub fn zaps(place: Room, mark: Mark, kind: Kind) -> Bool {
@@ -42,8 +49,12 @@ pub fn verdict_on(place: Room, trail: Trail) -> Verdict {
       and is_cat_spared
       and (is_doorknob_zapped or not place.needs_doorknob))
 
+  // Only what befell a cat comes before this reason.
+  claim (result == :never_stopped) == (is_cat_spared and not is_at_rest(trail, trail.size - 1))
+
   if trail.any(mark => zaps(place, mark, :cat)) { return :cat_zapped }
   if trail.any(mark => bumps_cat(place, mark)) { return :cat_bumped }
+  if not has_stopped(trail) { return :never_stopped }
   if not place.is_on_mat(trail[trail.size - 1].at) { return :off_the_mat }
   if place.needs_doorknob and not trail.any(mark => zaps(place, mark, :doorknob)) {
     return :doorknob_missed

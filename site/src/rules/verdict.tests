@@ -1,3 +1,5 @@
+import ./house { Level }
+import ./link
 import ./shove { Shove, Strength }
 import ./thing { Thing }
 import ./vector { Vector }
@@ -52,4 +54,40 @@ test "neatness and the sock each add a star, but only to a delivery" {
   expect stars_for(place, shoved(place, 42)) == [:delivery, :sock]
   expect stars_for(place, shoved(place, 35)) == []
   expect stars_for(corridor([]), shoved(corridor([]), 51)) == [:delivery, :neatness]
+}
+
+// A room whose six balloons keep this shove going round, and over the mat when it's cut off.
+pub const whirl = "141.89_175.567_349.167_wool.525.283_cat.206.127" + "_minus.534.194".repeat(6)
+
+fn room_in(text: Str) -> Room { link.read(text)?.layout.place else panic("unread") }
+
+test "a slide that's cut off never stopped, on the mat or off it, and with a doorknob or not" {
+  (bearing, from_the_mat) = each((141, 45.0), (138, 119.0))
+  place = Room { ..room_in(whirl), needs_doorknob: each(false, true) }
+  trail = slide.trail_of(place, Shove { bearing, strength: 89 })
+  expect trail[2400].at.distance_to(place.mat()).is_near(from_the_mat, 1.0)
+  expect verdict_on(place, trail) == :never_stopped and stars_for(place, trail) == []
+}
+
+test "a bumped cat is still the reason, in a slide that's cut off" {
+  place = room_in(whirl.replace("cat.206.127", "cat.310.470"))
+  trail = slide.trail_of(place, Shove { bearing: 35, strength: 89 })
+  expect not has_stopped(trail) and verdict_on(place, trail) == :cat_bumped
+}
+
+test "a slipper that comes to rest on the very last tick has stopped" {
+  (still_ticks, expected) = each((12, Verdict.delivered), (11, Verdict.never_stopped))
+  trail = List.filled_by(2401, tick => Mark {
+    at: Vector { x: 790.0 - 0.25 * F64(max(2400 - still_ticks - tick, 0)), y: 100.0 },
+  })
+
+  expect verdict_on(corridor([]), trail) == expected
+}
+
+test "a slipper that's slow for long enough has stopped, though a balloon is still pushing it" {
+  place = Level.bedroom.room()
+  trail = slide.trail_of(place, Shove { bearing: 337, strength: 75 })
+  expect trail.size - 1 == 519 and trail[519].charge == 9
+  expect trail[519].at.distance_to(Vector { x: 276.0, y: 326.0 }) < 1.0
+  expect verdict_on(place, trail) == :off_the_mat
 }
