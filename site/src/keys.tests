@@ -1,4 +1,4 @@
-import test_tabs { BrowserTab, css, wait }
+import test_tabs { BrowserTab, css, open_blank_tab, wait }
 import ./helpers { headline, open_game, shown_aim }
 
 with test_tabs
@@ -58,4 +58,113 @@ test "a button that's reached with Tab takes Space each time" {
   tab.press("space")
   tab.press("space")
   expect shown_aim(tab) == ["76°", "50"] and tab.has_text(status, "This one works.")
+}
+
+// The name of every button that Tab comes to. Playroom is put last, since it changes the rest.
+fn buttons_in(tab: BrowserTab) -> List<Text> {
+  var names = List<Text>()
+  for _ in 0..40 {
+    tab.press("tab")
+    if tab.count(css("button:focus")) == 0 { continue }
+    name = tab.name_of(css("button:focus"))
+    if not names.has(name) { names.push(name) }
+  }
+
+  all_but_playroom = names.filter(name => name != "Playroom")
+  all_but_playroom + ["Playroom"]
+}
+
+// All that any button changes.
+fn settings(tab: BrowserTab) -> List<Text> {
+  tab.texts(css(".brief h2, .dial b, #count, dialog h2, .toast"))
+    + ["{tab.attribute("Mute", "aria-pressed") else ""} {tab.stored(:local, "playroom") else ""}"]
+}
+
+// Aiming ends a slide.
+fn skip_slide(tab: BrowserTab) {
+  tab.press("left")
+  tab.press("right")
+}
+
+test "after any button is clicked or tapped, Space shoves and does nothing else" {
+  set_time_limit(240s)
+  (is_building, is_tapped) = (each(false, true), each(false, true))
+  tab = open_blank_tab()
+  if is_tapped { tab.add_touch_screen() }
+  tab.set_frame_rate(5)
+  tab.visit("/")
+  if is_building {
+    tab.click("Playroom")
+    tab.click("Add a sofa")
+  }
+
+  buttons = buttons_in(tab)
+  expect buttons.size == if is_building { 25 } else { 10 }
+  for button in buttons {
+    if tab.is_disabled(button) { tab.click("Add a sofa") }
+    if is_tapped { tab.tap(button) } else { tab.click(button) }
+    if tab.count(css("dialog")) > 0 { tab.press("escape") }
+    if button == "Shove" { skip_slide(tab) }
+    expect not is_sliding(tab)
+    before = settings(tab)
+    tab.press("space")
+    expect is_sliding(tab) and settings(tab) == before
+    skip_slide(tab)
+  }
+}
+
+test "however a dialog is closed, its opener takes Space again just if the keyboard reached it" {
+  set_time_limit(120s)
+  tab = open_game()
+  for is_clicked in [true, false] {
+    for closer in ["escape", "space", "click"] {
+      if is_clicked { tab.click("How to play") } else { tab.press_in("How to play", "space") }
+      expect tab.is_focused("Close")
+      if closer == "click" { tab.click("Close") } else { tab.press(closer) }
+      expect tab.count(css("dialog")) == 0 and not is_sliding(tab)
+      tab.press("space")
+      expect is_sliding(tab) == is_clicked and tab.is_visible("Close") != is_clicked
+      tab.press("escape")
+      tab.press("tab")
+      skip_slide(tab)
+    }
+  }
+}
+
+test "a button in a dialog takes Space even after it's clicked" {
+  tab = open_game()
+  tab.click("Playroom")
+  tab.click("Share")
+  tab.click("Copy")
+  tab.set_clipboard("something else")
+  tab.press("space")
+  expect tab.copied() == tab.value("Link") and not is_sliding(tab)
+}
+
+test "Space goes by whether the keyboard or a click came to a button last" {
+  tab = open_game()
+  tab.click("Strength up")
+  tab.press("tab")
+  tab.press("shift+tab")
+  tab.press("space")
+  tab.press("space")
+  expect shown_aim(tab) == ["90°", "33"] and not is_sliding(tab)
+
+  // Enter still presses a button that was clicked, and a Space that's held down doesn't.
+  tab.click("Strength up")
+  tab.press("enter")
+  tab.key_down("space")
+  tab.key_repeat("space")
+  tab.key_up("space")
+  expect shown_aim(tab) == ["90°", "35"] and is_sliding(tab)
+}
+
+test "Space shoves after a notice is clicked away" {
+  tab = open_game()
+  tab.click("Playroom")
+  tab.type("Strength", "10")
+  if each(false, true) { tab.click("Share") } else { tab.press_in("Share", "space") }
+  tab.click(css(".toast button"))
+  tab.press("space")
+  expect is_sliding(tab)
 }
