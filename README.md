@@ -15,6 +15,7 @@ It's a web page in Stet that draws on a 2D canvas. Stet's pages are experimental
 
 - **Press anywhere in the room, pull back and let go.** The dots show how the slide will begin. Escape drops a pull.
 - **For fine changes,** use the sliders or the arrow keys, and shove with Space. Your last trail stays on the floor.
+- **Space shoves even after you've clicked or tapped a button.** It presses only a button that you reached with the keyboard, or one in an open dialog.
 - **Replay** winds a finished slide back and forth. **Hint** gives a direction that works, and then a strength.
 - **In the playroom,** drag a piece, or select one with N or P and move it with Shift and the arrows.
 
@@ -80,7 +81,7 @@ Where the playroom's solid things overlap, a press takes the one on top. That le
 - That every room's hint works, with one step of leeway each way, and that all 36 stars can be won.
 - That a link reads back as the room that made it, and is refused if it's cut short anywhere or describes no playable room. Other damage may open a different room. The earliest links don't start with their size, so a cut in one of those may go unnoticed too.
 - That the slide on show is the one that's judged, after every event in the page's tests.
-- The page: pulls that are dropped or interrupted, a second finger, the keys, two tabs, reloads, the playroom, windows of sixty shapes, and a game played from the first room to the last. Tests read pixels of the trail, the signs of its numbers, the aiming dots, the spark's ring and bolt, the rugs, and the balloons' signs and dashes.
+- The page: pulls that are dropped or interrupted, a second finger, the keys, Space after a click or a tap on each button, two tabs, reloads, the playroom, windows of sixty shapes, and a game played from the first room to the last. Tests read pixels of the trail, the signs of its numbers, the aiming dots, the spark's ring and bolt, the rugs, and the balloons' signs and dashes.
 
 No test tells one painted digit from another. The rest of the artwork was checked by eye. Which sounds a slide asks for is tested, but nobody has listened to them.
 

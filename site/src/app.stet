@@ -42,7 +42,7 @@ fn toggle_playroom() {
 }
 
 view Page() {
-  <div class="house dark" on.keydown={keys.press(event)}>
+  <div class="house dark" on.mount={keys.watch_clicks()} on.keydown={keys.press(event)}>
     <header>
       <h1><Icon name={icons.zap}/>"Mind the Doorknob"</h1>
       <button aria-label="Playroom" aria-pressed={game.is_building} on.click={toggle_playroom()}>

@@ -38,7 +38,33 @@ pub live commands = if game.is_building { for_playing + for_building } else { fo
 
 var listener = shortcuts.Listener()
 
+// The button that a click or a tap left the focus on, until the keyboard moves it. A dialog only
+// borrows the focus, so nothing that happens in one counts.
+var clicked: HTMLButtonElement? = none
+
+fn focused_button() -> HTMLButtonElement? { document.active_element?.as<HTMLButtonElement>() }
+
+// This listens on the way down, since a click on a notice doesn't come back up.
+pub fn watch_clicks() { document.on_click(event => note_click(event), capture: true) }
+
+fn note_click(event: browser.PointerEvent) {
+  // A key that presses a button makes a click too, with a `detail` of 0.
+  if event.detail > 0 and event.target?.as<Element>()?.closest("dialog") is none {
+    @clicked = focused_button()
+  }
+}
+
+// A button that was only clicked gives up the focus to Space. Preventing the key's default wouldn't
+// do, since a button that has just been tapped is still pressed when Space comes up.
+fn let_go_of_clicked(key: Str) {
+  // A notice that's clicked away hands the focus back to where it was.
+  if @clicked?.is_connected == false { @clicked = focused_button() }
+  if key == "Tab" or @clicked?.matches(":focus") == false { @clicked = none }
+  if key == " " and @clicked.take() is some(button) { button.blur() }
+}
+
 pub fn press(event: KeyEvent) {
+  let_go_of_clicked(event.key)
   if belongs_to_a_control(event) { return }
   act = @listener.press(event, @commands) else return
   match act {

@@ -1,5 +1,6 @@
 import test_tabs { BrowserTab, css, open_blank_tab, wait }
-import ./helpers { headline, open_game, shown_aim }
+import ./helpers { headline, open_game, play, shown_aim }
+import ./rules/shove { Shove }
 
 with test_tabs
 
@@ -105,6 +106,9 @@ test "after any button is clicked or tapped, Space shoves and does nothing else"
     if is_tapped { tab.tap(button) } else { tab.click(button) }
     if tab.count(css("dialog")) > 0 { tab.press("escape") }
     if button == "Shove" { skip_slide(tab) }
+
+    // Its notice may lie over the next button.
+    if button == "Share" { wait(6s) }
     expect not is_sliding(tab)
     before = settings(tab)
     tab.press("space")
@@ -167,4 +171,18 @@ test "Space shoves after a notice is clicked away" {
   tab.click(css(".toast button"))
   tab.press("space")
   expect is_sliding(tab)
+}
+
+test "Space shoves after a click on a button that then goes away, or is disabled" {
+  set_time_limit(120s)
+  tab = open_game()
+  play(tab, Shove { bearing: 76, strength: 50 })
+  tab.click("Next room")
+  tab.press("space")
+  expect is_sliding(tab)
+
+  tab.click("Playroom")
+  while tab.is_enabled("Add a wool rug") { tab.click("Add a wool rug") }
+  tab.press("space")
+  expect is_sliding(tab) and tab.texts(css("#count")) == ["24/24"]
 }
