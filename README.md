@@ -81,9 +81,10 @@ Where the playroom's solid things overlap, a press takes the one on top. That le
 - That every room's hint works, with one step of leeway each way, and that all 36 stars can be won.
 - That a link reads back as the room that made it, and is refused if it's cut short anywhere or describes no playable room. Other damage may open a different room. The earliest links don't start with their size, so a cut in one of those may go unnoticed too.
 - That the slide on show is the one that's judged, after every event in the page's tests.
-- The page: pulls that are dropped or interrupted, a second finger, the keys, Space after a click or a tap on each button, two tabs, reloads, the playroom, windows of sixty shapes, and a game played from the first room to the last. Tests read pixels of the trail, the signs of its numbers, the aiming dots, the spark's ring and bolt, the rugs, and the balloons' signs and dashes.
+- The page: pulls that are dropped or interrupted, a second finger, the keys, Space after a click or a tap on each button, two tabs, reloads, the playroom, windows of sixty shapes, and a game played from the first room to the last. Tests read pixels of the trail, the aiming dots, the spark's ring and bolt, the rugs, and the balloons' signs and dashes.
+- That each number from −9 to +9 reads as itself on the trail, and each but 0 over the slipper. The tests read those from the pixels, since a claim can't name the canvas's own calls.
 
-No test tells one painted digit from another. The rest of the artwork was checked by eye. Which sounds a slide asks for is tested, but nobody has listened to them.
+The rest of the artwork was checked by eye. Which sounds a slide asks for is tested, but nobody has listened to them.
 
 ## The code
 

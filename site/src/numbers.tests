@@ -1,0 +1,52 @@
+import test_tabs
+import ./helpers { play }
+import ./reading { open_sharp_game, read_badge, read_bead }
+import ./rules/link
+import ./rules/shove { Shove }
+import ./rules/slide
+import ./rules/vector { Vector }
+
+with test_tabs
+
+fn at(x: F64, y: F64) -> Vector { Vector { x, y } }
+
+test "the landing's trail counts from +1 to +8" {
+  set_time_limit(120s)
+  tab = open_sharp_game()
+  play(tab, Shove { bearing: 76, strength: 50 })
+  places = [
+    at(341.3, 357.3),
+    at(372.3, 349.6),
+    at(405.8, 341.2),
+    at(435.1, 333.9),
+    at(466.7, 326.0),
+    at(497.2, 318.4),
+    at(529.7, 310.3),
+    at(558.1, 303.2),
+  ]
+
+  expect places.map(place => read_bead(tab, place)).join(" ") == "+1 +2 +3 +4 +5 +6 +7 +8"
+}
+
+test "every charge reads as itself, on the trail and over the slipper" {
+  set_time_limit(240s)
+  (carpet, sign) = each(("wool", "+"), ("nylon", "−"))
+  text = "90.45_110.100_896.400_{carpet}.300.100_{carpet}.410.100_bucket.700.200_cat.200.450"
+  design = link.read(text) else panic("unread")
+  marks = slide.trail_of(design.layout.place, design.aim)
+  tab = open_sharp_game(address: "/?room={text}")
+  play(tab, design.aim)
+
+  spark = marks.first_where(mark => mark.spark is not none) else panic("no spark")
+  expect read_bead(tab, spark.at) == "0"
+  ticks = List.filled_by(9, i => {
+    marks.find_where(mark => mark.charge.abs() == i + 1) else panic("no such charge")
+  })
+
+  expected = List.filled_by(9, i => "{sign}{i + 1}")
+  expect ticks.map(tick => read_bead(tab, marks[tick].at)) == expected
+  for i, tick in ticks {
+    tab.type("Replay", "{tick}")
+    expect read_badge(tab, marks[tick].at) == expected[i]
+  }
+}
