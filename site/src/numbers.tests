@@ -1,6 +1,7 @@
 import test_tabs
-import ./helpers { play }
+import ./helpers { choose_room, play }
 import ./reading { open_sharp_game, read_badge, read_bead }
+import ./rules/house { Level }
 import ./rules/link
 import ./rules/shove { Shove }
 import ./rules/slide
@@ -49,4 +50,34 @@ test "every charge reads as itself, on the trail and over the slipper" {
     tab.type("Replay", "{tick}")
     expect read_badge(tab, marks[tick].at) == expected[i]
   }
+}
+
+test "a trail that comes back along itself hides none of its numbers" {
+  set_time_limit(120s)
+  tab = open_sharp_game()
+  choose_room(tab, "Library")
+  play(tab, Shove { bearing: 99, strength: 43 })
+  way_out = [at(213.6, 174.8), at(247.7, 180.2), at(277.5, 184.8), at(309.5, 189.6)]
+  expect way_out.map(place => read_bead(tab, place)) == ["+1", "+2", "+3", "+4"]
+}
+
+test "a spark's 0 doesn't hide the last unit, and the trail doesn't cross the bolt's number" {
+  set_time_limit(120s)
+  tab = open_sharp_game()
+  choose_room(tab, "Laundry")
+  play(tab, Shove { bearing: 125, strength: 38 })
+  (on_the_trail, on_the_bolt) = (at(390.6, 349.5), at(429.3, 371.1))
+  expect [on_the_trail, on_the_bolt].map(place => read_bead(tab, place)) == ["−8", "−8"]
+}
+
+test "a bolt's number can be read while the bolt flashes" {
+  set_time_limit(120s)
+  shove = Shove { bearing: 90, strength: 40 }
+  marks = slide.trail_of(Level.landing.room(), shove)
+  zap = marks.find_where(mark => mark.spark is not none) else panic("no spark")
+  tab = open_sharp_game()
+  play(tab, shove)
+  tab.type("Replay", "{zap + 5}")
+  toward_the_cat = (at(740.0, 490.0) - marks[zap].at).with_length(42.0)
+  expect read_bead(tab, marks[zap].at + toward_the_cat) == "+8"
 }
