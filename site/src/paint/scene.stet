@@ -48,6 +48,11 @@ pub fn draw(brush: Brush, scene: Scene) {
   claim before slipper.draw(_, mark) { is_latest(mark, scene.so_far) }
   claim before slipper.reach(_, mark) { is_latest(mark, scene.so_far) }
 
+  // All of a trail's lines and bolts go through the function that keeps them under its numbers.
+  claim never uses track.draw except [draw_trail]
+  claim never uses effects.bolts except [draw_trail]
+  claim never uses effects.flashes except [draw_trail]
+
   now = scene.so_far.last() else return
   place = scene.place
   brush.faded(0.45, () => draw_trail(brush, place, scene.ghost))
@@ -79,6 +84,10 @@ fn draw_trail(brush: Brush, place: Room, marks: [Mark]) {
       Brush.write(text: signed(marks[i].gathered())) called
     }
   }
+
+  // No line is painted once a number has been.
+  claim before Brush.stroke(_) { not track.bead called }
+  claim before Brush.curve(_) { not track.bead called }
 
   effects.bolts(brush, place, marks)
   track.draw(brush, marks)
