@@ -1,36 +1,23 @@
 // Sparks, the confetti for a delivery, and the outline of a selection.
 import browser
 import math { tau }
-import ../rules/charge { signed }
 import ../rules/motion { ticks_per_second }
 import ../rules/room { Room }
 import ../rules/slide { Mark }
 import ../rules/vector { Vector }
 import ./brush { Brush, color_of, cream, gold, ink, scatter }
-import ./track
 
 const flash_seconds = 0.6
 
-// A bolt's number is this far along it, which clears a slipper that stops where it sparked.
-const number_distance = 42.0
-
-// Every spark leaves a thin bolt behind, numbered with the charge that it carried. The trail itself
-// may not show that, since the last unit can come in the same tick, or lie under the spark's 0.
+// Every spark leaves a thin bolt behind.
 pub fn bolts(brush: Brush, place: Room, marks: [Mark]) {
-  claim every mark in marks {
-    if mark.spark is not none { Brush.write(text: signed(mark.gathered())) called }
-  }
-
-  claim before Brush.write(_, text) {
-    any mark in marks { mark.spark is not none and text == signed(mark.gathered()) }
-  }
+  claim never uses Brush.write
 
   for i, mark in marks {
     end = landing_point(place, mark) else continue
     points = zigzag(mark.at, end, i)
     brush.polyline(points, ink, 5.5)
     brush.polyline(points, gold, 2.5)
-    track.bead(brush, mark.at + (end - mark.at).with_length(number_distance), mark.gathered())
   }
 }
 
@@ -53,7 +40,7 @@ pub fn flashes(brush: Brush, place: Room, marks: [Mark]) {
 }
 
 // Where a spark met the conductor that took it.
-fn landing_point(place: Room, mark: Mark) -> Vector? {
+pub fn landing_point(place: Room, mark: Mark) -> Vector? {
   claim (result is none) == (mark.spark is none)
   claim every index, thing in place.things {
     if mark.spark?.target == index { identical(result, some(thing.edge_nearest(mark.at))) }

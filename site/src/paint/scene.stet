@@ -12,6 +12,7 @@ import ./cat { Mood }
 import ./coach
 import ./effects
 import ./figures
+import ./numbers
 import ./slipper
 import ./track
 
@@ -55,12 +56,12 @@ pub fn draw(brush: Brush, scene: Scene) {
 
   now = scene.so_far.last() else return
   place = scene.place
-  brush.faded(0.45, () => draw_trail(brush, place, scene.ghost))
+  brush.faded(0.45, () => draw_trail(brush, place, scene.ghost, flashing: []))
   slipper.reach(brush, now)
   draw_figures(brush, scene, now)
   track.preview(brush, scene.preview)
   if scene.is_aiming { slipper.arrow(brush, now.at, scene.aim) }
-  draw_trail(brush, place, scene.trail)
+  draw_trail(brush, place, scene.trail, flashing: if scene.is_moving { scene.so_far } else { [] })
 
   heading = trail.heading(scene.so_far) else scene.aim.direction()
   if now.has_sock {
@@ -71,13 +72,13 @@ pub fn draw(brush: Brush, scene: Scene) {
   if scene.is_coaching { coach.draw(brush, place, scene.seconds) }
   if scene.selection is some((at, size)) { effects.outline(brush, at, size) }
   if scene.pull is some((from, to)) { slipper.band(brush, from, to) }
-  if scene.is_moving { effects.flashes(brush, place, scene.so_far) }
   if scene.seconds_since_delivery is some(since) and since < confetti_seconds {
     effects.confetti(brush, place.mat(), since / confetti_seconds)
   }
 }
 
-fn draw_trail(brush: Brush, place: Room, marks: [Mark]) {
+// The latest sparks in `flashing` flash.
+fn draw_trail(brush: Brush, place: Room, marks: [Mark], flashing: [Mark]) {
   // Every charge that the slipper comes to is written, even if a spark takes it in the same tick.
   claim every i in 1..marks.size {
     if marks[i].gathered() != marks[i - 1].charge {
@@ -86,11 +87,13 @@ fn draw_trail(brush: Brush, place: Room, marks: [Mark]) {
   }
 
   // No line is painted once a number has been.
-  claim before Brush.stroke(_) { not track.bead called }
-  claim before Brush.curve(_) { not track.bead called }
+  claim before Brush.stroke(_) { not numbers.bead called }
+  claim never uses Brush.curve
 
   effects.bolts(brush, place, marks)
   track.draw(brush, marks)
+  effects.flashes(brush, place, flashing)
+  numbers.draw(brush, place, marks)
 }
 
 fn draw_figures(brush: Brush, scene: Scene, now: Mark) {

@@ -1,17 +1,8 @@
-// The trail on the floor, whose color, width and numbers all give the slipper's charge.
-import ../rules/charge { Charge, signed }
+// The trail on the floor, whose color and width both give the slipper's charge.
 import ../rules/slide { Mark }
 import ../rules/trail { Stretch, stretches }
 import ../rules/vector { Vector }
 import ./brush { Brush, color_of, ink }
-
-spec fn changes_at(marks: [Mark], i: Int) -> Bool {
-  1 <= i < marks.size and marks[i].charge != marks[i - 1].charge
-}
-
-spec fn is_numbered(mark: Mark) -> Bool {
-  Brush.write(text: signed(mark.charge), at: mark.at) called
-}
 
 spec fn is_painted(marks: [Mark], part: Stretch) -> Bool {
   part.from < part.to <= marks.size
@@ -39,18 +30,8 @@ pub fn draw(brush: Brush, marks: [Mark]) {
     }
   }
 
-  // The charge is written wherever it changed, and nothing else is.
-  claim every i in 1..marks.size {
-    if changes_at(marks, i) { is_numbered(marks[i]) }
-  }
-
-  claim before Brush.write(_, text, at) {
-    any i in 1..marks.size {
-      changes_at(marks, i) and identical(at, marks[i].at) and text == signed(marks[i].charge)
-    }
-  }
-
-  claim before Brush.disc(_, x, y, _, color) { is_dot_on(marks, Vector { x, y }, color) }
+  // Its numbers are painted later, over every line.
+  claim never uses Brush.write
 
   parts = stretches(marks)
   for part in parts {
@@ -59,14 +40,6 @@ pub fn draw(brush: Brush, marks: [Mark]) {
 
   for part in parts {
     brush.polyline(points_of(marks, part), color_of(part.charge), width_of(part))
-  }
-
-  for done, part in parts {
-    invariant every i in 1..(if done == 0 { 0 } else { parts[done - 1].to }) {
-      if changes_at(marks, i) { is_numbered(marks[i]) }
-    }
-
-    if part.from > 0 { bead(brush, marks[part.from].at, part.charge) }
   }
 }
 
@@ -79,12 +52,6 @@ fn points_of(marks: [Mark], part: Stretch) -> List<Vector> {
   claim every i, point in result { identical(point, marks[part.from + i].at) }
 
   marks[part.from..min(part.to + 1, marks.size)].map(mark => mark.at)
-}
-
-pub fn bead(brush: Brush, at: Vector, shown: Charge) {
-  brush.disc(at.x, at.y, 13.0, ink)
-  brush.disc(at.x, at.y, 11.5, color_of(shown))
-  brush.write(signed(shown), at, 12.5, ink)
 }
 
 // The start of a slide that hasn't been made yet, as dots that fade out.
