@@ -29,6 +29,8 @@ A room is 960 by 600, and the slipper counts as a disc of radius 20.
 - **Balloons** are tied down and keep their charge. Like kinds repel and opposite kinds attract, in proportion to the slipper's charge.
 - **A spark** crosses a gap of up to 10 for each unit, measured edge to edge, and passes over furniture. It goes only to the nearest conductor, and empties the slipper. Metal conducts, and so does the cat.
 - **The trail** shows the charge at each point by its color and width, with a number wherever it changed. A spark leaves a bolt, numbered with the charge that it carried.
+- **Numbers** are painted over the trail's lines and bolts, and under the slipper. One whose disc would overlap an earlier one's stands aside, inside the walls and within 60 of its usual place, with a thin line back to that place. Where it can, it keeps clear of later numbers, of where the slipper stops and of the trail. None moves once it's painted.
+- **If there's no free spot within 60, a number stays at its usual place,** over the earlier one. A slipper that goes round and round in the playroom can do that, but no shove in the twelve rooms does, by a sweep that the tests don't repeat.
 - **The slipper has stopped** once it has been slower than 6 a second for a tenth of a second, even if a balloon is still pushing it.
 - **A delivery** stops with the slipper's middle on the mat. The cat must be neither zapped nor touched.
 - **The other two stars** are for a delivery that stops on the mat's moon, and one that brings the sock. Only a charged slipper picks that up, and it stays on after a spark.
@@ -55,11 +57,13 @@ These hold for every room and every shove, unless they say otherwise. The claims
 **The trail**
 
 - It's painted in stretches that cover all of it, each in the color and width for the charge that was recorded at every point in it.
-- The charge is written, with its sign, at each point where it changed, and so is the charge that each spark carried. So every charge that the slipper comes to is written, even one that's gone in the same tick. No other number is. A later number may be painted over an earlier one, and where a bolt's number goes is only tested.
-- Each bead of the trail, and each aiming dot, is on the path and has the color for the charge there. The number and the ring on the slipper are those of the point that it's drawn at.
+- The charge is written, with its sign, for each point where it changed, and so is the charge that each spark carried. So every charge that the slipper comes to is written, even one that's gone in the same tick. No other number is. Each is on a disc of its charge's color, at its usual place or with a line back to it. That place is the point where the charge changed, and where it is on a bolt is only tested.
+- No line of a trail, and none of its bolts, is painted after one of its numbers.
+- A number leaves its usual place only if it would overlap an earlier one there, and only for a spot that's inside the walls, within 60 and clear of every earlier number. That it does leave whenever there's such a spot is only tested.
+- Each aiming dot is on the path and has the color for the charge there. The number and the ring on the slipper are those of the point that it's drawn at.
 - A cat is shown as zapped or bumped just if that has happened to it, and not to another.
 
-Those four are about what's asked to be painted. Which trail or cat is handed over, that any aiming dots are drawn, which color goes with which kind, and the pixels are only tested.
+Those six are about what's asked to be painted. Which trail, spots or cat are handed over, that any aiming dots are drawn, which color goes with which kind, and the pixels are only tested.
 
 **Winning**
 
@@ -82,6 +86,7 @@ Where the playroom's solid things overlap, a press takes the one on top. That le
 - That a link reads back as the room that made it, and is refused if it's cut short anywhere or describes no playable room. Other damage may open a different room. The earliest links don't start with their size, so a cut in one of those may go unnoticed too.
 - That the slide on show is the one that's judged, after every event in the page's tests.
 - The page: pulls that are dropped or interrupted, a second finger, the keys, Space after a click or a tap on each button, two tabs, reloads, the playroom, windows of sixty shapes, and a game played from the first room to the last. Tests read pixels of the trail, the aiming dots, the spark's ring and bolt, the rugs, and the balloons' signs and dashes.
+- That a number overlaps an earlier one only where there's no free spot, against a grid of points half a unit apart. The game's own search is about twenty times as fine. Also that a number stays put as a slide plays or is wound back.
 - That each number from −9 to +9 reads as itself on the trail, and each but 0 over the slipper. The tests read those from the pixels, since a claim can't name the canvas's own calls.
 
 The rest of the artwork was checked by eye. Which sounds a slide asks for is tested, but nobody has listened to them.
@@ -91,7 +96,7 @@ The rest of the artwork was checked by eye. Which sounds a slide asks for is tes
 | In site/src | What's there |
 |-|-|
 | rules/ | The physics, the verdict, the rooms and the links, with no vars or views. slide.stet works out a whole slide at once, and the slipper, the trail, the meter and the sounds are all read from that. charging.stet and steering.stet have only proofs, about whole slides. |
-| paint/ | The drawing. backdrop.stet has what stands still, and scene.stet what moves. |
+| paint/ | The drawing. backdrop.stet has what stands still, and scene.stet what moves. numbers.stet lists and paints a trail's numbers, and spacing.stet says where they stand. |
 | game, pulling, playroom, sound | The page's state. |
 | The other files | Its views and keys. |
 

@@ -1,5 +1,6 @@
-import test_tabs
-import ./helpers { choose_room, play }
+import test_tabs { BrowserTab, wait }
+import ./helpers { choose_room, color_in_room, play, set_aim }
+import ./paint/spacing { spots_for }
 import ./reading { open_sharp_game, read_badge, read_bead }
 import ./rules/house { Level }
 import ./rules/link
@@ -52,22 +53,78 @@ test "every charge reads as itself, on the trail and over the slipper" {
   }
 }
 
+fn spots_in(level: Level, shove: Shove) -> List<Vector> {
+  spots_for(level.room(), slide.trail_of(level.room(), shove))
+}
+
+// Whether a thin line leaves a disc on its way to a place.
+fn is_tied(tab: BrowserTab, spot: Vector, home: Vector) -> Bool {
+  way = (home - spot).with_length(1.0)
+  (on, beside) = (spot + way * 20.0, spot + way * 20.0 + at(-way.y, way.x) * 4.0)
+  color_in_room(tab, on.x, on.y).a == 255 and color_in_room(tab, beside.x, beside.y).a < 100
+}
+
+const there_and_back = Shove { bearing: 99, strength: 43 }
+
 test "a trail that comes back along itself hides none of its numbers" {
   set_time_limit(120s)
   tab = open_sharp_game()
   choose_room(tab, "Library")
-  play(tab, Shove { bearing: 99, strength: 43 })
+  play(tab, there_and_back)
   way_out = [at(213.6, 174.8), at(247.7, 180.2), at(277.5, 184.8), at(309.5, 189.6)]
   expect way_out.map(place => read_bead(tab, place)) == ["+1", "+2", "+3", "+4"]
+
+  spots = spots_in(:library, there_and_back)
+  expect spots[4..].map(spot => read_bead(tab, spot)) == ["+5", "+6", "+7", "+8", "+9"]
+  expect every i, spot in spots { spots[..i].all(other => other.distance_to(spot) >= 26.0) }
+  expect is_tied(tab, spots[8], at(214.1, 176.2))
 }
 
 test "a spark's 0 doesn't hide the last unit, and the trail doesn't cross the bolt's number" {
   set_time_limit(120s)
+  shove = Shove { bearing: 125, strength: 38 }
   tab = open_sharp_game()
   choose_room(tab, "Laundry")
-  play(tab, Shove { bearing: 125, strength: 38 })
+  play(tab, shove)
   (on_the_trail, on_the_bolt) = (at(390.6, 349.5), at(429.3, 371.1))
   expect [on_the_trail, on_the_bolt].map(place => read_bead(tab, place)) == ["−8", "−8"]
+
+  spots = spots_in(:laundry, shove)
+  expect spots.map(spot => read_bead(tab, spot)).join(" ") == "−1 −2 −3 −4 −5 −6 −7 −8 −8 0"
+  expect is_tied(tab, spots[9], at(392.5, 350.8))
+}
+
+test "a number that stands aside stays put as the slide plays, is wound back and is left behind" {
+  set_time_limit(120s)
+  spots = spots_in(:library, there_and_back)
+  (six, nine) = (spots[5], spots[8])
+  tab = open_sharp_game()
+  choose_room(tab, "Library")
+  set_aim(tab, there_and_back)
+  tab.click("Shove")
+
+  // The +6 comes after 1.3 seconds, and the +9 after 2.1.
+  wait(1600ms)
+  expect read_bead(tab, six) == "+6"
+  wait(4s)
+  expect read_bead(tab, six) == "+6"
+  tab.type("Replay", "10")
+  expect read_bead(tab, six) == "+6" and read_bead(tab, nine) == "+9"
+  tab.click("Strength down")
+  expect color_in_room(tab, nine.x, nine.y + 9.0).a > 100
+}
+
+test "the playroom's numbers stand aside before the shove" {
+  set_time_limit(120s)
+
+  // This bounces off the chest, and comes back over the wool.
+  text = "90.45_110.100_896.400_wool.300.100_chest.470.100_cat.200.450"
+  design = link.read(text) else panic("unread")
+  spots = spots_for(design.layout.place, slide.trail_of(design.layout.place, design.aim))
+  tab = open_sharp_game()
+  tab.store(:local, "playroom", "\"{text}\"")
+  tab.click("Playroom")
+  expect spots[8].y != 100.0 and read_bead(tab, spots[8]) == "+9"
 }
 
 test "a bolt's number can be read while the bolt flashes" {

@@ -5,6 +5,7 @@ import ./paint/backdrop
 import ./paint/brush { Brush, camera_for }
 import ./paint/camera { Camera }
 import ./paint/scene { Scene }
+import ./paint/spacing
 import ./playroom
 import ./pulling
 import ./rules/room { Room }
@@ -18,6 +19,10 @@ live is_new_here = game.level == :landing
   and game.progress.total() == 0
   and game.marks.is_empty()
   and pulling.band is none
+
+// While the player aims, the playroom shows the slide to come, and any other room the last one.
+live shows_plan = game.is_building and game.phase == :aiming
+live spots = spacing.spots_for(game.place, if @shows_plan { game.planned } else { game.marks })
 
 fn paint_backdrop(canvas: HTMLCanvasElement) {
   var painted: (Room, Camera)? = none
@@ -55,13 +60,14 @@ fn paint_frame(blank: Brush, seconds: F64, seconds_since_delivery: F64?) {
     aim: game.aim,
     seconds,
     so_far: planned[..1],
+    spots: @spots,
     pull: pulling.band,
     selection: playroom.outline,
   }
 
   so_far = marks[..min(game.playhead + 1, marks.size)]
   scene.draw(blank, match game.phase {
-    :aiming if game.is_building => Scene { ..start, is_aiming: true, trail: planned }
+    :aiming if @shows_plan => Scene { ..start, is_aiming: true, trail: planned }
     :aiming => Scene {
       ..start,
       is_aiming: true,

@@ -6,6 +6,8 @@ import ../rules/vector { Vector }
 import ./brush { Brush, color_of, ink }
 import ./effects { landing_point }
 
+pub const radius = 13.0
+
 // A bolt's number is this far along it, which clears a slipper that stops where it sparked.
 const along_a_bolt = 42.0
 
@@ -61,29 +63,50 @@ pub fn numbers_on(place: Room, marks: [Mark]) -> List<Number> {
   found
 }
 
-pub fn draw(brush: Brush, place: Room, marks: [Mark]) {
+spec fn is_spot(at: Vector, spots: [Vector], i: Int) -> Bool {
+  0 <= i < spots.size and identical(at, spots[i])
+}
+
+// `spots` are for the whole slide that `marks` begins, so that no number moves as it goes on.
+pub fn draw(brush: Brush, place: Room, marks: [Mark], spots: [Vector]) {
   spec numbers = numbers_on(place, marks)
 
-  // Each is written on a bead of its own color, and nothing else is.
-  claim every number in numbers {
-    Brush.write(text: signed(number.charge), at: number.home) called
+  // Each is written at its spot, on a bead of its own color, and nothing else is.
+  claim every i, number in numbers {
+    Brush.write(text: signed(number.charge), at: spots[i]) called
   }
 
   claim before Brush.write(_, text, at) {
-    any number in numbers { identical(at, number.home) and text == signed(number.charge) }
+    any i, number in numbers { is_spot(at, spots, i) and text == signed(number.charge) }
   }
 
   claim before Brush.disc(_, x, y, _, color) {
-    any number in numbers {
-      identical(Vector { x, y }, number.home) and (color == ink or color == color_of(number.charge))
+    any i, number in numbers {
+      is_spot(Vector { x, y }, spots, i) and (color == ink or color == color_of(number.charge))
     }
   }
 
-  for number in numbers_on(place, marks) { bead(brush, number.home, number.charge) }
+  // Each is at its home, or has a line back to it.
+  claim every i, number in numbers {
+    (spot, home) = (spots[i], number.home)
+    spot == home or Brush.line(x1: spot.x, y1: spot.y, x2: home.x, y2: home.y) called
+  }
+
+  shown = numbers_on(place, marks)
+  for i, number in shown {
+    if spots[i] != number.home { tie(brush, spots[i], number) }
+  }
+
+  for i, number in shown { bead(brush, spots[i], number.charge) }
+}
+
+fn tie(brush: Brush, spot: Vector, number: Number) {
+  brush.line(spot.x, spot.y, number.home.x, number.home.y, ink, 3.5)
+  brush.line(spot.x, spot.y, number.home.x, number.home.y, color_of(number.charge), 1.5)
 }
 
 fn bead(brush: Brush, at: Vector, shown: Charge) {
-  brush.disc(at.x, at.y, 13.0, ink)
+  brush.disc(at.x, at.y, radius, ink)
   brush.disc(at.x, at.y, 11.5, color_of(shown))
   brush.write(signed(shown), at, 12.5, ink)
 }

@@ -33,6 +33,8 @@ pub data Scene {
   // While the player aims, these are the last try and the start of the next.
   ghost: [Mark] = [],
   preview: [Mark] = [],
+  // Where the numbers stand, on the trail or the last try. A scene never has both.
+  spots: [Vector] = [],
   // The two ends of the band that's being pulled.
   pull: (Vector, Vector)? = none,
   // The middle and the size of what's selected in the playroom.
@@ -56,12 +58,13 @@ pub fn draw(brush: Brush, scene: Scene) {
 
   now = scene.so_far.last() else return
   place = scene.place
-  brush.faded(0.45, () => draw_trail(brush, place, scene.ghost, flashing: []))
+  brush.faded(0.45, () => draw_trail(brush, place, scene.ghost, scene.spots, []))
   slipper.reach(brush, now)
   draw_figures(brush, scene, now)
   track.preview(brush, scene.preview)
   if scene.is_aiming { slipper.arrow(brush, now.at, scene.aim) }
-  draw_trail(brush, place, scene.trail, flashing: if scene.is_moving { scene.so_far } else { [] })
+  flashing = if scene.is_moving { scene.so_far } else { [] }
+  draw_trail(brush, place, scene.trail, scene.spots, flashing)
 
   heading = trail.heading(scene.so_far) else scene.aim.direction()
   if now.has_sock {
@@ -78,7 +81,7 @@ pub fn draw(brush: Brush, scene: Scene) {
 }
 
 // The latest sparks in `flashing` flash.
-fn draw_trail(brush: Brush, place: Room, marks: [Mark], flashing: [Mark]) {
+fn draw_trail(brush: Brush, place: Room, marks: [Mark], spots: [Vector], flashing: [Mark]) {
   // Every charge that the slipper comes to is written, even if a spark takes it in the same tick.
   claim every i in 1..marks.size {
     if marks[i].gathered() != marks[i - 1].charge {
@@ -93,7 +96,7 @@ fn draw_trail(brush: Brush, place: Room, marks: [Mark], flashing: [Mark]) {
   effects.bolts(brush, place, marks)
   track.draw(brush, marks)
   effects.flashes(brush, place, flashing)
-  numbers.draw(brush, place, marks)
+  numbers.draw(brush, place, marks, spots)
 }
 
 fn draw_figures(brush: Brush, scene: Scene, now: Mark) {

@@ -1,8 +1,20 @@
 // Where a trail's numbers stand, so that one doesn't hide another.
+import math { tau }
 import ../rules/room { Room }
 import ../rules/slide { Mark }
 import ../rules/vector { Vector }
-import ./numbers { numbers_on }
+import ./numbers { numbers_on, radius }
+
+// The furthest that a number may stand from its home.
+const reach = 60.0
+
+// The steps aside that are tried first. They're long enough for the line back to show.
+const tidy_steps = [40.0, 56.0].flat_map(length => {
+  List.filled_by(24, i => Vector.at_angle(F64(i) * tau / 24.0) * length)
+})
+
+// The slipper, its own number and the sock all lie this close to its middle.
+const slipper_room = 60.0
 
 spec fn overlaps(spot: Vector, earlier: [Vector]) -> Bool {
   any other in earlier { not (other.distance_to(spot) >= 26.0) }
@@ -26,5 +38,61 @@ pub fn spots_for(place: Room, marks: [Mark]) -> List<Vector> {
     identical(spot, home) or (overlaps(home, earlier) and is_free_for(spot, home, earlier))
   }
 
-  numbers_on(place, marks).map(number => number.home)
+  homes = numbers_on(place, marks).map(number => number.home)
+  var spots = List<Vector>()
+  for home in homes {
+    if is_clear(home, spots, 2.0 * radius) {
+      spots.push(home)
+      continue
+    }
+
+    spots.push(tidy_spot(home, spots, homes, marks) else search(home, spots, home, reach) else home)
+  }
+
+  spots
+}
+
+fn is_clear(spot: Vector, others: [Vector], distance: F64) -> Bool {
+  others.all(other => other.distance_to(spot) >= distance)
+}
+
+// Every limit is eased by `give`, so this is true if there's a free spot within that distance.
+fn is_free(spot: Vector, home: Vector, earlier: [Vector], give: F64 = 0.0) -> Bool {
+  margin = radius - give
+  margin <= spot.x <= room.width - margin
+    and margin <= spot.y <= room.height - margin
+    and home.distance_to(spot) <= reach + give
+    and is_clear(spot, earlier, 2.0 * radius - give)
+}
+
+// The best of these leaves the later numbers at home, isn't under the slipper when it stops, and
+// is well off the trail.
+fn tidy_spot(home: Vector, earlier: [Vector], homes: [Vector], marks: [Mark]) -> Vector? {
+  claim if result is some(spot) { is_free_for(spot, home, earlier) }
+
+  end = (try marks.last()).at
+  tidy_steps
+    .map(step => home + step)
+    .filter(spot => is_free(spot, home, earlier))
+    .min_by(
+      spot => (
+        not is_clear(spot, homes[earlier.size + 1..], 2.0 * radius),
+        spot.distance_to(end) < slipper_room,
+        spot.distance_to(home) - (marks.map(mark => mark.at.distance_to(spot)).min() else 0.0),
+      )
+    )
+}
+
+// Looks for any free spot in the square that reaches `half` each way from `middle`, by quarters.
+fn search(home: Vector, earlier: [Vector], middle: Vector, half: F64) -> Vector? {
+  claim if result is some(spot) { is_free_for(spot, home, earlier) }
+
+  if half < 0.01 or not is_free(middle, home, earlier, give: half * 1.42) { return none }
+  if is_free(middle, home, earlier) { return middle }
+  for (x, y) in [(-0.5, -0.5), (0.5, -0.5), (-0.5, 0.5), (0.5, 0.5)] {
+    quarter = middle + Vector { x, y } * half
+    if search(home, earlier, quarter, half / 2.0) is some(spot) { return spot }
+  }
+
+  none
 }

@@ -1,6 +1,7 @@
 import ../rules/house { Level }
+import ../rules/link
 import ../rules/shove { Shove }
-import ../rules/slide { trail_of }
+import ../rules/slide { Spark, trail_of }
 
 // This tries every point of a grid, half a unit apart.
 fn has_free_spot(home: Vector, earlier: [Vector]) -> Bool {
@@ -30,14 +31,36 @@ fn count_stuck(place: Room, marks: [Mark]) -> Int {
   stuck
 }
 
-test "in the house, a number overlaps another only if there's no free spot" {
+test "in the house, no number overlaps another, or is moved by one that stood aside" {
   set_time_limit(120s)
   place = each(Level.all).room()
   for bearing in 0..360 by 9 {
     for strength in [45, 100] {
-      _ = count_stuck(place, trail_of(place, Shove { bearing, strength }))
+      marks = trail_of(place, Shove { bearing, strength })
+      expect count_stuck(place, marks) == 0
+
+      homes = numbers_on(place, marks).map(number => number.home)
+      expect every i, spot in spots_for(place, marks) {
+        spot == homes[i] or homes[..i].any(other => other.distance_to(homes[i]) < 26.0)
+      }
     }
   }
+}
+
+test "a whirl with hundreds of numbers leaves one at home only if there's no free spot" {
+  set_time_limit(120s)
+  rugs = "_nylon.486.267_wool.429.192_wool.344.119_nylon.528.217_wool.462.308"
+  text = "17.69_322.447_896.100_cat.40.560{"_minus.471.170".repeat(15)}_nylon.583.137{rugs}"
+  design = link.read(text) else panic("unread")
+  expect count_stuck(design.layout.place, trail_of(design.layout.place, design.aim)) > 200
+}
+
+test "a bolt's number stands aside too" {
+  // The second spark jumps from the same place as the first.
+  spark = Mark { at: Vector { x: 640.0, y: 490.0 }, spark: Spark { target: 1, charge: 5 } }
+  spots = spots_for(Level.landing.room(), [Mark { at: spark.at }, spark, spark])
+  expect spots[0] == Vector { x: 682.0, y: 490.0 }
+  expect 26.0 <= spots[1].distance_to(spots[0]) <= 60.0
 }
 
 type Offset = Int where 0 <= it <= 70
