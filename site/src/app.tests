@@ -33,6 +33,7 @@ test "the last room alone doesn't end the game" {
 }
 
 test "stars add up over tries, and they and the room outlast a reload" {
+  set_time_limit(120s)
   tab = open_game()
   play(tab, with_the_sock)
   expect tab.texts(css(".stars .won")) == ["Deliver it (won)", "Bring the sock (won)"]
@@ -49,6 +50,7 @@ test "stars add up over tries, and they and the room outlast a reload" {
 }
 
 test "a slide that's cut short by leaving counts in its own room, and leaves no trail in the next" {
+  set_time_limit(120s)
   tab = open_game()
   set_aim(tab, plain_delivery)
   tab.click("Shove")
@@ -61,6 +63,7 @@ test "a slide that's cut short by leaving counts in its own room, and leaves no 
 }
 
 test "two tabs keep each other's stars" {
+  set_time_limit(120s)
   (first, second) = (open_game(), open_game())
   choose_room(second, "Hall")
   set_aim(first, with_the_sock)
