@@ -29,7 +29,7 @@ A room is 960 by 600, and the slipper counts as a disc of radius 20.
 - **Balloons** are tied down and keep their charge. Like kinds repel and opposite kinds attract, in proportion to the slipper's charge.
 - **A spark** crosses a gap of up to 10 for each unit, measured edge to edge, and passes over furniture. It goes only to the nearest conductor, and empties the slipper. Metal conducts, and so does the cat.
 - **The trail** shows the charge at each point by its color and width, with a number wherever it changed. A spark leaves a bolt, numbered with the charge that it carried.
-- **Numbers** are painted over the trail's lines and bolts, and under the slipper. One whose disc would overlap an earlier one's stands aside, inside the walls and within 60 of its usual place, with a thin line back to that place. Where it can, it keeps clear of later numbers, of where the slipper stops and of the trail. None moves once it's painted.
+- **Numbers** are painted over the trail's lines and bolts, and under the slipper. One whose disc would overlap an earlier one's stands aside, inside the walls and within 60 of its usual place, with a thin line back to that place. Where it can, it keeps clear of later numbers, of cats and balloons, of where the slipper starts and stops, and of the trail. None moves once it's painted.
 - **If there's no free spot within 60, a number stays at its usual place,** over the earlier one. A slipper that goes round and round in the playroom can do that, but no shove in the twelve rooms does, by a sweep that the tests don't repeat.
 - **The slipper has stopped** once it has been slower than 6 a second for a tenth of a second, even if a balloon is still pushing it.
 - **A delivery** stops with the slipper's middle on the mat. The cat must be neither zapped nor touched.

@@ -52,7 +52,7 @@ test "a slipper that's cut off as it passes over the mat isn't delivered" {
   tab = open_game(address: "/?room={whirl}")
   play(tab, Shove { bearing: 141, strength: 89 })
   wait(15s)
-  expect headline(tab) == "It never stopped."
+  expect headline(tab) == "It never stopped." and tab.has_text(status, "Try less charge")
   expect tab.texts(goals) == ["Stop on the bedside mat (missed)", "Spare the cat (met)"]
 }
 

@@ -27,29 +27,42 @@ spec fn is_free_for(spot: Vector, home: Vector, earlier: [Vector]) -> Bool {
     and not overlaps(spot, earlier)
 }
 
+// A number leaves its home only if it would overlap an earlier one, and only for a free spot.
+spec fn may_stand(spot: Vector, home: Vector, earlier: [Vector]) -> Bool {
+  identical(spot, home) or (overlaps(home, earlier) and is_free_for(spot, home, earlier))
+}
+
 // A spot for each of a whole slide's numbers.
 pub fn spots_for(place: Room, marks: [Mark]) -> List<Vector> {
   spec numbers = numbers_on(place, marks)
   claim result.size == numbers.size
-
-  // A number leaves its home only if it would overlap an earlier one, and only for a free spot.
-  claim every i, spot in result {
-    (home, earlier) = (numbers[i].home, result[..i])
-    identical(spot, home) or (overlaps(home, earlier) and is_free_for(spot, home, earlier))
-  }
+  claim every i, spot in result { may_stand(spot, numbers[i].home, result[..i]) }
 
   homes = numbers_on(place, marks).map(number => number.home)
   var spots = List<Vector>()
-  for home in homes {
-    if is_clear(home, spots, 2.0 * radius) {
-      spots.push(home)
-      continue
-    }
-
-    spots.push(tidy_spot(home, spots, homes, marks) else search(home, spots, home, reach) else home)
+  for i, home in homes {
+    spots.push(spot_for(home, spots, homes[i + 1..], place, marks))
   }
 
   spots
+}
+
+fn spot_for(
+  home: Vector,
+  earlier: [Vector],
+  later: [Vector],
+  place: Room,
+  marks: [Mark],
+) -> Vector {
+  claim may_stand(result, home, earlier)
+
+  if is_clear(home, earlier, 2.0 * radius) { return home }
+  tidiest = tidy_steps
+    .map(step => home + step)
+    .filter(spot => is_free(spot, home, earlier))
+    .min_by(spot => drawbacks(spot, home, later, place, marks))
+
+  tidiest else search(home, earlier, home, reach) else home
 }
 
 fn is_clear(spot: Vector, others: [Vector], distance: F64) -> Bool {
@@ -65,22 +78,26 @@ fn is_free(spot: Vector, home: Vector, earlier: [Vector], give: F64 = 0.0) -> Bo
     and is_clear(spot, earlier, 2.0 * radius - give)
 }
 
-// The best of these leaves the later numbers at home, isn't under the slipper when it stops, and
-// is well off the trail.
-fn tidy_spot(home: Vector, earlier: [Vector], homes: [Vector], marks: [Mark]) -> Vector? {
-  claim if result is some(spot) { is_free_for(spot, home, earlier) }
+// Worst first: whether a spot takes a later number's home, whether something may be painted over
+// it, and how much nearer the trail is to it than its home is.
+fn drawbacks(
+  spot: Vector,
+  home: Vector,
+  later: [Vector],
+  place: Room,
+  marks: [Mark],
+) -> (Bool, Bool, F64) {
+  ends = [marks[0].at, marks[marks.size - 1].at]
+  is_on_figure = place.things.any(thing => thing.is_figure() and thing.distance_to(spot) < radius)
 
-  end = (try marks.last()).at
-  tidy_steps
-    .map(step => home + step)
-    .filter(spot => is_free(spot, home, earlier))
-    .min_by(
-      spot => (
-        not is_clear(spot, homes[earlier.size + 1..], 2.0 * radius),
-        spot.distance_to(end) < slipper_room,
-        spot.distance_to(home) - (marks.map(mark => mark.at.distance_to(spot)).min() else 0.0),
-      )
-    )
+  // Every third mark is close enough for this, and a slide may have thousands.
+  var to_trail = F64.infinity()
+  for i in 0..marks.size by 3 { to_trail = min(to_trail, marks[i].at.distance_to(spot)) }
+  (
+    not is_clear(spot, later, 2.0 * radius),
+    is_on_figure or not is_clear(spot, ends, slipper_room),
+    spot.distance_to(home) - to_trail,
+  )
 }
 
 // Looks for any free spot in the square that reaches `half` each way from `middle`, by quarters.

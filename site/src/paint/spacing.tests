@@ -2,6 +2,7 @@ import ../rules/house { Level }
 import ../rules/link
 import ../rules/shove { Shove }
 import ../rules/slide { Spark, trail_of }
+import ../rules/verdict { whirl }
 
 // This tries every point of a grid, half a unit apart.
 fn has_free_spot(home: Vector, earlier: [Vector]) -> Bool {
@@ -61,6 +62,13 @@ test "a bolt's number stands aside too" {
   spots = spots_for(Level.landing.room(), [Mark { at: spark.at }, spark, spark])
   expect spots[0] == Vector { x: 682.0, y: 490.0 }
   expect 26.0 <= spots[1].distance_to(spots[0]) <= 60.0
+}
+
+test "a number stands clear of a balloon, which is painted over the last try" {
+  design = link.read(whirl) else panic("unread")
+  place = design.layout.place
+  nine = spots_for(place, trail_of(place, design.aim))[8]
+  expect nine.distance_to(Vector { x: 534.0, y: 194.0 }) >= 28.0 + 13.0
 }
 
 type Offset = Int where 0 <= it <= 70

@@ -32,6 +32,7 @@ pub fn draw(brush: Brush, marks: [Mark]) {
 
   // Its numbers are painted later, over every line.
   claim never uses Brush.write
+  claim never uses Brush.disc
 
   parts = stretches(marks)
   for part in parts {
