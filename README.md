@@ -57,7 +57,7 @@ These hold for every room and every shove, unless they say otherwise. The claims
 **The trail**
 
 - It's painted in stretches that cover all of it, each in the color and width for the charge that was recorded at every point in it.
-- The charge is written, with its sign, for each point where it changed, and so is the charge that each spark carried. So every charge that the slipper comes to is written, even one that's gone in the same tick. No other number is. Each is on a disc of its charge's color, at its usual place or with a line back to it. That place is the point where the charge changed, and where it is on a bolt is only tested.
+- The charge is written, with its sign, for each point where it changed, and so is the charge that each spark carried. So every charge that the slipper comes to is written, even one that's gone in the same tick. No other number is. Each is at its usual place or has a line back to it, and any disc under it has its charge's color. That place is the point where the charge changed. Where it is on a bolt, and that there's a disc at all, are only tested.
 - No line of a trail, and none of its bolts, is painted after one of its numbers.
 - A number leaves its usual place only if it would overlap an earlier one there, and only for a spot that's inside the walls, within 60 and clear of every earlier number. That it does leave whenever there's such a spot is only tested.
 - Each aiming dot is on the path and has the color for the charge there. The number and the ring on the slipper are those of the point that it's drawn at.
