@@ -2,7 +2,7 @@
 
 A puzzle game about static. You give a slipper one shove across a toy house. It gathers plus from wool and minus from nylon, curves toward and away from balloons, and loses the lot in a spark when it passes metal. Make it stop on the bedside mat, zap the doorknob if the room asks, and spare the cat.
 
-There are twelve rooms with three stars each. In the playroom you can furnish your own, watch the whole trail bend as you drag things, and send it to a friend as a link.
+The house has twelve rooms, and the cottage has six more, where you lay out a basket of pieces before you shove. Each room has three stars. In the playroom you can furnish your own, watch the whole trail bend as you drag things, and send it to a friend as a link.
 
 It's a web page in Stet that draws on a 2D canvas. Stet's pages are experimental, and this one has been tried only in Chromium.
 
@@ -35,6 +35,26 @@ A room is 960 by 600, and the slipper counts as a disc of radius 20.
 - **A delivery** stops with the slipper's middle on the mat. The cat must be neither zapped nor touched.
 - **The other two stars** are for a delivery that stops on the mat's moon, and one that brings the sock. Only a charged slipper picks that up, and it stays on after a spark.
 - **A slide is cut off after 20 seconds.** Unless the slipper has stopped by the last tick, that's a miss wherever it is: "It never stopped." A zapped or bumped cat is the reason given before that one, and the mat and the doorknob come after it. Two balloons together in the playroom can keep one going that long. In the twelve rooms the longest is about 13 seconds, by a sweep of every shove that the tests don't repeat.
+
+### The basket
+
+- **A basket has one to three pieces:** wool or nylon rugs, plus or minus balloons, or buckets. One that's in the basket does nothing, and may stay there. On the floor it wears a tag, and acts like any thing of its kind.
+- **Pressing a piece in the basket** lays it on an empty part of the floor, or else on any allowed spot. If there's none, it stays in the basket and the page says so. Pressing its empty place selects it.
+- **A press in the room takes what's on top,** as in the playroom, and aims unless that's a piece. So the slipper, the mat or the cat aims even when a piece's rug is under it.
+- **Pieces stay wholly inside the walls, on whole numbers.** A rug lies over the room's own rugs, and over any that's earlier in the basket.
+- **A balloon or a bucket** may touch something solid, but not overlap it. It's more than 1 clear of the slipper, and its middle is at least 140 from the mat's. That ring shows while one is held, and for a moment after a key moves it.
+- **A piece that's moved to a forbidden spot** stays at its last allowed one, and the page says why.
+- **Changing a piece skips a slide to its end,** as aiming does. The slide is judged as the pieces lay at the shove, and its faded trail stays as it was. Selecting a piece, or a move that's refused, changes nothing.
+- **The first Hint** lays every piece where it works, the second adds the direction, and the third the strength. Each press lays the pieces again.
+- **No shove delivers in a cottage room** with every piece left in the basket. Each hint there needs all its pieces, and still works with one step's change of aim, or with one piece 10 off across or down.
+- **The browser keeps where each cottage room's pieces lie,** and two tabs follow each other. A saved piece whose spot isn't allowed is back in the basket. A friend's room keeps nothing.
+- **"Good night!" needs only the twelve.** The cottage's own ending comes with the delivery that completes its six, in any order, and after that in its last room.
+
+### Baskets for friends
+
+- **In the playroom, up to three things of those kinds can be marked** for the basket, whose order is the order of marking. Marked rugs lie as a basket's do, and one that's unmarked goes back to the layer that it had. Marked things count toward the 24.
+- **The friend starts with them in the basket,** and the builder's spots and shove are the hint. Share refuses, and says why, while a marked thing is on a forbidden spot.
+- **A link that's edited to put a marked thing on a forbidden spot** opens with no hint, even if that's on the slipper or past a wall. One with four marks, a marked cat, or a thing that's marked twice is damaged.
 
 ## What's proved
 
