@@ -146,18 +146,7 @@ fn Layout.replacing(self, index: Size, others: [Thing]) -> Layout? {
 
 // A new thing goes last in the list, on the emptiest of a few spots on the floor or the walls.
 pub fn Layout.adding(self, kind: Kind) -> Layout? {
-  spots = List.filled_by(24, i => Vector { x: F64(180 + i % 6 * 120), y: F64(120 + i / 6 * 120) })
-  choices = spots.map(spot => fitted(Thing(kind, spot.x, spot.y)))
-  chosen = try choices.max_by(it => @clearance_at(it.at))
+  choices = room.drop_points().map(spot => fitted(Thing(kind, spot.x, spot.y)))
+  chosen = try choices.max_by(it => @place.clearance_at(it.at))
   Layout.of(@place.start, @place.bed, @place.things + [chosen])
-}
-
-// The slipper counts as wide enough that even a sofa can't be put down on it.
-fn Layout.clearance_at(self, point: Vector) -> F64 {
-  var least = min(point.distance_to(@place.start) - 130.0, point.distance_to(@place.mat()) - 100.0)
-  for thing in [@place.bed] + @place.things {
-    least = min(least, max(thing.distance_to(point), 0.0))
-  }
-
-  least
 }

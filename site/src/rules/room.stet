@@ -48,3 +48,15 @@ pub fn Room.carpet_at(self, point: Vector) -> Carpet? {
 
 // The clear floor between a thing and a slipper that's at `point`.
 pub fn gap(thing: Thing, point: Vector) -> F64 { thing.distance_to(point) - slipper_radius }
+
+// A few points all over the floor, at the emptiest of which a new thing is put down.
+pub fn drop_points() -> List<Vector> {
+  List.filled_by(24, i => Vector { x: F64(180 + i % 6 * 120), y: F64(120 + i / 6 * 120) })
+}
+
+// The slipper counts as wide enough that even a sofa can't be put down on it.
+pub fn Room.clearance_at(self, point: Vector) -> F64 {
+  var least = min(point.distance_to(@start) - 130.0, point.distance_to(@mat()) - 100.0)
+  for thing in [@bed] + @things { least = min(least, max(thing.distance_to(point), 0.0)) }
+  least
+}

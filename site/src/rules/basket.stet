@@ -1,0 +1,210 @@
+// A room with a basket of pieces for the player to lay out, and the spots where they may lie.
+import ./room { Room, gap }
+import ./thing { Kind, Thing }
+import ./vector { Vector }
+
+pub const most_pieces = 3
+
+// A balloon's or a bucket's middle stays this far from the mat's, or rooms would be too easy.
+pub const mat_clearance = 140.0
+
+pub type Portable = Kind where it is :wool | :nylon | :plus | :minus | :bucket
+
+// Where a piece's middle is.
+pub data Spot { x: Int, y: Int, is_turned: Bool = false }
+
+// `spot` is none while it's in the basket.
+pub data Piece { kind: Portable, spot: Spot? = none }
+
+// What's in the way of a piece.
+pub type Obstacle = wall | slipper | mat | solid(Kind)
+pub data Refusal { kind: Kind, obstacle: Obstacle }
+
+pub fn thing_at(kind: Kind, spot: Spot) -> Thing {
+  thing = Thing(kind, F64(spot.x), F64(spot.y))
+  if spot.is_turned { thing.turned() } else { thing }
+}
+
+pub fn Piece.thing(self) -> Thing? { thing_at(@kind, try @spot) }
+
+// Whether a round thing at most touches another.
+spec fn clears(round: Thing, other: Thing) -> Bool {
+  not other.is_solid() or other.distance_to(round.at) >= round.kind.corner
+}
+
+// Whether a piece could lie here if the others were all in the basket.
+spec fn suits(own: Room, piece: Thing) -> Bool {
+  piece.size.x / 2.0 <= piece.at.x <= 960.0 - piece.size.x / 2.0
+    and piece.size.y / 2.0 <= piece.at.y <= 600.0 - piece.size.y / 2.0
+    and if piece.is_solid() {
+      gap(piece, own.start) > 1.0
+        and piece.at.distance_to(own.mat()) >= 140.0
+        and clears(piece, own.bed)
+        and every thing in own.things { clears(piece, thing) }
+    } else {
+      true
+    }
+}
+
+spec fn are_apart(one: Thing, other: Thing) -> Bool {
+  not (one.is_solid() and other.is_solid()) or (clears(one, other) and clears(other, one))
+}
+
+pub spec fn is_allowed(own: Room, pieces: [Piece], index: Int, spot: Spot) -> Bool {
+  require 0 <= index < pieces.size
+
+  thing = thing_at(pieces[index].kind, spot)
+  suits(own, thing) and every i, piece in pieces {
+    if i != index and piece.spot is some(other) { are_apart(thing, thing_at(piece.kind, other)) }
+  }
+}
+
+// `own` is the room without its pieces. A room that has no basket has an empty one.
+pub type Basket { pub readonly own: Room, pub readonly pieces: List<Piece> }
+  claim @pieces.size <= 3
+  claim every i, piece in @pieces {
+    if piece.spot is some(spot) { is_allowed(@own, @pieces, i, spot) }
+  }
+
+// Every piece starts in the basket.
+pub fn Basket.new(own: Room, kinds: [Portable]) -> Basket {
+  require kinds.size <= most_pieces
+  claim identical(result.own, own) and result.pieces == kinds.map(kind => Piece { kind })
+
+  Basket { own, pieces: kinds.map(kind => Piece { kind }) }
+}
+
+// The room that a slide is made in. The pieces come last and in order, which puts their rugs on
+// top.
+pub fn Basket.room(self) -> Room {
+  claim identical(result, Room { ..@own, things: result.things })
+  claim identical(result.things, @own.things + @pieces.filter_map(piece => piece.thing()))
+
+  Room { ..@own, things: @own.things + @out() }
+}
+
+pub fn Basket.out(self) -> List<Thing> { @pieces.filter_map(piece => piece.thing()) }
+
+fn Basket.obstacle_at(self, index: Size, spot: Spot) -> Obstacle? {
+  require index < @pieces.size
+  claim (result is none) == is_allowed(@own, @pieces, index, spot)
+
+  piece = thing_at(@pieces[index].kind, spot)
+  (at, half) = (piece.at, piece.size / 2.0)
+  if not (half.x <= at.x <= room.width - half.x and half.y <= at.y <= room.height - half.y) {
+    return :wall
+  }
+
+  if not piece.is_solid() { return none }
+  if not (gap(piece, @own.start) > 1.0) { return :slipper }
+  if not (at.distance_to(@own.mat()) >= mat_clearance) { return :mat }
+  if overlaps(piece, @own.bed) { return :solid(:bed) }
+  if @own.things.first_where(it => overlaps(piece, it)) is some(it) { return :solid(it.kind) }
+  for i, neighbor in @pieces {
+    other = neighbor.thing() else continue
+    if i != index and other.is_solid() and (overlaps(piece, other) or overlaps(other, piece)) {
+      return :solid(other.kind)
+    }
+  }
+
+  none
+}
+
+// Balloons and buckets are round, so their corner is their radius.
+fn overlaps(round: Thing, other: Thing) -> Bool {
+  other.is_solid() and not (other.distance_to(round.at) >= round.kind.corner)
+}
+
+// Whether one piece has this spot, and nothing else has changed.
+spec fn differs_by(after: Basket, before: Basket, index: Int, spot: Spot?) -> Bool {
+  identical(after.own, before.own)
+    and after.pieces.size == before.pieces.size
+    and every i, piece in before.pieces {
+      after.pieces[i] == if i == index { Piece { ..piece, spot } } else { piece }
+    }
+}
+
+pub fn Basket.laying(self, index: Size, spot: Spot) -> Basket {
+  require index < @pieces.size
+  claim succeeds == is_allowed(@own, @pieces, index, spot)
+  claim if succeeds { differs_by(result, self, index, spot) }
+
+  if @obstacle_at(index, spot) is some(obstacle) {
+    fail Refusal { kind: @pieces[index].kind, obstacle }
+  }
+
+  var pieces = @pieces
+  pieces[index].spot = spot
+  Basket { own: @own, pieces }
+}
+
+pub fn Basket.putting_back(self, index: Size) -> Basket {
+  require index < @pieces.size
+  claim differs_by(result, self, index, none)
+
+  var pieces = @pieces
+  pieces[index].spot = none
+  Basket { own: @own, pieces }
+}
+
+// The nearest spot to a point that leaves a thing of this size inside the walls.
+pub fn spot_near(point: Vector, kind: Kind, is_turned: Bool) -> Spot {
+  half = thing_at(kind, Spot { x: 0, y: 0, is_turned }).size / 2.0
+  Spot {
+    x: whole_between(point.x, half.x, room.width - half.x),
+    y: whole_between(point.y, half.y, room.height - half.y),
+    is_turned,
+  }
+}
+
+fn whole_between(value: F64, least: F64, most: F64) -> Int {
+  value.clamp(least, most).round().to_int() else panic("a point is a number")
+}
+
+// Whether every spot is forbidden in so many columns, counting from the left wall.
+spec fn has_no_spot(basket: Basket, index: Int, columns: Int) -> Bool {
+  require 0 <= index < basket.pieces.size
+
+  every x in 0..columns {
+    every y in 0..=600 {
+      not is_allowed(basket.own, basket.pieces, index, Spot { x, y })
+    }
+  }
+}
+
+// Lays a piece where the floor is emptiest, or else on any spot that's allowed.
+pub fn Basket.taking_out(self, index: Size) -> Basket? {
+  require index < @pieces.size
+  claim if result is some(after) {
+    after.pieces[index].spot is some(spot) and differs_by(after, self, index, spot)
+  }
+
+  // It stays in the basket only if there's no spot for it in the whole room.
+  claim if result is none { has_no_spot(self, index, 961) }
+
+  place = @room()
+  roomiest = room.drop_points()
+    .map(point => spot_near(point, @pieces[index].kind, false))
+    .filter(spot => @obstacle_at(index, spot) is none)
+    .max_by(spot => place.clearance_at(Vector { x: F64(spot.x), y: F64(spot.y) }))
+
+  spot = try (roomiest else @first_allowed(index))
+  @laying(index, spot) catch _ { panic("the spot is allowed") }
+}
+
+fn Basket.first_allowed(self, index: Size) -> Spot? {
+  require index < @pieces.size
+  claim if result is none { has_no_spot(self, index, 961) }
+
+  for x in 0..=960 {
+    invariant has_no_spot(self, index, x)
+
+    for y in 0..=600 {
+      invariant every done in 0..y { not is_allowed(@own, @pieces, index, Spot { x, y: done }) }
+
+      if @obstacle_at(index, Spot { x, y }) is none { return Spot { x, y } }
+    }
+  }
+
+  none
+}
