@@ -52,7 +52,7 @@ pub fn add(kind: Kind) {
   bigger = @plan.adding(kind) else return
   @grip = none
   change_to(bigger)
-  @selected = :thing(@plan.place.things.size - 1)
+  @selected = :thing(@plan.things.size - 1)
 }
 
 // Goes on to the next piece, or back to the one before, and round at either end.

@@ -6,13 +6,13 @@ import ./playroom
 import ./rules/layout { most_things }
 import ./rules/thing { Kind }
 
-live is_full = playroom.plan.place.things.size == most_things
+live is_full = playroom.plan.things.size == most_things
 
 live note = match playroom.selected {
   some(:slipper) => "The slipper"
   some(:bed) => "The bed"
   some(:thing(_)) if playroom.removed is none => "The only cat"
-  some(:thing(index)) => "The {playroom.plan.place.things[index].kind.label}"
+  some(:thing(index)) => "The {playroom.plan.things[index].kind.label}"
   none => "Nothing selected"
 }
 
@@ -29,7 +29,7 @@ pub view Tray() {
           <canvas width="96" height="96" on.mount={token.draw(element, kind)}></canvas>
         </button>
       }
-      <small id="count">"{playroom.plan.place.things.size}/{most_things}"</small>
+      <small id="count">"{playroom.plan.things.size}/{most_things}"</small>
     </div>
     <div class="selection">
       <span id="selected" aria-live="polite">{@note}</span>

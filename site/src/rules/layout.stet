@@ -1,4 +1,5 @@
 // A room that the player furnishes. Each change gives a new layout, or none if it's refused.
+import ./basket { Portable, most_pieces }
 import ./motion
 import ./room { Room, gap, slipper_radius }
 import ./thing { Kind, Thing }
@@ -9,15 +10,44 @@ pub const most_things = 24
 // A doorknob's middle is this far from its wall.
 const knob_stem = 18.0
 
-// Something that can be picked up. A thing is named by its position in the room's list.
+// Something that can be picked up. A thing is named by its position in a list of things.
 pub type Piece = slipper | bed | thing(Size)
 
 // There's always a cat to spare, the slipper never starts inside anything, and a doorknob has to be
 // zapped just if there is one.
-pub type Layout { pub readonly place: Room }
+pub type Layout {
+  // The things in the order that they were added.
+  pub readonly things: List<Thing>,
+  // The positions of those that are marked for the basket, in the order of marking.
+  pub readonly marked: List<Size>,
+  // The room as it's played, where the marked things come last, as a basket's do.
+  pub readonly place: Room,
+}
   claim @place.things.size <= 24 and any thing in @place.things { thing.kind == :cat }
   claim motion.is_open_floor(@place, @place.start)
   claim @place.needs_doorknob == any thing in @place.things { thing.kind == :doorknob }
+  claim can_mark(@things, @marked)
+
+// Up to three different things can be marked, if they're of kinds that a basket holds.
+pub fn can_mark(things: [Thing], marked: [Size]) -> Bool {
+  claim result
+    == (marked.size <= 3 and every i, index in marked {
+      index < things.size
+        and things[index].kind is :wool | :nylon | :plus | :minus | :bucket
+        and not marked[..i].has(index)
+    })
+
+  marked.size <= most_pieces and every i, index in marked {
+    index < things.size
+      and Portable.of(things[index].kind) is not none
+      and not marked[..i].has(index)
+  }
+}
+
+// The positions of `count` things, from the bottom layer to the top.
+pub fn layers(count: Size, marked: [Size]) -> List<Size> {
+  List.filled_by(count, index => Size(index)).filter(index => not marked.has(index)) + marked
+}
 
 fn is_playable(place: Room) -> Bool {
   place.things.size <= most_things
@@ -28,15 +58,18 @@ fn is_playable(place: Room) -> Bool {
 }
 
 // Puts everything inside the walls, on whole numbers. A doorknob has to be zapped if there is one.
-pub fn Layout.of(start: Vector, bed: Thing, things: [Thing]) -> Layout? {
+pub fn Layout.of(start: Vector, bed: Thing, things: [Thing], marked: [Size] = []) -> Layout? {
+  added = things.map(fitted)
+  if not can_mark(added, marked) { return none }
+  layered = layers(added.size, marked).map(index => added[index])
   place = Room {
     start: inside(start, Vector { x: slipper_radius, y: slipper_radius }),
     bed: fitted(bed),
-    things: things.map(fitted),
-    needs_doorknob: things.any(it => it.kind == :doorknob),
+    things: layered,
+    needs_doorknob: layered.any(it => it.kind == :doorknob),
   }
 
-  if is_playable(place) { Layout { place } } else { none }
+  if is_playable(place) { Layout { things: added, marked, place } } else { none }
 }
 
 pub fn Layout.first() -> Layout {
@@ -85,11 +118,11 @@ spec fn lies_over(things: [Thing], upper: Int, lower: Int) -> Bool {
 
 // What a press at `point` picks up, which is whatever is drawn on top there. A near miss will do
 // for something solid.
-pub fn Layout.piece_at(self, point: Vector) -> Piece? {
+pub fn piece_at(place: Room, point: Vector) -> Piece? {
   // Away from the slipper, a press on solid things takes one of them that none of the others hides.
-  spec things = @place.things
+  spec things = place.things
   claim every index, thing in things {
-    if thing.is_solid() and thing.covers(point) and point.distance_to(@place.start) > 28.0 {
+    if thing.is_solid() and thing.covers(point) and point.distance_to(place.start) > 28.0 {
       result is some(:thing(picked))
         and picked < things.size
         and things[picked].is_solid()
@@ -98,23 +131,30 @@ pub fn Layout.piece_at(self, point: Vector) -> Piece? {
     }
   }
 
-  if point.distance_to(@place.start) <= slipper_radius + 8.0 { return :slipper }
-  if (@solid_within(0.0, point) else @solid_within(8.0, point)) is some(index) {
+  if point.distance_to(place.start) <= slipper_radius + 8.0 { return :slipper }
+  if (solid_within(place, 0.0, point) else solid_within(place, 8.0, point)) is some(index) {
     return :thing(index)
   }
 
-  if @place.bed.covers(point) or @place.is_on_mat(point) { return :bed }
-  :thing(try @place.things.find_last_where(it => it.covers(point)))
+  if place.bed.covers(point) or place.is_on_mat(point) { return :bed }
+  :thing(try place.things.find_last_where(it => it.covers(point)))
 }
 
 // The uppermost of the solid things that are within `reach` of a point.
-fn Layout.solid_within(self, reach: F64, point: Vector) -> Size? {
-  @place.things.find_last_where(it => it.is_figure() and it.distance_to(point) <= reach)
-    else @place.things.find_last_where(it => it.is_solid() and it.distance_to(point) <= reach)
+fn solid_within(place: Room, reach: F64, point: Vector) -> Size? {
+  place.things.find_last_where(it => it.is_figure() and it.distance_to(point) <= reach)
+    else place.things.find_last_where(it => it.is_solid() and it.distance_to(point) <= reach)
+}
+
+pub fn Layout.piece_at(self, point: Vector) -> Piece? {
+  match try piece_at(@place, point) {
+    :thing(layer) => :thing(layers(@things.size, @marked)[layer])
+    other => other
+  }
 }
 
 pub fn Layout.pieces(self) -> List<Piece> {
-  [Piece.slipper, Piece.bed] + List.filled_by(@place.things.size, index => Piece.thing(index))
+  [Piece.slipper, Piece.bed] + List.filled_by(@things.size, index => Piece.thing(index))
 }
 
 // A piece's middle and its size.
@@ -122,31 +162,41 @@ pub fn Layout.bounds(self, piece: Piece) -> (Vector, Vector) {
   match piece {
     :slipper => (@place.start, Vector { x: 54.0, y: 54.0 })
     :bed => (@place.bed.at, @place.bed.size)
-    :thing(index) => (@place.things[index].at, @place.things[index].size)
+    :thing(index) => (@things[index].at, @things[index].size)
   }
 }
 
 pub fn Layout.moving(self, piece: Piece, to: Vector) -> Layout? {
   match piece {
-    :slipper => Layout.of(to, @place.bed, @place.things)
-    :bed => Layout.of(@place.start, Thing { ..@place.bed, at: to }, @place.things)
-    :thing(index) => @replacing(index, [Thing { ..@place.things[index], at: to }])
+    :slipper => Layout.of(to, @place.bed, @things, marked: @marked)
+    :bed => Layout.of(@place.start, Thing { ..@place.bed, at: to }, @things, marked: @marked)
+    :thing(index) => @replacing(index, Thing { ..@things[index], at: to })
   }
 }
 
-pub fn Layout.turning(self, index: Size) -> Layout? {
-  @replacing(index, [@place.things[index].turned()])
+pub fn Layout.turning(self, index: Size) -> Layout? { @replacing(index, @things[index].turned()) }
+
+pub fn Layout.removing(self, index: Size) -> Layout? {
+  marked: List<Size> =
+    @marked.filter(it => it != index).map(it => if it > index { it - 1 } else { it })
+  Layout.of(@place.start, @place.bed, @things[..index] + @things[index + 1..], marked: marked)
 }
 
-pub fn Layout.removing(self, index: Size) -> Layout? { @replacing(index, []) }
+fn Layout.replacing(self, index: Size, other: Thing) -> Layout? {
+  var things = @things
+  things[index] = other
+  Layout.of(@place.start, @place.bed, things, marked: @marked)
+}
 
-fn Layout.replacing(self, index: Size, others: [Thing]) -> Layout? {
-  Layout.of(@place.start, @place.bed, @place.things[..index] + others + @place.things[index + 1..])
+// Marks a thing for the basket, or unmarks one that's marked.
+pub fn Layout.toggling_mark(self, index: Size) -> Layout? {
+  marked = if @marked.has(index) { @marked.filter(it => it != index) } else { @marked + [index] }
+  Layout.of(@place.start, @place.bed, @things, marked: marked)
 }
 
 // A new thing goes last in the list, on the emptiest of a few spots on the floor or the walls.
 pub fn Layout.adding(self, kind: Kind) -> Layout? {
   choices = room.drop_points().map(spot => fitted(Thing(kind, spot.x, spot.y)))
   chosen = try choices.max_by(it => @place.clearance_at(it.at))
-  Layout.of(@place.start, @place.bed, @place.things + [chosen])
+  Layout.of(@place.start, @place.bed, @things + [chosen], marked: @marked)
 }

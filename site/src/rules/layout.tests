@@ -78,3 +78,41 @@ test "wherever the slipper and the bed are, a new thing's middle is clear of eve
 fn point_for(share: (u8, u8)) -> Vector {
   Vector { x: F64(share.0) / 255.0 * room.width, y: F64(share.1) / 255.0 * room.height }
 }
+
+fn with_marks(layout: Layout, indexes: [Size]) -> Layout? {
+  var marked = layout
+  for index in indexes { marked = try marked.toggling_mark(index) }
+  marked
+}
+
+test "three rugs, balloons or buckets can be marked, but not a fourth, and never the cat" {
+  expect with_marks(Layout.first(), [4, 0, 1])?.marked == [4, 0, 1]
+  expect with_marks(Layout.first(), [4, 0, 1, 2]) is none
+    and with_marks(Layout.first(), [3]) is none
+  expect with_marks(Layout.first(), [4, 0, 1, 4, 2])?.marked == [0, 1, 2]
+}
+
+test "a marked rug lies over the others, even a newer one, and goes back when it's unmarked" {
+  point = Vector { x: 290.0, y: 450.0 }
+  covered = Layout.first().adding(:nylon)?.moving(:thing(5), point) else panic("refused")
+  cases: List<(List<Size>, Size)> = [([0], 0), ([0, 0], 5), ([0, 5], 5), ([5, 0], 0)]
+  for (indexes, top) in cases {
+    layout = with_marks(covered, indexes) else panic("refused")
+    expect layout.piece_at(point) == :thing(top)
+    expect layout.place.carpet_at(point)?.name == layout.things[top].kind.name
+  }
+
+  newer = covered.toggling_mark(0)?.adding(:nylon)?.moving(:thing(6), point)
+  expect newer?.place.carpet_at(point) == :wool
+}
+
+test "the marks stay with their things when another is removed" {
+  layout = with_marks(Layout.first(), [4, 0, 1]) else panic("refused")
+  expect layout.removing(2)?.marked == [3, 0, 1] and layout.removing(0)?.marked == [3, 0]
+}
+
+test "marked things count toward the 24" {
+  var layout = with_marks(Layout.first(), [0, 1, 4]) else panic("refused")
+  for _ in 0..19 { layout = layout.adding(:wool) else panic("refused") }
+  expect layout.adding(:wool) is none and layout.marked == [0, 1, 4]
+}

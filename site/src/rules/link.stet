@@ -1,6 +1,7 @@
 // A layout and a shove as text that's safe in an address, such as
 // "90.45_110.470_896.190_wool.290.450_sofa.500.100.t". The shove comes first, then the slipper, the
-// bed and each thing. A "t" marks a thing that has been turned.
+// bed and each thing. A "t" marks a thing that has been turned. If any are marked for the basket,
+// their positions among the things come last, as in "_basket.0.1.4".
 import ./layout { Layout }
 import ./shove { Bearing, Shove, Strength }
 import ./thing { Kind, Thing }
@@ -18,9 +19,14 @@ pub fn write(design: Design) -> Text {
 pub fn describe(design: Design) -> Text {
   (aim, place) = (design.aim, design.layout.place)
   var text = "{aim.bearing}.{aim.strength}_{write_point(place.start)}_{write_point(place.bed.at)}"
-  for thing in place.things {
+  for thing in design.layout.things {
     text.add("_{thing.kind.name}.{write_point(thing.at)}")
     if thing.size.x != thing.kind.width { text.add(".t") }
+  }
+
+  marked = design.layout.marked
+  if not marked.is_empty() {
+    text.add("_basket.{marked.map(index => "{index}").join(".")}")
   }
 
   text
@@ -37,7 +43,9 @@ pub fn read(text: Str) -> Design? {
 }
 
 fn read_description(text: Str) -> Design? {
-  parts = text.split('_').list()
+  (furnishing, marks_text) = text.cut_text("_basket.")
+  marked = if marks_text is some(positions) { try read_positions(positions) } else { [] }
+  parts = furnishing.split('_').list()
   [aim_text, start_text, bed_text, ..] = parts else return none
   (bearing, strength) = try read_pair(aim_text)
   aim = Shove { bearing: try Bearing.of(bearing), strength: try Strength.of(strength) }
@@ -46,8 +54,19 @@ fn read_description(text: Str) -> Design? {
   for part in parts[3..] { things.push(try read_thing(part)) }
   Design {
     aim,
-    layout: try Layout.of(try read_point(start_text), Thing(:bed, bed.x, bed.y), things),
+    layout: try Layout.of(
+      try read_point(start_text),
+      Thing(:bed, bed.x, bed.y),
+      things,
+      marked: marked,
+    ),
   }
+}
+
+fn read_positions(text: Str) -> List<Size>? {
+  var positions = List<Size>()
+  for part in text.split('.') { positions.push(try Size.of(try part.to_int())) }
+  positions
 }
 
 fn read_thing(text: Str) -> Thing? {

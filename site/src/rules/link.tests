@@ -8,13 +8,18 @@ test "a link is read as it's described" {
   expect place.things == [Thing(:cat, 250.0, 170.0), Thing(:sofa, 500.0, 100.0).sized(200.0, 84.0)]
 }
 
-// The first playroom, with things added, moved and turned.
+// The first playroom, with things added, moved and turned. A step that names the bed marks or
+// unmarks one.
 fn built(steps: [(Kind, i16, i16, Bool)]) -> Layout {
   var layout = Layout.first()
   for (kind, x, y, is_turned) in steps {
-    if kind == :bed { continue }
+    if kind == :bed {
+      layout = layout.toggling_mark(Int(x).floor_mod(layout.things.size)) else layout
+      continue
+    }
+
     layout = layout.adding(kind) else break
-    newest = layout.place.things.size - 1
+    newest = layout.things.size - 1
     layout = layout.moving(:thing(newest), Vector { x: F64(x) / 7.0, y: F64(y) / 7.0 }) else layout
     if is_turned { layout = layout.turning(newest) else layout }
   }
@@ -52,4 +57,19 @@ test "a link that's damaged, or whose room can't be played, is refused" {
 test "a place that's far outside the room is brought in" {
   design = read(sample.replace("250.170", "9000000000000000.-5"))
   expect design?.layout.place.things[0].at == Vector { x: 924.0, y: 36.0 }
+}
+
+// The first playroom, with its wool, its minus balloon and its bucket marked in that order.
+pub const gift = "86.56_110.470_896.190_wool.290.450_minus.470.340_nylon.600.190_cat.250.170"
+  + "_bucket.780.480_basket.0.1.4"
+
+test "marks are written in the order that they were made" {
+  layout = Layout.first().toggling_mark(0)?.toggling_mark(1)?.toggling_mark(4) else panic("refused")
+  expect describe(Design { layout, aim: Shove { bearing: 86, strength: 56 } }) == gift
+  expect read(gift.replace("0.1.4", "4.0"))?.layout.marked == [4, 0]
+}
+
+test "a link with four marks, a marked cat, or a mark that makes no sense is refused" {
+  expect read(gift.replace("0.1.4", each("0.1.4.2", "3", "0.0", "5", "-1", "", "0.", "0_cat.9.9")))
+    is none
 }
