@@ -56,3 +56,14 @@ pub fn choose_room(tab: BrowserTab, name: Str) {
 }
 
 pub fn room_title(tab: BrowserTab) -> Text { tab.texts(css(".brief h2")).join("") }
+
+// Whether a tag is painted here. A rug's is 26 in from its bottom right corner, and any other's 9.
+pub fn has_tag(tab: BrowserTab, x: F64, y: F64, layer: Str = "#backdrop") -> Bool {
+  color_in_room(tab, x + 3.0, y + 3.0, layer: layer) == TestColor { r: 255, g: 209, b: 102, a: 255 }
+}
+
+pub fn click_in_room(tab: BrowserTab, x: F64, y: F64) {
+  point_in_room(tab, x, y)
+  tab.pointer_down()
+  tab.pointer_up()
+}

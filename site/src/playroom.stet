@@ -23,6 +23,10 @@ pub live outline = if game.is_building { @selected.map(piece => @plan.bounds(pie
 // Each is the layout that the button of that name would make, or none if it can't be pressed.
 pub live turned = if @selected is some(:thing(index)) { @plan.turning(index) } else { none }
 pub live removed = if @selected is some(:thing(index)) { @plan.removing(index) } else { none }
+pub live remarked = if @selected is some(:thing(index)) { @plan.toggling_mark(index) } else { none }
+
+// Where the selected thing comes in the basket, if it's marked.
+pub live rank = if @selected is some(:thing(index)) { @plan.marked.find(index) } else { none }
 
 fn follow_other_tab() {
   if game.is_building { open() }
@@ -64,6 +68,7 @@ pub fn select(is_onward: Bool) {
 }
 
 pub fn turn() { change_to(@turned) }
+pub fn toggle_mark() { change_to(@remarked) }
 
 pub fn remove() {
   smaller = @removed else return

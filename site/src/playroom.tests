@@ -1,7 +1,7 @@
 import test_tabs { BrowserTab, css, wait }
 import ./helpers {
-  choose_room, color_in_room, drag_in_room, headline, open_game, play, point_in_room, set_aim,
-  shown_aim,
+  choose_room, click_in_room, color_in_room, drag_in_room, has_tag, headline, open_game, play,
+  point_in_room, set_aim, shown_aim,
 }
 
 with test_tabs
@@ -16,7 +16,7 @@ pub fn open_playroom() -> BrowserTab {
   tab
 }
 
-fn forecast(tab: BrowserTab) -> Text { tab.texts(css(".outcome p")).join("") }
+pub fn forecast(tab: BrowserTab) -> Text { tab.texts(css(".outcome p")).join("") }
 fn selection(tab: BrowserTab) -> Text { tab.texts(css("#selected, #count")).join(" ") }
 
 test "the whole trail and its forecast follow a thing as it's dragged" {
@@ -139,4 +139,65 @@ test "two tabs build one playroom, and neither undoes the other's work" {
   for tab in [first, second] {
     expect selection(tab).starts_with("4/24") and shown_aim(tab) == ["90°", "52"]
   }
+}
+
+const mark = "Mark for the basket"
+
+pub fn mark_at(tab: BrowserTab, x: F64, y: F64) {
+  click_in_room(tab, x, y)
+  tab.click(mark)
+}
+
+test "a marked rug comes to the top, and three things can be marked, but never the cat" {
+  set_time_limit(120s)
+  tab = open_game()
+  tab.click("Playroom")
+  click_in_room(tab, 250.0, 170.0)
+  expect selection(tab) == "5/24 The only cat" and tab.is_disabled(mark)
+
+  // A new rug lands at (540, 480).
+  tab.click("Add a nylon rug")
+  drag_in_room(tab, (540.0, 480.0), (290.0, 450.0))
+  tab.pointer_up()
+  expect forecast(tab) == "This shove would miss the mat."
+  for _ in 0..5 { tab.press("p") }
+  tab.click(mark)
+  expect selection(tab) == "6/24 The wool rug, no. 1 in the basket"
+  expect forecast(tab) == "This shove would deliver the slipper."
+
+  mark_at(tab, 470.0, 340.0)
+  mark_at(tab, 780.0, 480.0)
+  expect selection(tab) == "6/24 The bucket, no. 3 in the basket"
+  click_in_room(tab, 600.0, 190.0)
+  expect selection(tab) == "6/24 The nylon rug" and tab.is_disabled(mark)
+
+  mark_at(tab, 290.0, 450.0)
+  expect selection(tab) == "6/24 The wool rug" and forecast(tab) == "This shove would miss the mat."
+}
+
+// Whether the first playroom's wool, nylon, balloon and bucket wear tags.
+pub fn tags(tab: BrowserTab) -> List<Bool> {
+  [
+    has_tag(tab, 374.0, 504.0),
+    has_tag(tab, 684.0, 244.0),
+    has_tag(tab, 489.0, 359.0, layer: "#room"),
+    has_tag(tab, 795.0, 495.0),
+  ]
+}
+
+test "marked things wear tags, and keep them and their order over a reload" {
+  set_time_limit(120s)
+  tab = open_game()
+  tab.click("Playroom")
+  expect tags(tab) == [false, false, false, false]
+  mark_at(tab, 780.0, 480.0)
+  expect tags(tab) == [false, false, false, true]
+  mark_at(tab, 290.0, 450.0)
+  mark_at(tab, 470.0, 340.0)
+  tab.reload()
+  tab.click("Playroom")
+  expect tags(tab) == [true, false, true, true]
+  click_in_room(tab, 290.0, 450.0)
+  expect selection(tab) == "5/24 The wool rug, no. 2 in the basket"
+  expect tab.attribute(mark, "aria-pressed") == "true"
 }

@@ -24,13 +24,15 @@ live is_new_here = game.level == :landing
 live shows_plan = game.is_building and game.phase == :aiming
 live spots = spacing.spots_for(game.place, if @shows_plan { game.planned } else { game.marks })
 
+live tagged = if game.is_building { playroom.plan.marked.size } else { 0 }
+
 fn paint_backdrop(canvas: HTMLCanvasElement) {
-  var painted: (Room, Camera)? = none
+  var painted: (Room, Size, Camera)? = none
   loop {
     frame = camera_for(canvas)
-    if painted != (game.place, frame) and Brush.on_blank(canvas, frame) is some(blank) {
-      backdrop.draw(blank, game.place)
-      painted = (game.place, frame)
+    if painted != (game.place, @tagged, frame) and Brush.on_blank(canvas, frame) is some(blank) {
+      backdrop.draw(blank, game.place, tagged: @tagged)
+      painted = (game.place, @tagged, frame)
     }
 
     _ = await Window.next_frame()
@@ -57,6 +59,7 @@ fn paint_frame(blank: Brush, seconds: F64, seconds_since_delivery: F64?) {
   (place, planned, marks) = (game.place, game.planned, game.marks)
   start = Scene {
     place,
+    tagged: @tagged,
     aim: game.aim,
     seconds,
     so_far: planned[..1],

@@ -37,3 +37,8 @@ small { font-size: 0.7rem }
   flex: 1;
   color: var(--dim);
 }
+
+.selection button[aria-pressed=true] {
+  color: var(--night);
+  background: var(--gold);
+}

@@ -32,7 +32,20 @@ pub view Tray() {
       <small id="count">"{playroom.plan.things.size}/{most_things}"</small>
     </div>
     <div class="selection">
-      <span id="selected" aria-live="polite">{@note}</span>
+      <span id="selected" aria-live="polite">
+        {@note}
+        if playroom.rank is some(rank) { ", no. {rank + 1} in the basket" }
+      </span>
+      <button
+        class="icon"
+        aria-label="Mark for the basket"
+        data-tip="Mark for the basket"
+        aria-pressed={playroom.rank is not none}
+        disabled={playroom.remarked is none}
+        on.click={playroom.toggle_mark()}
+      >
+        <Icon name={icons.tag}/>
+      </button>
       <button
         class="icon"
         aria-label="Turn"

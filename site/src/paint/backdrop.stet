@@ -3,18 +3,24 @@ import ../rules/room { Room }
 import ./brush { Brush }
 import ./floor
 import ./furniture
+import ./tag
 
-pub fn draw(brush: Brush, place: Room) {
+// The last `tagged` of the room's things are a basket's pieces.
+pub fn draw(brush: Brush, place: Room, tagged: Size = 0) {
   floor.boards(brush)
-  for thing in place.things {
-    if thing.kind.role is :rug(carpet) { floor.rug(brush, thing, carpet) }
+  for index, thing in place.things {
+    :rug(carpet) = thing.kind.role else continue
+    floor.rug(brush, thing, carpet)
+    tag.draw(brush, place, index, tagged)
   }
 
   brush.glow(place.mat(), 260.0, "255 200 120", 0.3)
   floor.mat(brush, place.mat())
   floor.walls(brush)
   furniture.draw(brush, place.bed)
-  for thing in place.things {
-    if thing.is_solid() and not thing.is_figure() { furniture.draw(brush, thing) }
+  for index, thing in place.things {
+    if thing.is_figure() or not thing.is_solid() { continue }
+    furniture.draw(brush, thing)
+    tag.draw(brush, place, index, tagged)
   }
 }

@@ -14,12 +14,15 @@ import ./effects
 import ./figures
 import ./numbers
 import ./slipper
+import ./tag
 import ./track
 
 const confetti_seconds = 1.6
 
 pub data Scene {
   place: read Room,
+  // How many of its things, at the end of the list, are a basket's pieces.
+  tagged: Size = 0,
   aim: Shove,
   // The clock for things that idle, such as the cat's breathing.
   seconds: F64,
@@ -115,6 +118,7 @@ fn draw_figures(brush: Brush, scene: Scene, now: Mark) {
     if thing.kind.role is :balloon(held) {
       figures.tug(brush, thing.at, held, now, seconds)
       figures.balloon(brush, thing.at, held, now, seconds)
+      tag.draw(brush, place, index, scene.tagged)
     }
   }
 }
