@@ -83,9 +83,15 @@ table forecast_of(outcome: Verdict) -> Str {
 
 fn prompt() -> Str {
   if game.is_building { return forecast_of(game.forecast) }
-  if game.hints_taken > 1 and game.aim == game.hint { return "This one works. Press Shove." }
-  if game.hints_taken > 0 and game.aim.bearing == game.hint?.bearing {
-    return "This direction works. Find the strength, or take another hint."
+  if game.hints_taken > 0 and game.hint is some(hint) and game.basket == hint.basket {
+    if game.aim_hints_taken > 1 and game.aim == hint.shove { return "This one works. Press Shove." }
+    if game.aim_hints_taken > 0 and game.aim.bearing == hint.shove.bearing {
+      return "This direction works. Find the strength, or take another hint."
+    }
+
+    if game.has_basket {
+      return "The pieces work here. Find the shove, or take another hint."
+    }
   }
 
   "Press anywhere in the room, pull back like a catapult, and let go."

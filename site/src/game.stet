@@ -1,9 +1,11 @@
 // The room that's being played, the shove that's being aimed, and the latest slide.
 import storage
+import ./rules/basket { Basket }
 import ./rules/cue { cues_in }
 import ./rules/house { Level }
 import ./rules/motion { ticks_per_second }
 import ./rules/progress { Progress }
+import ./rules/puzzle { Puzzle }
 import ./rules/room { Room }
 import ./rules/shove { Shove }
 import ./rules/slide { Mark, trail_of }
@@ -12,13 +14,14 @@ import ./sound
 
 pub const first_aim = Shove { bearing: 90, strength: 30 }
 
-pub type Venue = house(Level) | playroom(Room) | visit(place: Room, hint: Shove?)
+pub type Venue = house(Level) | playroom(Room) | visit(Puzzle)
 pub type Phase = aiming | sliding | finished
 
 live saved = storage.slot("progress", Progress {})
 pub live progress = @saved.value
 
 pub var venue = Venue.house(@saved.value.last_level)
+pub var basket = basket_in(@venue)
 pub var phase = Phase.aiming
 pub var aim = first_aim
 pub var hints_taken = 0
@@ -27,16 +30,25 @@ pub var hints_taken = 0
 pub var marks = List<Mark>()
 pub var playhead = 0
 
+// The room as it lay for that slide, whose faded trail doesn't change when a piece does.
+pub var slid_in = @basket.room()
+
 pub live level = if @venue is :house(it) { it } else { none }
 pub live next_level = if @level is some(it) { Level.all.get(Int(it) + 1) } else { none }
 pub live is_building = @venue is :playroom(_)
-pub live hint = if @venue is :visit(_, given) { given } else { @level?.hint }
 
-pub live place = match @venue {
-  :house(it) => it.room()
-  :playroom(it) | :visit(it, _) => it
+pub live hint = match @venue {
+  :house(it) => it.puzzle().hint
+  :playroom(_) => none
+  :visit(it) => it.hint
 }
 
+pub live has_basket = not @basket.pieces.is_empty()
+
+// Where there's a basket, the first hint only lays its pieces.
+pub live aim_hints_taken = if @has_basket { @hints_taken - 1 } else { @hints_taken }
+
+pub live place = @basket.room()
 pub live planned = trail_of(@place, @aim)
 pub live forecast = verdict_on(@place, @planned)
 pub live now = if @phase == :aiming { @planned[0] } else { @marks[@playhead] }
@@ -51,13 +63,22 @@ pub live seen: List<Mark> = match @phase {
 pub live outcome = if @phase == :finished { @forecast } else { none }
 
 // The verdict and the stars are worked out from `planned`, so that has to be the slide on show.
-tested claim if @phase != :aiming { @marks == @planned and 0 <= @playhead < @marks.size }
+tested claim if @phase != :aiming { @marks == @planned and @slid_in == @place and 0 <= @playhead < @marks.size }
+
+fn basket_in(chosen: Venue) -> Basket {
+  match chosen {
+    :house(it) => it.puzzle().basket
+    :playroom(it) => Basket(it, [])
+    :visit(it) => it.basket
+  }
+}
 
 pub fn enter(chosen: Venue, shove: Shove = first_aim) {
   take_aim(shove)
   @marks = []
   @hints_taken = 0
   @venue = chosen
+  @basket = basket_in(chosen)
   if chosen is :house(entered) { @saved.change(it => it.last_level = entered) }
 }
 
@@ -70,16 +91,23 @@ pub fn take_aim(shove: Shove) {
 
 pub fn nudge(turn: i32, harder: i32) { take_aim(@aim.nudged(turn, harder)) }
 
-// The first hint in a room gives away the direction, and the second the strength too.
+// Every hint lays the pieces. Then one gives away the direction, and the next the strength too.
 pub fn take_hint() {
   answer = @hint else return
   @hints_taken += 1
-  take_aim(if @hints_taken == 1 { Shove { ..@aim, bearing: answer.bearing } } else { answer })
+  take_aim(match @aim_hints_taken {
+    0 => @aim
+    1 => Shove { ..@aim, bearing: answer.shove.bearing }
+    else => answer.shove
+  })
+
+  @basket = answer.basket
 }
 
 pub fn shove() {
   if @phase == :sliding { return }
   @marks = @planned
+  @slid_in = @place
   @playhead = 0
   @phase = :sliding
   sound.play(:swish)

@@ -6,17 +6,12 @@ import widgets/toasts
 import ./game
 import ./playroom
 import ./rules/link { Design }
-import ./rules/slide { trail_of }
-import ./rules/verdict { verdict_on }
 import ./titled_dialog { TitledDialog }
 
 task follow_link {
   text = router.query("room") else return
-  if link.read(text) is some(design) {
-    // The builder's shove becomes the hint, unless the link has been edited so that it misses.
-    place = design.layout.place
-    works = verdict_on(place, trail_of(place, design.aim)) == :delivered
-    game.enter(:visit(place, if works { design.aim } else { none }))
+  if link.read_puzzle(text) is some(puzzle) {
+    game.enter(:visit(puzzle))
     await until game.venue is not :visit(..)
   } else {
     toasts.show("That link is damaged, so here's the house instead.", kind: :error)
@@ -30,6 +25,11 @@ pub view ShareButton() {
   var address: Text? = none
 
   fn share() {
+    if playroom.plan.refusal() is some(refusal) {
+      toasts.show("Your friend couldn't lay a marked thing there. {refusal.reason()}")
+      return
+    }
+
     if game.forecast != :delivered {
       toasts.show("First find a shove that delivers the slipper, so that your friend can too.")
       return
@@ -61,7 +61,13 @@ view LinkDialog(address: Text, on.close) {
 
   <TitledDialog title="Share this room" on.close={on.close()}>
     <div class="stack">
-      <p>"Your friend plays it as a puzzle, with your shove as the hint."</p>
+      if playroom.plan.marked.is_empty() {
+        <p>"Your friend plays it as a puzzle, with your shove as the hint."</p>
+      } else {
+        <p>
+          "Your friend starts with the marked things in a basket. Your spots and shove are the hint."
+        </p>
+      }
       <label>"Link" <input readonly value={address}/></label>
       <div class="row">
         <button class="primary" autofocus on.click={copy_link()}>"Copy"</button>

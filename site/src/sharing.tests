@@ -1,6 +1,9 @@
 import test_tabs { css, wait }
-import ./helpers { choose_room, color_in_room, headline, open_game, room_title, shown_aim }
-import ./playroom { corridor, open_playroom }
+import ./helpers {
+  choose_room, color_in_room, drag_in_room, headline, open_game, room_title, shown_aim,
+}
+import ./playroom { corridor, forecast, mark_at, open_playroom, tags }
+import ./rules/link { gift }
 import ./rules/verdict { whirl }
 
 with test_tabs
@@ -81,4 +84,51 @@ test "a game that isn't at the top of its site stays put after a link, and share
   expect tab.address() == "/slipper.html"
   tab.click("Share")
   expect tab.value("Link").contains("/slipper.html?")
+}
+
+test "a room with marks is shared, but not while a marked thing is on a forbidden spot" {
+  set_time_limit(120s)
+  tab = open_game()
+  tab.click("Playroom")
+  for (x, y) in [(290.0, 450.0), (470.0, 340.0), (780.0, 480.0)] { mark_at(tab, x, y) }
+  tab.click("Share")
+  expect tab.value("Link").ends_with("/?room=102_{gift}")
+  tab.press("escape")
+
+  drag_in_room(tab, (780.0, 480.0), (786.0, 60.0))
+  tab.pointer_up()
+  expect forecast(tab) == "This shove would deliver the slipper."
+  tab.click("Share")
+  expect tab.count(css("dialog")) == 0
+  expect tab.has_text(css(".toast"), "The bucket has to stay outside the ring round the mat.")
+  wait(6s)
+  tab.press("shift+up")
+  tab.click("Share")
+  expect tab.value("Link").ends_with("_bucket.786.50_basket.0.1.4")
+}
+
+test "a friend starts with the marked things in the basket, and three hints lay them and aim" {
+  set_time_limit(120s)
+  tab = open_game(address: "/?room={gift}")
+  expect tags(tab) == [false, false, false, false]
+  for (aim, words) in [
+    ("90° 30", "The pieces work here."),
+    ("86° 30", "This direction works."),
+    ("86° 56", "This one works."),
+  ] {
+    tab.click("Hint")
+    expect shown_aim(tab).join(" ") == aim and forecast(tab).starts_with(words)
+    expect tags(tab) == [true, false, true, true]
+  }
+
+  tab.click("Shove")
+  wait(5s)
+  expect headline(tab) == "Delivered!"
+}
+
+test "a link that's edited to a forbidden spot has no hint, and one with bad marks is damaged" {
+  tab = open_game(address: "/?room={gift.replace("780.480", "786.60")}")
+  expect room_title(tab) == "A Friend's Room" and not tab.is_visible("Hint")
+  tab.visit("/?room={gift.replace("0.1.4", each("0.1.4.2", "3"))}")
+  expect room_title(tab) == "The Landing" and tab.has_text(css(".toast"), "That link is damaged")
 }

@@ -22,9 +22,9 @@ live is_new_here = game.level == :landing
 
 // While the player aims, the playroom shows the slide to come, and any other room the last one.
 live shows_plan = game.is_building and game.phase == :aiming
-live spots = spacing.spots_for(game.place, if @shows_plan { game.planned } else { game.marks })
+live spots = if @shows_plan { spacing.spots_for(game.place, game.planned) } else { spacing.spots_for(game.slid_in, game.marks) }
 
-live tagged = if game.is_building { playroom.plan.marked.size } else { 0 }
+live tagged = if game.is_building { playroom.plan.marked.size } else { game.basket.out().size }
 
 fn paint_backdrop(canvas: HTMLCanvasElement) {
   var painted: (Room, Size, Camera)? = none
@@ -56,7 +56,7 @@ fn paint_scene(canvas: HTMLCanvasElement) {
 }
 
 fn paint_frame(blank: Brush, seconds: F64, seconds_since_delivery: F64?) {
-  (place, planned, marks) = (game.place, game.planned, game.marks)
+  (place, planned, marks, slid_in) = (game.place, game.planned, game.marks, game.slid_in)
   start = Scene {
     place,
     tagged: @tagged,
@@ -76,6 +76,7 @@ fn paint_frame(blank: Brush, seconds: F64, seconds_since_delivery: F64?) {
       is_aiming: true,
       is_coaching: @is_new_here,
       ghost: marks,
+      ghost_place: slid_in,
       preview: trail.opening(planned, preview_length),
     }
     :sliding => Scene { ..start, so_far, trail: so_far, is_moving: true }

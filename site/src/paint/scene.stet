@@ -36,6 +36,8 @@ pub data Scene {
   // While the player aims, these are the last try and the start of the next.
   ghost: [Mark] = [],
   preview: [Mark] = [],
+  // The room as it lay for the last try, which is where its bolts landed.
+  ghost_place: read Room? = none,
   // Where the numbers stand, on the trail or the last try. A scene never has both.
   spots: [Vector] = [],
   // The two ends of the band that's being pulled.
@@ -61,7 +63,10 @@ pub fn draw(brush: Brush, scene: Scene) {
 
   now = scene.so_far.last() else return
   place = scene.place
-  brush.faded(0.45, () => draw_trail(brush, place, scene.ghost, scene.spots, []))
+  if scene.ghost_place is some(as_it_lay) {
+    brush.faded(0.45, () => draw_trail(brush, as_it_lay, scene.ghost, scene.spots, []))
+  }
+
   slipper.reach(brush, now)
   draw_figures(brush, scene, now)
   track.preview(brush, scene.preview)

@@ -20,6 +20,16 @@ pub data Piece { kind: Portable, spot: Spot? = none }
 pub type Obstacle = wall | slipper | mat | solid(Kind)
 pub data Refusal { kind: Kind, obstacle: Obstacle }
 
+pub fn Refusal.reason(self) -> Text {
+  match @obstacle {
+    :wall => "The {@kind.label} has to be inside the walls."
+    :slipper => "The {@kind.label} has to be clear of the slipper."
+    :mat => "The {@kind.label} has to stay outside the ring round the mat."
+    :solid(other) if other == @kind => "The {@kind.label} can't overlap another."
+    :solid(other) => "The {@kind.label} can't overlap the {other.label}."
+  }
+}
+
 pub fn thing_at(kind: Kind, spot: Spot) -> Thing {
   thing = Thing(kind, F64(spot.x), F64(spot.y))
   if spot.is_turned { thing.turned() } else { thing }
@@ -115,13 +125,18 @@ fn overlaps(round: Thing, other: Thing) -> Bool {
   other.is_solid() and not (other.distance_to(round.at) >= round.kind.corner)
 }
 
+// Whether two baskets differ at most in where their pieces are.
+pub spec fn is_same_set(one: Basket, other: Basket) -> Bool {
+  identical(one.own, other.own)
+    and one.pieces.size == other.pieces.size
+    and every i, piece in one.pieces { piece.kind == other.pieces[i].kind }
+}
+
 // Whether one piece has this spot, and nothing else has changed.
 spec fn differs_by(after: Basket, before: Basket, index: Int, spot: Spot?) -> Bool {
-  identical(after.own, before.own)
-    and after.pieces.size == before.pieces.size
-    and every i, piece in before.pieces {
-      after.pieces[i] == if i == index { Piece { ..piece, spot } } else { piece }
-    }
+  is_same_set(after, before) and every i, piece in before.pieces {
+    after.pieces[i].spot == if i == index { spot } else { piece.spot }
+  }
 }
 
 pub fn Basket.laying(self, index: Size, spot: Spot) -> Basket {

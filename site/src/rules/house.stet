@@ -1,4 +1,5 @@
 // The rooms of the house, in the order that they're played.
+import ./puzzle { Puzzle }
 import ./room { Room }
 import ./shove { Shove }
 import ./thing { Thing }
@@ -51,6 +52,8 @@ pub fn Level.room(self) -> Room {
     :bedroom => bedroom()
   }
 }
+
+pub fn Level.puzzle(self) -> Puzzle { Puzzle(@room(), [], @hint) }
 
 fn at(x: F64, y: F64) -> Vector { Vector { x, y } }
 

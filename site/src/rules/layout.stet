@@ -1,6 +1,7 @@
 // A room that the player furnishes. Each change gives a new layout, or none if it's refused.
-import ./basket { Portable, most_pieces }
+import ./basket { Portable, Refusal, most_pieces }
 import ./motion
+import ./puzzle
 import ./room { Room, gap, slipper_radius }
 import ./thing { Kind, Thing }
 import ./vector { Vector }
@@ -44,9 +45,14 @@ pub fn can_mark(things: [Thing], marked: [Size]) -> Bool {
   }
 }
 
+// The positions, among `count` things, of those that aren't marked.
+pub fn unmarked(count: Size, marked: [Size]) -> List<Size> {
+  List.filled_by(count, index => Size(index)).filter(index => not marked.has(index))
+}
+
 // The positions of `count` things, from the bottom layer to the top.
-pub fn layers(count: Size, marked: [Size]) -> List<Size> {
-  List.filled_by(count, index => Size(index)).filter(index => not marked.has(index)) + marked
+fn layers(count: Size, marked: [Size]) -> List<Size> {
+  unmarked(count, marked) + marked
 }
 
 fn is_playable(place: Room) -> Bool {
@@ -192,6 +198,13 @@ fn Layout.replacing(self, index: Size, other: Thing) -> Layout? {
 pub fn Layout.toggling_mark(self, index: Size) -> Layout? {
   marked = if @marked.has(index) { @marked.filter(it => it != index) } else { @marked + [index] }
   Layout.of(@place.start, @place.bed, @things, marked: marked)
+}
+
+// Why a friend couldn't lay the marked things where they are.
+pub fn Layout.refusal(self) -> Refusal? {
+  count = @place.things.size - @marked.size
+  own = Room { ..@place, things: @place.things[..count] }
+  puzzle.refusal_of(own, @place.things[count..])
 }
 
 // A new thing goes last in the list, on the emptiest of a few spots on the floor or the walls.

@@ -2,7 +2,8 @@
 // "90.45_110.470_896.190_wool.290.450_sofa.500.100.t". The shove comes first, then the slipper, the
 // bed and each thing. A "t" marks a thing that has been turned. If any are marked for the basket,
 // their positions among the things come last, as in "_basket.0.1.4".
-import ./layout { Layout }
+import ./layout { Layout, can_mark, most_things, unmarked }
+import ./puzzle { Puzzle }
 import ./shove { Bearing, Shove, Strength }
 import ./thing { Kind, Thing }
 import ./vector { Vector }
@@ -34,15 +35,32 @@ pub fn describe(design: Design) -> Text {
 
 fn write_point(point: Vector) -> Text { "{point.x.to_fixed(0)}.{point.y.to_fixed(0)}" }
 
-// The text may come from anywhere, and is none unless it describes a playable room. It needn't
-// start with a size, but if it does, that has to be right.
+// What a text says, which may not make a room.
+data Description { aim: Shove, start: Vector, bed: Thing, things: List<Thing>, marked: List<Size> }
+
+// The text may come from anywhere, and is none unless it describes a playable room.
 pub fn read(text: Str) -> Design? {
-  (head, some(rest)) = text.cut('_') else return none
-  size = head.to_int() else return read_description(text)
-  if size == rest.size { read_description(rest) } else { none }
+  Description { aim, start, bed, things, marked } = try read_description(try without_size(text))
+  Design { aim, layout: try Layout.of(start, bed, things, marked: marked) }
 }
 
-fn read_description(text: Str) -> Design? {
+// The room as a friend plays it. Its marked things start in the basket, so only the hint depends on
+// where they lie.
+pub fn read_puzzle(text: Str) -> Puzzle? {
+  Description { aim, start, bed, things, marked } = try read_description(try without_size(text))
+  if things.size > most_things or not can_mark(things, marked) { return none }
+  own = try Layout.of(start, bed, unmarked(things.size, marked).map(index => things[index]))
+  Puzzle(own.place, marked.map(index => things[index]), aim)
+}
+
+// A text needn't start with a size, but if it does, that has to be right.
+fn without_size(text: Str) -> Str? {
+  (head, some(rest)) = text.cut('_') else return none
+  size = head.to_int() else return text
+  if size == rest.size { rest } else { none }
+}
+
+fn read_description(text: Str) -> Description? {
   (furnishing, marks_text) = text.cut_text("_basket.")
   marked = if marks_text is some(positions) { try read_positions(positions) } else { [] }
   parts = furnishing.split('_').list()
@@ -52,14 +70,12 @@ fn read_description(text: Str) -> Design? {
   bed = try read_point(bed_text)
   var things = List<Thing>()
   for part in parts[3..] { things.push(try read_thing(part)) }
-  Design {
+  Description {
     aim,
-    layout: try Layout.of(
-      try read_point(start_text),
-      Thing(:bed, bed.x, bed.y),
-      things,
-      marked: marked,
-    ),
+    start: try read_point(start_text),
+    bed: Thing(:bed, bed.x, bed.y),
+    things,
+    marked,
   }
 }
 

@@ -1,3 +1,6 @@
+import ./slide { trail_of }
+import ./verdict { verdict_on }
+
 const sample = "90.45_110.470_896.190_cat.250.170_sofa.500.100.t"
 
 test "a link is read as it's described" {
@@ -34,7 +37,9 @@ test "whatever is built reads back the same" (aim: Shove, steps: List<(Kind, i16
 
 test "a link is refused wherever it's cut" (aim: Shove, steps: List<(Kind, i16, i16, Bool)>) {
   text = write(Design { layout: built(steps), aim })
-  for kept in 0..text.size { expect read(text[..kept]) is none }
+  for kept in 0..text.size {
+    expect read(text[..kept]) is none and read_puzzle(text[..kept]) is none
+  }
 }
 
 test "a link that's damaged, or whose room can't be played, is refused" {
@@ -51,7 +56,7 @@ test "a link that's damaged, or whose room can't be played, is refused" {
     sample + "_plus.500.300".repeat(23),
   )
 
-  expect read(text) is none
+  expect read(text) is none and read_puzzle(text) is none
 }
 
 test "a place that's far outside the room is brought in" {
@@ -70,6 +75,46 @@ test "marks are written in the order that they were made" {
 }
 
 test "a link with four marks, a marked cat, or a mark that makes no sense is refused" {
-  expect read(gift.replace("0.1.4", each("0.1.4.2", "3", "0.0", "5", "-1", "", "0.", "0_cat.9.9")))
-    is none
+  text = gift.replace("0.1.4", each("0.1.4.2", "3", "0.0", "5", "-1", "", "0.", "0_cat.9.9"))
+  expect read(text) is none and read_puzzle(text) is none
+}
+
+test "a friend's room has just the unmarked things, and its hint has the builder's spots" {
+  puzzle = read_puzzle(gift.replace("wool.290.450", "wool.290.450.t")) else panic("unread")
+  expect puzzle.basket.room().things == [Thing(:nylon, 600.0, 190.0), Thing(:cat, 250.0, 170.0)]
+  expect puzzle.basket.pieces.map(piece => piece.kind.name) == ["wool", "minus", "bucket"]
+  expect puzzle.hint?.basket.out() == [
+    Thing(:wool, 290.0, 450.0).turned(),
+    Thing(:minus, 470.0, 340.0),
+    Thing(:bucket, 780.0, 480.0),
+  ]
+}
+
+test "a link whose marked thing is on any kind of forbidden spot opens with no hint" {
+  spot = each("786.60", "250.170", "110.470", "5.300", "9223372036854775807.300")
+  puzzle = read_puzzle(gift.replace("780.480", spot)) else panic("unread")
+  expect puzzle.hint is none and puzzle.basket.pieces.size == 3
+}
+
+test "a link's marked things count toward the 24" {
+  (extra, opens) = each((19, true), (20, false))
+  text = gift.replace("_basket", "_plant.40.40".repeat(extra) + "_basket")
+  expect (read_puzzle(text) is not none) == opens
+}
+
+test "whatever can be shared gives the friend a hint that makes the builder's very room" (
+  steps: List<(Kind, i16, i16, Bool)>,
+  marks: List<u8>,
+) {
+  var layout = built(steps)
+  for mark in marks {
+    layout = layout.toggling_mark(mark % layout.things.size) else layout
+  }
+
+  aim = Shove { bearing: 86, strength: 56 }
+  puzzle = read_puzzle(write(Design { layout, aim })) else panic("unread")
+  works = verdict_on(layout.place, trail_of(layout.place, aim)) == :delivered
+  expect puzzle.basket.pieces.size == layout.marked.size
+  expect puzzle.hint?.basket.room()
+    == if works and layout.refusal() is none { some(layout.place) } else { none }
 }

@@ -1,0 +1,56 @@
+// A room as it's set for a player: its basket, with every piece still in, and any hint.
+import ./basket { Basket, Portable, Refusal, Spot, is_same_set }
+import ./room { Room }
+import ./shove { Shove }
+import ./slide { trail_of }
+import ./thing { Thing }
+import ./verdict { verdict_on }
+
+// Every piece laid out, and a shove that then delivers the slipper.
+pub type Hint { pub readonly basket: Basket, pub readonly shove: Shove }
+  claim every piece in @basket.pieces { piece.spot is not none }
+  claim verdict_on(@basket.room(), trail_of(@basket.room(), @shove)) == :delivered
+
+pub type Puzzle { pub readonly basket: Basket, pub readonly hint: Hint? }
+  claim every piece in @basket.pieces { piece.spot is none }
+  claim if @hint is some(hint) { is_same_set(hint.basket, @basket) }
+
+// `answer` has the basket's pieces where the room's builder laid them. That and the shove become
+// the hint, unless a spot is forbidden or the shove misses.
+pub fn Puzzle.new(own: Room, answer: [Thing], shove: Shove) -> Puzzle {
+  claim identical(result.basket.own, own)
+
+  basket = basket_for(own, answer)
+  laid = lay_out(basket, answer) catch _ { return Puzzle { basket, hint: none } }
+  works = verdict_on(laid.room(), trail_of(laid.room(), shove)) == :delivered
+  Puzzle { basket, hint: if works { Hint { basket: laid, shove } } else { none } }
+}
+
+// Why an answer's pieces can't lie where they do.
+pub fn refusal_of(own: Room, answer: [Thing]) -> Refusal? {
+  _ = lay_out(basket_for(own, answer), answer) catch refusal { return refusal }
+  none
+}
+
+fn basket_for(own: Room, answer: [Thing]) -> Basket {
+  Basket(own, answer.map(thing => Portable(thing.kind)))
+}
+
+fn lay_out(basket: Basket, answer: [Thing]) -> Basket {
+  require answer.size == basket.pieces.size
+  claim if succeeds {
+    is_same_set(result, basket) and every piece in result.pieces { piece.spot is not none }
+  }
+
+  var laid = basket
+  for index, thing in answer {
+    invariant is_same_set(laid, basket) and every i in 0..index { laid.pieces[i].spot is not none }
+
+    (some(x), some(y)) = (thing.at.x.to_int(), thing.at.y.to_int())
+      else fail Refusal { kind: thing.kind, obstacle: :wall }
+
+    laid = laid.laying(index, Spot { x, y, is_turned: thing.size.x != thing.kind.width })
+  }
+
+  laid
+}
