@@ -144,7 +144,7 @@ h2, dialog h2 {
 
   .board, aside { display: contents }
   .brief, .goals { order: -2 }
-  .stage, .outcome { order: -1 }
+  .stage, .basket, .outcome { order: -1 }
   .readout { order: 1 }
   .stars { order: 2 }
 }

@@ -3,6 +3,7 @@ import icons { Icon }
 import site
 import widgets/toasts
 import widgets/tooltips
+import ./basket_bar { BasketBar }
 import ./brief { Brief, Goals, Outcome, Stars }
 import ./controls { Controls }
 import ./floor_plan { FloorPlan }
@@ -75,6 +76,7 @@ view Page() {
       </div>
       <aside>
         <Brief/>
+        if game.has_basket { <BasketBar/> }
         if game.is_building { <Tray/> } else { <Goals/> }
         if game.level is some(level) { <Stars level={level}/> }
         <Outcome on.next={go_on()}/>

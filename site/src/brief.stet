@@ -94,6 +94,10 @@ fn prompt() -> Str {
     }
   }
 
+  if game.has_basket {
+    return "To aim, press anywhere but on a piece, pull back, and let go."
+  }
+
   "Press anywhere in the room, pull back like a catapult, and let go."
 }
 

@@ -1,6 +1,6 @@
 // The room that's being played, the shove that's being aimed, and the latest slide.
 import storage
-import ./rules/basket { Basket }
+import ./rules/basket { Basket, is_same_set }
 import ./rules/cue { cues_in }
 import ./rules/house { Level }
 import ./rules/motion { ticks_per_second }
@@ -63,7 +63,13 @@ pub live seen: List<Mark> = match @phase {
 pub live outcome = if @phase == :finished { @forecast } else { none }
 
 // The verdict and the stars are worked out from `planned`, so that has to be the slide on show.
-tested claim if @phase != :aiming { @marks == @planned and @slid_in == @place and 0 <= @playhead < @marks.size }
+tested claim if @phase != :aiming {
+  @marks == @planned and @slid_in == @place and 0 <= @playhead < @marks.size
+}
+
+// A room's own things, and which pieces it has, never change while it's played.
+tested claim @basket.own == basket_in(@venue).own
+  and @basket.pieces.map(it => it.kind) == basket_in(@venue).pieces.map(it => it.kind)
 
 fn basket_in(chosen: Venue) -> Basket {
   match chosen {
@@ -87,6 +93,15 @@ pub fn take_aim(shove: Shove) {
   finish()
   @aim = shove
   @phase = :aiming
+}
+
+// So does changing a piece, and the slide is judged before that piece moves.
+pub fn rearrange(take changed: Basket) {
+  proved require is_same_set(changed, @basket)
+
+  if changed == @basket { return }
+  take_aim(@aim)
+  @basket = changed
 }
 
 pub fn nudge(turn: i32, harder: i32) { take_aim(@aim.nudged(turn, harder)) }

@@ -1,5 +1,6 @@
 // The room on the screen, which is two canvases, one over the other.
 import browser
+import ./arranging
 import ./game
 import ./paint/backdrop
 import ./paint/brush { Brush, camera_for }
@@ -22,7 +23,12 @@ live is_new_here = game.level == :landing
 
 // While the player aims, the playroom shows the slide to come, and any other room the last one.
 live shows_plan = game.is_building and game.phase == :aiming
-live spots = if @shows_plan { spacing.spots_for(game.place, game.planned) } else { spacing.spots_for(game.slid_in, game.marks) }
+
+live spots = if @shows_plan {
+  spacing.spots_for(game.place, game.planned)
+} else {
+  spacing.spots_for(game.slid_in, game.marks)
+}
 
 live tagged = if game.is_building { playroom.plan.marked.size } else { game.basket.out().size }
 
@@ -65,7 +71,7 @@ fn paint_frame(blank: Brush, seconds: F64, seconds_since_delivery: F64?) {
     so_far: planned[..1],
     spots: @spots,
     pull: pulling.band,
-    selection: playroom.outline,
+    selection: playroom.outline else arranging.thing.map(thing => (thing.at, thing.size)),
   }
 
   so_far = marks[..min(game.playhead + 1, marks.size)]
@@ -105,18 +111,22 @@ pub view Stage() {
       on.mount={await paint_scene(element)}
       on.pointerdown={
         if event.button != 0 or playroom.grab(event.id, point_of(event)) { return }
+        if arranging.grab(event.id, point_of(event)) { return }
         pulling.begin(event.id, point_of(event))
       }
       on.pointermove={
         playroom.drag(event.id, point_of(event))
+        arranging.drag(event.id, point_of(event))
         pulling.move(event.id, point_of(event))
       }
       on.pointerup={
         playroom.drop(event.id)
+        arranging.drop(event.id)
         pulling.release(event.id)
       }
       on.pointercancel={
         playroom.drop(event.id)
+        arranging.drop(event.id)
         pulling.cancel()
       }
     ></canvas>

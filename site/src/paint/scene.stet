@@ -42,7 +42,7 @@ pub data Scene {
   spots: [Vector] = [],
   // The two ends of the band that's being pulled.
   pull: (Vector, Vector)? = none,
-  // The middle and the size of what's selected in the playroom.
+  // The middle and the size of what's selected.
   selection: (Vector, Vector)? = none,
   seconds_since_delivery: F64? = none,
 }

@@ -1,4 +1,5 @@
 // A room with a basket of pieces for the player to lay out, and the spots where they may lie.
+import ./layout
 import ./room { Room, gap }
 import ./thing { Kind, Thing }
 import ./vector { Vector }
@@ -95,6 +96,19 @@ pub fn Basket.room(self) -> Room {
 
 pub fn Basket.out(self) -> List<Thing> { @pieces.filter_map(piece => piece.thing()) }
 
+// The positions in the basket of the pieces that are out.
+pub fn Basket.positions_out(self) -> List<Size> {
+  List
+    .filled_by(@pieces.size, index => Size(index))
+    .filter(index => @pieces[index].spot is not none)
+}
+
+// The piece that a press picks up. It's none if something of the room's own is on top there.
+pub fn Basket.piece_at(self, point: Vector) -> Size? {
+  some(:thing(index)) = layout.piece_at(@room(), point) else return none
+  if index < @own.things.size { none } else { @positions_out()[index - @own.things.size] }
+}
+
 fn Basket.obstacle_at(self, index: Size, spot: Spot) -> Obstacle? {
   require index < @pieces.size
   claim (result is none) == is_allowed(@own, @pieces, index, spot)
@@ -148,9 +162,9 @@ pub fn Basket.laying(self, index: Size, spot: Spot) -> Basket {
     fail Refusal { kind: @pieces[index].kind, obstacle }
   }
 
-  var pieces = @pieces
+  var pieces = copy @pieces
   pieces[index].spot = spot
-  Basket { own: @own, pieces }
+  Basket { own: copy @own, pieces }
 }
 
 pub fn Basket.putting_back(self, index: Size) -> Basket {

@@ -112,3 +112,15 @@ test "a crowded room's only spot is found, and then there's none for the next pi
   expect one_out?.pieces[0].spot == Spot { x: 932, y: 572 }
   expect one_out?.taking_out(1) is none
 }
+
+test "a press takes the piece on top, and none through the cat, the slipper or the mat" {
+  rugs = Basket(gift().own, [:wool, :plus, :nylon])
+  basket = rugs.laying(0, Spot { x: 200, y: 200 }).laying(2, Spot { x: 200, y: 300 })
+  points = [(150.0, 150.0), (150.0, 250.0), (250.0, 170.0), (600.0, 190.0), (500.0, 500.0)]
+  expect points.map(((x, y)) => basket.piece_at(Vector { x, y }))
+    == [some(Size(0)), some(2), none, none, none]
+
+  for (x, y) in [(110, 470), (786, 190)] {
+    expect rugs.laying(0, Spot { x, y }).piece_at(Vector { x: F64(x), y: F64(y) }) is none
+  }
+}

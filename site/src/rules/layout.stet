@@ -51,9 +51,7 @@ pub fn unmarked(count: Size, marked: [Size]) -> List<Size> {
 }
 
 // The positions of `count` things, from the bottom layer to the top.
-fn layers(count: Size, marked: [Size]) -> List<Size> {
-  unmarked(count, marked) + marked
-}
+fn layers(count: Size, marked: [Size]) -> List<Size> { unmarked(count, marked) + marked }
 
 fn is_playable(place: Room) -> Bool {
   place.things.size <= most_things

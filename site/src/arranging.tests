@@ -1,0 +1,198 @@
+import test_tabs { BrowserTab, TestColor, css, wait }
+import ./helpers {
+  click_in_room, color_in_room, drag_in_room, has_tag, headline, on_canvas, open_game, play,
+  point_in_room, room_canvas, set_aim, shown_aim, shown_charge,
+}
+import ./playroom { forecast, tags }
+import ./reading { open_sharp_game, read_bead }
+import ./paint/numbers { numbers_on }
+import ./paint/spacing { spots_for }
+import ./rules/link { gift }
+import ./rules/shove { Shove }
+import ./rules/slide { trail_of }
+import ./rules/vector { Vector }
+
+with test_tabs
+
+const builders_shove = Shove { bearing: 86, strength: 56 }
+
+pub fn open_gift() -> BrowserTab { open_game(address: "/?room={gift}") }
+pub fn note(tab: BrowserTab) -> Text { tab.texts(css("#basket-note")).join("") }
+pub fn in_basket(tab: BrowserTab) -> Int { tab.count(css(".wicker button:not(.out)")) }
+
+pub fn send_back(tab: BrowserTab, name: Str) {
+  tab.click("Select the {name}")
+  tab.click("Put back")
+}
+
+pub fn has_balloon_at(tab: BrowserTab, x: F64, y: F64) -> Bool {
+  has_tag(tab, x + 19.0, y + 19.0, layer: "#room")
+}
+
+// Nothing else that's opaque is this far to both sides of the trail.
+fn has_slipper_at(tab: BrowserTab, x: F64, y: F64) -> Bool {
+  [(-9.0, 0.0), (9.0, 0.0), (0.0, -9.0), (0.0, 9.0)].all(((across, down)) => {
+    color_in_room(tab, x + across, y + down).a == 255
+  })
+}
+
+test "pieces do nothing in the basket, and one that's pressed comes out to be dragged" {
+  set_time_limit(120s)
+  tab = open_gift()
+  expect in_basket(tab) == 3 and not has_slipper_at(tab, 910.0, 409.0)
+  play(tab, builders_shove)
+  expect headline(tab) == "Not on the mat." and shown_charge(tab) == "0"
+  expect has_slipper_at(tab, 910.0, 409.0)
+
+  // It comes out at (540, 480).
+  tab.click("Take out the wool rug")
+  drag_in_room(tab, (560.0, 500.0), (310.0, 470.0))
+  tab.pointer_up()
+  expect in_basket(tab) == 2 and tags(tab) == [true, false, false, false]
+  expect shown_aim(tab) == ["86°", "56"] and not forecast(tab).contains("would")
+  play(tab, builders_shove)
+  expect shown_charge(tab) == "+6" and has_slipper_at(tab, 910.0, 409.0)
+}
+
+test "each hint lays the pieces again, and a rug can be turned where it lies" {
+  set_time_limit(120s)
+  tab = open_gift()
+  tab.click("Hint")
+  tab.click("Hint")
+  send_back(tab, "minus balloon")
+  expect in_basket(tab) == 1 and not has_balloon_at(tab, 470.0, 340.0)
+  expect not forecast(tab).contains("works")
+  tab.click("Hint")
+  expect in_basket(tab) == 0 and has_balloon_at(tab, 470.0, 340.0)
+  tab.click("Shove")
+  wait(5s)
+  expect headline(tab) == "Delivered!" and shown_charge(tab) == "+6"
+  expect has_slipper_at(tab, 787.0, 218.0)
+
+  // Selecting a piece leaves the verdict on show.
+  click_in_room(tab, 780.0, 480.0)
+  expect tab.is_disabled("Turn") and headline(tab) == "Delivered!"
+  click_in_room(tab, 290.0, 500.0)
+  tab.click("Turn")
+  expect not forecast(tab).contains("works")
+  play(tab, builders_shove)
+  expect headline(tab) == "Delivered!" and shown_charge(tab) == "+5"
+  expect has_slipper_at(tab, 816.0, 227.0)
+}
+
+// What's painted at each point of a grid, whose rows and columns are 3 apart.
+fn patch(tab: BrowserTab, left: F64, top: F64, columns: Int, rows: Int) -> List<TestColor> {
+  wait(250ms)
+  (x, y) = on_canvas(tab, left, top)
+  pitch = 3.0 * x / (left + 22.0)
+  List.filled_by(columns * rows, i => {
+    tab.color_at(room_canvas, x + F64(i % columns) * pitch, y + F64(i / columns) * pitch)
+  })
+}
+
+test "the faded trail keeps its numbers and its bolt when the pieces are put back" {
+  set_time_limit(240s)
+  whole = link.read_puzzle(gift)?.hint?.basket else panic("no hint")
+  place = whole.putting_back(1).room()
+  marks = trail_of(place, builders_shove)
+  spark = marks.first_where(mark => mark.spark is not none) else panic("no spark")
+  expect spark.at.distance_to(Vector { x: 689.0, y: 430.0 }) < 1.0
+
+  tab = open_sharp_game(address: "/?room={gift}")
+  tab.click("Hint")
+  send_back(tab, "minus balloon")
+  play(tab, builders_shove)
+  spots = spots_for(place, marks)
+  expect spots.map(spot => read_bead(tab, spot)).join(" ") == "+1 +2 +3 +4 +5 +6 +6 0"
+
+  // This aims away from the trail, so that no dots lie over it.
+  set_aim(tab, Shove { bearing: 0, strength: 10 })
+  (counting, sparking) = (patch(tab, 200.0, 450.0, 62, 4), patch(tab, 676.0, 420.0, 30, 18))
+  expect spots.all(spot => color_in_room(tab, spot.x, spot.y + 9.0).a > 100)
+  send_back(tab, "bucket")
+  send_back(tab, "wool rug")
+  expect in_basket(tab) == 3
+  expect patch(tab, 200.0, 450.0, 62, 4) == counting
+    and patch(tab, 676.0, 420.0, 30, 18) == sparking
+}
+
+test "a balloon stays at its last allowed spot, and the page says why" {
+  set_time_limit(120s)
+  tab = open_gift()
+  tab.click("Hint")
+  point_in_room(tab, 470.0, 340.0)
+  tab.pointer_down()
+  for (x, step, y, reason) in [
+    (646.0, 1.0, 190.0, "has to stay outside the ring round the mat."),
+    (314.0, -1.0, 170.0, "can't overlap the cat."),
+    (160.0, -1.0, 470.0, "has to be clear of the slipper."),
+    (728.0, 1.0, 480.0, "can't overlap the bucket."),
+  ] {
+    point_in_room(tab, x, y)
+    expect note(tab) == "Drag the minus balloon where you want it."
+    point_in_room(tab, x + step, y)
+    expect note(tab) == "The minus balloon {reason}"
+    point_in_room(tab, x + step * 50.0, y)
+    expect has_balloon_at(tab, x, y)
+  }
+
+  point_in_room(tab, 5.0, 300.0)
+  tab.pointer_up()
+  point_in_room(tab, 400.0, 300.0)
+  expect has_balloon_at(tab, 28.0, 300.0) and shown_aim(tab) == ["90°", "30"]
+}
+
+test "dragging from the cat aims, even with a piece's rug under it" {
+  tab = open_gift()
+  tab.click("Hint")
+  drag_in_room(tab, (290.0, 450.0), (250.0, 170.0))
+  tab.pointer_up()
+  drag_in_room(tab, (250.0, 170.0), (250.0, 290.0))
+  expect shown_aim(tab) == ["0°", "50"] and has_tag(tab, 334.0, 224.0)
+  expect color_in_room(tab, 250.0, 150.0).a == 255 and color_in_room(tab, 265.0, 290.0).a == 0
+}
+
+test "a refused move doesn't skip a slide, and one that's allowed does" {
+  tab = open_gift()
+  tab.click("Hint")
+  tab.click("Shove")
+  drag_in_room(tab, (470.0, 340.0), (250.0, 170.0))
+  expect forecast(tab) == "Sliding…"
+  point_in_room(tab, 470.0, 300.0)
+  expect forecast(tab).starts_with("To aim")
+}
+
+test "a finger drags a piece, and a second finger neither aims nor takes one" {
+  tab = open_gift()
+  tab.click("Hint")
+  (balloon, rug) = (on_canvas(tab, 470.0, 340.0), on_canvas(tab, 290.0, 450.0))
+  (aside, bare) = (on_canvas(tab, 470.0, 100.0), on_canvas(tab, 600.0, 520.0))
+  tab.finger_down(room_canvas, balloon.0, balloon.1)
+  tab.finger_down(room_canvas, bare.0, bare.1, finger: 2)
+  tab.finger_move(room_canvas, rug.0, rug.1, finger: 2)
+  tab.finger_move(room_canvas, aside.0, aside.1)
+  tab.cancel_touch()
+  expect has_balloon_at(tab, 470.0, 100.0) and shown_aim(tab) == ["90°", "30"]
+
+  tab.finger_down(room_canvas, bare.0, bare.1)
+  tab.finger_down(room_canvas, rug.0, rug.1, finger: 2)
+  tab.finger_move(room_canvas, aside.0, aside.1, finger: 2)
+  expect has_tag(tab, 374.0, 504.0)
+}
+
+test "a link from before baskets has none, and two hints deliver" {
+  tab = open_game(address: "/?room=86.56_110.470_896.190_wool.290.450_minus.470.340_cat.250.170")
+  expect tab.count(css(".basket")) == 0
+  tab.click("Hint")
+  tab.click("Hint")
+  tab.click("Shove")
+  wait(5s)
+  expect headline(tab) == "Delivered!" and has_slipper_at(tab, 787.0, 218.0)
+}
+
+test "the landing has no basket, and two hints give the whole shove" {
+  tab = open_game()
+  tab.click("Hint")
+  tab.click("Hint")
+  expect tab.count(css(".basket")) == 0 and shown_aim(tab) == ["76°", "50"]
+}

@@ -1,0 +1,68 @@
+.basket {
+  display: flex;
+  flex-wrap: wrap;
+  align-items: center;
+  gap: 0.3rem 0.4rem;
+}
+
+.wicker {
+  display: flex;
+  flex: none;
+  gap: 3px;
+  margin-inline-end: auto;
+  padding: 4px 5px 6px;
+  border-top: 3px solid #d9a867;
+  border-radius: 4px 4px 14px 14px;
+  background: repeating-conic-gradient(#a9773f 0 25%, #855a2c 0 50%) 0 0 / 14px 8px;
+}
+
+.wicker button {
+  width: 2.6rem;
+  height: 2.6rem;
+  padding: 0;
+  border-radius: 8px;
+  background: rgb(25 21 40 / 0.8);
+}
+
+.wicker [aria-current=true] { box-shadow: inset 0 0 0 2px var(--gold) }
+
+canvas {
+  display: block;
+  width: 100%;
+}
+
+.out canvas { opacity: 0.22 }
+
+/* This has the height for any note, so that nothing moves while a piece is dragged. */
+p {
+  flex: 1 1 100%;
+  order: 1;
+  min-height: 2.4em;
+  margin: 0;
+  color: var(--dim);
+  font-size: 0.8rem;
+  line-height: 1.2;
+}
+
+.refused { color: var(--bad) }
+
+/* On an upright phone it's one row, to stay in view with the room. */
+@media (max-width: 52rem) and (orientation: portrait) {
+  .basket { flex-wrap: nowrap }
+
+  .wicker button {
+    width: 2.4rem;
+    height: 2.4rem;
+  }
+
+  p {
+    display: grid;
+    order: 0;
+    align-items: center;
+    height: 3.2rem;
+    font-size: 0.72rem;
+    line-height: 1.1;
+  }
+
+  .basket > button { flex: none }
+}

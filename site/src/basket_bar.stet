@@ -1,0 +1,59 @@
+// The basket's pieces, and the buttons for the one that's selected.
+import browser
+import icons { Icon }
+import ./arranging
+import ./game
+import ./paint/token
+
+live note = if arranging.refusal is some(reason) {
+  reason
+} else if arranging.thing is some(thing) {
+  "Drag the {thing.kind.label} where you want it."
+} else if game.basket.pieces.any(piece => piece.spot is none) {
+  "Press a piece in the basket to lay it out."
+} else {
+  "The basket is empty. Drag a piece to move it."
+}
+
+pub view BasketBar() {
+  <section class="basket" aria-label="Basket">
+    <div class="wicker">
+      for index, piece in game.basket.pieces key index {
+        is_out = piece.spot is not none
+        <button
+          class="plain"
+          class.out={is_out}
+          aria-label="{if is_out { "Select" } else { "Take out" }} the {piece.kind.label}"
+          aria-current={is_out and arranging.selected == index}
+          on.click={arranging.pick(index)}
+        >
+          <canvas
+            key={piece.kind.name}
+            width="96"
+            height="96"
+            on.mount={token.draw(element, piece.kind)}
+          ></canvas>
+        </button>
+      }
+    </div>
+    <p id="basket-note" class.refused={arranging.refusal is not none} aria-live="polite">{@note}</p>
+    <button
+      class="icon"
+      aria-label="Turn"
+      data-tip="Turn"
+      disabled={not arranging.can_turn}
+      on.click={arranging.turn()}
+    >
+      <Icon name={icons.rotate_cw}/>
+    </button>
+    <button
+      class="icon"
+      aria-label="Put back"
+      data-tip="Put back"
+      disabled={arranging.thing is none}
+      on.click={arranging.put_back()}
+    >
+      <Icon name={icons.undo_2}/>
+    </button>
+  </section>
+}
