@@ -124,6 +124,14 @@ h2, dialog h2 {
   .house .outcome { min-height: 4.25rem }
 }
 
+/* A basket takes more of the panel, which then needs that sooner. */
+@media (min-width: 64rem) and (max-height: 54rem) {
+  aside:has(.basket) {
+    gap: 0.45rem;
+    padding-block: 0.75rem;
+  }
+}
+
 /* On an upright tablet or phone, or in any window that's too narrow for two, there's one column. */
 @media (max-width: 52rem) and (orientation: portrait),
   (max-width: 40rem) and (height > 32rem),
@@ -159,7 +167,7 @@ h2, dialog h2 {
   }
 
   h1 { font-size: 1.2rem }
-  .outcome { order: -1 }
+  .basket, .outcome { order: -1 }
 
   .board {
     position: sticky;

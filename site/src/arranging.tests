@@ -196,3 +196,96 @@ test "the landing has no basket, and two hints give the whole shove" {
   tab.click("Hint")
   expect tab.count(css(".basket")) == 0 and shown_aim(tab) == ["76°", "50"]
 }
+
+test "the keys select, move, turn and put back the pieces that are out" {
+  set_time_limit(120s)
+  tab = open_gift()
+  tab.press("n")
+  tab.press("shift+up")
+  tab.press("delete")
+  expect note(tab) == "Press a piece in the basket to lay it out."
+  tab.press_in("Take out the minus balloon", "enter")
+  tab.press_in("Take out the wool rug", "enter")
+  for (key, name) in [("n", "minus balloon"), ("n", "wool rug"), ("p", "minus balloon")] {
+    tab.press(key)
+    expect note(tab) == "Drag the {name} where you want it."
+  }
+
+  tab.click("Hint")
+  tab.press("n")
+  tab.press("shift+right")
+  tab.press("t")
+  expect has_tag(tab, 354.0, 534.0)
+  tab.press("p")
+  for _ in 0..20 { tab.press("shift+up") }
+  expect has_tag(tab, 795.0, 345.0) and note(tab).ends_with("outside the ring round the mat.")
+  tab.press("delete")
+  expect in_basket(tab) == 1 and shown_aim(tab) == ["90°", "30"]
+}
+
+// The ring is shaded inside, and ends 140 from the mat's middle at (786, 190).
+fn shows_ring(tab: BrowserTab) -> Bool {
+  color_in_room(tab, 786.0, 54.0).a > 0 and color_in_room(tab, 786.0, 45.0).a == 0
+}
+
+test "the ring shows while a balloon or a bucket is being moved, for a friend or a builder" {
+  set_time_limit(120s)
+  tab = open_gift()
+  tab.click("Hint")
+  if each(false, true) {
+    tab.store(:local, "playroom", "\"{gift}\"")
+    tab.click("Playroom")
+  }
+
+  for (x, y, is_shown) in [(290.0, 450.0, false), (470.0, 340.0, true), (780.0, 480.0, true)] {
+    drag_in_room(tab, (x, y), (x, y + 10.0))
+    expect shows_ring(tab) == is_shown
+    tab.pointer_up()
+    expect not shows_ring(tab)
+    tab.press("shift+up")
+    expect shows_ring(tab) == is_shown
+    wait(2s)
+    expect not shows_ring(tab)
+  }
+}
+
+pub fn is_in_view(tab: BrowserTab, part: Str, width: Int, height: Int) -> Bool {
+  box = tab.bounding_box(css(part))
+  box.x >= 0.0
+    and box.y >= 0.0
+    and box.x + box.width <= F64(width)
+    and box.y + box.height <= F64(height)
+}
+
+pub const phones = [
+  (360, 640), (375, 667), (390, 664), (390, 844), (412, 915), (667, 375), (844, 390),
+]
+
+test "on a phone, upright or sideways, the basket is in view along with the whole room" {
+  tab = open_gift()
+  for (width, height) in phones {
+    tab.resize(width, height)
+    expect [".stage", ".basket"].all(part => is_in_view(tab, part, width, height))
+    expect not tab.overflows_horizontally(css("html"))
+  }
+}
+
+test "on a phone's turned room, a finger takes a piece out and drags it" {
+  tab = open_gift()
+  tab.resize(390, 844)
+  tab.tap("Take out the wool rug")
+
+  // The rug is at (540, 480), and the room's x runs up the screen.
+  scale = tab.bounding_box(room_canvas).width / 644.0
+  tab.finger_down(room_canvas, 502.0 * scale, 442.0 * scale)
+  tab.finger_move(room_canvas, 472.0 * scale, 692.0 * scale)
+  tab.finger_up()
+  tab.resize(1280, 800)
+  expect has_tag(tab, 374.0, 504.0)
+}
+
+test "the help explains the basket, and lists its keys where there is one" {
+  tab = open_gift()
+  tab.click("How to play")
+  expect tab.is_visible("Some rooms have a basket.") and tab.is_visible("Put the piece back")
+}

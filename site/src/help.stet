@@ -24,6 +24,13 @@ pub view Help(on.close) {
         "the nearest one gets the lot."
       </li>
       <li>
+        <b>"Some rooms have a basket. "</b>
+        "Press a piece in it to lay it out, and then drag it, turn a rug, or put it back. "
+        "You needn't use them all. A balloon or a bucket keeps off the slipper, anything solid "
+        "and the ring round the mat. In the playroom, the tag button marks up to three things "
+        "for a friend's basket."
+      </li>
+      <li>
         <b>"There are three stars in a room. "</b>
         "One is for a delivery, one for stopping on the mat's golden moon, and one for bringing "
         "the lost sock, which clings only to a charged slipper. You needn't win them all at once."

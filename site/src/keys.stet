@@ -1,6 +1,7 @@
 // The keyboard.
 import browser
 import widgets/shortcuts { Command }
+import ./arranging
 import ./game
 import ./playroom
 import ./pulling
@@ -12,6 +13,7 @@ pub type Act =
   | cancel
   | select(is_onward: Bool)
   | shift(Vector)
+  | turn
   | remove
 
 const for_playing: List<Command<Act>> = [
@@ -23,18 +25,43 @@ const for_playing: List<Command<Act>> = [
   Command { id: :cancel, label: "Drop a pull", keys: "escape" },
 ]
 
-const for_building: List<Command<Act>> = [
+const for_moving: List<Command<Act>> = [
   Command { id: :select(true), label: "Select the next piece", keys: "n" },
   Command { id: :select(false), label: "Select the previous piece", keys: "p" },
   Command { id: :shift(Vector { x: -10.0 }), label: "Move the piece left", keys: "shift+left" },
   Command { id: :shift(Vector { x: 10.0 }), label: "Move the piece right", keys: "shift+right" },
   Command { id: :shift(Vector { y: -10.0 }), label: "Move the piece up", keys: "shift+up" },
   Command { id: :shift(Vector { y: 10.0 }), label: "Move the piece down", keys: "shift+down" },
+  Command { id: :turn, label: "Turn the piece", keys: "t" },
+]
+
+const for_building: List<Command<Act>> = [
   Command { id: :remove, label: "Remove the piece", keys: "delete" },
   Command { id: :remove, label: "Remove it, on a Mac", keys: "backspace" },
 ]
 
-pub live commands = if game.is_building { for_playing + for_building } else { for_playing }
+const for_a_basket: List<Command<Act>> = [
+  Command { id: :remove, label: "Put the piece back", keys: "delete" },
+  Command { id: :remove, label: "Put it back, on a Mac", keys: "backspace" },
+]
+
+pub live commands = if game.is_building {
+  for_playing + for_moving + for_building
+} else if game.has_basket {
+  for_playing + for_moving + for_a_basket
+} else {
+  for_playing
+}
+
+// A piece counts as being moved until a moment after the last key.
+pub live is_shifting = shift.running
+
+action shift(step: Vector) {
+  restart if running
+
+  if game.is_building { playroom.shift(step) } else { arranging.shift(step) }
+  await sleep(1500ms)
+}
 
 var listener = shortcuts.Listener()
 
@@ -71,9 +98,11 @@ pub fn press(event: KeyEvent) {
     :shove => if not event.repeat { game.shove() }
     :nudge(turn, harder) => game.nudge(turn, harder)
     :cancel => pulling.cancel()
-    :select(is_onward) => playroom.select(is_onward)
-    :shift(step) => playroom.shift(step)
-    :remove => playroom.remove()
+    :select(is_onward) if game.is_building => playroom.select(is_onward)
+    :select(is_onward) => arranging.select_next(is_onward)
+    :shift(step) => shift(step)
+    :turn => if game.is_building { playroom.turn() } else { arranging.turn() }
+    :remove => if game.is_building { playroom.remove() } else { arranging.put_back() }
   }
 }
 

@@ -27,6 +27,8 @@ pub live remarked = if @selected is some(:thing(index)) { @plan.toggling_mark(in
 
 // Where the selected thing comes in the basket, if it's marked.
 pub live rank = if @selected is some(:thing(index)) { @plan.marked.find(index) } else { none }
+pub live marked_thing = @rank.map(rank => @plan.things[@plan.marked[rank]])
+pub live is_held = @grip is not none
 
 fn follow_other_tab() {
   if game.is_building { open() }

@@ -106,6 +106,8 @@ test "a turned rug lies the other way" {
   expect color_in_room(tab, 330.0, 395.0, layer: "#backdrop").r < 130
   tab.click("Turn")
   expect color_in_room(tab, 330.0, 395.0, layer: "#backdrop").r > 130
+  tab.press("t")
+  expect color_in_room(tab, 330.0, 395.0, layer: "#backdrop").r < 130
 }
 
 test "the playroom and its aim are kept, and a delivery there wins no stars" {

@@ -27,4 +27,9 @@ canvas {
     width: min(100%, max(16rem, (100svh - 16.5rem) * 644 / 1004));
     aspect-ratio: 644 / 1004;
   }
+
+  /* A basket has to be in view below it. */
+  :global(main:has(.basket)) .stage {
+    width: min(100%, max(11rem, (100svh - 18.5rem) * 644 / 1004));
+  }
 }

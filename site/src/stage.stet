@@ -2,6 +2,7 @@
 import browser
 import ./arranging
 import ./game
+import ./keys
 import ./paint/backdrop
 import ./paint/brush { Brush, camera_for }
 import ./paint/camera { Camera }
@@ -31,6 +32,11 @@ live spots = if @shows_plan {
 }
 
 live tagged = if game.is_building { playroom.plan.marked.size } else { game.basket.out().size }
+
+// The ring round the mat shows while a piece that has to stay outside it is being moved.
+live piece = if game.is_building { playroom.marked_thing } else { arranging.thing }
+live shows_ring = @piece?.is_solid() == true
+  and (playroom.is_held or arranging.is_held or keys.is_shifting)
 
 fn paint_backdrop(canvas: HTMLCanvasElement) {
   var painted: (Room, Size, Camera)? = none
@@ -71,6 +77,7 @@ fn paint_frame(blank: Brush, seconds: F64, seconds_since_delivery: F64?) {
     so_far: planned[..1],
     spots: @spots,
     pull: pulling.band,
+    shows_ring: @shows_ring,
     selection: playroom.outline else arranging.thing.map(thing => (thing.at, thing.size)),
   }
 

@@ -1,6 +1,7 @@
-// Sparks, the confetti for a delivery, and the outline of a selection.
+// Sparks, the confetti for a delivery, the outline of a selection, and the ring round the mat.
 import browser
 import math { tau }
+import ../rules/basket { mat_clearance }
 import ../rules/motion { ticks_per_second }
 import ../rules/room { Room }
 import ../rules/slide { Mark }
@@ -90,5 +91,14 @@ pub fn outline(brush: Brush, at: Vector, size: Vector) {
   brush.placed(at, 0.0, () => {
     brush.pen.set_line_dash([7.0, 7.0])
     brush.curve("M{-width / 2.0} {-height / 2.0}h{width}v{height}h{-width}Z", gold, 2.5)
+  })
+}
+
+// The ring that a basket's balloons and buckets keep their middles out of.
+pub fn keep_out(brush: Brush, mat: Vector) {
+  brush.placed(mat, 0.0, () => {
+    brush.disc(0.0, 0.0, mat_clearance, "rgb(255 157 176 / 0.16)")
+    brush.pen.set_line_dash([10.0, 9.0])
+    brush.ring(0.0, 0.0, mat_clearance, "#ff9db0", 3.0)
   })
 }

@@ -44,6 +44,7 @@ pub data Scene {
   pull: (Vector, Vector)? = none,
   // The middle and the size of what's selected.
   selection: (Vector, Vector)? = none,
+  shows_ring: Bool = false,
   seconds_since_delivery: F64? = none,
 }
 
@@ -63,6 +64,7 @@ pub fn draw(brush: Brush, scene: Scene) {
 
   now = scene.so_far.last() else return
   place = scene.place
+  if scene.shows_ring { effects.keep_out(brush, place.mat()) }
   if scene.ghost_place is some(as_it_lay) {
     brush.faded(0.45, () => draw_trail(brush, as_it_lay, scene.ghost, scene.spots, []))
   }
