@@ -1,5 +1,6 @@
 import test_tabs { BrowserTab, css, wait }
 import ./helpers { choose_room, color_in_room, headline, open_game, play, room_title, set_aim }
+import ./rules/house { Building }
 import ./rules/shove { Shove }
 
 with test_tabs
@@ -12,7 +13,7 @@ fn tally(tab: BrowserTab) -> Text { tab.texts(css(".tally")).join("") }
 test "the whole house can be played through, one room after another" {
   set_time_limit(120s)
   tab = open_game()
-  for level in Level.all {
+  for level in Building.house.levels() {
     expect room_title(tab) == level.title
     play(tab, level.hint)
     if level == :bedroom { break }
@@ -21,8 +22,57 @@ test "the whole house can be played through, one room after another" {
   }
 
   expect headline(tab) == "Good night!"
+  tab.click("Next room")
+  expect room_title(tab) == "The Porch"
+}
+
+fn play_the_hint(tab: BrowserTab) {
+  for _ in 0..3 { tab.click("Hint") }
+  tab.click("Shove")
+  wait(6s)
+}
+
+test "the cottage can be played through without the house, and has an ending of its own" {
+  set_time_limit(180s)
+  tab = open_game()
+  choose_room(tab, "Porch")
+  for level in Building.cottage.levels() {
+    expect room_title(tab) == level.title
+    play_the_hint(tab)
+    if level == :loft { break }
+    expect headline(tab) == "Delivered!"
+    tab.click("Next room")
+  }
+
+  expect headline(tab) == "Home, sweet home!" and tally(tab) == "★ 6/54"
   tab.click("All rooms")
-  expect tab.count(css("dialog canvas")) == 12
+  expect tab.texts(css("dialog h2")) == ["The house", "The cottage"]
+  expect tab.count(css("dialog canvas")) == 18
+  expect tab.texts(css("dialog h2 + ol .name"))
+    == ["13. Porch", "14. Scullery", "15. Snug", "16. Pantry", "17. Dairy", "18. Apple Loft"]
+}
+
+// Stores a delivery for each of these rooms, as the game has always written them.
+pub fn store_deliveries(tab: BrowserTab, rooms: [Str]) {
+  awards = rooms.map(name => `{"level":"` + name + `","star":"delivery"}`).join(",")
+  tab.store(:local, "progress", `{"awards":[` + awards + `],"last_level":"landing"}`)
+  tab.reload()
+}
+
+test "the cottage's ending comes with whichever delivery completes it, and not before" {
+  set_time_limit(180s)
+  tab = open_game()
+  store_deliveries(tab, ["porch", "scullery", "pantry", "dairy"])
+  for (name, words) in [
+    ("Apple Loft", "Delivered!"),
+    ("Snug", "Home, sweet home!"),
+    ("Snug", "Delivered!"),
+    ("Apple Loft", "Home, sweet home!"),
+  ] {
+    choose_room(tab, name)
+    play_the_hint(tab)
+    expect headline(tab) == words
+  }
 }
 
 test "the last room alone doesn't end the game" {
@@ -39,11 +89,11 @@ test "stars add up over tries, and they and the room outlast a reload" {
   expect tab.texts(css(".stars .won")) == ["Deliver it (won)", "Bring the sock (won)"]
   play(tab, plain_delivery)
   play(tab, Shove { bearing: 90, strength: 40 })
-  expect tally(tab) == "★ 2/36"
+  expect tally(tab) == "★ 2/54"
 
   choose_room(tab, "Den")
   tab.reload()
-  expect room_title(tab) == "The Den" and tally(tab) == "★ 2/36"
+  expect room_title(tab) == "The Den" and tally(tab) == "★ 2/54"
   expect tab.count(css(".stars .won")) == 0
   tab.click("Rooms")
   expect tab.is_visible("The Landing, 2 stars") and tab.is_visible("The Den, 0 stars")
@@ -69,21 +119,21 @@ test "two tabs keep each other's stars" {
   set_aim(first, with_the_sock)
   first.click("Shove")
   play(second, Shove { bearing: 37, strength: 85 })
-  expect tally(first) == "★ 3/36" and tally(second) == "★ 3/36"
+  expect tally(first) == "★ 3/54" and tally(second) == "★ 3/54"
 }
 
 test "progress that can't be read starts the game afresh" {
   tab = open_game()
   tab.store(:local, "progress", `{"last_level": "dungeon"}`)
   tab.reload()
-  expect room_title(tab) == "The Landing" and tally(tab) == "★ 0/36"
+  expect room_title(tab) == "The Landing" and tally(tab) == "★ 0/54"
 }
 
 test "a delivery without its doorknob wins nothing" {
   tab = open_game()
   choose_room(tab, "Hall")
   play(tab, Shove { bearing: 85, strength: 45 })
-  expect headline(tab) == "Mind the doorknob!" and tally(tab) == "★ 0/36"
+  expect headline(tab) == "Mind the doorknob!" and tally(tab) == "★ 0/54"
   expect tab.texts(css("[data-standing=missed]")) == ["Zap the doorknob (missed)"]
 }
 

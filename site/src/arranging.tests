@@ -5,7 +5,6 @@ import ./helpers {
 }
 import ./playroom { forecast, tags }
 import ./reading { open_sharp_game, read_bead }
-import ./paint/numbers { numbers_on }
 import ./paint/spacing { spots_for }
 import ./rules/link { gift }
 import ./rules/shove { Shove }

@@ -101,14 +101,25 @@ fn prompt() -> Str {
   "Press anywhere in the room, pull back like a catapult, and let go."
 }
 
+// The words that take the place of "Delivered!" once a whole building is done.
+fn ending() -> (Str, Str)? {
+  if game.outcome != :delivered { return none }
+  if game.level == :bedroom and game.progress.is_complete(:house) {
+    return ("Good night!", "Every bed has its slipper.")
+  }
+
+  if game.has_completed_cottage or (game.level == :loft and game.progress.is_complete(:cottage)) {
+    return ("Home, sweet home!", "The whole cottage is furnished, and fast asleep.")
+  }
+
+  none
+}
+
 pub view Outcome(on.next) {
   <div class="outcome" data-verdict={game.outcome?.name}>
     <p role="status">
-      if game.outcome == :delivered and game.level == :bedroom and game.progress.is_complete() {
-        <strong>"Good night!"</strong>
-        " Every bed has its slipper."
-      } else if game.outcome is some(outcome) {
-        (headline, advice) = words_for(outcome)
+      if game.outcome is some(outcome) {
+        (headline, advice) = ending() else words_for(outcome)
         <strong>{headline}</strong>
         " {advice}"
       } else if game.phase == :aiming {

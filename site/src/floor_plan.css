@@ -3,6 +3,8 @@
   max-width: none;
 }
 
+h2 { margin-block: 1.5rem 0.75rem }
+
 ol {
   display: grid;
   grid-template-columns: repeat(auto-fill, minmax(clamp(7.5rem, 30%, 13rem), 1fr));

@@ -1,4 +1,4 @@
-// The whole house, for choosing a room. None of them is locked.
+// The house and the cottage, for choosing a room. None of them is locked.
 import browser
 import icons { Icon }
 import ./game
@@ -6,7 +6,7 @@ import ./paint/backdrop
 import ./paint/brush { Brush }
 import ./paint/camera { Camera }
 import ./paint/scene { Scene }
-import ./rules/house { Level }
+import ./rules/house { Building, Level }
 import ./rules/room { Room }
 import ./rules/slide { Mark }
 import ./rules/verdict { Star }
@@ -14,12 +14,18 @@ import ./titled_dialog { TitledDialog }
 
 pub view FloorPlan(on.choose: Level, on.close) {
   <TitledDialog class="plan" title="The house" on.close={on.close()}>
-    <ol>
-      for level in Level.all {
-        <li><RoomButton level={level} on.choose={on.choose(level)}/></li>
-      }
-    </ol>
+    <Rooms building={:house} on.choose={on.choose(value)}/>
+    <h2>"The cottage"</h2>
+    <Rooms building={:cottage} on.choose={on.choose(value)}/>
   </TitledDialog>
+}
+
+view Rooms(building: Building, on.choose: Level) {
+  <ol>
+    for level in building.levels() {
+      <li><RoomButton level={level} on.choose={on.choose(level)}/></li>
+    }
+  </ol>
 }
 
 view RoomButton(level: Level, on.choose) {

@@ -26,6 +26,9 @@ pub var phase = Phase.aiming
 pub var aim = first_aim
 pub var hints_taken = 0
 
+// Whether the latest slide won the last delivery that the cottage lacked.
+pub var has_completed_cottage = false
+
 // The latest slide in this room, and the position of the mark that the slipper is on.
 pub var marks = List<Mark>()
 pub var playhead = 0
@@ -123,6 +126,7 @@ pub fn shove() {
   if @phase == :sliding { return }
   @marks = @planned
   @slid_in = @place
+  @has_completed_cottage = false
   @playhead = 0
   @phase = :sliding
   sound.play(:swish)
@@ -160,7 +164,9 @@ fn arrive() {
   @phase = :finished
   played = @level else return
   stars = stars_for(@place, @planned)
+  was_complete = @progress.is_complete(:cottage)
   if not stars.is_empty() { @saved.change(it => it.record(played, stars)) }
+  @has_completed_cottage = @progress.is_complete(:cottage) and not was_complete
 }
 
 pub fn wind_to(tick: Int) {

@@ -116,7 +116,7 @@ test "the playroom and its aim are kept, and a delivery there wins no stars" {
   tab.press("delete")
   tab.click("Add a pot plant")
   play(tab, Shove { bearing: 90, strength: 45 })
-  expect headline(tab) == "Delivered!" and tab.texts(css(".tally")) == ["★ 0/36"]
+  expect headline(tab) == "Delivered!" and tab.texts(css(".tally")) == ["★ 0/54"]
   choose_room(tab, "Den")
   tab.reload()
   tab.click("Playroom")

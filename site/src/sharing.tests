@@ -33,7 +33,7 @@ test "a friend gets the room without its answer, and the builder's shove as the 
   tab.click("Hint")
   tab.click("Shove")
   wait(4s)
-  expect headline(tab) == "Delivered!" and tab.texts(css(".tally")) == ["★ 0/36"]
+  expect headline(tab) == "Delivered!" and tab.texts(css(".tally")) == ["★ 0/54"]
 }
 
 test "a link whose shove misses has no hint" {

@@ -1,11 +1,13 @@
-// The rooms of the house, in the order that they're played.
+// The rooms of the house and then the cottage's, in the order that they're played.
+import ./cottage
 import ./puzzle { Puzzle }
 import ./room { Room }
 import ./shove { Shove }
 import ./thing { Thing }
 import ./vector { Vector }
 
-// `hint` is a shove that delivers the slipper, with some leeway on every side.
+// `hint` is a shove that delivers the slipper, with some leeway on every side. In the cottage it
+// needs the pieces where `answer` has them.
 pub table Level | title: Str        | hint: Shove {
   landing       | "The Landing"     | Shove { bearing: 76, strength: 50 }
   nursery       | "The Nursery"     | Shove { bearing: 98, strength: 54 }
@@ -19,7 +21,21 @@ pub table Level | title: Str        | hint: Shove {
   guest         | "The Guest Room"  | Shove { bearing: 76, strength: 50 }
   attic         | "The Attic"       | Shove { bearing: 149, strength: 57 }
   bedroom       | "The Big Bedroom" | Shove { bearing: 33, strength: 75 }
+  porch         | "The Porch"       | Shove { bearing: 71, strength: 42 }
+  scullery      | "The Scullery"    | Shove { bearing: 106, strength: 48 }
+  snug          | "The Snug"        | Shove { bearing: 248, strength: 53 }
+  pantry        | "The Pantry"      | Shove { bearing: 86, strength: 41 }
+  dairy         | "The Dairy"       | Shove { bearing: 39, strength: 92 }
+  loft          | "The Apple Loft"  | Shove { bearing: 58, strength: 28 }
 }
+
+pub type Building = house | cottage
+
+pub fn Level.building(self) -> Building {
+  if Int(self) < 12 { :house } else { :cottage }
+}
+
+pub fn Building.levels(self) -> List<Level> { Level.all.filter(level => level.building() == self) }
 
 pub table lesson_of(level: Level) -> Str {
   :landing  => "Wool rubs plus onto the slipper, one unit at a time. Watch the trail count up."
@@ -34,6 +50,12 @@ pub table lesson_of(level: Level) -> Str {
   :guest    => "The bed is behind the sofa. With enough charge, two balloons make a cushion."
   :attic    => "A spark takes the nearest conductor. Make sure that's the doorknob."
   :bedroom  => "Charge, zap, charge the other way, and curl in. Then it's lights out."
+  :porch    => "No shove gets past this sofa. Lay the balloon where it will swing you round."
+  :scullery => "You can't miss the nylon. Stand the bucket where it takes the charge before the cat does."
+  :snug     => "A bare floor gives no charge. Lay the wool, and then a balloon to push off."
+  :pantry   => "Cover the wool with nylon, and the balloon will pull. Then spark, to let go."
+  :dairy    => "The doorknob takes all that you have. Save a rug for afterwards."
+  :loft     => "Make an S. One balloon pushes you past the sofa, and the other pulls you home."
 }
 
 pub fn Level.room(self) -> Room {
@@ -50,10 +72,29 @@ pub fn Level.room(self) -> Room {
     :guest => guest()
     :attic => attic()
     :bedroom => bedroom()
+    :porch => cottage.porch()
+    :scullery => cottage.scullery()
+    :snug => cottage.snug()
+    :pantry => cottage.pantry()
+    :dairy => cottage.dairy()
+    :loft => cottage.loft()
   }
 }
 
-pub fn Level.puzzle(self) -> Puzzle { Puzzle(@room(), [], @hint) }
+// The pieces of a room's basket, where its hint lays them.
+pub fn Level.answer(self) -> List<Thing> {
+  match self {
+    :porch => [Thing(:minus, 590.0, 400.0)]
+    :scullery => [Thing(:bucket, 430.0, 360.0)]
+    :snug => [Thing(:wool, 560.0, 260.0), Thing(:plus, 370.0, 400.0)]
+    :pantry => [Thing(:nylon, 250.0, 490.0), Thing(:bucket, 700.0, 380.0)]
+    :dairy => [Thing(:wool, 230.0, 340.0), Thing(:nylon, 550.0, 140.0), Thing(:plus, 530.0, 390.0)]
+    :loft => [Thing(:wool, 200.0, 390.0), Thing(:plus, 270.0, 260.0), Thing(:minus, 650.0, 360.0)]
+    else => []
+  }
+}
+
+pub fn Level.puzzle(self) -> Puzzle { Puzzle(@room(), @answer(), @hint) }
 
 fn at(x: F64, y: F64) -> Vector { Vector { x, y } }
 

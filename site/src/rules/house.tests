@@ -2,6 +2,7 @@ import ./slide
 import ./thing { Kind }
 import ./verdict { Verdict, stars_for, verdict_on }
 
+// The cottage's stars need pieces too, and are in cottage.tests.
 pub table neat_shove(level: Level) -> Shove {
   :landing  => Shove { bearing: 73, strength: 52 }
   :nursery  => Shove { bearing: 99, strength: 81 }
@@ -15,6 +16,7 @@ pub table neat_shove(level: Level) -> Shove {
   :guest    => Shove { bearing: 77, strength: 52 }
   :attic    => Shove { bearing: 151, strength: 57 }
   :bedroom  => Shove { bearing: 34, strength: 73 }
+  else      => panic("not in the house")
 }
 
 pub table sock_shove(level: Level) -> Shove {
@@ -30,12 +32,15 @@ pub table sock_shove(level: Level) -> Shove {
   :guest    => Shove { bearing: 68, strength: 78 }
   :attic    => Shove { bearing: 156, strength: 60 }
   :bedroom  => Shove { bearing: 306, strength: 93 }
+  else      => panic("not in the house")
 }
 
 fn judge(place: Room, shove: Shove) -> Verdict { verdict_on(place, slide.trail_of(place, shove)) }
 
+fn as_hinted(level: Level) -> Room { level.puzzle().hint?.basket.room() else panic("no hint") }
+
 fn hint_without(level: Level, kinds: [Kind]) -> Verdict {
-  place = level.room()
+  place = as_hinted(level)
   judge(Room { ..place, things: place.things.filter(it => not kinds.has(it.kind)) }, level.hint)
 }
 
@@ -43,13 +48,13 @@ test "each room's hint delivers the slipper, and so does a shove that's one step
   level = each(Level.all)
   for turn in [i32(-1), 0, 1] {
     for harder in [i32(-1), 0, 1] {
-      expect judge(level.room(), level.hint.nudged(turn, harder)) == :delivered
+      expect judge(as_hinted(level), level.hint.nudged(turn, harder)) == :delivered
     }
   }
 }
 
 test "every star can be won, but the hint doesn't give away the sock" {
-  level = each(Level.all)
+  level = each(Building.house.levels())
   place = level.room()
   expect stars_for(place, slide.trail_of(place, neat_shove(level))).has(:neatness)
   expect stars_for(place, slide.trail_of(place, sock_shove(level))).has(:sock)
@@ -64,7 +69,7 @@ test "each room has one cat, and a doorknob just if it asks for one" {
 
 test "where there are balloons, the hint depends on them" {
   level = each(Level.all)
-  if not level.room().things.any(it => it.kind.role is :balloon(_)) { return }
+  if not as_hinted(level).things.any(it => it.kind.role is :balloon(_)) { return }
   expect hint_without(level, [:plus, :minus]) != :delivered
 }
 

@@ -1,6 +1,6 @@
 // What the player has won, which the browser keeps between visits.
 import json { Json }
-import ./house { Level }
+import ./house { Building, Level }
 import ./verdict { Star }
 
 pub data Award { level: Level, star: Star }
@@ -23,7 +23,10 @@ pub fn Progress.record(edit self, level: Level, stars: [Star]) {
 
 pub fn Progress.stars_in(self, level: Level) -> Int { Star.all.count(star => @has(level, star)) }
 pub fn Progress.total(self) -> Int { Level.all.sum(level => @stars_in(level)) }
-pub fn Progress.is_complete(self) -> Bool { Level.all.all(level => @has(level, :delivery)) }
+
+pub fn Progress.is_complete(self, building: Building) -> Bool {
+  building.levels().all(level => @has(level, :delivery))
+}
 
 test "a star that's won twice counts once" {
   var progress = Progress {}
