@@ -1,5 +1,8 @@
 import test_tabs { BrowserTab, css, wait }
-import ./helpers { choose_room, color_in_room, headline, open_game, play, room_title, set_aim }
+import ./arranging { has_balloon_at, in_basket, send_back }
+import ./helpers {
+  choose_room, color_in_room, drag_in_room, headline, open_game, play, room_title, set_aim,
+}
 import ./rules/house { Building }
 import ./rules/shove { Shove }
 
@@ -129,6 +132,76 @@ test "progress that can't be read starts the game afresh" {
   expect room_title(tab) == "The Landing" and tally(tab) == "★ 0/54"
 }
 
+test "a cottage slide is judged as the pieces lay, and each room's pieces outlast a reload" {
+  set_time_limit(120s)
+  tab = open_game()
+  store_deliveries(tab, ["landing", "nursery", "den", "hall", "attic"])
+  expect tally(tab) == "★ 5/54"
+  choose_room(tab, "Porch")
+  for _ in 0..3 { tab.click("Hint") }
+  tab.click("Shove")
+  wait(600ms)
+  expect tab.is_visible("Sliding…")
+  send_back(tab, "minus balloon")
+  expect tally(tab) == "★ 6/54" and tab.texts(css(".stars .won")) == ["Deliver it (won)"]
+  tab.reload()
+  expect in_basket(tab) == 1
+
+  // It comes out at (660, 240).
+  tab.click("Take out the minus balloon")
+  drag_in_room(tab, (660.0, 240.0), (300.0, 200.0))
+  tab.pointer_up()
+  tab.reload()
+  expect room_title(tab) == "The Porch" and has_balloon_at(tab, 300.0, 200.0)
+  choose_room(tab, "Scullery")
+  expect in_basket(tab) == 1
+  choose_room(tab, "Porch")
+  expect has_balloon_at(tab, 300.0, 200.0)
+}
+
+test "laying the pieces during a miss doesn't make it a delivery" {
+  tab = open_game()
+  choose_room(tab, "Porch")
+  set_aim(tab, Level.porch.hint)
+  tab.click("Shove")
+  tab.click("Hint")
+  wait(6s)
+  expect in_basket(tab) == 0 and tally(tab) == "★ 0/54"
+}
+
+test "two tabs furnish the cottage together, and neither undoes the other's work" {
+  set_time_limit(120s)
+  (first, second) = (open_game(), open_game())
+  choose_room(first, "Dairy")
+  choose_room(second, "Snug")
+  first.click("Take out the wool rug")
+  second.click("Hint")
+  choose_room(second, "Dairy")
+  second.click("Take out the nylon rug")
+  first.click("Take out the plus balloon")
+  expect in_basket(first) == 0 and in_basket(second) == 0
+
+  // The first tab is holding the piece that the second puts back.
+  first.click("Hint")
+  drag_in_room(first, (530.0, 390.0), (500.0, 300.0))
+  send_back(second, "plus balloon")
+  helpers.point_in_room(first, 480.0, 300.0)
+  first.pointer_up()
+  expect in_basket(first) == 1 and in_basket(second) == 1
+  choose_room(first, "Snug")
+  expect in_basket(first) == 0
+}
+
+test "saved pieces that are on the cat, or can't be read, are back in the basket" {
+  tab = open_game()
+  choose_room(tab, "Porch")
+  for (spot, count) in [(`{"x":450,"y":300}`, 0), (`{"x":450,"y":90}`, 1), (`{"x":0.5}`, 1)] {
+    tab.store(:local, "baskets", `{"rooms":[{"level":"porch","spots":[` + spot + "]}]}")
+    tab.reload()
+    expect room_title(tab) == "The Porch" and in_basket(tab) == count
+  }
+}
+
 test "a delivery without its doorknob wins nothing" {
   tab = open_game()
   choose_room(tab, "Hall")
@@ -148,7 +221,12 @@ test "muting outlasts a reload" {
 test "clicking about at random breaks nothing" {
   set_time_limit(120s)
   tab = open_game()
-  if each(false, true) { tab.click("Playroom") }
+  match each("house", "playroom", "cottage") {
+    "playroom" => tab.click("Playroom")
+    "cottage" => choose_room(tab, "Dairy")
+    else => {}
+  }
+
   tab.run_random_steps(60)
 }
 

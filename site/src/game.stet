@@ -2,6 +2,7 @@
 import storage
 import ./rules/basket { Basket, is_same_set }
 import ./rules/cue { cues_in }
+import ./rules/furnishing { Furnishing }
 import ./rules/house { Level }
 import ./rules/motion { ticks_per_second }
 import ./rules/progress { Progress }
@@ -19,6 +20,7 @@ pub type Phase = aiming | sliding | finished
 
 live saved = storage.slot("progress", Progress {})
 pub live progress = @saved.value
+live furnishing = storage.slot("baskets", Furnishing {}, on.outside_change: follow_other_tab())
 
 pub var venue = Venue.house(@saved.value.last_level)
 pub var basket = basket_in(@venue)
@@ -76,7 +78,7 @@ tested claim @basket.own == basket_in(@venue).own
 
 fn basket_in(chosen: Venue) -> Basket {
   match chosen {
-    :house(it) => it.puzzle().basket
+    :house(it) => @furnishing.value.restore(it, it.puzzle().basket)
     :playroom(it) => Basket(it, [])
     :visit(it) => it.basket
   }
@@ -99,12 +101,23 @@ pub fn take_aim(shove: Shove) {
 }
 
 // So does changing a piece, and the slide is judged before that piece moves.
-pub fn rearrange(take changed: Basket) {
+pub fn rearrange(changed: Basket) {
   proved require is_same_set(changed, @basket)
 
   if changed == @basket { return }
   take_aim(@aim)
+  lay(changed)
+}
+
+fn lay(changed: Basket) {
   @basket = changed
+  if @has_basket and @level is some(played) { @furnishing.change(it => it.record(played, changed)) }
+}
+
+fn follow_other_tab() {
+  if @level is none or basket_in(@venue) == @basket { return }
+  take_aim(@aim)
+  @basket = basket_in(@venue)
 }
 
 pub fn nudge(turn: i32, harder: i32) { take_aim(@aim.nudged(turn, harder)) }
@@ -119,7 +132,7 @@ pub fn take_hint() {
     else => answer.shove
   })
 
-  @basket = answer.basket
+  lay(answer.basket)
 }
 
 pub fn shove() {
