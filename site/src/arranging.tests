@@ -1,7 +1,7 @@
 import test_tabs { BrowserTab, TestColor, css, wait }
 import ./helpers {
-  click_in_room, color_in_room, drag_in_room, has_tag, headline, on_canvas, open_game, play,
-  point_in_room, room_canvas, set_aim, shown_aim, shown_charge,
+  choose_room, click_in_room, color_in_room, drag_in_room, has_tag, headline, on_canvas, open_game,
+  play, point_in_room, room_canvas, set_aim, shown_aim, shown_charge,
 }
 import ./playroom { forecast, tags }
 import ./reading { open_sharp_game, read_bead }
@@ -248,7 +248,7 @@ test "the ring shows while a balloon or a bucket is being moved, for a friend or
   }
 }
 
-pub fn is_in_view(tab: BrowserTab, part: Str, width: Int, height: Int) -> Bool {
+fn is_in_view(tab: BrowserTab, part: Str, width: Int, height: Int) -> Bool {
   box = tab.bounding_box(css(part))
   box.x >= 0.0
     and box.y >= 0.0
@@ -256,16 +256,28 @@ pub fn is_in_view(tab: BrowserTab, part: Str, width: Int, height: Int) -> Bool {
     and box.y + box.height <= F64(height)
 }
 
-pub const phones = [
-  (360, 640), (375, 667), (390, 664), (390, 844), (412, 915), (667, 375), (844, 390),
-]
+const phones = [(360, 640), (375, 667), (390, 664), (390, 844), (412, 915), (667, 375), (844, 390)]
 
 test "on a phone, upright or sideways, the basket is in view along with the whole room" {
+  set_time_limit(120s)
   tab = open_gift()
-  for (width, height) in phones {
+  for room in ["", "Scullery", "Pantry", "Dairy", "Apple Loft"] {
+    if room != "" { choose_room(tab, room) }
+    for (width, height) in phones {
+      tab.resize(width, height)
+      tab.scroll_by(css("html"), 0.0, -2000.0)
+      expect [".stage", ".basket"].all(part => is_in_view(tab, part, width, height))
+      expect not tab.overflows_horizontally(css("html"))
+    }
+  }
+}
+
+test "on a laptop, the basket leaves Shove in view" {
+  tab = open_game()
+  choose_room(tab, "Dairy")
+  for (width, height) in [(1024, 768), (1280, 720), (1280, 800), (1366, 768), (1440, 900)] {
     tab.resize(width, height)
-    expect [".stage", ".basket"].all(part => is_in_view(tab, part, width, height))
-    expect not tab.overflows_horizontally(css("html"))
+    expect [".stage", ".basket", ".controls"].all(part => is_in_view(tab, part, width, height))
   }
 }
 

@@ -109,7 +109,7 @@ fn ending() -> (Str, Str)? {
   }
 
   if game.has_completed_cottage or (game.level == :loft and game.progress.is_complete(:cottage)) {
-    return ("Home, sweet home!", "The whole cottage is furnished, and fast asleep.")
+    return ("Home, sweet home!", "The cottage is fast asleep.")
   }
 
   none

@@ -7,7 +7,6 @@ import ./paint/brush { Brush }
 import ./paint/camera { Camera }
 import ./paint/scene { Scene }
 import ./rules/house { Building, Level }
-import ./rules/room { Room }
 import ./rules/slide { Mark }
 import ./rules/verdict { Star }
 import ./titled_dialog { TitledDialog }
@@ -38,7 +37,7 @@ view RoomButton(level: Level, on.choose) {
     autofocus={game.level == level}
     on.click={on.choose()}
   >
-    <canvas on.mount={paint_thumbnail(element, level.room())}></canvas>
+    <canvas on.mount={paint_thumbnail(element, level)}></canvas>
     <span class="name">
       "{Int(level) + 1}. {level.title.strip_prefix("The ") else level.title}"
     </span>
@@ -50,9 +49,10 @@ view RoomButton(level: Level, on.choose) {
   </button>
 }
 
-fn paint_thumbnail(canvas: HTMLCanvasElement, place: Room) {
+fn paint_thumbnail(canvas: HTMLCanvasElement, level: Level) {
+  place = level.room()
   blank = Brush.on_blank(canvas, Camera { width: 502.0, height: 322.0 }) else return
-  backdrop.draw(blank, place)
+  backdrop.draw(blank, place, level.building())
   scene.draw(blank, Scene {
     place,
     aim: game.first_aim,

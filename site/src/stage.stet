@@ -35,15 +35,16 @@ live tagged = if game.is_building { playroom.plan.marked.size } else { game.bask
 
 // The ring round the mat shows while a piece that has to stay outside it is being moved.
 live piece = if game.is_building { playroom.marked_thing } else { arranging.thing }
-live shows_ring = @piece?.is_solid() == true
-  and (playroom.is_held or arranging.is_held or keys.is_shifting)
+
+live shows_ring =
+  @piece?.is_solid() == true and (playroom.is_held or arranging.is_held or keys.is_shifting)
 
 fn paint_backdrop(canvas: HTMLCanvasElement) {
   var painted: (Room, Size, Camera)? = none
   loop {
     frame = camera_for(canvas)
     if painted != (game.place, @tagged, frame) and Brush.on_blank(canvas, frame) is some(blank) {
-      backdrop.draw(blank, game.place, tagged: @tagged)
+      backdrop.draw(blank, game.place, game.level?.building() else :house, tagged: @tagged)
       painted = (game.place, @tagged, frame)
     }
 

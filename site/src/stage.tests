@@ -26,6 +26,16 @@ test "the wool is painted where it lies" {
   expect on_rug.r > 130 and on_rug.g < 80 and off_rug.r < 130
 }
 
+test "the cottage has gray flagstones and thatch, where the house has brown boards and green walls" {
+  tab = open_game()
+  for (name, is_cottage) in [("Porch", true), ("Landing", false)] {
+    choose_room(tab, name)
+    floor = color_in_room(tab, 250.0, 110.0, layer: "#backdrop")
+    wall = color_in_room(tab, 300.0, -18.0, layer: "#backdrop")
+    expect (floor.g >= floor.r) == is_cottage and (wall.r > wall.g) == is_cottage
+  }
+}
+
 test "the trail has the color of the charge at each point, and is wider for more" {
   tab = open_game()
   play(tab, past_the_cat)

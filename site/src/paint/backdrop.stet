@@ -1,4 +1,5 @@
 // All of a room that never moves. It has a canvas of its own, which is seldom repainted.
+import ../rules/house { Building }
 import ../rules/room { Room }
 import ./brush { Brush }
 import ./floor
@@ -6,8 +7,8 @@ import ./furniture
 import ./tag
 
 // The last `tagged` of the room's things are a basket's pieces.
-pub fn draw(brush: Brush, place: Room, tagged: Size = 0) {
-  floor.boards(brush)
+pub fn draw(brush: Brush, place: Room, building: Building, tagged: Size = 0) {
+  if building == :cottage { floor.flagstones(brush) } else { floor.boards(brush) }
   for index, thing in place.things {
     :rug(carpet) = thing.kind.role else continue
     floor.rug(brush, thing, carpet)
@@ -16,7 +17,7 @@ pub fn draw(brush: Brush, place: Room, tagged: Size = 0) {
 
   brush.glow(place.mat(), 260.0, "255 200 120", 0.3)
   floor.mat(brush, place.mat())
-  floor.walls(brush)
+  floor.walls(brush, building)
   furniture.draw(brush, place.bed)
   for index, thing in place.things {
     if thing.is_figure() or not thing.is_solid() { continue }

@@ -1,7 +1,8 @@
-// The boards, the walls, and what lies flat on the floor.
+// The boards or flagstones, the walls, and what lies flat on the floor.
 import browser
 import math { tau }
 import ../rules/charge { Carpet }
+import ../rules/house { Building }
 import ../rules/room { height, mat_radius, width }
 import ../rules/thing { Thing }
 import ../rules/vector { Vector }
@@ -11,6 +12,7 @@ import ./camera { wall }
 
 const board_width = 40.0
 const board_length = 240.0
+const course = 75.0
 
 pub fn boards(brush: Brush) {
   for row in 0..15 {
@@ -26,14 +28,56 @@ pub fn boards(brush: Brush) {
   }
 }
 
-pub fn walls(brush: Brush) {
+// The cottage's floor, whose courses are cut into stones of uneven length.
+pub fn flagstones(brush: Brush) {
+  brush.box(width / 2.0, height / 2.0, width, height, "#2e3533")
+  for row in 0..8 {
+    y = (F64(row) + 0.5) * course
+    var left = -scatter(row + 20) * 80.0, stone = row * 20
+    while left < width {
+      (length, tone) = (80.0 + scatter(stone + 300) * 70.0, scatter(stone + 500))
+      color = "hsl({130.0 + tone * 70.0} 8% {29.0 + scatter(stone + 700) * 6.0}%)"
+      brush.box(left + length / 2.0, y, length - 4.0, course - 4.0, color, corner: 7.0 + tone * 9.0)
+      brush.oval(left + length * (0.25 + tone * 0.5), y + 30.0 * tone - 15.0, 15.0, 7.0, "rgb(255 255 255 / 0.025)")
+      left += length
+      stone += 1
+    }
+  }
+}
+
+pub fn walls(brush: Brush, building: Building) {
+  outside = if building == :cottage { "#c9a04e" } else { "#4f8079" }
   for (inset, color, thickness) in [
     (2.0, "rgb(20 10 30 / 0.14)", 22.0),
     (0.0, "rgb(20 10 30 / 0.2)", 10.0),
     (-wall / 2.0, "#e9d8b8", wall),
-    (-wall + 5.0, "#4f8079", 14.0),
+    (-wall + 5.0, outside, 14.0),
   ] {
     brush.curve("M{inset} {inset}H{width - inset}V{height - inset}H{inset}Z", color, thickness)
+  }
+
+  if building == :cottage { thatch_and_timbers(brush) }
+}
+
+// Each wall is drawn from its corner, with the outside toward the top.
+fn thatch_and_timbers(brush: Brush) {
+  for side, (x, y, length) in [
+    (0.0, 0.0, width),
+    (width, 0.0, height),
+    (width, height, width),
+    (0.0, height, height),
+  ] {
+    brush.placed(Vector { x, y }, F64(side) * tau / 4.0, () => {
+      for post in 0..=count_in(length, 120.0) {
+        brush.box(F64(post) * 120.0, -5.0, 20.0, 10.0, "#4a2f1d")
+      }
+
+      for straw in -4..count_in(length, 4.0) + 4 {
+        (along, lean) = (F64(straw) * 4.0, scatter(straw + side * 300))
+        color = if straw % 2 == 0 { "#8f6a2a" } else { "#e6c676" }
+        brush.line(along, -wall, along + lean * 4.0 - 2.0, -12.0 + lean * 4.0, color, 1.5)
+      }
+    })
   }
 }
 
