@@ -300,3 +300,34 @@ test "the help explains the basket, and lists its keys where there is one" {
   tab.click("How to play")
   expect tab.is_visible("Some rooms have a basket.") and tab.is_visible("Put the piece back")
 }
+
+test "Space shoves after a click on any of the basket's buttons, and does nothing else" {
+  set_time_limit(120s)
+  tab = open_gift()
+  for (button, left) in [("Take out the wool rug", 2), ("Turn", 2), ("Put back", 3)] {
+    tab.click(button)
+    expect forecast(tab) != "Sliding…"
+    tab.press("space")
+    expect forecast(tab) == "Sliding…" and in_basket(tab) == left
+  }
+}
+
+// Twenty sofas, the cat and the bed leave no gap that's wide enough for a balloon.
+fn crowded_room() -> Text {
+  var text = "90.30_22.22_896.95_cat.81.36"
+  for i in 0..21 {
+    (x, y) = (68 + i % 7 * 137, 114 + i / 7 * 186 + (if i == 0 { 30 } else { 0 }))
+    if i != 6 { text.add("_sofa.{x}.{y}") }
+  }
+
+  text + "_plus.480.300_bucket.480.300_wool.480.300_basket.21.22.23"
+}
+
+test "in the fullest room, a piece that has no spot stays in the basket, and the page says so" {
+  set_time_limit(120s)
+  tab = open_game(address: "/?room={crowded_room()}")
+  tab.click("Take out the plus balloon")
+  expect in_basket(tab) == 3 and note(tab) == "There's no room on the floor for the plus balloon."
+  tab.click("Take out the wool rug")
+  expect in_basket(tab) == 2
+}

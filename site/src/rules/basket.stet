@@ -1,5 +1,6 @@
 // A room with a basket of pieces for the player to lay out, and the spots where they may lie.
 import ./layout
+import ./motion { is_open_floor }
 import ./room { Room, gap }
 import ./thing { Kind, Thing }
 import ./vector { Vector }
@@ -90,6 +91,10 @@ pub fn Basket.new(own: Room, kinds: [Portable]) -> Basket {
 pub fn Basket.room(self) -> Room {
   claim identical(result, Room { ..@own, things: result.things })
   claim identical(result.things, @own.things + @pieces.filter_map(piece => piece.thing()))
+
+  // However they're laid, no piece traps the slipper, or stands by the mat.
+  claim if is_open_floor(@own, @own.start) { is_open_floor(result, result.start) }
+  claim every thing in @out() { not thing.is_solid() or thing.at.distance_to(@own.mat()) >= 140.0 }
 
   Room { ..@own, things: @own.things + @out() }
 }

@@ -3,6 +3,7 @@
 // bed and each thing. A "t" marks a thing that has been turned. If any are marked for the basket,
 // their positions among the things come last, as in "_basket.0.1.4".
 import ./layout { Layout, can_mark, most_things, unmarked }
+import ./motion
 import ./puzzle { Puzzle }
 import ./shove { Bearing, Shove, Strength }
 import ./thing { Kind, Thing }
@@ -47,9 +48,17 @@ pub fn read(text: Str) -> Design? {
 // The room as a friend plays it. Its marked things start in the basket, so only the hint depends on
 // where they lie.
 pub fn read_puzzle(text: Str) -> Puzzle? {
+  claim if result is some(puzzle) {
+    own = puzzle.basket.own
+    own.things.size + puzzle.basket.pieces.size <= 24
+      and (any thing in own.things { thing.kind == :cat })
+      and motion.is_open_floor(own, own.start)
+  }
+
   Description { aim, start, bed, things, marked } = try read_description(try without_size(text))
-  if things.size > most_things or not can_mark(things, marked) { return none }
+  if not can_mark(things, marked) { return none }
   own = try Layout.of(start, bed, unmarked(things.size, marked).map(index => things[index]))
+  if own.place.things.size + marked.size > most_things { return none }
   Puzzle(own.place, marked.map(index => things[index]), aim)
 }
 

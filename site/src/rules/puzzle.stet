@@ -18,7 +18,7 @@ pub type Puzzle { pub readonly basket: Basket, pub readonly hint: Hint? }
 // `answer` has the basket's pieces where the room's builder laid them. That and the shove become
 // the hint, unless a spot is forbidden or the shove misses.
 pub fn Puzzle.new(own: Room, answer: [Thing], shove: Shove) -> Puzzle {
-  claim identical(result.basket.own, own)
+  claim identical(result.basket.own, own) and result.basket.pieces.size == answer.size
 
   basket = basket_for(own, answer)
   laid = lay_out(basket, answer) catch _ { return Puzzle { basket, hint: none } }
