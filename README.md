@@ -16,10 +16,11 @@ It's a web page in Stet that draws on a 2D canvas. Stet's pages are experimental
 - **Press anywhere in the room, pull back and let go.** The dots show how the slide will begin. Escape drops a pull.
 - **For fine changes,** use the sliders or the arrow keys, and shove with Space. Your last trail stays on the floor.
 - **Space shoves even after you've clicked or tapped a button.** It presses only a button that you reached with the keyboard, or one in an open dialog.
-- **Replay** winds a finished slide back and forth. **Hint** gives a direction that works, and then a strength.
-- **In the playroom,** drag a piece, or select one with N or P and move it with Shift and the arrows.
+- **Replay** winds a finished slide back and forth. **Hint** gives a direction that works, and then a strength. Where there's a basket, it lays the pieces first.
+- **In the playroom,** drag a piece, or select one with N or P, move it with Shift and the arrows, and turn it with T. The tag button marks it for a friend's basket.
+- **In a room with a basket,** press a piece to lay it out. It then moves as in the playroom, and Delete puts it back.
 
-The browser keeps your stars, your room and your playroom. A saved playroom that it can't read is replaced by the first one.
+The browser keeps your stars, your room, your cottage's pieces and your playroom with its marks. A saved playroom that it can't read is replaced by the first one.
 
 ## The rules
 
@@ -92,17 +93,29 @@ Those six are about what's asked to be painted. Which trail, spots or cat are ha
 - A delivery earns the second star just if it stops within 20 of the mat's middle, and the third just if it has the sock. The sock clings just when a charged slipper comes within 34, and stays on.
 - Recording a slide's stars adds just those, to that room, and takes none away.
 
-**Where they all stop.** The claims measure with the game's own geometry, so the distance to a point or to a thing's outline, and where the mat lies, are only tested. So is which things conduct.
+**The basket**
 
-A playroom, or a room from a link, always has a cat, at most 24 things, and a slipper that's inside the walls and clear of everything solid. That's checked on every change, and it's proved that the check is enough and that no layout gets round it. That a fair change is accepted is only tested.
+- A basket has at most three pieces, of the five kinds, and every one that's out is on an allowed spot. No drag, key, save or link can make a basket that breaks this.
+- A basket's room has just the room's own things, unmoved, and then each piece that's out, once and in the basket's order. However they're laid, the slipper starts clear of them.
+- Laying a piece on a spot is refused just if that spot is forbidden, and changes only that piece. So does putting one back. One that's taken out stays in the basket only if there's no allowed spot for it in the whole room.
+- Moving a piece, or restoring a save, never changes the room's own things or which pieces it has. That the page slides in the room of the basket on show, and that saved pieces come back where they were, are only tested.
+- A hint has every piece of that room's basket laid out, and its shove then delivers. That's checked whenever a room is opened, and it's proved that no hint gets round the check. That a good hint is offered, and that the button applies it, are only tested.
 
-Where the playroom's solid things overlap, a press takes the one on top. That leaves out the bed and the slipper, and that they're painted in that order is only tested.
+**Where they all stop.** The claims measure with the game's own geometry, so the distance to a point or to a thing's outline, where the mat lies, and the outline that a piece has on its spot are only tested. So is which things conduct.
+
+A playroom, or a room from a link, always has a cat, at most 24 things with its basket's, and a slipper that's inside the walls and clear of everything solid. That's checked on every change, and it's proved that the check is enough and that no layout gets round it. A playroom's marks are on at most three different things, all of a basket's kinds. That a fair change is accepted is only tested.
+
+Where a room's solid things overlap, a press finds the one on top. That leaves out the bed and the slipper. That they're painted in that order, and which of the playroom's things or the basket's pieces the one that's found is, are only tested.
 
 ## What's only tested
 
 - The speed and direction that a shove gives, bounces, and that the slipper's middle never gets inside anything solid.
 - Every kind of thing's distance, against points all round its outline.
-- That every room's hint works, with one step of leeway each way, and that all 36 stars can be won.
+- That every room's hint works, with one step of leeway each way, and that all 54 stars can be won.
+- That none of the 36,000 shoves delivers in a cottage room with its pieces in the basket, by trying them all. Also that each hint there needs every piece, and works with one 10 off.
+- A balloon's allowed spots in one room, at every whole point, against a model in whole numbers.
+- That marked rugs come to the top, that Share refuses a forbidden spot, and that a friend's hint makes the builder's very room.
+- That a slide is judged as its pieces lay, and that its faded trail's pixels don't change when they're put back. Also the tags, the ring, the two endings, and that the basket is in view on phones of seven sizes.
 - That a link reads back as the room that made it, and is refused if it's cut short anywhere or describes no playable room. Other damage may open a different room. The earliest links don't start with their size, so a cut in one of those may go unnoticed too.
 - That the slide on show is the one that's judged, after every event in the page's tests.
 - The page: pulls that are dropped or interrupted, a second finger, the keys, Space after a click or a tap on each button, two tabs, reloads, the playroom, windows of sixty shapes, and a game played from the first room to the last. Tests read pixels of the trail, the aiming dots, the spark's ring and bolt, the rugs, and the balloons' signs and dashes.
@@ -115,9 +128,9 @@ The rest of the artwork was checked by eye. Which sounds a slide asks for is tes
 
 | In site/src | What's there |
 |-|-|
-| rules/ | The physics, the verdict, the rooms and the links, with no vars or views. slide.stet works out a whole slide at once, and the slipper, the trail, the meter and the sounds are all read from that. charging.stet and steering.stet have only proofs, about whole slides. |
+| rules/ | The physics, the verdict, the rooms and the links, with no vars or views. slide.stet works out a whole slide at once, and the slipper, the trail, the meter and the sounds are all read from that. basket.stet says where pieces may lie, and puzzle.stet checks a hint. charging.stet and steering.stet have only proofs, about whole slides. |
 | paint/ | The drawing. backdrop.stet has what stands still, and scene.stet what moves. numbers.stet lists and paints a trail's numbers, and spacing.stet says where they stand. |
-| game, pulling, playroom, sound | The page's state. |
+| game, pulling, arranging, playroom, sound | The page's state. |
 | The other files | Its views and keys. |
 
-It uses Stet's look, icons, dialog, shortcuts, toasts and tooltips. The page has no table, tabs, menu or list to reorder, so it needs none of the other parts. It leaves extra/gestures, which pans and zooms, since the room is always seen whole and a drag here aims or moves one thing.
+It uses Stet's look, icons, dialog, shortcuts, toasts and tooltips. The page has no table, tabs, menu or list to reorder, so it needs none of the other parts. It leaves extra/gestures, which pans and zooms, since the room is always seen whole and a drag here aims or moves one thing. A basket's order is fixed and its pieces are dragged on the canvas, so it's no list for extra/sortable.
