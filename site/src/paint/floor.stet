@@ -38,7 +38,13 @@ pub fn flagstones(brush: Brush) {
       (length, tone) = (80.0 + scatter(stone + 300) * 70.0, scatter(stone + 500))
       color = "hsl({130.0 + tone * 70.0} 8% {29.0 + scatter(stone + 700) * 6.0}%)"
       brush.box(left + length / 2.0, y, length - 4.0, course - 4.0, color, corner: 7.0 + tone * 9.0)
-      brush.oval(left + length * (0.25 + tone * 0.5), y + 30.0 * tone - 15.0, 15.0, 7.0, "rgb(255 255 255 / 0.025)")
+      brush.oval(
+        left + length * (0.25 + tone * 0.5),
+        y + 30.0 * tone - 15.0,
+        15.0,
+        7.0,
+        "rgb(255 255 255 / 0.025)",
+      )
       left += length
       stone += 1
     }

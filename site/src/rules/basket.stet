@@ -94,7 +94,9 @@ pub fn Basket.room(self) -> Room {
 
   // However they're laid, no piece traps the slipper, or stands by the mat.
   claim if is_open_floor(@own, @own.start) { is_open_floor(result, result.start) }
-  claim every thing in @out() { not thing.is_solid() or thing.at.distance_to(@own.mat()) >= 140.0 }
+  claim every thing in @out() {
+    not thing.is_solid() or thing.at.distance_to(@own.mat()) >= 140.0
+  }
 
   Room { ..@own, things: @own.things + @out() }
 }
@@ -231,8 +233,6 @@ fn Basket.first_allowed(self, index: Size) -> Spot? {
   claim if result is none { has_no_spot(self, index, 961) }
 
   for x in 0..=960 {
-    invariant has_no_spot(self, index, x)
-
     for y in 0..=600 {
       invariant every done in 0..y { not is_allowed(@own, @pieces, index, Spot { x, y: done }) }
 

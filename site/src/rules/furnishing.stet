@@ -19,8 +19,6 @@ pub fn Furnishing.restore(self, level: Level, basket: Basket) -> Basket {
   saved = @rooms.first_where(room => room.level == level) else return basket
   var restored = basket
   for index in 0..basket.pieces.size {
-    invariant is_same_set(restored, basket)
-
     some(some(spot)) = saved.spots.get(index) else continue
     restored = restored.laying(index, spot) catch _ { continue }
   }

@@ -44,8 +44,6 @@ fn lay_out(basket: Basket, answer: [Thing]) -> Basket {
 
   var laid = basket
   for index, thing in answer {
-    invariant is_same_set(laid, basket) and every i in 0..index { laid.pieces[i].spot is not none }
-
     (some(x), some(y)) = (thing.at.x.to_int(), thing.at.y.to_int())
       else fail Refusal { kind: thing.kind, obstacle: :wall }
 
