@@ -105,7 +105,7 @@ Those six are about what's asked to be painted. Which trail, spots or cat are ha
 
 A playroom, or a room from a link, always has a cat, at most 24 things with its basket's, and a slipper that's inside the walls and clear of everything solid. That's checked on every change, and it's proved that the check is enough and that no layout gets round it. A playroom's marks are on at most three different things, all of a basket's kinds. That a fair change is accepted is only tested.
 
-Where a room's solid things overlap, a press finds the one on top. That leaves out the bed and the slipper. That they're painted in that order, and which of the playroom's things or the basket's pieces the one that's found is, are only tested.
+Where the playroom's solid things overlap, a press takes the one on top. That leaves out the bed and the slipper, and that they're painted in that order is only tested. So is which of a basket's pieces a press takes.
 
 ## What's only tested
 

@@ -28,6 +28,13 @@ pub type Layout {
   claim motion.is_open_floor(@place, @place.start)
   claim @place.needs_doorknob == any thing in @place.things { thing.kind == :doorknob }
   claim can_mark(@things, @marked)
+  claim is_layered(@place.things, @things, layers(@things.size, @marked))
+
+spec fn is_layered(played: [Thing], things: [Thing], order: [Size]) -> Bool {
+  played.size == order.size and every layer, index in order {
+    index < things.size and identical(played[layer], things[index])
+  }
+}
 
 // Up to three different things can be marked, if they're of kinds that a basket holds.
 pub fn can_mark(things: [Thing], marked: [Size]) -> Bool {
@@ -151,6 +158,19 @@ fn solid_within(place: Room, reach: F64, point: Vector) -> Size? {
 }
 
 pub fn Layout.piece_at(self, point: Vector) -> Piece? {
+  // It's the same thing, named by its position among those that were added.
+  spec order = layers(@things.size, @marked)
+  claim every index, thing in @place.things {
+    if thing.is_solid() and thing.covers(point) and point.distance_to(@place.start) > 28.0 {
+      any layer, picked in order {
+        result == :thing(picked)
+          and @things[picked].is_solid()
+          and @things[picked].covers(point)
+          and not lies_over(@place.things, index, layer)
+      }
+    }
+  }
+
   match try piece_at(@place, point) {
     :thing(layer) => :thing(layers(@things.size, @marked)[layer])
     other => other
