@@ -18,9 +18,9 @@ It's a web page in Stet that draws on a 2D canvas. Stet's pages are experimental
 - **Space shoves even after you've clicked or tapped a button.** It presses only a button that you reached with the keyboard, or one in an open dialog.
 - **Replay** winds a finished slide back and forth. **Hint** gives a direction that works, and then a strength. Where there's a basket, it lays the pieces first.
 - **In the playroom,** drag a piece, or select one with N or P, move it with Shift and the arrows, and turn it with T. The tag button marks it for a friend's basket.
-- **In a room with a basket,** press a piece to lay it out. It then moves as in the playroom, and Delete puts it back.
+- **In a room with a basket,** press a piece to lay it out. It then moves as in the playroom, Delete puts it back, and L pins or unpins it.
 
-The browser keeps your stars, your room, your cottage's pieces and your playroom with its marks. A saved playroom that it can't read is replaced by the first one.
+The browser keeps your stars, your room, your cottage's pieces with their pins, and your playroom with its marks. A saved playroom that it can't read is replaced by the first one.
 
 ## The rules
 
@@ -41,15 +41,25 @@ A room is 960 by 600, and the slipper counts as a disc of radius 20.
 
 - **A basket has one to three pieces:** wool or nylon rugs, plus or minus balloons, or buckets. One that's in the basket does nothing, and may stay there. On the floor it wears a tag, and acts like any thing of its kind.
 - **Pressing a piece in the basket** lays it on an empty part of the floor, or else on any allowed spot. If there's none, it stays in the basket and the page says so. Pressing its empty place selects it.
-- **A press in the room takes what's on top,** as in the playroom, and aims unless that's a piece. So the slipper, the mat or the cat aims even when a piece's rug is under it.
+- **A press in the room takes what's on top,** as in the playroom, and aims unless that's a piece with no pin. So the slipper, the mat or the cat aims even when a piece's rug is under it.
 - **Pieces stay wholly inside the walls, on whole numbers.** A rug lies over the room's own rugs, and over any that's earlier in the basket.
 - **A balloon or a bucket** may touch something solid, but not overlap it. It's more than 1 clear of the slipper, and its middle is at least 140 from the mat's. That ring shows while one is held, and for a moment after a key moves it.
 - **A piece that's moved to a forbidden spot** stays at its last allowed one, and the page says why.
 - **Changing a piece skips a slide to its end,** as aiming does. The slide is judged as the pieces lay at the shove, and its faded trail stays as it was. Selecting a piece, or a move that's refused, changes nothing.
-- **The first Hint** lays every piece where it works, the second adds the direction, and the third the strength. Each press lays the pieces again.
+- **The first Hint** lays every piece where it works, the second adds the direction, and the third the strength. Each press lays the pieces again, except for any that's pinned.
 - **No shove delivers in a cottage room** with every piece left in the basket. Each hint there needs all its pieces, and still works with one step's change of aim, or with one piece 10 off across or down.
 - **The browser keeps where each cottage room's pieces lie,** and two tabs follow each other. A saved piece whose spot isn't allowed is back in the basket. A friend's room keeps nothing.
 - **"Good night!" needs only the twelve.** The cottage's own ending comes with the delivery that completes its six, in any order, and after that in its last room.
+
+### Pins
+
+- **A pinned piece doesn't move, turn or go back to the basket until it's unpinned.** Only a piece that's out can be pinned, and any number may be. Turn and Put back are disabled for it, and their keys and the moving keys only say that it's pinned. One that's pinned in the middle of a drag stays where it has got to.
+- **It wears a pin in place of its tag,** and its place in the basket shows one too. In a slide it acts as before.
+- **A press on it aims,** even with another piece's rug under it. Its place in the basket still selects it, and so do N and P.
+- **Pinning or unpinning** doesn't skip a slide, clear its verdict or change the aim, in this tab or another.
+- **Hint leaves it as it lies,** lays the other pieces where it always does, and gives the same shove.
+- **Every hint that's offered still delivers.** So Hint refuses if a pinned piece is in the way of another's spot, or if its shove wouldn't deliver with the pinned pieces as they lie. It names those that aren't as it would lay them, changes nothing, and doesn't count the press. It doesn't look for another answer.
+- **The browser keeps a cottage room's pins with its pieces.** Older saves open with nothing pinned, and a saved piece that's back in the basket has no pin. A friend's room has pins but keeps none, and the playroom has none.
 
 ### Baskets for friends
 
