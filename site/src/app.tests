@@ -256,3 +256,31 @@ test "in a window of any shape, the room is whole, of a size to play, and clear 
     }
   }
 }
+
+fn lies_inside(tab: BrowserTab, inner: Str, outer: Str) -> Bool {
+  (part, box) = (tab.bounding_box(css(inner)), tab.bounding_box(css(outer)))
+  box.x <= part.x
+    and box.y <= part.y
+    and part.x + part.width <= box.x + box.width
+    and part.y + part.height <= box.y + box.height
+}
+
+test "on a phone that's held sideways, Next room lies inside its box, clear of the words" {
+  set_time_limit(120s)
+  tab = open_game()
+  store_deliveries(tab, ["porch", "scullery", "pantry", "loft"])
+  for (name, words) in [
+    ("Dairy", "Delivered!"),
+    ("Snug", "Home, sweet home!"),
+    ("Landing", "Delivered!"),
+  ] {
+    choose_room(tab, name)
+    play_the_hint(tab)
+    for (width, height) in [(844, 390), (667, 375), (568, 320)] {
+      tab.resize(width, height)
+      expect headline(tab) == words and tab.is_visible("Next room")
+      expect lies_inside(tab, ".next", ".outcome") and not tab.overflows_horizontally(css(".next"))
+      expect not tab.overflows_horizontally(css(".outcome p"))
+    }
+  }
+}

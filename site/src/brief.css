@@ -118,3 +118,14 @@
     font-size: 0.87rem;
   }
 }
+
+/* On a phone that's held sideways, the button takes two lines if one won't fit in the box. */
+@media (max-height: 32rem) and (width > 34rem) {
+  .outcome .next {
+    flex: 0 1 auto;
+    height: auto;
+    padding: 0.35rem 0.6rem;
+    line-height: 1.15;
+    white-space: normal;
+  }
+}
