@@ -73,8 +73,13 @@ pub fn turn() {
 
 pub fn put_back() {
   index = @selected else return
+  changed = game.basket.putting_back(index) catch refused {
+    @refusal = refused.reason()
+    return
+  }
+
   select(none)
-  game.rearrange(game.basket.putting_back(index))
+  game.rearrange(changed)
 }
 
 // Returns false if the press is left for aiming.

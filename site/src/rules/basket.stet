@@ -16,14 +16,15 @@ pub type Portable = Kind where it is :wool | :nylon | :plus | :minus | :bucket
 pub data Spot { x: Int, y: Int, is_turned: Bool = false }
 
 // `spot` is none while it's in the basket.
-pub data Piece { kind: Portable, spot: Spot? = none }
+pub data Piece { kind: Portable, spot: Spot? = none, is_pinned: Bool = false }
 
-// What's in the way of a piece.
-pub type Obstacle = wall | slipper | mat | solid(Kind)
+// What stops a piece from going somewhere.
+pub type Obstacle = pin | wall | slipper | mat | solid(Kind)
 pub data Refusal { kind: Kind, obstacle: Obstacle }
 
 pub fn Refusal.reason(self) -> Text {
   match @obstacle {
+    :pin => "The {@kind.label} is pinned, so unpin it first."
     :wall => "The {@kind.label} has to be inside the walls."
     :slipper => "The {@kind.label} has to be clear of the slipper."
     :mat => "The {@kind.label} has to stay outside the ring round the mat."
@@ -77,6 +78,7 @@ pub type Basket { pub readonly own: Room, pub readonly pieces: List<Piece> }
   claim every i, piece in @pieces {
     if piece.spot is some(spot) { is_allowed(@own, @pieces, i, spot) }
   }
+  claim every piece in @pieces { not piece.is_pinned or piece.spot is not none }
 
 // Every piece starts in the basket.
 pub fn Basket.new(own: Room, kinds: [Portable]) -> Basket {
@@ -103,6 +105,9 @@ pub fn Basket.room(self) -> Room {
 
 pub fn Basket.out(self) -> List<Thing> { @pieces.filter_map(piece => piece.thing()) }
 
+pub fn Basket.spots(self) -> List<Spot?> { @pieces.map(piece => piece.spot) }
+pub fn Basket.pins(self) -> List<Bool> { @pieces.map(piece => piece.is_pinned) }
+
 // The positions in the basket of the pieces that are out.
 pub fn Basket.positions_out(self) -> List<Size> {
   List
@@ -110,10 +115,14 @@ pub fn Basket.positions_out(self) -> List<Size> {
     .filter(index => @pieces[index].spot is not none)
 }
 
-// The piece that a press picks up. It's none if something of the room's own is on top there.
+// The piece that a press picks up. It's none if what's on top there is pinned, or the room's own.
 pub fn Basket.piece_at(self, point: Vector) -> Size? {
+  claim if result is some(index) { index < @pieces.size and not @pieces[index].is_pinned }
+
   some(:thing(index)) = layout.piece_at(@room(), point) else return none
-  if index < @own.things.size { none } else { @positions_out()[index - @own.things.size] }
+  if index < @own.things.size { return none }
+  position = @positions_out()[index - @own.things.size]
+  if @pieces[position].is_pinned { none } else { position }
 }
 
 fn Basket.obstacle_at(self, index: Size, spot: Spot) -> Obstacle? {
@@ -146,25 +155,34 @@ fn overlaps(round: Thing, other: Thing) -> Bool {
   other.is_solid() and not (other.distance_to(round.at) >= round.kind.corner)
 }
 
-// Whether two baskets differ at most in where their pieces are.
+// Whether two baskets differ at most in where their pieces are, and in which are pinned.
 pub spec fn is_same_set(one: Basket, other: Basket) -> Bool {
   identical(one.own, other.own)
     and one.pieces.size == other.pieces.size
     and every i, piece in one.pieces { piece.kind == other.pieces[i].kind }
 }
 
+// Whether the same pieces are pinned, and none of them has moved, turned or gone back.
+pub spec fn keeps_pins(after: Basket, before: Basket) -> Bool {
+  is_same_set(after, before) and every i, piece in before.pieces {
+    after.pieces[i].is_pinned == piece.is_pinned
+      and (not piece.is_pinned or after.pieces[i].spot == piece.spot)
+  }
+}
+
 // Whether one piece has this spot, and nothing else has changed.
 spec fn differs_by(after: Basket, before: Basket, index: Int, spot: Spot?) -> Bool {
-  is_same_set(after, before) and every i, piece in before.pieces {
+  keeps_pins(after, before) and every i, piece in before.pieces {
     after.pieces[i].spot == if i == index { spot } else { piece.spot }
   }
 }
 
 pub fn Basket.laying(self, index: Size, spot: Spot) -> Basket {
   require index < @pieces.size
-  claim succeeds == is_allowed(@own, @pieces, index, spot)
+  claim succeeds == (not @pieces[index].is_pinned and is_allowed(@own, @pieces, index, spot))
   claim if succeeds { differs_by(result, self, index, spot) }
 
+  @refuse_if_pinned(index)
   if @obstacle_at(index, spot) is some(obstacle) {
     fail Refusal { kind: @pieces[index].kind, obstacle }
   }
@@ -176,10 +194,33 @@ pub fn Basket.laying(self, index: Size, spot: Spot) -> Basket {
 
 pub fn Basket.putting_back(self, index: Size) -> Basket {
   require index < @pieces.size
-  claim differs_by(result, self, index, none)
+  claim fails == @pieces[index].is_pinned
+  claim if succeeds { differs_by(result, self, index, none) }
 
+  @refuse_if_pinned(index)
   var pieces = @pieces
   pieces[index].spot = none
+  Basket { own: @own, pieces }
+}
+
+fn Basket.refuse_if_pinned(self, index: Size) {
+  if @pieces[index].is_pinned { fail Refusal { kind: @pieces[index].kind, obstacle: :pin } }
+}
+
+// Pins a piece that's out, or unpins it. One that's in the basket stays as it is.
+pub fn Basket.toggling_pin(self, index: Size) -> Basket {
+  require index < @pieces.size
+  claim is_same_set(result, self) and every i, piece in @pieces {
+    is_toggled = i == index and piece.spot is not none
+    result.pieces[i].spot == piece.spot
+      and (result.pieces[i].is_pinned != piece.is_pinned) == is_toggled
+  }
+
+  // A pin makes no difference to a slide.
+  claim identical(result.room(), @room())
+
+  var pieces = @pieces
+  if pieces[index].spot is not none { pieces[index].is_pinned = not pieces[index].is_pinned }
   Basket { own: @own, pieces }
 }
 
@@ -210,7 +251,7 @@ spec fn has_no_spot(basket: Basket, index: Int, columns: Int) -> Bool {
 
 // Lays a piece where the floor is emptiest, or else on any spot that's allowed.
 pub fn Basket.taking_out(self, index: Size) -> Basket? {
-  require index < @pieces.size
+  require index < @pieces.size and not @pieces[index].is_pinned
   claim if result is some(after) {
     after.pieces[index].spot is some(spot) and differs_by(after, self, index, spot)
   }

@@ -124,3 +124,25 @@ test "a press takes the piece on top, and none through the cat, the slipper or t
     expect rugs.laying(0, Spot { x, y }).piece_at(Vector { x: F64(x), y: F64(y) }) is none
   }
 }
+
+test "a pinned piece can't be moved, turned or put back until it's unpinned, and the others can" {
+  spot = Spot { x: 290, y: 450 }
+  laid = gift().laying(0, spot)
+  pinned = laid.toggling_pin(0)
+  expect pinned.pins() == [true, false, false] and pinned.room() == laid.room()
+  expect pinned.laying(0, Spot { ..spot, x: 300 }) fails Refusal { obstacle: :pin, .. }
+  expect pinned.laying(0, Spot { ..spot, is_turned: true }) fails Refusal { obstacle: :pin, .. }
+  expect pinned.putting_back(0) fails Refusal { obstacle: :pin, .. }
+  expect pinned.laying(1, spot).putting_back(1) == pinned and pinned.toggling_pin(0) == laid
+}
+
+expect gift().toggling_pin(1) == gift()
+
+test "a press takes no pinned piece, nor any that's under one" {
+  spots = [Spot { x: 400, y: 400 }, Spot { x: 500, y: 400 }, Spot { x: 550, y: 400 }]
+  var basket = Basket(gift().own, [:wool, :nylon, :plus])
+  for index, spot in spots { basket = basket.laying(index, spot) }
+  points = [320.0, 450.0, 550.0].map(x => Vector { x, y: 400.0 })
+  expect points.map(it => basket.toggling_pin(1).piece_at(it)) == [some(Size(0)), none, some(2)]
+  expect points.map(it => basket.toggling_pin(2).piece_at(it)) == [some(Size(0)), some(1), none]
+}
