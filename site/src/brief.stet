@@ -83,7 +83,7 @@ table forecast_of(outcome: Verdict) -> Str {
 
 fn prompt() -> Str {
   if game.is_building { return forecast_of(game.forecast) }
-  if game.hints_taken > 0 and game.hint is some(hint) and game.basket == hint.basket {
+  if game.given_hint is some(hint) and game.basket.spots() == hint.basket.spots() {
     if game.aim_hints_taken > 1 and game.aim == hint.shove { return "This one works. Press Shove." }
     if game.aim_hints_taken > 0 and game.aim.bearing == hint.shove.bearing {
       return "This direction works. Find the strength, or take another hint."

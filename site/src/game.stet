@@ -1,12 +1,13 @@
 // The room that's being played, the shove that's being aimed, and the latest slide.
 import storage
-import ./rules/basket { Basket, is_same_set }
+import widgets/toasts
+import ./rules/basket { Basket, keeps_pins }
 import ./rules/cue { cues_in }
 import ./rules/furnishing { Furnishing }
 import ./rules/house { Level }
 import ./rules/motion { ticks_per_second }
 import ./rules/progress { Progress }
-import ./rules/puzzle { Puzzle }
+import ./rules/puzzle { Hint, Puzzle }
 import ./rules/room { Room }
 import ./rules/shove { Shove }
 import ./rules/slide { Mark, trail_of }
@@ -27,6 +28,9 @@ pub var basket = basket_in(@venue)
 pub var phase = Phase.aiming
 pub var aim = first_aim
 pub var hints_taken = 0
+
+// The latest hint that was taken here, with any pinned pieces as they lay then.
+pub var given_hint: Hint? = none
 
 // Whether the latest slide won the last delivery that the cottage lacked.
 pub var has_completed_cottage = false
@@ -88,6 +92,7 @@ pub fn enter(chosen: Venue, shove: Shove = first_aim) {
   take_aim(shove)
   @marks = []
   @hints_taken = 0
+  @given_hint = none
   @venue = chosen
   @basket = basket_in(chosen)
   if chosen is :house(entered) { @saved.change(it => it.last_level = entered) }
@@ -102,7 +107,7 @@ pub fn take_aim(shove: Shove) {
 
 // So does changing a piece, and the slide is judged before that piece moves.
 pub fn rearrange(changed: Basket) {
-  proved require is_same_set(changed, @basket)
+  proved require keeps_pins(changed, @basket)
 
   if changed == @basket { return }
   take_aim(@aim)
@@ -122,17 +127,25 @@ fn follow_other_tab() {
 
 pub fn nudge(turn: i32, harder: i32) { take_aim(@aim.nudged(turn, harder)) }
 
-// Every hint lays the pieces. Then one gives away the direction, and the next the strength too.
+// Every hint lays the pieces that aren't pinned. Then one gives away the direction, and the next
+// the strength too.
 pub fn take_hint() {
-  answer = @hint else return
+  usual = @hint else return
+  answer = usual.around_pins(@basket) else {
+    strays = usual.strays_in(@basket).map(kind => "the {kind.label}").join(" and ")
+    toasts.show("The hint won't work with what's pinned. Unpin {strays} to take it.")
+    return
+  }
+
   @hints_taken += 1
+  @given_hint = answer
   take_aim(match @aim_hints_taken {
     0 => @aim
     1 => Shove { ..@aim, bearing: answer.shove.bearing }
     else => answer.shove
   })
 
-  lay(answer.basket)
+  rearrange(answer.basket)
 }
 
 pub fn shove() {

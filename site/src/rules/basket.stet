@@ -198,9 +198,9 @@ pub fn Basket.putting_back(self, index: Size) -> Basket {
   claim if succeeds { differs_by(result, self, index, none) }
 
   @refuse_if_pinned(index)
-  var pieces = @pieces
+  var pieces = copy @pieces
   pieces[index].spot = none
-  Basket { own: @own, pieces }
+  Basket { own: copy @own, pieces }
 }
 
 fn Basket.refuse_if_pinned(self, index: Size) {
@@ -219,9 +219,9 @@ pub fn Basket.toggling_pin(self, index: Size) -> Basket {
   // A pin makes no difference to a slide.
   claim identical(result.room(), @room())
 
-  var pieces = @pieces
+  var pieces = copy @pieces
   if pieces[index].spot is not none { pieces[index].is_pinned = not pieces[index].is_pinned }
-  Basket { own: @own, pieces }
+  Basket { own: copy @own, pieces }
 }
 
 // The nearest spot to a point that leaves a thing of this size inside the walls.

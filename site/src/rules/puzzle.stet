@@ -1,5 +1,5 @@
 // A room as it's set for a player: its basket, with every piece still in, and any hint.
-import ./basket { Basket, Portable, Refusal, Spot, is_same_set }
+import ./basket { Basket, Portable, Refusal, Spot, is_same_set, keeps_pins }
 import ./room { Room }
 import ./shove { Shove }
 import ./slide { trail_of }
@@ -10,6 +10,48 @@ import ./verdict { verdict_on }
 pub type Hint { pub readonly basket: Basket, pub readonly shove: Shove }
   claim every piece in @basket.pieces { piece.spot is not none }
   claim verdict_on(@basket.room(), trail_of(@basket.room(), @shove)) == :delivered
+
+fn checked_hint(laid: Basket, shove: Shove) -> Hint? {
+  proved require every piece in laid.pieces { piece.spot is not none }
+
+  works = verdict_on(laid.room(), trail_of(laid.room(), shove)) == :delivered
+  if works { Hint { basket: laid, shove } } else { none }
+}
+
+// This hint for a basket whose pinned pieces stay as they lie. It's none if one of them is in the
+// way of another's spot, or if the shove would no longer deliver.
+pub fn Hint.around_pins(self, basket: Basket) -> Hint? {
+  require basket.pieces.size == @basket.pieces.size
+  claim if result is some(hint) {
+    keeps_pins(hint.basket, basket) and hint.shove == @shove and every i, piece in basket.pieces {
+      piece.is_pinned or hint.basket.pieces[i].spot == @basket.pieces[i].spot
+    }
+  }
+
+  // The loose pieces are all lifted first, since one may lie on another's spot.
+  var laid = basket
+  for index, piece in basket.pieces {
+    if piece.is_pinned { continue }
+    laid = laid.putting_back(index) catch _ { panic("it isn't pinned") }
+  }
+
+  for index, piece in basket.pieces {
+    if piece.is_pinned { continue }
+    spot = @basket.pieces[index].spot else panic("a hint lays every piece")
+    laid = laid.laying(index, spot) catch _ { return none }
+  }
+
+  checked_hint(laid, @shove)
+}
+
+// The pinned pieces that don't lie as this hint would lay them.
+pub fn Hint.strays_in(self, basket: Basket) -> List<Portable> {
+  require basket.pieces.size == @basket.pieces.size
+
+  basket.positions_out()
+    .filter(i => basket.pieces[i].is_pinned and basket.pieces[i].spot != @basket.pieces[i].spot)
+    .map(i => basket.pieces[i].kind)
+}
 
 pub type Puzzle { pub readonly basket: Basket, pub readonly hint: Hint? }
   claim every piece in @basket.pieces { piece.spot is none }
@@ -22,8 +64,7 @@ pub fn Puzzle.new(own: Room, answer: [Thing], shove: Shove) -> Puzzle {
 
   basket = basket_for(own, answer)
   laid = lay_out(basket, answer) catch _ { return Puzzle { basket, hint: none } }
-  works = verdict_on(laid.room(), trail_of(laid.room(), shove)) == :delivered
-  Puzzle { basket, hint: if works { Hint { basket: laid, shove } } else { none } }
+  Puzzle { basket, hint: checked_hint(laid, shove) }
 }
 
 // Why an answer's pieces can't lie where they do.
