@@ -121,7 +121,7 @@ fn lay(changed: Basket) {
 
 fn follow_other_tab() {
   if @level is none or basket_in(@venue) == @basket { return }
-  take_aim(@aim)
+  if basket_in(@venue).spots() != @basket.spots() { take_aim(@aim) }
   @basket = basket_in(@venue)
 }
 

@@ -1,18 +1,18 @@
-// Where the pieces lie in each of the cottage's rooms, which the browser keeps between visits.
+// Where the pieces lie in each of the cottage's rooms, and which are pinned. The browser keeps it.
 import json { Json }
 import ./basket { Basket, Spot, is_same_set }
 import ./house { Level }
 
-pub data Furnished { level: Level, spots: List<Spot?> }
+pub data Furnished { level: Level, spots: List<Spot?>, pins: List<Bool> = [] }
 pub data Furnishing { rooms: List<Furnished> = [] }
 Furnishing is Json
 
 pub fn Furnishing.record(edit self, level: Level, basket: Basket) {
   @rooms.retain(room => room.level != level)
-  @rooms.push(Furnished { level, spots: basket.pieces.map(piece => piece.spot) })
+  @rooms.push(Furnished { level, spots: basket.spots(), pins: basket.pins() })
 }
 
-// A save may have been edited, so a piece whose spot isn't allowed stays in the basket.
+// A save may have been edited, so a piece whose spot isn't allowed stays in the basket, unpinned.
 pub fn Furnishing.restore(self, level: Level, basket: Basket) -> Basket {
   claim is_same_set(result, basket)
 
@@ -21,6 +21,7 @@ pub fn Furnishing.restore(self, level: Level, basket: Basket) -> Basket {
   for index in 0..basket.pieces.size {
     some(some(spot)) = saved.spots.get(index) else continue
     restored = restored.laying(index, spot) catch _ { continue }
+    if saved.pins.get(index) == true { restored = restored.toggling_pin(index) }
   }
 
   restored

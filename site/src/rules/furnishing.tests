@@ -1,7 +1,7 @@
 import ./basket { spot_near }
 import ./vector { Vector }
 
-test "however a room's pieces are laid, they come back there, and in no other room" (
+test "however a room's pieces are laid and pinned, they come back so, and in no other room" (
   moves: List<(u8, u8, u8, Bool)>,
 ) {
   (fresh, other) = (Level.dairy.puzzle().basket, Level.loft.puzzle().basket)
@@ -11,7 +11,9 @@ test "however a room's pieces are laid, they come back there, and in no other ro
     spot =
       spot_near(Vector { x: F64(x) * 4.0, y: F64(y) * 2.5 }, laid.pieces[index].kind, is_turned)
     laid = if piece > 200 {
-      laid.putting_back(index)
+      laid.putting_back(index) catch _ { continue }
+    } else if piece % 4 == 1 {
+      laid.toggling_pin(index)
     } else {
       laid.laying(index, spot) catch _ { continue }
     }
@@ -29,4 +31,18 @@ test "an edited save leaves a piece in the basket if its spot is forbidden, and 
   furnishing = Furnishing { rooms: [Furnished { level: :loft, spots }] }
   restored = furnishing.restore(:loft, Level.loft.puzzle().basket)
   expect restored.pieces.map(piece => piece.spot) == [none, on_floor, none]
+}
+
+test "a save pins only the pieces that it has out, and an older one pins none" {
+  start = `{"rooms":[{"level":"loft","spots":[null,{"x":380,"y":60},{"x":660,"y":360}]`
+  for (more, is_pinned) in [
+    ("", false),
+    (`,"pins":[true]`, false),
+    (`,"pins":[true,true,true,true]`, true),
+  ] {
+    furnishing = json.decode<Furnishing>(start + more + "}]}")
+    restored = furnishing.restore(:loft, Level.loft.puzzle().basket)
+    expect restored.spots() == [none, none, some(Spot { x: 660, y: 360 })]
+    expect restored.pins() == [false, false, is_pinned]
+  }
 }
