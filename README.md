@@ -54,7 +54,7 @@ A room is 960 by 600, and the slipper counts as a disc of radius 20.
 ### Pins
 
 - **A pinned piece doesn't move, turn or go back to the basket until it's unpinned.** Only a piece that's out can be pinned, and any number may be. Turn and Put back are disabled for it, and their keys and the moving keys only say that it's pinned. One that's pinned in the middle of a drag stays where it has got to.
-- **It wears a pin in place of its tag,** and its place in the basket shows one too. In a slide it acts as before.
+- **It wears a pin in place of its tag,** and its place in the basket shows one too. If that corner of a rug is under something, the pin goes in another that shows. In a slide it acts as before.
 - **A press on it aims,** even with another piece's rug under it. Its place in the basket still selects it, and so do N and P.
 - **Pinning or unpinning** doesn't skip a slide, clear its verdict or change the aim, in this tab or another.
 - **Hint leaves it as it lies,** lays the other pieces where it always does, and gives the same shove.

@@ -17,6 +17,7 @@
 }
 
 .wicker button {
+  position: relative;
   width: 2.6rem;
   height: 2.6rem;
   padding: 0;
@@ -32,6 +33,18 @@ canvas {
 }
 
 .out canvas { opacity: 0.22 }
+
+.pin {
+  position: absolute;
+  inset: 0;
+  display: grid;
+  place-items: center;
+  color: var(--good);
+  font-size: 1.2rem;
+  rotate: 40deg;
+}
+
+.pin :global(svg) { fill: currentColor }
 
 /* This has the height for any note, so that nothing moves while a piece is dragged. */
 p {

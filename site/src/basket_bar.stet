@@ -24,6 +24,7 @@ pub view BasketBar() {
           class="plain"
           class.out={is_out}
           aria-label="{if is_out { "Select" } else { "Take out" }} the {piece.kind.label}"
+          aria-description={if piece.is_pinned { some("Pinned") } else { none }}
           aria-current={is_out and arranging.selected == index}
           on.click={arranging.pick(index)}
         >
@@ -33,6 +34,7 @@ pub view BasketBar() {
             height="96"
             on.mount={token.draw(element, piece.kind)}
           ></canvas>
+          if piece.is_pinned { <span class="pin"><Icon name={icons.pin}/></span> }
         </button>
       }
     </div>

@@ -62,6 +62,11 @@ pub fn has_tag(tab: BrowserTab, x: F64, y: F64, layer: Str = "#backdrop") -> Boo
   color_in_room(tab, x + 3.0, y + 3.0, layer: layer) == TestColor { r: 255, g: 209, b: 102, a: 255 }
 }
 
+// The same for a pin, which takes a tag's place.
+pub fn has_pin(tab: BrowserTab, x: F64, y: F64, layer: Str = "#backdrop") -> Bool {
+  color_in_room(tab, x, y, layer: layer) == TestColor { r: 155, g: 227, b: 181, a: 255 }
+}
+
 pub fn click_in_room(tab: BrowserTab, x: F64, y: F64) {
   point_in_room(tab, x, y)
   tab.pointer_down()

@@ -31,7 +31,12 @@ live spots = if @shows_plan {
   spacing.spots_for(game.slid_in, game.marks)
 }
 
-live tagged = if game.is_building { playroom.plan.marked.size } else { game.basket.out().size }
+// Whether each piece on the floor is pinned.
+live pins = if game.is_building {
+  playroom.plan.marked.map(_ => false)
+} else {
+  game.basket.positions_out().map(index => game.basket.pieces[index].is_pinned)
+}
 
 // The ring round the mat shows while a piece that has to stay outside it is being moved.
 live piece = if game.is_building { playroom.marked_thing } else { arranging.thing }
@@ -40,12 +45,12 @@ live shows_ring =
   @piece?.is_solid() == true and (playroom.is_held or arranging.is_held or keys.is_shifting)
 
 fn paint_backdrop(canvas: HTMLCanvasElement) {
-  var painted: (Room, Size, Camera)? = none
+  var painted: (Room, List<Bool>, Camera)? = none
   loop {
     frame = camera_for(canvas)
-    if painted != (game.place, @tagged, frame) and Brush.on_blank(canvas, frame) is some(blank) {
-      backdrop.draw(blank, game.place, game.level?.building() else :house, tagged: @tagged)
-      painted = (game.place, @tagged, frame)
+    if painted != (game.place, @pins, frame) and Brush.on_blank(canvas, frame) is some(blank) {
+      backdrop.draw(blank, game.place, game.level?.building() else :house, pins: @pins)
+      painted = (game.place, @pins, frame)
     }
 
     _ = await Window.next_frame()
@@ -70,9 +75,10 @@ fn paint_scene(canvas: HTMLCanvasElement) {
 
 fn paint_frame(blank: Brush, seconds: F64, seconds_since_delivery: F64?) {
   (place, planned, marks, slid_in) = (game.place, game.planned, game.marks, game.slid_in)
+  pinned = @pins
   start = Scene {
     place,
-    tagged: @tagged,
+    pins: pinned,
     aim: game.aim,
     seconds,
     so_far: planned[..1],

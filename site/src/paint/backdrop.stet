@@ -6,13 +6,13 @@ import ./floor
 import ./furniture
 import ./tag
 
-// The last `tagged` of the room's things are a basket's pieces.
-pub fn draw(brush: Brush, place: Room, building: Building, tagged: Size = 0) {
+// The last of the room's things are a basket's pieces, and `pins` says of each whether it's pinned.
+pub fn draw(brush: Brush, place: Room, building: Building, pins: [Bool] = []) {
   if building == :cottage { floor.flagstones(brush) } else { floor.boards(brush) }
   for index, thing in place.things {
     :rug(carpet) = thing.kind.role else continue
     floor.rug(brush, thing, carpet)
-    tag.draw(brush, place, index, tagged)
+    tag.draw(brush, place, index, pins)
   }
 
   brush.glow(place.mat(), 260.0, "255 200 120", 0.3)
@@ -22,6 +22,6 @@ pub fn draw(brush: Brush, place: Room, building: Building, tagged: Size = 0) {
   for index, thing in place.things {
     if thing.is_figure() or not thing.is_solid() { continue }
     furniture.draw(brush, thing)
-    tag.draw(brush, place, index, tagged)
+    tag.draw(brush, place, index, pins)
   }
 }

@@ -21,8 +21,8 @@ const confetti_seconds = 1.6
 
 pub data Scene {
   place: read Room,
-  // How many of its things, at the end of the list, are a basket's pieces.
-  tagged: Size = 0,
+  // The last of its things are a basket's pieces, and this says of each whether it's pinned.
+  pins: [Bool] = [],
   aim: Shove,
   // The clock for things that idle, such as the cat's breathing.
   seconds: F64,
@@ -125,7 +125,7 @@ fn draw_figures(brush: Brush, scene: Scene, now: Mark) {
     if thing.kind.role is :balloon(held) {
       figures.tug(brush, thing.at, held, now, seconds)
       figures.balloon(brush, thing.at, held, now, seconds)
-      tag.draw(brush, place, index, scene.tagged)
+      tag.draw(brush, place, index, scene.pins)
     }
   }
 }
