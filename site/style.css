@@ -107,6 +107,9 @@ h2, dialog h2 {
   font-size: 1.7rem;
 }
 
+/* The notice of a refused hint would cover Hint and Shove in its usual corner. */
+.house:has(.basket) .toasts { --toasts-inset: auto auto 1rem 1rem }
+
 .tally {
   color: var(--gold);
   font-variant-numeric: tabular-nums;
@@ -168,6 +171,7 @@ h2, dialog h2 {
 
   h1 { font-size: 1.2rem }
   .basket, .outcome { order: -1 }
+  aside:has(.basket) { padding-inline: 0.6rem }
 
   .board {
     position: sticky;

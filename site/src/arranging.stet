@@ -1,4 +1,5 @@
-// Laying out the basket's pieces: taking one out, moving it, turning it and putting it back.
+// Laying out the basket's pieces: taking one out, moving, turning or pinning it, and putting it
+// back.
 import ./game
 import ./pulling
 import ./rules/basket { spot_near }
@@ -18,12 +19,22 @@ pub var refusal: Text? = none
 live piece = if @selected is some(index) { game.basket.pieces.get(index) } else { none }
 pub live thing = @piece?.thing()
 pub live is_held = @grip is not none
-pub live can_turn = @thing?.is_solid() == false
+pub live is_pinned = @piece?.is_pinned == true
+pub live can_move = @thing is not none and not @is_pinned
+pub live can_turn = @can_move and @thing?.is_solid() == false
 
 task let_go {
   restart on game.venue, game.hints_taken
 
   select(none)
+}
+
+// Another tab can change a pin too.
+task follow_pins {
+  restart on game.basket.pins()
+
+  @refusal = none
+  if @is_pinned { @grip = none }
 }
 
 fn select(index: Size?) {
@@ -67,8 +78,13 @@ pub fn shift(step: Vector) {
   if @thing is some(thing) { move_to(thing.at + step) }
 }
 
+// A pinned piece of any kind is tried, so that its refusal is shown.
 pub fn turn() {
-  if @can_turn and @thing is some(thing) { move_to(thing.at, is_turning: true) }
+  if (@can_turn or @is_pinned) and @thing is some(thing) { move_to(thing.at, is_turning: true) }
+}
+
+pub fn toggle_pin() {
+  if @selected is some(index) { game.toggle_pin(index) }
 }
 
 pub fn put_back() {

@@ -29,7 +29,7 @@ pub fn has_balloon_at(tab: BrowserTab, x: F64, y: F64) -> Bool {
 }
 
 // Nothing else that's opaque is this far to both sides of the trail.
-fn has_slipper_at(tab: BrowserTab, x: F64, y: F64) -> Bool {
+pub fn has_slipper_at(tab: BrowserTab, x: F64, y: F64) -> Bool {
   [(-9.0, 0.0), (9.0, 0.0), (0.0, -9.0), (0.0, 9.0)].all(((across, down)) => {
     color_in_room(tab, x + across, y + down).a == 255
   })
@@ -267,6 +267,7 @@ test "on a phone, upright or sideways, the basket is in view along with the whol
       tab.resize(width, height)
       tab.scroll_by(css("html"), 0.0, -2000.0)
       expect [".stage", ".basket"].all(part => is_in_view(tab, part, width, height))
+      expect is_in_view(tab, "[aria-label=Pin]", width, height)
       expect not tab.overflows_horizontally(css("html"))
     }
   }
@@ -295,10 +296,12 @@ test "on a phone's turned room, a finger takes a piece out and drags it" {
   expect has_tag(tab, 374.0, 504.0)
 }
 
-test "the help explains the basket, and lists its keys where there is one" {
+test "the help explains the basket and its pins, and lists its keys where there is one" {
   tab = open_gift()
   tab.click("How to play")
   expect tab.is_visible("Some rooms have a basket.") and tab.is_visible("Put the piece back")
+  expect tab.is_visible("A pin keeps a piece where it lies.")
+  expect tab.is_visible("Pin or unpin the piece")
 }
 
 test "Space shoves after a click on any of the basket's buttons, and does nothing else" {

@@ -36,11 +36,10 @@ canvas {
 
 .pin {
   position: absolute;
-  inset: 0;
-  display: grid;
-  place-items: center;
+  inset: 1px 1px auto auto;
+  display: flex;
   color: var(--good);
-  font-size: 1.2rem;
+  font-size: 0.95rem;
   rotate: 40deg;
 }
 
@@ -59,9 +58,19 @@ p {
 
 .refused { color: var(--bad) }
 
-/* On an upright phone it's one row, to stay in view with the room. */
+.basket > [aria-pressed=true] { color: var(--good) }
+.basket > [aria-pressed=true] :global(svg) { fill: currentColor }
+
+/* On an upright phone the rest is beside the pieces, to stay in view with the room. */
 @media (max-width: 52rem) and (orientation: portrait) {
-  .basket { flex-wrap: nowrap }
+  .basket {
+    display: grid;
+    grid-template-columns: auto minmax(0, 1fr) repeat(3, auto);
+    align-items: start;
+    row-gap: 0.15rem;
+  }
+
+  .wicker { grid-area: 1 / 1 / 3 }
 
   .wicker button {
     width: 2.4rem;
@@ -69,13 +78,21 @@ p {
   }
 
   p {
-    display: grid;
-    order: 0;
-    align-items: center;
-    height: 3.2rem;
+    grid-area: 2 / 2 / 3 / -1;
     font-size: 0.72rem;
     line-height: 1.1;
+    text-align: end;
   }
 
-  .basket > button { flex: none }
+  .basket > button:first-of-type { grid-column: 3 }
+}
+
+/* On one that's held sideways, the pieces and the buttons still share a row. */
+@media (max-height: 32rem) and (width > 34rem) {
+  .basket { column-gap: 0.25rem }
+
+  .wicker button {
+    width: 2.2rem;
+    height: 2.2rem;
+  }
 }

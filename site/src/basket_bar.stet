@@ -8,9 +8,15 @@ import ./paint/token
 live note = if arranging.refusal is some(reason) {
   reason
 } else if arranging.thing is some(thing) {
-  "Drag the {thing.kind.label} where you want it."
+  if arranging.is_pinned {
+    "The {thing.kind.label} is pinned."
+  } else {
+    "Drag the {thing.kind.label} where you want it."
+  }
 } else if game.basket.pieces.any(piece => piece.spot is none) {
   "Press a piece in the basket to lay it out."
+} else if game.basket.pieces.all(piece => piece.is_pinned) {
+  "Every piece is pinned. Select one to unpin it."
 } else {
   "The basket is empty. Drag a piece to move it."
 }
@@ -52,10 +58,20 @@ pub view BasketBar() {
       class="icon"
       aria-label="Put back"
       data-tip="Put back"
-      disabled={arranging.thing is none}
+      disabled={not arranging.can_move}
       on.click={arranging.put_back()}
     >
       <Icon name={icons.undo_2}/>
+    </button>
+    <button
+      class="icon"
+      aria-label="Pin"
+      data-tip={if arranging.is_pinned { "Unpin" } else { "Pin" }}
+      aria-pressed={arranging.is_pinned}
+      disabled={arranging.thing is none}
+      on.click={arranging.toggle_pin()}
+    >
+      <Icon name={icons.pin}/>
     </button>
   </section>
 }

@@ -94,6 +94,10 @@ fn prompt() -> Str {
     }
   }
 
+  if game.basket.pins().has(true) {
+    return "To aim, press anywhere but on a loose piece, pull back, and let go."
+  }
+
   if game.has_basket {
     return "To aim, press anywhere but on a piece, pull back, and let go."
   }

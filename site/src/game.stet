@@ -114,6 +114,9 @@ pub fn rearrange(changed: Basket) {
   lay(changed)
 }
 
+// A pin leaves the room as it is, so the slide, its verdict and the aim are left alone too.
+pub fn toggle_pin(index: Size) { lay(@basket.toggling_pin(index)) }
+
 fn lay(changed: Basket) {
   @basket = changed
   if @has_basket and @level is some(played) { @furnishing.change(it => it.record(played, changed)) }

@@ -31,6 +31,12 @@ pub view Help(on.close) {
         "for a friend's basket."
       </li>
       <li>
+        <b>"A pin keeps a piece where it lies. "</b>
+        "Select a piece that's out, and press Pin or L. Until you unpin it, it won't move, turn or "
+        "go back, a press on it aims, and Hint leaves it alone. To select it again, press its "
+        "place in the basket."
+      </li>
+      <li>
         <b>"There are three stars in a room. "</b>
         "One is for a delivery, one for stopping on the mat's golden moon, and one for bringing "
         "the lost sock, which clings only to a charged slipper. You needn't win them all at once."

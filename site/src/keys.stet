@@ -14,6 +14,7 @@ pub type Act =
   | select(is_onward: Bool)
   | shift(Vector)
   | turn
+  | pin
   | remove
 
 const for_playing: List<Command<Act>> = [
@@ -41,6 +42,7 @@ const for_building: List<Command<Act>> = [
 ]
 
 const for_a_basket: List<Command<Act>> = [
+  Command { id: :pin, label: "Pin or unpin the piece", keys: "l" },
   Command { id: :remove, label: "Put the piece back", keys: "delete" },
   Command { id: :remove, label: "Put it back, on a Mac", keys: "backspace" },
 ]
@@ -102,6 +104,7 @@ pub fn press(event: KeyEvent) {
     :select(is_onward) => arranging.select_next(is_onward)
     :shift(step) => shift(step)
     :turn => if game.is_building { playroom.turn() } else { arranging.turn() }
+    :pin => if not event.repeat { arranging.toggle_pin() }
     :remove => if game.is_building { playroom.remove() } else { arranging.put_back() }
   }
 }

@@ -39,7 +39,13 @@ live pins = if game.is_building {
 }
 
 // The ring round the mat shows while a piece that has to stay outside it is being moved.
-live piece = if game.is_building { playroom.marked_thing } else { arranging.thing }
+live piece = if game.is_building {
+  playroom.marked_thing
+} else if arranging.can_move {
+  arranging.thing
+} else {
+  none
+}
 
 live shows_ring =
   @piece?.is_solid() == true and (playroom.is_held or arranging.is_held or keys.is_shifting)
