@@ -167,3 +167,125 @@ test "the landing and the playroom have no pins" {
   tab.press("l")
   expect tab.count(css("[aria-label=Pin]")) == 0 and tab.screen() == before
 }
+
+fn take_hints(tab: BrowserTab, count: Int) {
+  for _ in 0..count { tab.click("Hint") }
+}
+
+fn spots_at(points: [(Int, Int)]) -> List<Spot?> { points.map(((x, y)) => some(Spot { x, y })) }
+
+test "a pin outlasts a reload, and Hint lays the other pieces round it" {
+  set_time_limit(120s)
+  tab = open_room("Apple Loft")
+  tab.click("Hint")
+  drag_in_room(tab, (650.0, 360.0), (660.0, 360.0))
+  tab.pointer_up()
+  tab.click("Pin")
+  send_back(tab, "wool rug")
+  send_back(tab, "plus balloon")
+  tab.reload()
+  expect has_pinned_balloon_at(tab, 660.0, 360.0) and in_basket(tab) == 2
+
+  laid = spots_at([(200, 390), (270, 260), (660, 360)])
+  take_hints(tab, 3)
+  expect saved_spots(tab) == laid and pins_in_basket(tab) == [false, false, true]
+  expect shown_aim(tab) == ["58°", "28"] and forecast(tab) == "This one works. Press Shove."
+  tab.click("Shove")
+  expect is_delivered_at(tab, 788.0, 302.0, "+7")
+  send_back(tab, "wool rug")
+  expect in_basket(tab) == 1
+  tab.click("Hint")
+  expect saved_spots(tab) == laid
+}
+
+test "Hint leaves a friend's pinned pieces as they lie, and a reload forgets them" {
+  set_time_limit(120s)
+  tab = open_gift()
+  tab.click("Hint")
+  tab.click("Select the wool rug")
+  tab.click("Turn")
+  tab.click("Pin")
+  drag_in_room(tab, (780.0, 480.0), (100.0, 100.0))
+  tab.pointer_up()
+  tab.click("Pin")
+  send_back(tab, "minus balloon")
+  take_hints(tab, 2)
+  expect has_balloon_at(tab, 470.0, 340.0) and shown_aim(tab) == ["86°", "56"]
+  expect has_pin(tab, 344.0, 534.0) and has_pin(tab, 115.0, 115.0)
+  tab.click("Shove")
+  expect is_delivered_at(tab, 816.0, 227.0, "+5")
+  tab.reload()
+  expect in_basket(tab) == 3 and pins_in_basket(tab) == [false, false, false]
+  expect tab.stored(:local, "baskets") is none
+}
+
+test "a hint that a pinned piece would spoil or block is refused, and changes nothing" {
+  set_time_limit(120s)
+  (x, y) = each((850, 60), (280, 260))
+  tab = open_room("Apple Loft")
+  tab.click("Hint")
+  press_pin_for(tab, "wool rug")
+  send_back(tab, "plus balloon")
+  drag_in_room(tab, (650.0, 360.0), (F64(x), F64(y)))
+  tab.pointer_up()
+  tab.click("Pin")
+  tab.click("Shove")
+  tab.click("Hint")
+  expect tab.is_visible(
+    "The hint won't work with what's pinned. Unpin the minus balloon to take it."
+  )
+  expect not tab.bounding_box(css(".toast")).overlaps(tab.bounding_box(css(".controls")))
+  expect saved_spots(tab) == [some(Spot { x: 200, y: 390 }), none, some(Spot { x, y })]
+  expect forecast(tab) == "Sliding…" and shown_aim(tab) == ["90°", "30"]
+
+  // That press wasn't counted, so this one gives only the direction.
+  press_pin_for(tab, "minus balloon")
+  tab.click("Hint")
+  expect saved_spots(tab) == spots_at([(200, 390), (270, 260), (650, 360)])
+  expect shown_aim(tab) == ["58°", "30"] and forecast(tab).starts_with("This direction works.")
+}
+
+test "pinning and unpinning leave a slide, its verdict and the aim alone" {
+  set_time_limit(120s)
+  tab = open_room("Porch")
+  take_hints(tab, 3)
+  tab.click("Shove")
+  wait(600ms)
+  press_pin_for(tab, "minus balloon")
+  expect forecast(tab) == "Sliding…" and pins_in_basket(tab) == [true]
+  expect is_delivered_at(tab, 785.0, 432.0, "+6")
+  tab.click("Pin")
+  expect pins_in_basket(tab) == [false] and shown_aim(tab) == ["71°", "42"]
+  tab.type("Replay", "0")
+  expect headline(tab) == "Delivered!" and shown_charge(tab) == "0"
+  expect has_slipper_at(tab, 130.0, 430.0)
+}
+
+test "two tabs follow each other's pins, and only a piece that moves skips the other's slide" {
+  set_time_limit(120s)
+  (first, second) = (open_room("Porch"), open_room("Porch"))
+  take_hints(first, 3)
+  press_pin_for(first, "minus balloon")
+  expect pins_in_basket(second) == [true] and has_pinned_balloon_at(second, 590.0, 400.0)
+  first.press("delete")
+  first.click("Shove")
+  wait(600ms)
+  press_pin_for(second, "minus balloon")
+  expect forecast(first) == "Sliding…" and pins_in_basket(first) == [false]
+  expect note(first) == "Drag the minus balloon where you want it."
+  expect first.count(css(".stars .won")) == 0
+  second.click("Put back")
+  expect in_basket(first) == 1 and first.texts(css(".stars .won")) == ["Deliver it (won)"]
+}
+
+test "a piece that another tab pins is let go of by the pointer that holds it" {
+  set_time_limit(120s)
+  (first, second) = (open_room("Porch"), open_room("Porch"))
+  first.click("Hint")
+  drag_in_room(first, (590.0, 400.0), (590.0, 300.0))
+  press_pin_for(second, "minus balloon")
+  point_in_room(first, 590.0, 200.0)
+  first.pointer_up()
+  expect saved_spots(first) == spots_at([(590, 300)]) and pins_in_basket(first) == [true]
+  expect note(first) == "The minus balloon is pinned."
+}
