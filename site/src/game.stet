@@ -105,27 +105,34 @@ pub fn take_aim(shove: Shove) {
   @phase = :aiming
 }
 
-// So does changing a piece, and the slide is judged before that piece moves.
 pub fn rearrange(changed: Basket) {
   proved require keeps_pins(changed, @basket)
 
-  if changed == @basket { return }
-  take_aim(@aim)
   lay(changed)
 }
 
-// A pin leaves the room as it is, so the slide, its verdict and the aim are left alone too.
 pub fn toggle_pin(index: Size) { lay(@basket.toggling_pin(index)) }
 
 fn lay(changed: Basket) {
-  @basket = changed
+  // Whatever the player does, a piece that's pinned stays as it lies.
+  proved require changed.pieces.size == @basket.pieces.size and every i, piece in @basket.pieces {
+    not piece.is_pinned or changed.pieces[i].spot == piece.spot
+  }
+
+  if changed == @basket { return }
+  show(changed)
   if @has_basket and @level is some(played) { @furnishing.change(it => it.record(played, changed)) }
 }
 
 fn follow_other_tab() {
-  if @level is none or basket_in(@venue) == @basket { return }
-  if basket_in(@venue).spots() != @basket.spots() { take_aim(@aim) }
-  @basket = basket_in(@venue)
+  if @level is not none { show(basket_in(@venue)) }
+}
+
+// Changing a piece skips a slide as aiming does, and it's judged before that piece moves. A pin
+// leaves the room as it is, so it leaves the slide and its verdict alone too.
+fn show(changed: Basket) {
+  if changed.spots() != @basket.spots() { take_aim(@aim) }
+  @basket = changed
 }
 
 pub fn nudge(turn: i32, harder: i32) { take_aim(@aim.nudged(turn, harder)) }
@@ -140,6 +147,7 @@ pub fn take_hint() {
     return
   }
 
+  rearrange(answer.basket)
   @hints_taken += 1
   @given_hint = answer
   take_aim(match @aim_hints_taken {
@@ -147,8 +155,6 @@ pub fn take_hint() {
     1 => Shove { ..@aim, bearing: answer.shove.bearing }
     else => answer.shove
   })
-
-  rearrange(answer.basket)
 }
 
 pub fn shove() {

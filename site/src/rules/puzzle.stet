@@ -28,17 +28,39 @@ pub fn Hint.around_pins(self, basket: Basket) -> Hint? {
     }
   }
 
+  // With nothing pinned, it's never refused.
+  spec is_loose = is_same_set(basket, @basket) and basket.pieces.all(piece => not piece.is_pinned)
+  claim if is_loose { result is not none }
+
   // The loose pieces are all lifted first, since one may lie on another's spot.
   var laid = basket
   for index, piece in basket.pieces {
+    invariant keeps_pins(laid, basket)
+    invariant every i in 0..index { basket.pieces[i].is_pinned or laid.pieces[i].spot is none }
+
     if piece.is_pinned { continue }
     laid = laid.putting_back(index) catch _ { panic("it isn't pinned") }
   }
 
   for index, piece in basket.pieces {
+    invariant keeps_pins(laid, basket)
+    invariant every i, it in basket.pieces {
+      it.is_pinned or laid.pieces[i].spot == if i < index { @basket.pieces[i].spot } else { none }
+    }
+
     if piece.is_pinned { continue }
     spot = @basket.pieces[index].spot else panic("a hint lays every piece")
     laid = laid.laying(index, spot) catch _ { return none }
+  }
+
+  prove if is_loose {
+    identical(laid.pieces.map(it => it.thing()), @basket.pieces.map(it => it.thing()))
+  }
+
+  prove if laid.room() returns mine {
+    if @basket.room() returns usual {
+      if is_loose { identical(mine, usual) }
+    }
   }
 
   checked_hint(laid, @shove)
