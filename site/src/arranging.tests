@@ -333,4 +333,28 @@ test "in the fullest room, a piece that has no spot stays in the basket, and the
   expect in_basket(tab) == 3 and note(tab) == "There's no room on the floor for the plus balloon."
   tab.click("Take out the wool rug")
   expect in_basket(tab) == 2
+  tab.click("Pin")
+  tab.press("delete")
+  expect in_basket(tab) == 2 and note(tab) == "The wool rug is pinned, so unpin it first."
+}
+
+test "on a phone, the longest note leaves the basket in view too" {
+  set_time_limit(120s)
+  tab = open_gift()
+  for (room, piece, from, to) in [
+    ("", "minus balloon", (470.0, 340.0), (700.0, 190.0)),
+    ("Dairy", "plus balloon", (530.0, 390.0), (780.0, 400.0)),
+  ] {
+    tab.resize(1280, 800)
+    if room != "" { choose_room(tab, room) }
+    tab.click("Hint")
+    drag_in_room(tab, from, to)
+    tab.pointer_up()
+    expect note(tab) == "The {piece} has to stay outside the ring round the mat."
+    for (width, height) in phones {
+      tab.resize(width, height)
+      tab.scroll_by(css("html"), 0.0, -2000.0)
+      expect [".stage", ".basket"].all(part => is_in_view(tab, part, width, height))
+    }
+  }
 }
