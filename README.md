@@ -107,9 +107,15 @@ Those six are about what's asked to be painted. Which trail, spots or cat are ha
 
 - A basket has at most three pieces, of the five kinds, and every one that's out is on an allowed spot. No drag, key, save or link can make a basket that breaks this.
 - A basket's room has just the room's own things, unmoved, and then each piece that's out, once and in the basket's order. However they're laid, the slipper starts clear of them.
-- Laying a piece on a spot is refused just if that spot is forbidden, and changes only that piece. So does putting one back. One that's taken out stays in the basket only if there's no allowed spot for it in the whole room.
+- Laying a piece on a spot is refused just if it's pinned or that spot is forbidden, and changes only that piece. So does putting one back, which is refused just if it's pinned. One that's taken out stays in the basket only if there's no allowed spot for it in the whole room.
 - Moving a piece, or restoring a save, never changes the room's own things or which pieces it has. That the page slides in the room of the basket on show, and that saved pieces come back where they were, are only tested.
-- A hint has every piece of that room's basket laid out, and its shove then delivers. That's checked whenever a room is opened, and it's proved that no hint gets round the check. That a good hint is offered, and that the button applies it, are only tested.
+- A hint has every piece of that room's basket laid out, and its shove then delivers. That's checked whenever a room is opened, and again at each press with the pinned pieces as they lie, and it's proved that no hint gets round the check. That a good hint is offered, and that the button applies it, are only tested.
+
+**Pins**
+
+- Only a piece that's out is ever pinned. Pinning or unpinning changes just that piece's pin, and leaves the room that the slipper slides in as it was.
+- No drag, key, button or hint in a room moves a pinned piece, turns it or puts it back, and a press in the room never picks one up. That pins come back after a reload or a change of room, and that another tab keeps to them, are only tested.
+- A hint round pinned pieces keeps every pin, lays each other piece on its usual spot, and has the usual shove. With nothing pinned, the room's own hint is never refused. That it's refused only where it can't work is only tested.
 
 **Where they all stop.** The claims measure with the game's own geometry, so the distance to a point or to a thing's outline, where the mat lies, and the outline that a piece has on its spot are only tested. So is which things conduct.
 
@@ -126,6 +132,7 @@ Where the playroom's solid things overlap, a press takes the one on top. That le
 - A balloon's allowed spots in one room, at every whole point, against a model in whole numbers.
 - That marked rugs come to the top, that Share refuses a forbidden spot, and that a friend's hint makes the builder's very room.
 - That a slide is judged as its pieces lay, and that its faded trail's pixels don't change when they're put back. Also the tags, the ring, the two endings, and that the basket is in view on phones of seven sizes.
+- That a pin leaves a slide, its verdict and the aim alone, in one tab or two. Also the pins' pictures, what the page says of them, that a refused hint changes nothing and names the pieces to unpin, and that "Next room" fits its box on a phone that's held sideways.
 - That a link reads back as the room that made it, and is refused if it's cut short anywhere or describes no playable room. Other damage may open a different room. The earliest links don't start with their size, so a cut in one of those may go unnoticed too.
 - That the slide on show is the one that's judged, after every event in the page's tests.
 - The page: pulls that are dropped or interrupted, a second finger, the keys, Space after a click or a tap on each button, two tabs, reloads, the playroom, windows of sixty shapes, and a game played from the first room to the last. Tests read pixels of the trail, the aiming dots, the spark's ring and bolt, the rugs, and the balloons' signs and dashes.
@@ -138,7 +145,7 @@ The rest of the artwork was checked by eye. Which sounds a slide asks for is tes
 
 | In site/src | What's there |
 |-|-|
-| rules/ | The physics, the verdict, the rooms and the links, with no vars or views. slide.stet works out a whole slide at once, and the slipper, the trail, the meter and the sounds are all read from that. basket.stet says where pieces may lie, and puzzle.stet checks a hint. charging.stet and steering.stet have only proofs, about whole slides. |
+| rules/ | The physics, the verdict, the rooms and the links, with no vars or views. slide.stet works out a whole slide at once, and the slipper, the trail, the meter and the sounds are all read from that. basket.stet says where pieces may lie and keeps pinned ones still, and puzzle.stet checks a hint. charging.stet and steering.stet have only proofs, about whole slides. |
 | paint/ | The drawing. backdrop.stet has what stands still, and scene.stet what moves. numbers.stet lists and paints a trail's numbers, and spacing.stet says where they stand. |
 | game, pulling, arranging, playroom, sound | The page's state. |
 | The other files | Its views and keys. |
