@@ -69,17 +69,23 @@ A room is 960 by 600, and the slipper counts as a disc of radius 20.
 
 ## What's proved
 
-These hold for every room and every shove, unless they say otherwise. The claims are in site/src/rules and site/src/paint.
+A slide is worked out in ticks, 120 to a second, and its trail has a point for the end of each. These rules hold for every room and every shove, unless they say otherwise. The claims are in site/src/rules, site/src/paint and site/src/game.stet.
+
+They share three gaps:
+
+- **The page.** That it hands these rules the room, the shove and the pieces on show, and then shows and keeps their answers, is only tested. So is getting stars, pieces and pins back after a reload or a change of room, or in another tab.
+- **Shapes.** The claims measure with the game's own geometry. Distances, where the mat lies, a piece's outline on its spot, and which things conduct are only tested.
+- **Touching a cat** here means ending a tick less than 1 from it. That can miss a slipper that bounces off a cat and something beside it in the same tick, as REVIEWS.md shows.
 
 **Charge**
 
-- The slipper starts empty. Each tick adds the distance that it slid on wool to its rubbing, or takes away the distance on nylon, going by the topmost rug where the tick ends. Each 32 makes a unit, up to nine, and the rest is kept.
-- So since the start or the last spark, its charge is its sliding on wool less its sliding on nylon, over 32, to within a unit. That's until it first reaches nine, and provided that no tick moves it more than 32, which is only tested.
-- In each tick there's a spark just if a conductor is within the charge's range, and no conductor is nearer than the one that it takes. It leaves no charge, and no part of a unit.
+- The slipper starts empty. Sliding on wool counts up and sliding on nylon counts down, going by the topmost rug where each tick ends. The mat counts for nothing, even over a rug. Each 32 makes a unit, up to nine, and the rest is kept.
+- So since the start or the last spark, it has one unit for each 32 more that it slid on one carpet than on the other, give or take a unit. That holds until it first reaches nine. It also needs no tick to move it more than 32, which is only tested.
+- There's a spark exactly when a tick ends with a conductor within the charge's range. It goes to the nearest, and leaves no charge, and no part of a unit.
 
 **The path**
 
-- A tick has a bump just if it would end inside a wall or something solid. In every other tick, the slipper is moved by the sum of the balloons' pushes on the charge that the trail records, and slowed by the floor. What a bump does is only tested, except that it never leaves the slipper past a wall.
+- A tick has a bump exactly when it would end inside a wall or something solid. In every other tick, the slipper is moved by the sum of the balloons' pushes on the charge that the trail records, and slowed by the floor. What a bump does is only tested, except that it never leaves the slipper past a wall.
 - One balloon's push points away from it for like kinds and toward it for opposite kinds, and grows with each unit of charge. That's for any two points of a room that are at least 1 apart across or down. How it fades with distance is only tested.
 - In a room with one balloon, the path curves toward it for opposite kinds and away for like kinds. With several, it curves to the side of their total push. That leaves out a tick with a bump, a slipper that has all but stopped, a push with next to no sideways part, and speeds or pushes far beyond any in the game.
 - After a spark, the path is straight between bumps until the slipper gathers another unit, whatever balloons there are.
@@ -88,40 +94,41 @@ These hold for every room and every shove, unless they say otherwise. The claims
 **The trail**
 
 - It's painted in stretches that cover all of it, each in the color and width for the charge that was recorded at every point in it.
-- The charge is written, with its sign, for each point where it changed, and so is the charge that each spark carried. So every charge that the slipper comes to is written, even one that's gone in the same tick. No other number is. Each is at its usual place or has a line back to it, and any disc under it has its charge's color. That place is the point where the charge changed. Where it is on a bolt, and that there's a disc at all, are only tested.
+- The charge is written, with its sign, for each point where it changed, and so is the charge that each spark carried. So every charge that the slipper comes to is written, even one that's gone in the same tick. No other number is. Each number is at its usual place or has a line back to it, and any colored disc under it has its charge's color. On the trail, that place is where the charge changed. Its place on a bolt is only tested.
 - No line of a trail, and none of its bolts, is painted after one of its numbers.
 - A number leaves its usual place only if it would overlap an earlier one there, and only for a spot that's inside the walls, within 60 and clear of every earlier number. That it does leave whenever there's such a spot is only tested.
 - Each aiming dot is on the path and has the color for the charge there. The number and the ring on the slipper are those of the point that it's drawn at.
-- A cat is shown as zapped or bumped just if that has happened to it, and not to another.
+- A cat is shown as zapped or bumped exactly when that cat has been zapped or touched.
 
-Those six are about what's asked to be painted. Which trail, spots or cat are handed over, that any aiming dots are drawn, which color goes with which kind, and the pixels are only tested.
+Those six are about what the game asks the canvas to paint. The pixels are only tested, and so are which color goes with which kind, that any colored dots or discs are drawn, and that the right trail and cat are the ones painted.
 
 **Winning**
 
-- A slide is a delivery just if the slipper has come to rest on the mat, no cat was zapped or touched at any point of the trail, and a doorknob was zapped if the room asks. Every goal ends up ticked just if it's a delivery, and only a delivery earns stars. The mat's goal is ticked just if it has come to rest there.
-- A slide is judged never to have stopped just if it ends with the slipper not at rest and the cats spared. Which other reason is given for a miss is only tested.
-- A delivery earns the second star just if it stops within 20 of the mat's middle, and the third just if it has the sock. The sock clings just when a charged slipper comes within 34, and stays on.
+- A slide is a delivery exactly when the slipper has come to rest on the mat, no cat was zapped or touched, and a doorknob was zapped if the room asks. Only a delivery earns stars, and a slide ends with all its goals ticked exactly when it's a delivery. The mat's goal is ticked exactly when the slipper has come to rest there.
+- A slide is judged never to have stopped exactly when it ends with the slipper not at rest and the cats spared. Which other reason is given for a miss is only tested.
+- A delivery earns the second star exactly when it stops within 20 of the mat's middle, and the third exactly when it has the sock. The sock clings exactly when a charged slipper comes within 34, and stays on.
 - Recording a slide's stars adds just those, to that room, and takes none away.
 
 **The basket**
 
 - A basket has at most three pieces, of the five kinds, and every one that's out is on an allowed spot. No drag, key, save or link can make a basket that breaks this.
 - A basket's room has just the room's own things, unmoved, and then each piece that's out, once and in the basket's order. However they're laid, the slipper starts clear of them.
-- Laying a piece on a spot is refused just if it's pinned or that spot is forbidden, and changes only that piece. So does putting one back, which is refused just if it's pinned. One that's taken out stays in the basket only if there's no allowed spot for it in the whole room.
-- Moving a piece, or restoring a save, never changes the room's own things or which pieces it has. That the page slides in the room of the basket on show, and that saved pieces come back where they were, are only tested.
-- A hint has every piece of that room's basket laid out, and its shove then delivers. That's checked whenever a room is opened, and again at each press with the pinned pieces as they lie, and it's proved that no hint gets round the check. That a good hint is offered, and that the button applies it, are only tested.
+- Laying a piece or putting it back changes only that piece. Either is refused if it's pinned, and laying is refused on a forbidden spot. Nothing else refuses them.
+- A piece that's pressed in the basket stays there only if there's no allowed spot for it in the whole room.
+- Moving a piece, or restoring a save, never changes the room's own things or which pieces it has.
+- A hint has every piece of that room's basket laid out, and its shove then delivers. The game checks that by playing the shove, when a room is opened and again at each press, with the pinned pieces as they lie. What's proved is that no hint is made without that check. That a good hint is offered is only tested.
 
 **Pins**
 
 - Only a piece that's out is ever pinned. Pinning or unpinning changes just that piece's pin, and leaves the room that the slipper slides in as it was.
-- No drag, key, button or hint in a room moves a pinned piece, turns it or puts it back, and a press in the room never picks one up. That pins come back after a reload or a change of room, and that another tab keeps to them, are only tested.
-- A hint round pinned pieces keeps every pin, lays each other piece on its usual spot, and has the usual shove. With nothing pinned, the room's own hint is never refused. That it's refused only where it can't work is only tested.
+- Rearranging a room's pieces never moves a pinned one, turns it or puts it back, and the piece that's found under a press is never a pinned one. That drags, keys, buttons and Hint change pieces in no other way is only tested.
+- A hint leaves pinned pieces as they are, lays each other piece on its usual spot, and has the usual shove. With nothing pinned, it's never refused. That pins make it refuse only when those spots or that shove wouldn't work is only tested.
 
-**Where they all stop.** The claims measure with the game's own geometry, so the distance to a point or to a thing's outline, where the mat lies, and the outline that a piece has on its spot are only tested. So is which things conduct.
+**The playroom and links**
 
-A playroom, or a room from a link, always has a cat, at most 24 things with its basket's, and a slipper that's inside the walls and clear of everything solid. That's checked on every change, and it's proved that the check is enough and that no layout gets round it. A playroom's marks are on at most three different things, all of a basket's kinds. That a fair change is accepted is only tested.
-
-Where the playroom's solid things overlap, a press takes the one on top. That leaves out the bed and the slipper, and that they're painted in that order is only tested. So is which of a basket's pieces a press takes.
+- A playroom, or a room from a link, always has a cat, at most 24 things with its basket's, and a slipper that's inside the walls and clear of everything solid. The game checks that on every change. What's proved is that the check is enough, and that no room is made without it. That a fair change is accepted is only tested.
+- A playroom's marks are on at most three different things, all of a basket's kinds.
+- Where the playroom's solid things overlap, a press takes the one on top. That leaves out the bed, and a press on or right beside the slipper. That things are painted in the same order is only tested, and so is which of a basket's pieces a press takes.
 
 ## What's only tested
 
