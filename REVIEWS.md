@@ -1,5 +1,55 @@
 # Reviews
 
+## 2027-01-09, a second look (ec2173c)
+
+Three bugs, all in the page and none in the rules. The two in the review below aren't repeated here, and the code hasn't changed since.
+
+### Bugs
+
+**1. The room jumps during a drag, which spoils the aim or moves a piece.**
+
+- **Input:** in a window of 1280 by 720, open the Apple Loft, press Hint once, and pin the wool. Shove at 90° and 1, so that "Not on the mat." shows. Now make the drag of the ticket's first case, from (150, 430) to (93, 466) as the room lies at the press.
+- **Right answer:** 58° and 28, and "Delivered!", as the ticket says, and as the same drag gives with no miss on show.
+- **What it did:** the room had risen 10 pixels with the verdict, and dropped back under the pointer once the pull began. The slipper was shoved at 67° and 26, and missed. With the wool unpinned, a level drag of 4 pixels after a miss took it from (200, 390) to (205, 378), and saved that.
+- **In the playroom too:** on a touch screen of 1024 by 768, mark the first playroom's balloon for the basket, and tap bare floor. Touch the balloon, and move 1 pixel to the right. It should stay within 2 of (470, 340). The room rose 11 pixels, and the balloon went to (472, 358) and was saved there, with no undo.
+- **How far it goes:** it depends on the window and the font. All six cottage rooms jump at 1280 by 720 and 1366 by 700 where the system's font is DejaVu Sans, and none does there with Liberation Sans. The Loft doesn't at 1280 by 800 or 1400 by 900. The playroom's balloon jumps with either font.
+
+**2. After the browser's graphics restart, most of the room is invisible.**
+
+- **Input:** in Chromium with an accelerated canvas, open the Laundry, and restart the GPU process. The DevTools command `Browser.crashGpuProcess` does that, as a driver's reset would for a player. With no GPU, start Chromium with `--use-gl=angle --use-angle=swiftshader --enable-unsafe-swiftshader --ignore-gpu-blocklist --enable-gpu-rasterization`.
+- **Right answer:** the whole room is painted again, since the browser gives both canvases back, with `contextrestored`. It can't be played unseen.
+- **What it did:** the slipper, the cat, the sock and the sleeper's head came back. The floor, walls, rug, bucket, furniture, bed and mat didn't, and the slipper charged and sparked on things that weren't shown. Hints, a shove and choosing the Laundry again left it so. Going to another room mended it, and nothing saved was lost.
+
+**3. "Dismiss" can hardly be read on the notice that a save failed.**
+
+- **Input:** fill the browser's storage, open the Porch, and press Hint.
+- **Right answer:** a button whose word can be read, like the game's others.
+- **What it did:** the word is near black on dark purple, #151412 on #352e50, and runs to the button's edges.
+
+### A correction
+
+The review below says that a full storage gives no warning. With the storage really filled, its steps showed "Your changes couldn't be saved on this device.", which was still there 12 seconds after the delivery. So that question needs no decision.
+
+### For the owner to decide
+
+- **Has a slipper stopped if it only trembles?** Open `?room=90.40_110.300_896.300_wool.290.300_cat.250.60_minus.790.290_minus.790.310`, and shove at 90° and 40. After 5 seconds it lies on the mat against the two balloons, and never again strays 0.2 from where it ends. The page says "Sliding…" for 15 more, and then "It never stopped." That keeps to README.md's rule, but it looks like a delivery. In random playrooms, 788 of the 789 slides that never stopped spent their last 10 seconds within 3 of one spot. None was found in the cottage.
+- **Should a second finger move things in the playroom?** While one finger pulls back, another that lands on the cat drags it, and that's saved. A basket's pieces ignore that finger.
+- **Should the verdict be in view with Shove on a sideways phone?** In the Landing, on a touch screen of 844 by 390 or 667 by 375, scrolling down to Hint and Shove takes their answers and "Next room" off the top.
+
+### What was tried
+
+In Chromium, on the released page:
+
+- The same drag twice, and whether the room holds still as the words beside it change, in over a dozen sizes of window.
+- Letting go outside the room, Escape and a right click in a pull, double clicks, Caps Lock, and keys after Replay or Put back is disabled.
+- Links in a folder, with a tracking parameter or an odd path. Fast drags in a playroom that's open in two tabs, which lost nothing.
+- Trails with up to 416 numbers, which took under a tenth of a second for each move of a drag.
+
+On the rules, in tests that weren't kept:
+
+- 3.6 million shoves in the cottage, with the pieces on random spots. Every slide stopped, and none sank more than 4 into anything.
+- 1.8 million shoves in random playrooms with marks. Each of the 66,350 that could be shared gave the friend a hint.
+
 ## 2027-01-09, after pins (0190cd5)
 
 Two bugs, both small. No way was found to move a pinned piece, or to get a hint that the page then calls a miss.
