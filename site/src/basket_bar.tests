@@ -12,7 +12,7 @@ import ./rules/furnishing { Furnishing }
 
 with test_tabs
 
-fn open_room(name: Str) -> BrowserTab {
+pub fn open_room(name: Str) -> BrowserTab {
   tab = open_game()
   choose_room(tab, name)
   tab
@@ -65,13 +65,13 @@ test "a balloon that was saved before there were pins opens where it was, unpinn
 }
 
 // Pins a piece that's out, or unpins it.
-fn press_pin_for(tab: BrowserTab, name: Str) {
+pub fn press_pin_for(tab: BrowserTab, name: Str) {
   tab.click("Select the {name}")
   tab.click("Pin")
 }
 
 // Where the pieces lie in the cottage room that was changed last, as the browser has saved them.
-fn saved_spots(tab: BrowserTab) -> List<Spot?> {
+pub fn saved_spots(tab: BrowserTab) -> List<Spot?> {
   furnishing = json.decode<Furnishing>(tab.stored(:local, "baskets") else panic("nothing saved"))
   furnishing.rooms.last()?.spots else []
 }

@@ -10,6 +10,15 @@ pub fn open_game(address: Str = "/") -> BrowserTab {
   tab
 }
 
+pub fn open_on_touch_screen(width: Int, height: Int) -> BrowserTab {
+  tab = open_blank_tab()
+  tab.add_touch_screen()
+  tab.resize(width, height)
+  tab.set_frame_rate(5)
+  tab.visit("/")
+  tab
+}
+
 pub fn set_aim(tab: BrowserTab, aim: Shove) {
   tab.type("Direction", "{aim.bearing}")
   tab.type("Strength", "{aim.strength}")
