@@ -1,10 +1,14 @@
 // The room keeps still under the player's hand.
-import test_tabs { BrowserTab, wait }
+import test_tabs { BoundingBox, BrowserTab, css, wait }
+import ./app { store_deliveries }
+import ./arranging { note }
 import ./basket_bar { open_room, press_pin_for, saved_spots }
 import ./helpers {
-  click_in_room, headline, on_canvas, open_on_touch_screen, play, room_canvas, shown_aim,
+  choose_room, click_in_room, drag_in_room, headline, on_canvas, open_game, open_on_touch_screen,
+  play, room_canvas, shown_aim,
 }
 import ./rules/basket { Spot }
+import ./rules/house { Level }
 import ./rules/link
 import ./rules/shove { Shove }
 import ./rules/vector { Vector }
@@ -82,4 +86,95 @@ test "on a tablet, a touch on a marked balloon leaves it where it is" {
   tab.finger_up()
   tab.reload()
   expect saved_balloon(tab).distance_to(Vector { x: 470.0, y: 340.0 }) <= 2.0
+}
+
+// Phones, tablets and laptops, and each way that the page is laid out.
+const windows = [
+  (320, 568), (390, 844), (568, 320), (667, 375), (844, 390), (660, 600), (768, 1024), (1024, 768),
+  (1280, 640), (1280, 720), (1440, 900),
+]
+
+// Where the room, the controls and the whole page are in each window. A page that's scrolled down
+// would take the room with it if it got shorter, or if the browser followed a control that moved.
+fn layouts(tab: BrowserTab) -> List<BoundingBox> {
+  tab.scroll_by(css("html"), 0.0, -2000.0)
+  windows.flat_map(((width, height)) => {
+    tab.resize(width, height)
+    tab.bounding_boxes(css("body, #room, .controls"))
+  })
+}
+
+fn open_with(is_touched: Bool) -> BrowserTab {
+  if is_touched { open_on_touch_screen(1440, 900) } else { open_game() }
+}
+
+test "no hint, verdict or note moves the room, in any window" {
+  set_time_limit(240s)
+  tab = open_with(each(false, true))
+  store_deliveries(tab, ["porch", "scullery", "snug", "pantry", "loft"])
+  choose_room(tab, "Dairy")
+  at_first = layouts(tab)
+  for _ in 0..3 {
+    tab.click("Hint")
+    expect layouts(tab) == at_first
+  }
+
+  for (aim, words) in [
+    (Level.dairy.hint, "Home, sweet home!"),
+    (Level.dairy.hint, "Delivered!"),
+    (feeble, "Not on the mat."),
+    (Shove { bearing: 74, strength: 20 }, "You bumped the cat!"),
+  ] {
+    play(tab, aim)
+    expect headline(tab) == words and layouts(tab) == at_first
+  }
+
+  drag_in_room(tab, (530.0, 390.0), (780.0, 400.0))
+  tab.pointer_up()
+  expect note(tab).ends_with("the ring round the mat.") and layouts(tab) == at_first
+  tab.click("Pin")
+  expect note(tab).ends_with("is pinned.") and layouts(tab) == at_first
+}
+
+test "no selection or forecast moves the playroom, in any window" {
+  set_time_limit(240s)
+  tab = open_with(each(false, true))
+  tab.click("Playroom")
+  at_first = layouts(tab)
+  for piece in ["The slipper", "The bed", "The wool rug", "The minus balloon"] {
+    tab.press("n")
+    expect tab.texts(css("#selected")) == [piece] and layouts(tab) == at_first
+  }
+
+  tab.click("Mark for the basket")
+  expect layouts(tab) == at_first
+  tab.type("Strength", "1")
+  expect layouts(tab) == at_first
+}
+
+type Held = nothing | basket_piece | playroom_thing
+
+// The page can't stop the wheel or a window's edge from moving the room in the middle of a drag.
+test "a drag goes only as far as the pointer, even if the room is moved under it" {
+  set_time_limit(120s)
+  (held, is_scrolled) = (each(Held.all), each(false, true))
+  tab = open_room("Porch")
+  tab.resize(1280, 600)
+  tab.click(if held == :playroom_thing { "Playroom" } else { "Hint" })
+  tab.scroll_by(css("html"), 0.0, -2000.0)
+  (x, y) = if held == :basket_piece { (590.0, 400.0) } else { (470.0, 340.0) }
+  (from, to) = (in_window(tab, x, y), in_window(tab, x - 60.0, y))
+  point_in_window(tab, from)
+  tab.pointer_down()
+
+  at_the_press = tab.bounding_box(room_canvas)
+  if is_scrolled { tab.scroll_by(room_canvas, 0.0, 40.0) } else { tab.resize(1100, 700) }
+  expect tab.bounding_box(room_canvas) != at_the_press
+  point_in_window(tab, to)
+  tab.pointer_up()
+  match held {
+    :nothing => expect shown_aim(tab) == ["90°", "25"]
+    :basket_piece => expect saved_spots(tab)[0] == Spot { x: 530, y: 400 }
+    :playroom_thing => expect saved_balloon(tab) == Vector { x: 410.0, y: 340.0 }
+  }
 }
