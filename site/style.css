@@ -20,7 +20,12 @@
   --font-heading: "Iowan Old Style", Palatino, Georgia, serif;
 }
 
-html { background: var(--night) }
+/* A scrollbar that comes or goes mustn't resize the room. */
+html {
+  background: var(--night);
+  scrollbar-gutter: stable;
+}
+
 body { background: radial-gradient(120% 90% at 35% 30%, #2a2345, var(--night)) }
 
 /* The board is as wide as the window allows, while leaving height for what's above and below it. */
@@ -28,6 +33,7 @@ body { background: radial-gradient(120% 90% at 35% 30%, #2a2345, var(--night)) }
   --side: 19.5rem;
   --board: max(30rem, calc((100dvh - 10.5rem) * 1004 / 644));
   display: grid;
+  grid-template-columns: minmax(0, 1fr);
   align-content: center;
   gap: 0.75rem;
   max-width: calc(var(--board) + var(--side) + 3.75rem);
@@ -82,6 +88,18 @@ aside {
 button:not(.primary, .ghost, .plain) {
   background: var(--raised);
 }
+
+/* A box for words that come and go, which would move the room if they changed its size. Its first
+   child shows them, and has no say in that. The others, unseen, hold the longest that may come. */
+.steady {
+  display: grid;
+  grid-template-columns: minmax(0, 1fr);
+}
+
+.steady > * { grid-area: 1 / 1 }
+.steady > :first-child { contain: size }
+.steady > [data-spare] { visibility: hidden }
+.steady > [data-spare]::after { content: attr(data-spare) }
 
 .eyebrow {
   color: var(--gold);

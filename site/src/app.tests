@@ -257,7 +257,7 @@ test "in a window of any shape, the room is whole, of a size to play, and clear 
   }
 }
 
-fn lies_inside(tab: BrowserTab, inner: Str, outer: Str) -> Bool {
+pub fn lies_inside(tab: BrowserTab, inner: Str, outer: Str) -> Bool {
   (part, box) = (tab.bounding_box(css(inner)), tab.bounding_box(css(outer)))
   box.x <= part.x
     and box.y <= part.y

@@ -45,17 +45,16 @@ canvas {
 
 .pin :global(svg) { fill: currentColor }
 
-/* This has the height for any note, so that nothing moves while a piece is dragged. */
-p {
+.note {
   flex: 1 1 100%;
   order: 1;
   min-height: 2.4em;
-  margin: 0;
   color: var(--dim);
   font-size: 0.8rem;
   line-height: 1.2;
 }
 
+p { margin: 0 }
 .refused { color: var(--bad) }
 
 .basket > [aria-pressed=true] { color: var(--good) }
@@ -77,7 +76,7 @@ p {
     height: 2.4rem;
   }
 
-  p {
+  .note {
     grid-area: 2 / 2 / 3 / -1;
     font-size: 0.72rem;
     line-height: 1.1;

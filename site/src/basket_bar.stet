@@ -4,6 +4,9 @@ import icons { Icon }
 import ./arranging
 import ./game
 import ./paint/token
+import ./rules/basket { Refusal }
+
+const longest_note = Refusal { kind: :minus, obstacle: :mat }.reason()
 
 live note = if arranging.refusal is some(reason) {
   reason
@@ -44,7 +47,12 @@ pub view BasketBar() {
         </button>
       }
     </div>
-    <p id="basket-note" class.refused={arranging.refusal is not none} aria-live="polite">{@note}</p>
+    <div class="note steady">
+      <p id="basket-note" class.refused={arranging.refusal is not none} aria-live="polite">
+        {@note}
+      </p>
+      <span data-spare={longest_note}></span>
+    </div>
     <button
       class="icon"
       aria-label="Turn"

@@ -62,36 +62,52 @@
   .stars .won :global(svg) { animation: none }
 }
 
-/* This keeps its height when it's empty, so that the controls never move under the pointer. */
 .outcome {
-  display: flex;
-  align-items: center;
-  gap: 0.5rem;
+  --next-width: 6.4rem;
   min-height: 5.5rem;
   margin-top: auto;
   padding: 0.6rem 0.85rem;
   border-radius: var(--radius);
   color: var(--dim);
   background: var(--night);
+  line-height: 1.3;
 }
+
+.said {
+  display: flex;
+  align-items: center;
+  gap: 0.5rem;
+}
+
+.beside-next { margin-inline-end: calc(var(--next-width) + 0.5rem) }
 
 .outcome p {
   flex: 1;
   margin: 0;
 }
 
-.outcome strong {
+.outcome strong, [data-headline]::before {
   display: block;
   color: var(--bad);
   font-size: 1.15rem;
+  font-weight: 700;
 }
+
+[data-headline]::before { content: attr(data-headline) }
 
 .outcome[data-verdict=delivered] strong { color: var(--good) }
 
+/* Its words take two lines if one won't fit. */
 .outcome .next {
+  flex: none;
+  width: var(--next-width);
+  height: auto;
+  padding: 0.35rem 0.3rem;
   color: var(--night);
   background: var(--good);
   font-weight: 700;
+  line-height: 1.15;
+  white-space: normal;
 }
 
 @media (max-width: 52rem) and (orientation: portrait) {
@@ -119,13 +135,7 @@
   }
 }
 
-/* On a phone that's held sideways, the button takes two lines if one won't fit in the box. */
+/* On a phone that's held sideways, the panel is narrow. */
 @media (max-height: 32rem) and (width > 34rem) {
-  .outcome .next {
-    flex: 0 1 auto;
-    height: auto;
-    padding: 0.35rem 0.6rem;
-    line-height: 1.15;
-    white-space: normal;
-  }
+  .outcome { --next-width: 3.75rem }
 }

@@ -2,7 +2,7 @@
 import icons { Icon }
 import ./game
 import ./rules/goal { goals_of }
-import ./rules/house { Level, lesson_of }
+import ./rules/house { Building, Level, lesson_of }
 import ./rules/verdict { Star, Verdict }
 
 pub view Brief() {
@@ -81,61 +81,75 @@ table forecast_of(outcome: Verdict) -> Str {
   :doorknob_missed => "This shove would miss the doorknob."
 }
 
-fn prompt() -> Str {
-  if game.is_building { return forecast_of(game.forecast) }
+table Prompt      | words: Str {
+  shove           | "This one works. Press Shove."
+  find_strength   | "This direction works. Find the strength, or take another hint."
+  find_shove      | "The pieces work here. Find the shove, or take another hint."
+  aim_with_pins   | "To aim, press anywhere but on a loose piece, pull back, and let go."
+  aim_with_pieces | "To aim, press anywhere but on a piece, pull back, and let go."
+  aim             | "Press anywhere in the room, pull back like a catapult, and let go."
+}
+
+fn prompt() -> Prompt {
   if game.given_hint is some(hint) and game.basket.spots() == hint.basket.spots() {
-    if game.aim_hints_taken > 1 and game.aim == hint.shove { return "This one works. Press Shove." }
-    if game.aim_hints_taken > 0 and game.aim.bearing == hint.shove.bearing {
-      return "This direction works. Find the strength, or take another hint."
-    }
-
-    if game.has_basket {
-      return "The pieces work here. Find the shove, or take another hint."
-    }
+    if game.aim_hints_taken > 1 and game.aim == hint.shove { return :shove }
+    if game.aim_hints_taken > 0 and game.aim.bearing == hint.shove.bearing { return :find_strength }
+    if game.has_basket { return :find_shove }
   }
 
-  if game.basket.pins().has(true) {
-    return "To aim, press anywhere but on a loose piece, pull back, and let go."
-  }
+  if game.basket.pins().has(true) { return :aim_with_pins }
+  if game.has_basket { :aim_with_pieces } else { :aim }
+}
 
-  if game.has_basket {
-    return "To aim, press anywhere but on a piece, pull back, and let go."
-  }
-
-  "Press anywhere in the room, pull back like a catapult, and let go."
+table ending_of(building: Building) -> (Str, Str) {
+  :house   => ("Good night!", "Every bed has its slipper.")
+  :cottage => ("Home, sweet home!", "The cottage is fast asleep.")
 }
 
 // The words that take the place of "Delivered!" once a whole building is done.
 fn ending() -> (Str, Str)? {
   if game.outcome != :delivered { return none }
-  if game.level == :bedroom and game.progress.is_complete(:house) {
-    return ("Good night!", "Every bed has its slipper.")
-  }
-
+  if game.level == :bedroom and game.progress.is_complete(:house) { return ending_of(:house) }
   if game.has_completed_cottage or (game.level == :loft and game.progress.is_complete(:cottage)) {
-    return ("Home, sweet home!", "The cottage is fast asleep.")
+    return ending_of(:cottage)
   }
 
   none
 }
 
 pub view Outcome(on.next) {
-  <div class="outcome" data-verdict={game.outcome?.name}>
-    <p role="status">
-      if game.outcome is some(outcome) {
-        (headline, advice) = ending() else words_for(outcome)
-        <strong>{headline}</strong>
-        " {advice}"
-      } else if game.phase == :aiming {
-        {prompt()}
-      } else {
-        "Sliding…"
+  <div class="outcome steady" data-verdict={game.outcome?.name}>
+    <div class="said">
+      <p role="status">
+        if game.outcome is some(outcome) {
+          (headline, advice) = ending() else words_for(outcome)
+          <strong>{headline}</strong>
+          " {advice}"
+        } else if game.phase != :aiming {
+          "Sliding…"
+        } else if game.is_building {
+          {forecast_of(game.forecast)}
+        } else {
+          {prompt().words}
+        }
+      </p>
+      if game.outcome == :delivered and not game.is_building {
+        <button class="next" on.click={on.next()}>
+          if game.next_level is none { "All rooms" } else { "Next room" }
+        </button>
       }
-    </p>
-    if game.outcome == :delivered and not game.is_building {
-      <button class="next" on.click={on.next()}>
-        if game.next_level is none { "All rooms" } else { "Next room" }
-      </button>
+    </div>
+    for it in Prompt.all { <span data-spare={it.words}></span> }
+    for it in Verdict.all {
+      <span data-spare={forecast_of(it)}></span>
+      <SpareVerdict words={words_for(it)} has_button={it == :delivered}/>
+    }
+    if game.level is some(level) {
+      <SpareVerdict words={ending_of(level.building())} has_button={true}/>
     }
   </div>
+}
+
+view SpareVerdict(words: (Str, Str), has_button: Bool) {
+  <span class.beside-next={has_button} data-headline={words.0} data-spare={words.1}></span>
 }

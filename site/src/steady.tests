@@ -1,6 +1,6 @@
 // The room keeps still under the player's hand.
 import test_tabs { BoundingBox, BrowserTab, css, wait }
-import ./app { store_deliveries }
+import ./app { lies_inside, store_deliveries }
 import ./arranging { note }
 import ./basket_bar { open_room, press_pin_for, saved_spots }
 import ./helpers {
@@ -100,6 +100,7 @@ fn layouts(tab: BrowserTab) -> List<BoundingBox> {
   tab.scroll_by(css("html"), 0.0, -2000.0)
   windows.flat_map(((width, height)) => {
     tab.resize(width, height)
+    expect lies_inside(tab, ".outcome p", ".outcome")
     tab.bounding_boxes(css("body, #room, .controls"))
   })
 }

@@ -33,9 +33,16 @@ small { font-size: 0.7rem }
   gap: 0.4rem;
 }
 
-.selection span {
+.note {
   flex: 1;
   color: var(--dim);
+  font-size: 0.8rem;
+  line-height: 1.2;
+}
+
+#selected {
+  display: flex;
+  align-items: center;
 }
 
 .selection button[aria-pressed=true] {

@@ -16,6 +16,10 @@ live note = match playroom.selected {
   none => "Nothing selected"
 }
 
+fn ranked(name: Str, rank: Size?) -> Text {
+  if rank is some(it) { "{name}, no. {it + 1} in the basket" } else { name }
+}
+
 pub view Tray() {
   <section class="tray" aria-label="Things">
     <div class="kinds">
@@ -32,10 +36,10 @@ pub view Tray() {
       <small id="count">"{playroom.plan.things.size}/{most_things}"</small>
     </div>
     <div class="selection">
-      <span id="selected" aria-live="polite">
-        {@note}
-        if playroom.rank is some(rank) { ", no. {rank + 1} in the basket" }
-      </span>
+      <div class="note steady">
+        <span id="selected" aria-live="polite">{ranked(@note, playroom.rank)}</span>
+        <span data-spare={ranked("The {Kind.minus.label}", 0)}></span>
+      </div>
       <button
         class="icon"
         aria-label="Mark for the basket"
