@@ -20,7 +20,7 @@ It's a web page in Stet that draws on a 2D canvas. Stet's pages are experimental
 - **In the playroom,** drag a piece, or select one with N or P, move it with Shift and the arrows, and turn it with T. The tag button marks it for a friend's basket.
 - **In a room with a basket,** press a piece to lay it out. It then moves as in the playroom, Delete puts it back, and L pins or unpins it.
 
-The room keeps its place and size as verdicts, hints and selections come and go, since each box of words is as tall as the longest that it may show.
+The room keeps its place and size as verdicts, hints and selections come and go, since each box of words is as tall as the longest that it may show. A drag is measured as the room lay at the press, so scrolling or resizing in the middle of one adds nothing to it.
 
 The browser keeps your stars, your room, your cottage's pieces with their pins, and your playroom with its marks. A saved playroom that it can't read is replaced by the first one.
 

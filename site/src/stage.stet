@@ -116,8 +116,42 @@ fn paint_frame(blank: Brush, seconds: F64, seconds_since_delivery: F64?) {
   })
 }
 
-fn point_of(event: PointerEvent) -> Vector {
-  Camera { width: event.width, height: event.height }.in_room(event.x, event.y)
+// How the canvas lay in the window at a press. A drag is measured by that, so that it goes only as
+// far as the pointer does, even if the page is scrolled or resized under it.
+data Press { left: F64, top: F64, frame: Camera }
+
+// One for each pointer that's down.
+var presses = Map<Int, Press>()
+
+fn Press.point_of(self, event: PointerEvent) -> Vector {
+  @frame.in_room(event.client_x - @left, event.client_y - @top)
+}
+
+fn begin_drag(event: PointerEvent) {
+  if event.button != 0 { return }
+  press = Press {
+    left: event.client_x - event.x,
+    top: event.client_y - event.y,
+    frame: Camera { width: event.width, height: event.height },
+  }
+
+  @presses[event.id] = press
+  at = press.point_of(event)
+  if playroom.grab(event.id, at) or arranging.grab(event.id, at) { return }
+  pulling.begin(event.id, at)
+}
+
+fn drag(event: PointerEvent) {
+  to = @presses.get(event.id)?.point_of(event) else return
+  playroom.drag(event.id, to)
+  arranging.drag(event.id, to)
+  pulling.move(event.id, to)
+}
+
+fn let_go(pointer: Int) {
+  _ = @presses.swap_remove(pointer)
+  playroom.drop(pointer)
+  arranging.drop(pointer)
 }
 
 pub view Stage() {
@@ -129,24 +163,14 @@ pub view Stage() {
       aria-label="The room, from above"
       tabindex="0"
       on.mount={await paint_scene(element)}
-      on.pointerdown={
-        if event.button != 0 or playroom.grab(event.id, point_of(event)) { return }
-        if arranging.grab(event.id, point_of(event)) { return }
-        pulling.begin(event.id, point_of(event))
-      }
-      on.pointermove={
-        playroom.drag(event.id, point_of(event))
-        arranging.drag(event.id, point_of(event))
-        pulling.move(event.id, point_of(event))
-      }
+      on.pointerdown={begin_drag(event)}
+      on.pointermove={drag(event)}
       on.pointerup={
-        playroom.drop(event.id)
-        arranging.drop(event.id)
+        let_go(event.id)
         pulling.release(event.id)
       }
       on.pointercancel={
-        playroom.drop(event.id)
-        arranging.drop(event.id)
+        let_go(event.id)
         pulling.cancel()
       }
     ></canvas>

@@ -164,7 +164,7 @@ test "a drag goes only as far as the pointer, even if the room is moved under it
   tab.click(if held == :playroom_thing { "Playroom" } else { "Hint" })
   tab.scroll_by(css("html"), 0.0, -2000.0)
   (x, y) = if held == :basket_piece { (590.0, 400.0) } else { (470.0, 340.0) }
-  (from, to) = (in_window(tab, x, y), in_window(tab, x - 60.0, y))
+  (from, to) = (in_window(tab, x, y), in_window(tab, x, y - 60.0))
   point_in_window(tab, from)
   tab.pointer_down()
 
@@ -174,8 +174,8 @@ test "a drag goes only as far as the pointer, even if the room is moved under it
   point_in_window(tab, to)
   tab.pointer_up()
   match held {
-    :nothing => expect shown_aim(tab) == ["90°", "25"]
-    :basket_piece => expect saved_spots(tab)[0] == Spot { x: 530, y: 400 }
-    :playroom_thing => expect saved_balloon(tab) == Vector { x: 410.0, y: 340.0 }
+    :nothing => expect shown_aim(tab) == ["180°", "25"]
+    :basket_piece => expect saved_spots(tab)[0] == Spot { x: 590, y: 340 }
+    :playroom_thing => expect saved_balloon(tab) == Vector { x: 470.0, y: 280.0 }
   }
 }
