@@ -1,12 +1,14 @@
 import test_tabs { BrowserTab, TestColor, css, wait }
 import ./helpers {
-  choose_room, color_in_room, on_canvas, open_game, play, room_canvas, set_aim, shown_charge,
+  choose_room, color_in_room, headline, on_canvas, open_game, play, room_canvas, set_aim,
+  shown_charge,
 }
 import ./rules/house { Level }
 import ./rules/link
 import ./rules/shove { Shove }
 import ./rules/slide
 import ./rules/vector { Vector }
+import ./rules/verdict { cat_and_chest }
 
 with test_tabs
 
@@ -90,6 +92,11 @@ fn is_bristling(tab: BrowserTab, x: F64, y: F64) -> Bool {
     .any(it => color_in_room(tab, it, y + 43.0).a == 255)
 }
 
+// Whether the golden eye of a bumped cat is open.
+fn is_awake(tab: BrowserTab, x: F64, y: F64) -> Bool {
+  color_in_room(tab, x - 21.0, y + 2.0) == gold
+}
+
 test "the cat's fur stands on end once it's zapped, and settles for the next try" {
   tab = open_game()
   expect not is_bristling(tab, 740.0, 490.0)
@@ -103,6 +110,15 @@ test "a spark wakes only the cat that it jumped to" {
   tab = open_game(address: "/?room=90.30_110.100_896.100_wool.300.100_cat.500.200_cat.200.450")
   play(tab, Shove { bearing: 90, strength: 40 })
   expect is_bristling(tab, 500.0, 200.0) and not is_bristling(tab, 200.0, 450.0)
+}
+
+test "a cat that's hit along with a chest wakes and isn't spared, and that shove is no hint" {
+  set_time_limit(120s)
+  tab = open_game(address: "/?room={cat_and_chest}_cat.600.500")
+  expect not tab.is_visible("Hint")
+  play(tab, Shove { bearing: 281, strength: 93 })
+  expect headline(tab) == "You bumped the cat!" and tab.is_visible("Spare the cat (missed)")
+  expect is_awake(tab, 300.0, 300.0) and not is_awake(tab, 600.0, 500.0)
 }
 
 test "the ring round the slipper is as wide as a spark can reach" {

@@ -91,3 +91,29 @@ test "a slipper that's slow for long enough has stopped, though a balloon is sti
   expect trail[519].at.distance_to(Vector { x: 276.0, y: 326.0 }) < 1.0
   expect verdict_on(place, trail) == :off_the_mat
 }
+
+// The toy chest stands 3 clear of the cat.
+pub const cat_and_chest = "281.93_442.288_896.300_cat.300.300_chest.281.223"
+
+fn ends_near(trail: Trail, x: F64, y: F64) -> Bool {
+  trail[trail.size - 1].at.distance_to(Vector { x, y }) < 1.0
+}
+
+test "a bounce off the cat and a chest at once bumps the cat, whichever was added first" {
+  place = room_in(each(cat_and_chest, "281.93_442.288_896.300_chest.281.223_cat.300.300"))
+  trail = slide.trail_of(place, Shove { bearing: 281, strength: each(91..=95) })
+  expect verdict_on(place, trail) == :cat_bumped
+}
+
+test "that slipper goes where it always did, and one that meets only the chest is delivered" {
+  place = room_in(cat_and_chest)
+  expect ends_near(slide.trail_of(place, Shove { bearing: 281, strength: 93 }), 737.0, 288.0)
+  trail = slide.trail_of(place, Shove { bearing: 288, strength: 80 })
+  expect verdict_on(place, trail) == :delivered and ends_near(trail, 769.0, 302.0)
+}
+
+test "a bounce off the cat and a bucket at once bumps the cat" {
+  place = room_in("148.74_198.219_896.300_cat.300.300_bucket.248.333")
+  trail = slide.trail_of(place, Shove { bearing: 148, strength: 74 })
+  expect verdict_on(place, trail) == :cat_bumped
+}
