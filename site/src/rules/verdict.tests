@@ -1,3 +1,5 @@
+import math { tau }
+import random { Rng }
 import ./house { Level }
 import ./link
 import ./shove { Shove, Strength }
@@ -116,4 +118,45 @@ test "a bounce off the cat and a bucket at once bumps the cat" {
   place = room_in("148.74_198.219_896.300_cat.300.300_bucket.248.333")
   trail = slide.trail_of(place, Shove { bearing: 148, strength: 74 })
   expect verdict_on(place, trail) == :cat_bumped
+}
+
+// A slipper that's shoved into the crook between a cat and something solid, which may be another
+// cat, in a room that may have a wall close behind them.
+fn crook(edit rng: Rng) -> (Room, Shove) {
+  cat = Thing(:cat, 300.0, if rng.chance(0.2) { 60.0 } else { 300.0 })
+  kind = rng.choice(Kind.all.filter(it => it.role is not :rug(_))) else panic("no kinds")
+  way = Vector.at_angle(rng.float() * tau)
+  clearance = 36.0 + rng.float() * 30.0
+  var neighbor = Thing(kind, cat.at.x, cat.at.y)
+  while neighbor.distance_to(cat.at) < clearance { neighbor.at += way }
+
+  var things: List<Thing> = [cat, neighbor]
+  rng.shuffle(edit things)
+  start = cat.at + way * 45.0 + Vector { x: -way.y, y: way.x } * 150.0
+  toward = (cat.at + way * (30.0 + rng.float() * 30.0) - start) * (1.0 + rng.float() * 0.6)
+  (Room { ..corridor(things), start }, Shove.from_pull(toward * -1.0) else panic("no pull"))
+}
+
+fn path_in(place: Room, shove: Shove) -> List<Vector> {
+  slide.trail_of(place, shove).map(mark => mark.at)
+}
+
+// With no carpet there's no charge, so a cat can change the path only by being hit.
+test "the cat is bumped just if it changed the slipper's path, or a tick ended within 1 of it" {
+  set_time_limit(120s)
+  var rng = random.new(1)
+  var by_path_alone = 0, spared = 0
+  for _ in 0..2000 {
+    (place, shove) = crook(edit rng)
+    path = path_in(place, shove)
+    no_cats = Room { ..place, things: place.things.filter(it => it.kind != :cat) }
+    is_turned = path != path_in(no_cats, shove)
+    is_near = place.things.any(it => it.kind == :cat and path.any(at => it.distance_to(at) < 21.0))
+    expect (verdict_on(place, slide.trail_of(place, shove)) == :cat_bumped)
+      == (is_turned or is_near)
+    if is_turned and not is_near { by_path_alone += 1 }
+    if not is_turned and not is_near { spared += 1 }
+  }
+
+  expect by_path_alone >= 10 and spared >= 10
 }
