@@ -35,7 +35,7 @@ A room is 960 by 600, and the slipper counts as a disc of radius 20.
 - **Numbers** are painted over the trail's lines and bolts, and under the slipper. One whose disc would overlap an earlier one's stands aside, inside the walls and within 60 of its usual place, with a thin line back to that place. Where it can, it keeps clear of later numbers, of cats and balloons, of where the slipper starts and stops, and of the trail. None moves once it's painted.
 - **If there's no free spot within 60, a number stays at its usual place,** over the earlier one. A slipper that goes round and round in the playroom can do that, but no shove in the twelve rooms does, by a sweep that the tests don't repeat.
 - **The slipper has stopped** once it has been slower than 6 a second for a tenth of a second, even if a balloon is still pushing it.
-- **A delivery** stops with the slipper's middle on the mat. The cat must be neither zapped nor touched.
+- **A delivery** stops with the slipper's middle on the mat. The cat must be neither zapped nor touched. Any bounce off a cat touches it, whatever else is hit in that tick, and so does ending a tick less than 1 from it.
 - **The other two stars** are for a delivery that stops on the mat's moon, and one that brings the sock. Only a charged slipper picks that up, and it stays on after a spark.
 - **A slide is cut off after 20 seconds.** Unless the slipper has stopped by the last tick, that's a miss wherever it is: "It never stopped." A zapped or bumped cat is the reason given before that one, and the mat and the doorknob come after it. Two balloons together in the playroom can keep one going that long. In the twelve rooms the longest is about 13 seconds, by a sweep of every shove that the tests don't repeat.
 
@@ -73,11 +73,10 @@ A room is 960 by 600, and the slipper counts as a disc of radius 20.
 
 A slide is worked out in ticks, 120 to a second, and its trail has a point for the end of each. These rules hold for every room and every shove, unless they say otherwise. The claims are in site/src/rules, site/src/paint and site/src/game.stet.
 
-They share three gaps:
+They share two gaps:
 
 - **The page.** That it hands these rules the room, the shove and the pieces on show, and then shows and keeps their answers, is only tested. So is getting stars, pieces and pins back after a reload or a change of room, or in another tab.
 - **Shapes.** The claims measure with the game's own geometry. Distances, where the mat lies, a piece's outline on its spot, and which things conduct are only tested.
-- **Touching a cat** here means ending a tick less than 1 from it. That can miss a slipper that bounces off a cat and something beside it in the same tick, as REVIEWS.md shows.
 
 **Charge**
 
@@ -107,6 +106,7 @@ Those six are about what the game asks the canvas to paint. The pixels are only 
 **Winning**
 
 - A slide is a delivery exactly when the slipper has come to rest on the mat, no cat was zapped or touched, and a doorknob was zapped if the room asks. Only a delivery earns stars, and a slide ends with all its goals ticked exactly when it's a delivery. The mat's goal is ticked exactly when the slipper has come to rest there.
+- No bounce off a cat goes unnoticed: in a delivery, every tick ends just as it would if the slipper could pass through cats. That a bounce is put down to a cat only if there was one, and to the right cat, is only tested.
 - A slide is judged never to have stopped exactly when it ends with the slipper not at rest and the cats spared. Which other reason is given for a miss is only tested.
 - A delivery earns the second star exactly when it stops within 20 of the mat's middle, and the third exactly when it has the sock. The sock clings exactly when a charged slipper comes within 34, and stays on.
 - Recording a slide's stars adds just those, to that room, and takes none away.

@@ -117,7 +117,8 @@ test "a cat that's hit along with a chest wakes and isn't spared, and that shove
   tab = open_game(address: "/?room={cat_and_chest}_cat.600.500")
   expect not tab.is_visible("Hint")
   play(tab, Shove { bearing: 281, strength: 93 })
-  expect headline(tab) == "You bumped the cat!" and tab.is_visible("Spare the cat (missed)")
+  expect headline(tab) == "You bumped the cat!"
+    and tab.texts(css(".goals li")).has("Spare the cat (missed)")
   expect is_awake(tab, 300.0, 300.0) and not is_awake(tab, 600.0, 500.0)
 }
 

@@ -1,5 +1,6 @@
 // All that moves in a room, put together for one frame.
 import ../rules/charge { signed }
+import ../rules/motion { strikes }
 import ../rules/room { Room, gap }
 import ../rules/shove { Shove }
 import ../rules/slide { Mark }
@@ -134,13 +135,16 @@ fn draw_figures(brush: Brush, scene: Scene, now: Mark) {
 fn mood_of(index: Size, scene: Scene, now: Mark) -> Mood {
   // A cat wakes just for what has happened to it, and not to another.
   spec is_zapped = any mark in scene.so_far { mark.spark?.target == index }
-  spec is_touched = any mark in scene.so_far { gap(scene.place.things[index], mark.at) < 1.0 }
+  spec is_touched = any mark in scene.so_far {
+    strikes(mark.bump, index) or gap(scene.place.things[index], mark.at) < 1.0
+  }
+
   claim (result is :zapped) == is_zapped
   claim (result is :bumped) == (is_touched and not is_zapped)
 
   the_cat = scene.place.things[index]
   if scene.so_far.any(mark => mark.spark?.target == index) { return :zapped }
-  if scene.so_far.any(mark => touches(the_cat, mark)) { return :bumped }
+  if scene.so_far.any(mark => touches(scene.place, index, mark)) { return :bumped }
   if now.charge == 0 { return :asleep(0.0) }
   margin = gap(the_cat, now.at) - spark.reach(now.charge)
   :asleep((1.0 - margin / 110.0).clamp(0.0, 1.0))

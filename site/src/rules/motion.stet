@@ -19,8 +19,18 @@ const top_speed = 1200.0
 
 pub data Motion { at: Vector, velocity: Vector }
 
-// `kind` is none for a wall. `speed` is how fast the slipper was closing on what it hit.
-pub data Bump { kind: Kind?, speed: F64 }
+// One tick can have several bounces. `kind` is what the last was off, or none for a wall, and
+// `speed` is how fast the slipper was closing on that. `struck` has the position of each of the
+// room's things that it bounced off.
+pub data Bump { kind: Kind?, speed: F64, struck: List<Size> = [] }
+
+pub spec fn strikes(bump: Bump?, index: Int) -> Bool {
+  bump is some(it) and any position in it.struck { position == index }
+}
+
+pub spec fn strikes_a_cat(place: Room, bump: Bump?) -> Bool {
+  any index, thing in place.things { thing.kind == :cat and strikes(bump, index) }
+}
 
 pub fn Motion.new(start: Vector, shove: Shove) -> Motion {
   Motion { at: start, velocity: shove.direction() * (2.0 * friction * shove.distance()).sqrt() }
@@ -82,11 +92,37 @@ pub spec fn is_past_a_wall(point: Vector) -> Bool {
   point.x < 20.0 or point.x > 940.0 or point.y < 20.0 or point.y > 580.0
 }
 
+// What the bed and the first `count` things would do to a slipper that could pass through cats.
+spec fn past_cats(place: Room, count: Int, glided: Motion) -> Motion {
+  require 0 <= count <= place.things.size
+  decreases count
+
+  if count == 0 { return bounced(glided, place.bed) }
+  (so_far, thing) = (past_cats(place, count - 1, glided), place.things[count - 1])
+  if thing.kind == :cat { so_far } else { bounced(so_far, thing) }
+}
+
+spec fn bounced(before: Motion, thing: Thing) -> Motion {
+  var motion = before
+  _ = motion.bounce_off(thing)
+  motion
+}
+
+// How a tick would end for that slipper.
+pub spec fn with_no_cats(place: Room, glided: Motion) -> Motion {
+  var motion = past_cats(place, place.things.size, glided)
+  _ = motion.bounce_off_walls()
+  motion
+}
+
 pub fn Motion.advance(edit self, place: Room, carried: Charge) -> Bump? {
   spec glided = glide(place, carried, old self)
   claim (result is none) == is_open_floor(place, glided.at)
   claim if result is none { identical(self, glided) }
   claim not is_past_a_wall(@at)
+
+  // No cat turns the slipper unnoticed.
+  claim strikes_a_cat(place, result) or identical(self, with_no_cats(place, glided))
 
   @velocity += push_at(place, @at, carried) * tick
   slowing = (if place.is_on_mat(@at) { mat_friction } else { friction }) * tick
@@ -94,17 +130,24 @@ pub fn Motion.advance(edit self, place: Room, carried: Charge) -> Bump? {
   @at += @velocity * tick
 
   var bump = @bounce_off(place.bed)
+  var struck = List<Size>()
   for done, thing in place.things {
     invariant if bump is none { identical(self, glided) }
     invariant (bump is none)
       == (is_clear_of(place.bed, glided.at)
         and every i in 0..done { is_clear_of(place.things[i], glided.at) })
+    invariant if bump is none { struck.is_empty() }
+    invariant (any i in struck { i < done and place.things[i].kind == :cat })
+      or identical(self, past_cats(place, done, glided))
 
-    if @bounce_off(thing) is some(hit) { bump = hit }
+    if @bounce_off(thing) is some(hit) {
+      bump = hit
+      struck.push(done)
+    }
   }
 
   if @bounce_off_walls() is some(hit) { bump = hit }
-  bump
+  Bump { ..(try bump), struck }
 }
 
 fn Motion.bounce_off(edit self, thing: Thing) -> Bump? {

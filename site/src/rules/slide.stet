@@ -1,7 +1,9 @@
 // A whole slide, from the shove until the slipper stops. It's worked out at once, as a trail with
 // a mark for each tick. The page shows the slipper, its trail and the meter from those same marks.
 import ./charge { Charge, Static }
-import ./motion { Bump, Motion, glide, is_open_floor, is_past_a_wall, ticks_per_second }
+import ./motion {
+  Bump, Motion, glide, is_open_floor, is_past_a_wall, strikes_a_cat, ticks_per_second, with_no_cats,
+}
 import ./room { Room }
 import ./shove { Shove }
 import ./spark
@@ -57,12 +59,14 @@ pub spec fn sparks(place: Room, mark: Mark) -> Bool {
     and (mark.spark is none or (mark.charge == 0 and mark.rubbed == 0.0))
 }
 
-// Unless the slipper hits something, it's the charge on the trail that steers it.
+// Unless the slipper hits something, it's the charge on the trail that steers it. A cat that the
+// trail doesn't show it hitting has no part in where it goes.
 pub spec fn moves(place: Room, before: Mark, after: Mark) -> Bool {
   glided = glide(place, before.charge, before.motion())
   (after.bump is none) == is_open_floor(place, glided.at)
     and (after.bump is not none or identical(after.motion(), glided))
     and not is_past_a_wall(after.at)
+    and (strikes_a_cat(place, after.bump) or identical(after.motion(), with_no_cats(place, glided)))
 }
 
 // The sock clings to a charged slipper that comes within 34 of it, and then stays on.

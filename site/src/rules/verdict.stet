@@ -1,7 +1,9 @@
 // Whether a slide did what its room asked.
+import ./motion { glide, strikes, with_no_cats }
 import ./room { Room, gap }
-import ./slide { Mark, Trail, has_stopped, is_at_rest }
-import ./thing { Kind, Thing }
+import ./shove { Shove }
+import ./slide { Mark, Trail, has_stopped, is_at_rest, trail_of }
+import ./thing { Kind }
 
 // The cat feels a slipper that comes this close.
 const whiskers = 1.0
@@ -24,17 +26,23 @@ pub fn zaps(place: Room, mark: Mark, kind: Kind) -> Bool {
   place.things.get(spark.target)?.kind == kind
 }
 
-pub fn touches(the_cat: Thing, mark: Mark) -> Bool { gap(the_cat, mark.at) < whiskers }
+// `index` is a position in the room's things. A slipper that has bounced off that one may end the
+// tick well clear of it, if it bounced off another too.
+pub fn touches(place: Room, index: Size, mark: Mark) -> Bool {
+  mark.bump?.struck.has(index) == true or gap(place.things[index], mark.at) < whiskers
+}
 
 pub fn bumps_cat(place: Room, mark: Mark) -> Bool {
-  place.things.any(thing => thing.kind == :cat and touches(thing, mark))
+  any index, thing in place.things { thing.kind == :cat and touches(place, index, mark) }
 }
 
 pub fn verdict_on(place: Room, trail: Trail) -> Verdict {
   spec is_cat_spared = every mark in trail {
     every index, thing in place.things {
       if thing.kind == :cat {
-        mark.spark?.target != index and not (gap(thing, mark.at) < 1.0)
+        mark.spark?.target != index
+          and not strikes(mark.bump, index)
+          and not (gap(thing, mark.at) < 1.0)
       }
     }
   }
@@ -61,6 +69,19 @@ pub fn verdict_on(place: Room, trail: Trail) -> Verdict {
   }
 
   :delivered
+}
+
+// In a delivery, every tick ends just as it would if the slipper could pass through cats.
+pub proof fn no_cat_turns_a_delivery(place: Room, shove: Shove, tick: Int) {
+  spec trail = trail_of(place, shove)
+
+  require verdict_on(place, trail) == :delivered, 1 <= tick < trail.size
+
+  spec before = trail[tick - 1]
+  claim identical(
+    trail[tick].motion(),
+    with_no_cats(place, glide(place, before.charge, before.motion())),
+  )
 }
 
 pub fn stars_for(place: Room, trail: Trail) -> List<Star> {

@@ -126,7 +126,7 @@ fn crook(edit rng: Rng) -> (Room, Shove) {
   cat = Thing(:cat, 300.0, if rng.chance(0.2) { 60.0 } else { 300.0 })
   kind = rng.choice(Kind.all.filter(it => it.role is not :rug(_))) else panic("no kinds")
   way = Vector.at_angle(rng.float() * tau)
-  clearance = 36.0 + rng.float() * 30.0
+  clearance = 30.0 + rng.float() * 20.0
   var neighbor = Thing(kind, cat.at.x, cat.at.y)
   while neighbor.distance_to(cat.at) < clearance { neighbor.at += way }
 
@@ -146,7 +146,7 @@ test "the cat is bumped just if it changed the slipper's path, or a tick ended w
   set_time_limit(120s)
   var rng = random.new(1)
   var by_path_alone = 0, spared = 0
-  for _ in 0..2000 {
+  for _ in 0..20000 {
     (place, shove) = crook(edit rng)
     path = path_in(place, shove)
     no_cats = Room { ..place, things: place.things.filter(it => it.kind != :cat) }
