@@ -3,7 +3,7 @@ import ./helpers { choose_room, color_in_room, play, set_aim }
 import ./paint/spacing { spots_for }
 import ./reading { open_sharp_game, read_badge, read_bead }
 import ./rules/house { Level }
-import ./rules/link
+import ./rules/link { gift }
 import ./rules/shove { Shove }
 import ./rules/slide
 import ./rules/vector { Vector }
@@ -137,4 +137,35 @@ test "a bolt's number can be read while the bolt flashes" {
   tab.type("Replay", "{zap + 5}")
   toward_the_cat = (at(740.0, 490.0) - marks[zap].at).with_length(42.0)
   expect read_bead(tab, marks[zap].at + toward_the_cat) == "+8"
+}
+
+// Leaves the last trail on the floor, with the very same shove aimed along it.
+fn aim_again(tab: BrowserTab) {
+  tab.press("up")
+  tab.press("down")
+}
+
+test "the last trail's numbers can be read on wool, through the arrow and the dots" {
+  set_time_limit(120s)
+  tab = open_sharp_game(address: "/?room={gift}")
+  tab.click("Hint")
+  shove = Shove { bearing: 86, strength: 56 }
+  play(tab, shove)
+  aim_again(tab)
+  place = link.read(gift)?.layout.place else panic("unread")
+  spots = spots_for(place, slide.trail_of(place, shove))
+  expect spots[0].distance_to(at(210.0, 463.0)) < 2.0
+    and spots[5].distance_to(at(370.0, 450.0)) < 2.0
+  expect spots.map(spot => read_bead(tab, spot)).join(" ") == "+1 +2 +3 +4 +5 +6"
+}
+
+test "the last trail's numbers can be read on nylon and on a bolt" {
+  set_time_limit(120s)
+  shove = Shove { bearing: 112, strength: 48 }
+  tab = open_sharp_game()
+  choose_room(tab, "Laundry")
+  play(tab, shove)
+  aim_again(tab)
+  expect spots_in(:laundry, shove).map(spot => read_bead(tab, spot)).join(" ")
+    == "−1 −2 −3 −4 −5 −6 −7 −7 0"
 }
