@@ -1,5 +1,5 @@
-import test_tabs { BrowserTab, wait }
-import ./helpers { choose_room, color_in_room, play, set_aim }
+import test_tabs { BrowserTab, TestColor, wait }
+import ./helpers { choose_room, color_in_room, drag_in_room, on_canvas, play, room_canvas, set_aim }
 import ./paint/spacing { spots_for }
 import ./reading { open_sharp_game, read_badge, read_bead }
 import ./rules/house { Level }
@@ -168,4 +168,40 @@ test "the last trail's numbers can be read on nylon and on a bolt" {
   aim_again(tab)
   expect spots_in(:laundry, shove).map(spot => read_bead(tab, spot)).join(" ")
     == "−1 −2 −3 −4 −5 −6 −7 −7 0"
+}
+
+// What's painted at points all over each number's disc.
+fn faces_at(tab: BrowserTab, spots: [Vector]) -> List<TestColor> {
+  wait(250ms)
+  scale = on_canvas(tab, 0.0, 0.0).0 / 22.0
+  spots.flat_map(spot => List.filled_by(13, i => {
+    point = spot + Vector.at_angle(F64(i) * 2.4) * (F64(i).sqrt() * 3.0) + at(22.0, 22.0)
+    tab.color_at(room_canvas, point.x * scale, point.y * scale)
+  }))
+}
+
+test "a number of the last trail looks as it did, whatever is aimed, pulled or selected over it" {
+  set_time_limit(240s)
+  level = each(Level.library, Level.snug, Level.dairy, Level.loft)
+  tab = open_sharp_game()
+  choose_room(tab, level.title.replace("The ", ""))
+  tab.click("Hint")
+  play(tab, level.hint)
+  place = level.puzzle().hint?.basket.room() else panic("no hint")
+  marks = slide.trail_of(place, level.hint)
+
+  // The slipper may cover a number, where it stops or where it starts.
+  spots = spots_for(place, marks).filter(spot => {
+    spot.distance_to(place.start) > 45.0 and spot.distance_to(marks[marks.size - 1].at) > 70.0
+  })
+
+  expect spots.size >= 4
+  when_finished = faces_at(tab, spots)
+  aim_again(tab)
+  tab.press("n")
+  expect faces_at(tab, spots) == when_finished
+  set_aim(tab, level.hint.nudged(2, 30))
+  expect faces_at(tab, spots) == when_finished
+  drag_in_room(tab, (place.start.x, place.start.y), (spots[2].x, spots[2].y))
+  expect faces_at(tab, spots) == when_finished
 }

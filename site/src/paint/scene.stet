@@ -63,6 +63,10 @@ pub fn draw(brush: Brush, scene: Scene) {
   claim never uses effects.bolts except [draw_trail]
   claim never uses effects.flashes except [draw_trail]
 
+  // Nothing that helps with the aim is painted over a number.
+  claim before slipper.arrow(_) { not numbers.bead called }
+  claim before track.preview(_) { not numbers.bead called }
+
   now = scene.so_far.last() else return
   place = scene.place
   if scene.shows_ring { effects.keep_out(brush, place.mat()) }
