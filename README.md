@@ -33,6 +33,7 @@ A room is 960 by 600, and the slipper counts as a disc of radius 20.
 - **A spark** crosses a gap of up to 10 for each unit, measured edge to edge, and passes over furniture. It goes only to the nearest conductor, and empties the slipper. Metal conducts, and so does the cat.
 - **The trail** shows the charge at each point by its color and width, with a number wherever it changed. A spark leaves a bolt, numbered with the charge that it carried.
 - **Numbers** are painted over the trail's lines and bolts, and under the slipper. One whose disc would overlap an earlier one's stands aside, inside the walls and within 60 of its usual place, with a thin line back to that place. Where it can, it keeps clear of later numbers, of cats and balloons, of where the slipper starts and stops, and of the trail. None moves once it's painted.
+- **While you aim, the last trail's lines and bolts are faded, and its numbers aren't.** The arrow, the dots, a pull's band and a selection's outline pass under them. The arrow's head is wider than a number, so it still shows.
 - **If there's no free spot within 60, a number stays at its usual place,** over the earlier one. A slipper that goes round and round in the playroom can do that, but no shove in the twelve rooms does, by a sweep that the tests don't repeat.
 - **The slipper has stopped** once it has been slower than 6 a second for a tenth of a second, even if a balloon is still pushing it.
 - **A delivery** stops with the slipper's middle on the mat. The cat must be neither zapped nor touched. Any bounce off a cat touches it, whatever else is hit in that tick, and so does ending a tick less than 1 from it.
@@ -96,7 +97,7 @@ They share two gaps:
 
 - It's painted in stretches that cover all of it, each in the color and width for the charge that was recorded at every point in it.
 - The charge is written, with its sign, for each point where it changed, and so is the charge that each spark carried. So every charge that the slipper comes to is written, even one that's gone in the same tick. No other number is. Each number is at its usual place or has a line back to it, and any colored disc under it has its charge's color. On the trail, that place is where the charge changed. Its place on a bolt is only tested.
-- No line of a trail, and none of its bolts, is painted after one of its numbers.
+- No line of a trail, and none of its bolts, is painted after one of its numbers. Nor are the arrow and the aiming dots.
 - A number leaves its usual place only if it would overlap an earlier one there, and only for a spot that's inside the walls, within 60 and clear of every earlier number. That it does leave whenever there's such a spot is only tested.
 - Each aiming dot is on the path and has the color for the charge there. The number and the ring on the slipper are those of the point that it's drawn at.
 - A cat is shown as zapped or bumped exactly when that cat has been zapped or touched.
@@ -146,6 +147,7 @@ Those six are about what the game asks the canvas to paint. The pixels are only 
 - That the slide on show is the one that's judged, after every event in the page's tests.
 - The page: pulls that are dropped or interrupted, a second finger, the keys, Space after a click or a tap on each button, two tabs, reloads, the playroom, windows of sixty shapes, and a game played from the first room to the last. Tests read pixels of the trail, the aiming dots, the spark's ring and bolt, the rugs, and the balloons' signs and dashes.
 - That a number overlaps an earlier one only where there's no free spot, against a grid of points half a unit apart. The game's own search is about twenty times as fine. Also that a number stays put as a slide plays or is wound back.
+- That the last trail's numbers look as they did on the finished slide, whatever is aimed, pulled or selected over them.
 - That each number from −9 to +9 reads as itself on the trail, and each but 0 over the slipper. The tests read those from the pixels, since a claim can't name the canvas's own calls.
 
 The rest of the artwork was checked by eye. Which sounds a slide asks for is tested, but nobody has listened to them.

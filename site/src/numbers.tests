@@ -205,3 +205,19 @@ test "a number of the last trail looks as it did, whatever is aimed, pulled or s
   drag_in_room(tab, (place.start.x, place.start.y), (spots[2].x, spots[2].y))
   expect faces_at(tab, spots) == when_finished
 }
+
+test "the arrow's head shows on both sides of a row of numbers, and the line stays faded" {
+  set_time_limit(120s)
+
+  // The wool begins under the slipper, so there's a number every 32 along y = 100.
+  tab = open_sharp_game(address: "/?room=90.45_110.100_896.400_wool.200.100_cat.200.450")
+  play(tab, Shove { bearing: 90, strength: 45 })
+  for strength in [10, 20, 30, 40, 50] {
+    tab.type("Strength", "{strength}")
+    barbs = 110.0 + 36.0 + F64(strength) * 1.1
+    cream = TestColor { r: 255, g: 244, b: 220, a: 255 }
+    expect [81.0, 119.0].all(y => color_in_room(tab, barbs, y) == cream)
+  }
+
+  expect 50 < color_in_room(tab, 600.0, 100.0).a < 220
+}

@@ -92,6 +92,10 @@ pub fn draw(brush: Brush, place: Room, marks: [Mark], spots: [Vector]) {
     spot == home or Brush.line(x1: spot.x, y1: spot.y, x2: home.x, y2: home.y) called
   }
 
+  // No line is painted once a number has been.
+  claim before Brush.stroke(_) { not bead called }
+  claim never uses Brush.curve
+
   shown = numbers_on(place, marks)
   for i, number in shown {
     if spots[i] != number.home { tie(brush, spots[i], number) }

@@ -53,17 +53,28 @@ spec fn is_latest(mark: Mark, marks: [Mark]) -> Bool {
   not marks.is_empty() and identical(mark, marks[marks.size - 1])
 }
 
+// Every charge that the slipper comes to is written, even if a spark takes it in the same tick.
+spec fn is_written(marks: [Mark]) -> Bool {
+  every i in 1..marks.size {
+    if marks[i].gathered() != marks[i - 1].charge {
+      Brush.write(text: signed(marks[i].gathered())) called
+    }
+  }
+}
+
 pub fn draw(brush: Brush, scene: Scene) {
   // The slipper wears the charge of the point that it's on, even when a slide is wound back.
   claim before slipper.draw(_, mark) { is_latest(mark, scene.so_far) }
   claim before slipper.reach(_, mark) { is_latest(mark, scene.so_far) }
 
-  // All of a trail's lines and bolts go through the function that keeps them under its numbers.
-  claim never uses track.draw except [draw_trail]
-  claim never uses effects.bolts except [draw_trail]
-  claim never uses effects.flashes except [draw_trail]
+  claim scene.so_far.is_empty() or is_written(scene.trail)
+  claim scene.so_far.is_empty() or scene.ghost_place is none or is_written(scene.ghost)
 
-  // Nothing that helps with the aim is painted over a number.
+  // No line or bolt of a trail is painted once a number has been, and nor is the aim.
+  claim never uses track.draw except [draw_lines]
+  claim never uses effects.bolts except [draw_lines]
+  claim never uses effects.flashes except [draw_lines]
+  claim before draw_lines(_) { not numbers.bead called }
   claim before slipper.arrow(_) { not numbers.bead called }
   claim before track.preview(_) { not numbers.bead called }
 
@@ -71,15 +82,21 @@ pub fn draw(brush: Brush, scene: Scene) {
   place = scene.place
   if scene.shows_ring { effects.keep_out(brush, place.mat()) }
   if scene.ghost_place is some(as_it_lay) {
-    brush.faded(0.45, () => draw_trail(brush, as_it_lay, scene.ghost, scene.spots, []))
+    brush.faded(0.45, () => draw_lines(brush, as_it_lay, scene.ghost, []))
   }
 
   slipper.reach(brush, now)
   draw_figures(brush, scene, now)
   track.preview(brush, scene.preview)
   if scene.is_aiming { slipper.arrow(brush, now.at, scene.aim) }
-  flashing = if scene.is_moving { scene.so_far } else { [] }
-  draw_trail(brush, place, scene.trail, scene.spots, flashing)
+  draw_lines(brush, place, scene.trail, if scene.is_moving { scene.so_far } else { [] })
+  if scene.selection is some((at, size)) { effects.outline(brush, at, size) }
+  if scene.pull is some((from, to)) { slipper.band(brush, from, to) }
+  if scene.ghost_place is some(as_it_lay) {
+    numbers.draw(brush, as_it_lay, scene.ghost, scene.spots)
+  }
+
+  numbers.draw(brush, place, scene.trail, scene.spots)
 
   heading = trail.heading(scene.so_far) else scene.aim.direction()
   if now.has_sock {
@@ -88,30 +105,18 @@ pub fn draw(brush: Brush, scene: Scene) {
 
   slipper.draw(brush, now, heading)
   if scene.is_coaching { coach.draw(brush, place, scene.seconds) }
-  if scene.selection is some((at, size)) { effects.outline(brush, at, size) }
-  if scene.pull is some((from, to)) { slipper.band(brush, from, to) }
   if scene.seconds_since_delivery is some(since) and since < confetti_seconds {
     effects.confetti(brush, place.mat(), since / confetti_seconds)
   }
 }
 
-// The latest sparks in `flashing` flash.
-fn draw_trail(brush: Brush, place: Room, marks: [Mark], spots: [Vector], flashing: [Mark]) {
-  // Every charge that the slipper comes to is written, even if a spark takes it in the same tick.
-  claim every i in 1..marks.size {
-    if marks[i].gathered() != marks[i - 1].charge {
-      Brush.write(text: signed(marks[i].gathered())) called
-    }
-  }
-
-  // No line is painted once a number has been.
-  claim before Brush.stroke(_) { not numbers.bead called }
-  claim never uses Brush.curve
+// A trail without its numbers. The latest sparks in `flashing` flash.
+fn draw_lines(brush: Brush, place: Room, marks: [Mark], flashing: [Mark]) {
+  claim never uses numbers.bead
 
   effects.bolts(brush, place, marks)
   track.draw(brush, marks)
   effects.flashes(brush, place, flashing)
-  numbers.draw(brush, place, marks, spots)
 }
 
 fn draw_figures(brush: Brush, scene: Scene, now: Mark) {

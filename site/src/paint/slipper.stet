@@ -58,9 +58,10 @@ pub fn reach(brush: Brush, mark: Mark) {
   })
 }
 
+// Its head is wider than a trail's numbers, so that it shows from under a row of them.
 pub fn arrow(brush: Brush, from: Vector, aim: Shove) {
   tip = 52.0 + F64(aim.strength) * 1.1
-  path = "M36 0H{tip}M{tip - 11.0} -10L{tip} 0L{tip - 11.0} 10"
+  path = "M36 0H{tip}M{tip - 17.0} -20L{tip} 0L{tip - 17.0} 20"
   brush.placed(from, aim.direction().angle(), () => {
     brush.curve(path, ink, 9.0)
     brush.curve(path, cream, 5.0)
