@@ -248,7 +248,7 @@ test "the ring shows while a balloon or a bucket is being moved, for a friend or
   }
 }
 
-fn is_in_view(tab: BrowserTab, part: Str, width: Int, height: Int) -> Bool {
+pub fn is_in_view(tab: BrowserTab, part: Str, width: Int, height: Int) -> Bool {
   box = tab.bounding_box(css(part))
   box.x >= 0.0
     and box.y >= 0.0
