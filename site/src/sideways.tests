@@ -27,3 +27,24 @@ test "the words of each hint, the verdict and Next room are in view with Shove a
     expect [".next", ".buttons"].all(part => is_in_view(tab, part, width, height))
   }
 }
+
+// Some of these have lost height to the browser's own bars.
+const phones = [(568, 320), (667, 331), (667, 375), (740, 360), (844, 300), (844, 390), (932, 430)]
+
+// A pull can be made at any of these points, since the room is always there.
+test "the whole room and the answer are in view, however far the page is scrolled" {
+  set_time_limit(240s)
+  tab = open_on_touch_screen(844, 390)
+  room = each("Landing", "Dairy", "Playroom")
+  if room == "Playroom" { tab.tap(room) } else { choose_room(tab, room) }
+  for (width, height) in phones {
+    tab.resize(width, height)
+    for down in [-2000.0, 150.0, 150.0, 2000.0] {
+      tab.scroll_by(css("html"), 0.0, down)
+      expect shows_the_answer(tab, width, height)
+    }
+
+    expect [".buttons", ".readout"].all(part => is_in_view(tab, part, width, height))
+    expect not tab.bounding_box(css(".outcome")).overlaps(tab.bounding_box(css(".buttons")))
+  }
+}
