@@ -22,6 +22,8 @@ It's a web page in Stet that draws on a 2D canvas. Stet's pages are experimental
 
 The room keeps its place and size as verdicts, hints and selections come and go, since each box of words is as tall as the longest that it may show. A drag is measured as the room lay at the press, so scrolling or resizing in the middle of one adds nothing to it.
 
+On a phone that's held sideways, the room and the box with a hint's words or the verdict stay in view while the panel scrolls. A new room opens at the top of the page.
+
 The browser keeps your stars, your room, your cottage's pieces with their pins, and your playroom with its marks. A saved playroom that it can't read is replaced by the first one.
 
 ## The rules

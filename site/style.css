@@ -178,11 +178,12 @@ h2, dialog h2 {
   .stars { order: 2 }
 }
 
-/* On a phone that's held sideways, the room stays in view while the panel scrolls. */
+/* On a phone that's held sideways, the room and the answer to a hint or a shove stay in view while
+   the panel scrolls. The board has to fit the window, or the page's end would push it off the top. */
 @media (max-height: 32rem) and (width > 34rem) {
   .house {
     --side: 16rem;
-    --board: calc((100dvh - 4.5rem) * 1004 / 644);
+    --board: calc((100dvh - 4.75rem) * 1004 / 644);
     gap: 0.4rem;
     padding-block: 0.4rem;
   }
@@ -196,4 +197,20 @@ h2, dialog h2 {
     top: 0.4rem;
     align-self: start;
   }
+
+  .outcome {
+    position: sticky;
+    inset-block: 0.4rem;
+    z-index: 1;
+    box-shadow: 0 0 0 0.4rem var(--panel);
+  }
+
+  /* A control that's reached with Tab comes out from under it. */
+  :is(.tray, .controls) :is(button, input) { scroll-margin-top: 7rem }
+}
+
+/* On a narrow one, the meter and Replay take a row each. */
+@media (max-height: 32rem) and (34rem < width <= 44rem) {
+  .house { --board: calc((100dvh - 7.25rem) * 1004 / 644) }
+  main { gap: 0.75rem }
 }

@@ -32,6 +32,9 @@ action go_to(level: Level) {
   // The room takes the focus once the dialog has gone, so that Space shoves.
   await next_draw()
   Window.focus("room")
+
+  // On a phone that's held sideways, Next room can be pressed far below the new room's basket.
+  if Window.matches_media("(max-height: 32rem)") { Window.scroll("html", 0, 0) }
 }
 
 fn go_on() {

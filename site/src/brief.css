@@ -137,5 +137,9 @@
 
 /* On a phone that's held sideways, the panel is narrow. */
 @media (max-height: 32rem) and (width > 34rem) {
-  .outcome { --next-width: 3.75rem }
+  .outcome {
+    --next-width: 3.75rem;
+    padding-block: 0.35rem;
+    font-size: 0.87rem;
+  }
 }

@@ -48,3 +48,14 @@ test "the whole room and the answer are in view, however far the page is scrolle
     expect not tab.bounding_box(css(".outcome")).overlaps(tab.bounding_box(css(".buttons")))
   }
 }
+
+test "the next room opens with its basket in view, wherever Next room was pressed" {
+  set_time_limit(120s)
+  tab = open_on_touch_screen(667, 375)
+  choose_room(tab, "Dairy")
+  for button in ["Hint", "Hint", "Hint", "Shove"] { tab.tap(button) }
+  wait(6s)
+  expect not is_in_view(tab, ".basket", 667, 375)
+  tab.tap("Next room")
+  expect is_in_view(tab, ".basket", 667, 375)
+}
