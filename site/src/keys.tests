@@ -1,6 +1,11 @@
 import test_tabs { BrowserTab, css, open_blank_tab, wait }
-import ./helpers { headline, open_game, play, shown_aim }
+import ./arranging { note }
+import ./basket_bar { open_room, saved_spots }
+import ./helpers { click_in_room, headline, open_game, play, shown_aim }
+import ./rules/basket { Spot }
 import ./rules/shove { Shove }
+import ./rules/vector { Vector }
+import ./steady { saved_balloon }
 
 with test_tabs
 
@@ -185,4 +190,35 @@ test "Space shoves after a click on a button that then goes away, or is disabled
   while tab.is_enabled("Add a wool rug") { tab.click("Add a wool rug") }
   tab.press("space")
   expect is_sliding(tab) and tab.texts(css("#count")) == ["24/24"]
+}
+
+test "after a slider is clicked, Shift and an arrow moves the piece, and an arrow alone the slider" {
+  set_time_limit(120s)
+  tab = open_room("Apple Loft")
+  tab.click("Hint")
+  tab.click("Strength")
+  tab.press("n")
+  tab.press("shift+right")
+  expect saved_spots(tab)[0] == Spot { x: 210, y: 390 } and shown_aim(tab) == ["90°", "51"]
+  tab.press("right")
+  expect saved_spots(tab)[0] == Spot { x: 210, y: 390 } and shown_aim(tab) == ["90°", "52"]
+
+  tab.press("l")
+  tab.click("Shove")
+  wait(6s)
+  verdict = headline(tab)
+  tab.press_in("Strength", "shift+right")
+  expect saved_spots(tab)[0] == Spot { x: 210, y: 390 } and shown_aim(tab) == ["90°", "52"]
+  expect verdict != "" and headline(tab) == verdict
+  expect note(tab) == "The wool rug is pinned, so unpin it first."
+}
+
+test "after Direction is clicked in the playroom, Shift and an arrow moves the balloon" {
+  tab = open_game()
+  tab.click("Playroom")
+  click_in_room(tab, 470.0, 340.0)
+  tab.click("Direction")
+  aim = shown_aim(tab)
+  tab.press("shift+up")
+  expect saved_balloon(tab) == Vector { x: 470.0, y: 330.0 } and shown_aim(tab) == aim
 }

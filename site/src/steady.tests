@@ -64,7 +64,7 @@ test "after a miss, a level drag moves a rug level" {
   expect saved_spots(tab)[0] == Spot { x: 205, y: 390 }
 }
 
-fn saved_balloon(tab: BrowserTab) -> Vector {
+pub fn saved_balloon(tab: BrowserTab) -> Vector {
   text = tab.stored(:local, "playroom") else panic("nothing saved")
   design = link.read(text.replace("\"", "")) else panic("unread")
   design.layout.things.first_where(it => it.kind == :minus)?.at else panic("no balloon")
