@@ -222,3 +222,33 @@ test "after Direction is clicked in the playroom, Shift and an arrow moves the b
   tab.press("shift+up")
   expect saved_balloon(tab) == Vector { x: 470.0, y: 330.0 } and shown_aim(tab) == aim
 }
+
+test "each moving key moves the piece and nothing else, whatever has the focus" {
+  set_time_limit(240s)
+  is_building = each(false, true)
+  tab = open_room("Porch")
+  tab.click(if is_building { "Playroom" } else { "Hint" })
+  var at = if is_building { Vector { x: 470.0, y: 340.0 } } else { Vector { x: 590.0, y: 400.0 } }
+  click_in_room(tab, at.x, at.y)
+  for control in [helpers.room_canvas, "Strength up", "Direction", "Strength", "Replay"] {
+    // Replay can have the focus only after a slide, and is disabled again by the first move.
+    play(tab, Shove { bearing: 90, strength: 5 })
+    tab.focus(control)
+    for (key, x, y) in [("up", 0, -10), ("right", 10, 0), ("down", 0, 10), ("left", -10, 0)] {
+      tab.press("shift+{key}")
+      at += Vector { x: F64(x), y: F64(y) }
+      expect shown_aim(tab) == ["90°", "5"]
+      expect if is_building {
+        saved_balloon(tab) == at
+      } else {
+        saved_spots(tab)[0].map(spot => Vector { x: F64(spot.x), y: F64(spot.y) }) == at
+      }
+    }
+  }
+}
+
+test "where no piece can be moved, a slider keeps its arrows with Shift too" {
+  tab = open_game()
+  tab.press_in("Strength", "shift+right")
+  expect shown_aim(tab) == ["90°", "31"]
+}
