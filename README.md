@@ -19,6 +19,7 @@ It's a web page in Stet that draws on a 2D canvas. Stet's pages are experimental
 - **Replay** winds a finished slide back and forth. **Hint** gives a direction that works, and then a strength. Where there's a basket, it lays the pieces first.
 - **In the playroom,** drag a piece, or select one with N or P, move it with Shift and the arrows, and turn it with T. The tag button marks it for a friend's basket.
 - **In a room with a basket,** press a piece to lay it out. It then moves as in the playroom, Delete puts it back, and L pins or unpins it.
+- **A slider that has the focus keeps only the plain arrows.** With Shift they move the selected piece, as from anywhere else.
 
 The room keeps its place and size as verdicts, hints and selections come and go, since each box of words is as tall as the longest that it may show. A drag is measured as the room lay at the press, so scrolling or resizing in the middle of one adds nothing to it.
 

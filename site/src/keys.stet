@@ -109,11 +109,11 @@ pub fn press(event: KeyEvent) {
   }
 }
 
-// A button that has the focus keeps Space, and a slider keeps the arrows.
+// A button that has the focus keeps Space, and a slider keeps the plain arrows.
 fn belongs_to_a_control(event: KeyEvent) -> Bool {
   match document.active_element?.tag_name else "" {
     "BUTTON" => event.key == " "
-    "INPUT" => event.key.starts_with("Arrow")
+    "INPUT" => event.key.starts_with("Arrow") and not event.shift
     else => false
   }
 }
