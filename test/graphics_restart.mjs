@@ -58,3 +58,13 @@ await withChromium(flags, async browser => {
     await until(() => charge.textContent === '−7')
   })
 })
+
+// Every canvas that a screen has, and not just after the first restart.
+for (const [buttons, count] of [[['Hint', 'Rooms'], 2 + 3 + 18], [['Playroom'], 2 + 13]]) {
+  await withChromium(flags, async browser => {
+    const tab = await browser.open('dairy', 1280, 800)
+    for (const name of buttons) await tab.run(name => press(name), name)
+    await expectToComeBack(browser, tab, 'canvas', count)
+    await expectToComeBack(browser, tab, 'canvas', count)
+  })
+}
