@@ -25,6 +25,8 @@ The room keeps its place and size as verdicts, hints and selections come and go,
 
 On a phone that's held sideways, the room and the box with a hint's words or the verdict stay in view while the panel scrolls. A new room opens at the top of the page.
 
+After the browser's graphics restart, the room and the pictures in the tray, the basket and Rooms are painted again by themselves.
+
 The browser keeps your stars, your room, your cottage's pieces with their pins, and your playroom with its marks. A saved playroom that it can't read is replaced by the first one.
 
 ## The rules

@@ -18,6 +18,12 @@ function picturesOf(selector) {
   })
 }
 
+// This goes by frames and not by the clock, since a browser that's still recovering shows none.
+async function twoFrames() {
+  await new Promise(requestAnimationFrame)
+  await new Promise(requestAnimationFrame)
+}
+
 async function restartGraphics(browser, tab) {
   await tab.run(() => {
     window.lost = new Set()
@@ -29,15 +35,15 @@ async function restartGraphics(browser, tab) {
 
   await browser.send('Browser.crashGpuProcess')
   await tab.run(() => until(() => isRestored && lost.size === 0))
-  await tab.run(() => new Promise(resolve => setTimeout(resolve, 1000)))
 }
 
 async function expectToComeBack(browser, tab, selector, count) {
-  await tab.run(() => new Promise(resolve => requestAnimationFrame(() => setTimeout(resolve, 500))))
+  await tab.run(twoFrames)
   const words = await tab.run(() => document.body.innerText)
   const before = await tab.run(picturesOf, selector)
   assert.equal(before.filter(picture => picture.some(value => value > 0)).length, count)
   await restartGraphics(browser, tab)
+  await tab.run(twoFrames)
   const after = await tab.run(picturesOf, selector)
   const changed = [...before.keys()].filter(i => `${after[i]}` !== `${before[i]}`)
   assert.deepEqual(changed, [], 'these canvases have not come back')

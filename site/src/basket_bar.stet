@@ -41,7 +41,7 @@ pub view BasketBar() {
             key={piece.kind.name}
             width="96"
             height="96"
-            on.mount={token.draw(element, piece.kind)}
+            on.mount={await token.show(element, piece.kind)}
           ></canvas>
           if piece.is_pinned { <span class="pin"><Icon name={icons.pin}/></span> }
         </button>

@@ -3,7 +3,7 @@ import browser
 import icons { Icon }
 import ./game
 import ./paint/backdrop
-import ./paint/brush { Brush }
+import ./paint/brush { Brush, keep_painted }
 import ./paint/camera { Camera }
 import ./paint/scene { Scene }
 import ./rules/house { Building, Level }
@@ -37,7 +37,7 @@ view RoomButton(level: Level, on.choose) {
     autofocus={game.level == level}
     on.click={on.choose()}
   >
-    <canvas on.mount={paint_thumbnail(element, level)}></canvas>
+    <canvas on.mount={await keep_painted(element, () => paint_thumbnail(element, level))}></canvas>
     <span class="name">
       "{Int(level) + 1}. {level.title.strip_prefix("The ") else level.title}"
     </span>

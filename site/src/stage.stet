@@ -50,13 +50,16 @@ live piece = if game.is_building {
 live shows_ring =
   @piece?.is_solid() == true and (playroom.is_held or arranging.is_held or keys.is_shifting)
 
+// What the backdrop shows, or none while it's blank, as after the browser's graphics restart.
+var painted: (Room, List<Bool>, Camera)? = none
+
 fn paint_backdrop(canvas: HTMLCanvasElement) {
-  var painted: (Room, List<Bool>, Camera)? = none
+  canvas.on_contextrestored(_ => @painted = none)
   loop {
     frame = camera_for(canvas)
-    if painted != (game.place, @pins, frame) and Brush.on_blank(canvas, frame) is some(blank) {
+    if @painted != (game.place, @pins, frame) and Brush.on_blank(canvas, frame) is some(blank) {
       backdrop.draw(blank, game.place, game.level?.building() else :house, pins: @pins)
-      painted = (game.place, @pins, frame)
+      @painted = (game.place, @pins, frame)
     }
 
     _ = await Window.next_frame()

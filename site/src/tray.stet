@@ -30,7 +30,7 @@ pub view Tray() {
           disabled={@is_full}
           on.click={playroom.add(kind)}
         >
-          <canvas width="96" height="96" on.mount={token.draw(element, kind)}></canvas>
+          <canvas width="96" height="96" on.mount={await token.show(element, kind)}></canvas>
         </button>
       }
       <small id="count">"{playroom.plan.things.size}/{most_things}"</small>

@@ -109,9 +109,10 @@ export async function withChromium(flags, test) {
       ended.then(() => { throw new Error('Chromium ended before the test did') }),
     ])
   } finally {
-    chromium.kill()
+    // Unlike a signal, this lets Chromium finish writing to its profile.
+    if (chromium.exitCode === null && !chromium.killed) send('Browser.close')
     server.close()
     await ended
-    fs.rmSync(profile, { recursive: true, force: true, maxRetries: 10 })
+    await fs.promises.rm(profile, { recursive: true, force: true, maxRetries: 10 })
   }
 }

@@ -25,6 +25,14 @@ pub fn camera_for(canvas: HTMLCanvasElement) -> Camera {
   }
 }
 
+// For a picture that never changes. A canvas comes back blank after the browser's graphics restart.
+pub fn keep_painted(canvas: HTMLCanvasElement, paint: fn()) {
+  loop {
+    paint()
+    _ = await canvas.next_contextrestored()
+  }
+}
+
 // Wipes a canvas, and gives a brush that paints on it in the room's units.
 pub fn Brush.on_blank(canvas: HTMLCanvasElement, frame: Camera) -> Brush? {
   if F64(canvas.width) != frame.width { canvas.width = frame.width }

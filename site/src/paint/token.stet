@@ -3,12 +3,16 @@ import browser
 import ../rules/slide { Mark }
 import ../rules/thing { Kind, Thing }
 import ../rules/vector { Vector }
-import ./brush { Brush }
+import ./brush { Brush, keep_painted }
 import ./cat
 import ./figures
 import ./furniture
 
-pub fn draw(canvas: HTMLCanvasElement, kind: Kind) {
+pub fn show(canvas: HTMLCanvasElement, kind: Kind) {
+  await keep_painted(canvas, () => draw(canvas, kind))
+}
+
+fn draw(canvas: HTMLCanvasElement, kind: Kind) {
   pen = canvas.get_context("2d") else return
   half = F64(canvas.width) / 2.0
   scale = half * 1.7 / max(max(kind.width, kind.height), 44.0)
