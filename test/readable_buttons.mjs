@@ -30,14 +30,28 @@ function measure(name) {
   }
 }
 
+// Every button that has words, on a light device and a dark one.
 await withChromium([], async browser => {
-  const tab = await browser.open('porch', 1280, 800)
-  await tab.run(async () => {
-    fillStorage()
-    await press('Hint')
-    await until(() => document.body.innerText.includes("couldn't be saved on this device."))
-  })
+  for (const value of ['light', 'dark']) {
+    const tab = await browser.open('porch', 1280, 800)
+    await tab.command('Emulation.setEmulatedMedia', {
+      features: [{ name: 'prefers-color-scheme', value }],
+    })
 
-  const { contrast, space } = await tab.run(measure, 'Dismiss')
-  assert(contrast >= 4.5 && space >= 4, `Dismiss has a contrast of ${contrast}, and ${space} aside`)
+    const names = await tab.run(async () => {
+      fillStorage()
+      for (const name of ['Hint', 'Hint', 'Hint', 'Shove']) await press(name)
+      await until(() => button('Next room'))
+      await until(() => document.body.innerText.includes("couldn't be saved on this device."))
+      return [...document.querySelectorAll('button')]
+        .filter(it => it.innerText.trim() !== '')
+        .map(it => it.ariaLabel ?? it.textContent)
+    })
+
+    assert(names.includes('Dismiss'))
+    for (const name of names) {
+      const { contrast, space } = await tab.run(measure, name)
+      assert(contrast >= 4.5 && space >= 4, `${name}: contrast ${contrast}, space ${space}`)
+    }
+  }
 })

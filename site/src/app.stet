@@ -20,6 +20,9 @@ import ./tray { Tray }
 
 const config = site.Config { base: "./" }
 
+// A plain toast can't be taken back, so those pile up and outstay their reason.
+claim never uses toasts.show
+
 var shows_plan = false
 var shows_help = false
 

@@ -1,7 +1,8 @@
-import test_tabs { BrowserTab, css }
+import test_tabs { BrowserTab, css, wait }
 import ./basket_bar { open_room, press_pin_for, saved_spots }
-import ./helpers { drag_in_room, shown_aim }
+import ./helpers { choose_room, click_in_room, drag_in_room, shown_aim }
 import ./rules/basket { Spot }
+import ./rules/link { gift }
 
 with test_tabs
 
@@ -28,4 +29,45 @@ test "three refused hints leave one notice, which goes when the hint is given" {
   tab.click("Hint")
   expect saved_spots(tab) == [some(Spot { x: 590, y: 400 })] and shown_aim(tab)[0] == "71°"
   expect tab.count(css(".toast")) == 0
+}
+
+test "a notice goes when the room is left, by any way out, and otherwise after five seconds" {
+  set_time_limit(120s)
+  tab = open_room("Porch")
+  pin_the_balloon_astray(tab)
+  tab.click("Hint")
+  wait(4s)
+  tab.click("Hint")
+  wait(4s)
+  expect shows_only(tab, unpin)
+  match each("rooms", "playroom", "stay") {
+    "rooms" => choose_room(tab, "Snug")
+    "playroom" => tab.click("Playroom")
+    else => wait(2s)
+  }
+
+  expect tab.count(css(".toast")) == 0
+}
+
+test "any notice takes the place of the one before, and Share's goes once it shares" {
+  set_time_limit(120s)
+  tab = open_room("Porch")
+  pin_the_balloon_astray(tab)
+  tab.visit("/?room=damaged")
+  expect shows_only(tab, "That link is damaged")
+  tab.click("Hint")
+  expect shows_only(tab, unpin)
+
+  tab.store(:local, "playroom", "\"{gift.replace("780.480", "786.60")}\"")
+  tab.click("Playroom")
+  for _ in 0..2 { tab.press_in("Share", "enter") }
+  click_in_room(tab, 786.0, 60.0)
+  tab.press("shift+up")
+  expect shows_only(tab, "Your friend couldn't lay")
+  tab.type("Strength", "10")
+  tab.press_in("Share", "enter")
+  expect shows_only(tab, "First find a shove")
+  tab.type("Strength", "56")
+  tab.press_in("Share", "enter")
+  expect tab.is_visible("Link") and tab.count(css(".toast")) == 0
 }
