@@ -27,6 +27,8 @@ On a phone that's held sideways, the room and the box with a hint's words or the
 
 After the browser's graphics restart, the room and the pictures in the tray, the basket and Rooms are painted again by themselves.
 
+Only the latest notice shows, whether it's from Hint, Share or a damaged link. It goes after five seconds, or as soon as a hint is given, the room is shared or you leave the room. The notice that a save failed is apart from those.
+
 The browser keeps your stars, your room, your cottage's pieces with their pins, and your playroom with its marks. A saved playroom that it can't read is replaced by the first one.
 
 ## The rules

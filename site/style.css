@@ -128,6 +128,9 @@ h2, dialog h2 {
 /* The notice of a refused hint would cover Hint and Shove in its usual corner. */
 .house:has(.basket) .toasts { --toasts-inset: auto auto 1rem 1rem }
 
+/* A notice needs only its ×, and not the blank button that notice.stet has to give it. */
+.toast button:empty { display: none }
+
 .tally {
   color: var(--gold);
   font-variant-numeric: tabular-nums;

@@ -11,6 +11,7 @@ import ./game
 import ./help { Help }
 import ./keys
 import ./meter { Meter }
+import ./notice
 import ./playroom
 import ./rules/house { Level }
 import ./rules/verdict { Star }
@@ -20,8 +21,9 @@ import ./tray { Tray }
 
 const config = site.Config { base: "./" }
 
-// A plain toast can't be taken back, so those pile up and outstay their reason.
+// Toasts would pile up and outstay their reason, if they didn't go through notice.stet.
 claim never uses toasts.show
+claim never uses toasts.show_with_button except [notice.show]
 
 var shows_plan = false
 var shows_help = false

@@ -1,6 +1,6 @@
 // The room that's being played, the shove that's being aimed, and the latest slide.
 import storage
-import widgets/toasts
+import ./notice
 import ./rules/basket { Basket, keeps_pins }
 import ./rules/cue { cues_in }
 import ./rules/furnishing { Furnishing }
@@ -89,6 +89,8 @@ fn basket_in(chosen: Venue) -> Basket {
 }
 
 pub fn enter(chosen: Venue, shove: Shove = first_aim) {
+  // The playroom is entered again for each change to it.
+  if not (@is_building and chosen is :playroom(_)) { notice.take_away() }
   take_aim(shove)
   @marks = []
   @hints_taken = 0
@@ -143,10 +145,11 @@ pub fn take_hint() {
   usual = @hint else return
   answer = usual.around_pins(@basket) else {
     strays = usual.strays_in(@basket).map(kind => "the {kind.label}").join(" and ")
-    toasts.show("The hint won't work with what's pinned. Unpin {strays} to take it.")
+    notice.show("The hint won't work with what's pinned. Unpin {strays} to take it.")
     return
   }
 
+  notice.take_away()
   rearrange(answer.basket)
   @hints_taken += 1
   @given_hint = answer

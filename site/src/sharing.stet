@@ -2,8 +2,8 @@
 import browser
 import icons { Icon }
 import router
-import widgets/toasts
 import ./game
+import ./notice
 import ./playroom
 import ./rules/link { Design }
 import ./titled_dialog { TitledDialog }
@@ -14,7 +14,7 @@ task follow_link {
     game.enter(:visit(puzzle))
     await until game.venue is not :visit(..)
   } else {
-    toasts.show("That link is damaged, so here's the house instead.", kind: :error)
+    notice.show("That link is damaged, so here's the house instead.", kind: :error)
   }
 
   // From here on, a reload shouldn't lead back to the link. The game may be served from any folder.
@@ -26,15 +26,16 @@ pub view ShareButton() {
 
   fn share() {
     if playroom.plan.refusal() is some(refusal) {
-      toasts.show("Your friend couldn't lay a marked thing there. {refusal.reason()}")
+      notice.show("Your friend couldn't lay a marked thing there. {refusal.reason()}")
       return
     }
 
     if game.forecast != :delivered {
-      toasts.show("First find a shove that delivers the slipper, so that your friend can too.")
+      notice.show("First find a shove that delivers the slipper, so that your friend can too.")
       return
     }
 
+    notice.take_away()
     text = link.write(Design { layout: playroom.plan, aim: game.aim })
     @address = "{window.origin}{window.location.pathname}?room={text}"
   }
@@ -46,13 +47,13 @@ pub view ShareButton() {
 }
 
 view LinkDialog(address: Text, on.close) {
-  var notice = ""
+  var status = ""
 
   action copy_link() {
     skip if running
 
     is_copied = await Clipboard.write(address)
-    @notice = if is_copied {
+    @status = if is_copied {
       "Copied."
     } else {
       "This browser wouldn't copy it, so select it above."
@@ -71,7 +72,7 @@ view LinkDialog(address: Text, on.close) {
       <label>"Link" <input readonly value={address}/></label>
       <div class="row">
         <button class="primary" autofocus on.click={copy_link()}>"Copy"</button>
-        <span role="status">{@notice}</span>
+        <span role="status">{@status}</span>
       </div>
     </div>
   </TitledDialog>
