@@ -89,6 +89,13 @@ button:not(.primary, .ghost, .plain) {
   background: var(--raised);
 }
 
+/* The notice of a failed save is outside the house, and the look draws its button as a link. */
+#notices button {
+  padding: 0.3rem 0.75rem;
+  color: var(--cream);
+  text-decoration: none;
+}
+
 /* A box for words that come and go, which would move the room if they changed its size. Its first
    child shows them, and has no say in that. The others, unseen, hold the longest that may come. */
 .steady {
