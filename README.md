@@ -9,6 +9,7 @@ It's a web page in Stet that draws on a 2D canvas. Stet's pages are experimental
     stet run --watch    # serves it at http://127.0.0.1:8080, and needs Node 22.15 or later
     stet prove          # proves the claims
     stet test           # runs the tests, some of them in Chromium
+    stet test --scripts # also runs those in test/, which drive Chromium from Node
     stet release        # writes the site to site/dist
 
 ## Playing
@@ -153,6 +154,9 @@ Those six are about what the game asks the canvas to paint. The pixels are only 
 - That a link reads back as the room that made it, and is refused if it's cut short anywhere or describes no playable room. Other damage may open a different room. The earliest links don't start with their size, so a cut in one of those may go unnoticed too.
 - That the slide on show is the one that's judged, after every event in the page's tests.
 - The page: pulls that are dropped or interrupted, a second finger, the keys, Space after a click or a tap on each button, two tabs, reloads, the playroom, windows of sixty shapes, and a game played from the first room to the last. Tests read pixels of the trail, the aiming dots, the spark's ring and bolt, the rugs, and the balloons' signs and dashes.
+- That no hint, verdict, note or selection moves the room, in eleven windows, and for hints and a delivery in four fonts. Also that a drag goes only as far as the pointer when the page is scrolled or resized under it, and that the room and the answer stay in view on seven sideways phones.
+- That Shift and an arrow moves a piece from any slider, that a notice replaces the last and goes when it should, and the contrast of the buttons' words.
+- That every canvas comes back, by crashing Chromium's graphics process.
 - That a number overlaps an earlier one only where there's no free spot, against a grid of points half a unit apart. The game's own search is about twenty times as fine. Also that a number stays put as a slide plays or is wound back.
 - That the last trail's numbers look as they did on the finished slide, whatever is aimed, pulled or selected over them.
 - That each number from −9 to +9 reads as itself on the trail, and each but 0 over the slipper. The tests read those from the pixels, since a claim can't name the canvas's own calls.
@@ -165,7 +169,7 @@ The rest of the artwork was checked by eye. Which sounds a slide asks for is tes
 |-|-|
 | rules/ | The physics, the verdict, the rooms and the links, with no vars or views. slide.stet works out a whole slide at once, and the slipper, the trail, the meter and the sounds are all read from that. basket.stet says where pieces may lie and keeps pinned ones still, and puzzle.stet checks a hint. charging.stet and steering.stet have only proofs, about whole slides. |
 | paint/ | The drawing. backdrop.stet has what stands still, and scene.stet what moves. numbers.stet lists and paints a trail's numbers, and spacing.stet says where they stand. |
-| game, pulling, arranging, playroom, sound | The page's state. |
+| game, pulling, arranging, playroom, notice, sound | The page's state. |
 | The other files | Its views and keys. |
 
 It uses Stet's look, icons, dialog, shortcuts, toasts and tooltips. The page has no table, tabs, menu or list to reorder, so it needs none of the other parts. It leaves extra/gestures, which pans and zooms, since the room is always seen whole and a drag here aims or moves one thing. A basket's order is fixed and its pieces are dragged on the canvas, so it's no list for extra/sortable.
