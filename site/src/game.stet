@@ -149,8 +149,8 @@ pub fn take_hint() {
     return
   }
 
-  notice.take_away()
   rearrange(answer.basket)
+  notice.take_away()
   @hints_taken += 1
   @given_hint = answer
   take_aim(match @aim_hints_taken {

@@ -67,6 +67,7 @@ pub fn draw(brush: Brush, scene: Scene) {
   claim before slipper.draw(_, mark) { is_latest(mark, scene.so_far) }
   claim before slipper.reach(_, mark) { is_latest(mark, scene.so_far) }
 
+  // The last try has its numbers, as the trail on show does.
   claim scene.so_far.is_empty() or is_written(scene.trail)
   claim scene.so_far.is_empty() or scene.ghost_place is none or is_written(scene.ghost)
 
