@@ -41,7 +41,7 @@ A room is 960 by 600, and the slipper counts as a disc of radius 20.
 - **A spark** crosses a gap of up to 10 for each unit, measured edge to edge, and passes over furniture. It goes only to the nearest conductor, and empties the slipper. Metal conducts, and so does the cat.
 - **The trail** shows the charge at each point by its color and width, with a number wherever it changed. A spark leaves a bolt, numbered with the charge that it carried.
 - **Numbers** are painted over the trail's lines and bolts, and under the slipper. One whose disc would overlap an earlier one's stands aside, inside the walls and within 60 of its usual place, with a thin line back to that place. Where it can, it keeps clear of later numbers, of cats and balloons, of where the slipper starts and stops, and of the trail. None moves once it's painted.
-- **While you aim, the last trail's lines and bolts are faded, and its numbers aren't.** The arrow, the dots, a pull's band and a selection's outline pass under them. The arrow's head is wider than a number, so it still shows.
+- **While you aim, the last trail's lines and bolts are faded, and its numbers aren't.** The arrow, the dots, a pull's band and a selection's outline pass under them. The arrow's head is then wider than a number, so that it still shows.
 - **If there's no free spot within 60, a number stays at its usual place,** over the earlier one. A slipper that goes round and round in the playroom can do that, but no shove in the twelve rooms does, by a sweep that the tests don't repeat.
 - **The slipper has stopped** once it has been slower than 6 a second for a tenth of a second, even if a balloon is still pushing it.
 - **A delivery** stops with the slipper's middle on the mat. The cat must be neither zapped nor touched. Any bounce off a cat touches it, whatever else is hit in that tick, and so does ending a tick less than 1 from it.

@@ -89,7 +89,8 @@ pub fn draw(brush: Brush, scene: Scene) {
   slipper.reach(brush, now)
   draw_figures(brush, scene, now)
   track.preview(brush, scene.preview)
-  if scene.is_aiming { slipper.arrow(brush, now.at, scene.aim) }
+  has_last_numbers = scene.ghost_place is not none and not scene.spots.is_empty()
+  if scene.is_aiming { slipper.arrow(brush, now.at, scene.aim, has_last_numbers) }
   draw_lines(brush, place, scene.trail, if scene.is_moving { scene.so_far } else { [] })
   if scene.selection is some((at, size)) { effects.outline(brush, at, size) }
   if scene.pull is some((from, to)) { slipper.band(brush, from, to) }

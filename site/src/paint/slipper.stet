@@ -58,10 +58,11 @@ pub fn reach(brush: Brush, mark: Mark) {
   })
 }
 
-// Its head is wider than a trail's numbers, so that it shows from under a row of them.
-pub fn arrow(brush: Brush, from: Vector, aim: Shove) {
+// A wide head shows on both sides of a row of numbers that lies over it.
+pub fn arrow(brush: Brush, from: Vector, aim: Shove, is_wide: Bool) {
+  (back, aside) = if is_wide { (17.0, 20.0) } else { (11.0, 10.0) }
   tip = 52.0 + F64(aim.strength) * 1.1
-  path = "M36 0H{tip}M{tip - 17.0} -20L{tip} 0L{tip - 17.0} 20"
+  path = "M36 0H{tip}M{tip - back} {-aside}L{tip} 0L{tip - back} {aside}"
   brush.placed(from, aim.direction().angle(), () => {
     brush.curve(path, ink, 9.0)
     brush.curve(path, cream, 5.0)
