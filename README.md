@@ -44,7 +44,7 @@ A room is 960 by 600, and the slipper counts as a disc of radius 20.
 - **While you aim, the last trail's lines and bolts are faded, and its numbers aren't.** The arrow, the dots, a pull's band and a selection's outline pass under them. The arrow's head is then wider than a number, so that it still shows.
 - **If there's no free spot within 60, a number stays at its usual place,** over the earlier one. A slipper that goes round and round in the playroom can do that, but no shove in the twelve rooms does, by a sweep that the tests don't repeat.
 - **The slipper has stopped** once it has been slower than 6 a second for a tenth of a second, even if a balloon is still pushing it.
-- **A delivery** stops with the slipper's middle on the mat. The cat must be neither zapped nor touched. Any bounce off a cat touches it, whatever else is hit in that tick, and so does ending a tick less than 1 from it.
+- **A delivery** stops with the slipper's middle on the mat. The cat must be neither zapped nor touched. Any bounce off a cat touches it, whatever else is hit in that tick, and so does ending a tick less than 1 from it. A cat isn't bumped if something else pushes the slipper clear first.
 - **The other two stars** are for a delivery that stops on the mat's moon, and one that brings the sock. Only a charged slipper picks that up, and it stays on after a spark.
 - **A slide is cut off after 20 seconds.** Unless the slipper has stopped by the last tick, that's a miss wherever it is: "It never stopped." A zapped or bumped cat is the reason given before that one, and the mat and the doorknob come after it. Two balloons together in the playroom can keep one going that long. In the twelve rooms the longest is about 13 seconds, by a sweep of every shove that the tests don't repeat.
 
@@ -74,9 +74,16 @@ A room is 960 by 600, and the slipper counts as a disc of radius 20.
 
 ### Baskets for friends
 
+- **A playroom's doorknob keeps to the nearest wall,** so it can jump further than the pointer that drags it.
 - **In the playroom, up to three things of those kinds can be marked** for the basket, whose order is the order of marking. Marked rugs lie as a basket's do, and one that's unmarked goes back to the layer that it had. Marked things count toward the 24.
 - **The friend starts with them in the basket,** and the builder's spots and shove are the hint. Share refuses, and says why, while a marked thing is on a forbidden spot.
 - **A link that's edited to put a marked thing on a forbidden spot** opens with no hint, even if that's on the slipper or past a wall. One with four marks, a marked cat, or a thing that's marked twice is damaged.
+
+## Known limits
+
+- A slipper that only trembles never stops, even if it looks still on the mat.
+- In the playroom, a second finger can drag things during a pull.
+- On a touch screen that's 320 pixels wide, the page overflows by about 9.
 
 ## What's proved
 
