@@ -6,14 +6,13 @@ import ./helpers {
 import ./playroom { forecast, tags }
 import ./reading { open_sharp_game, read_bead }
 import ./paint/spacing { spots_for }
-import ./rules/link { gift }
+import ./rules/link
 import ./rules/shove { Shove }
 import ./rules/slide { trail_of }
 import ./rules/vector { Vector }
+import ./testing/rooms { builders_shove, gift }
 
 with test_tabs
-
-const builders_shove = Shove { bearing: 86, strength: 56 }
 
 pub fn open_gift() -> BrowserTab { open_game(address: "/?room={gift}") }
 pub fn note(tab: BrowserTab) -> Text { tab.texts(css("#basket-note")).join("") }

@@ -1,7 +1,7 @@
 import test_tabs { css, wait }
 import ./helpers { headline, open_game, play, set_aim, shown_aim }
 import ./rules/shove { Shove }
-import ./rules/verdict { whirl }
+import ./testing/rooms { whirl }
 
 with test_tabs
 

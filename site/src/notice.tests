@@ -2,7 +2,7 @@ import test_tabs { BrowserTab, css, wait }
 import ./basket_bar { open_room, press_pin_for, saved_spots }
 import ./helpers { choose_room, click_in_room, drag_in_room, shown_aim }
 import ./rules/basket { Spot }
-import ./rules/link { gift }
+import ./testing/rooms { gift }
 
 with test_tabs
 

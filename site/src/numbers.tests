@@ -3,10 +3,11 @@ import ./helpers { choose_room, color_in_room, drag_in_room, on_canvas, play, ro
 import ./paint/spacing { spots_for }
 import ./reading { open_sharp_game, read_badge, read_bead }
 import ./rules/house { Level }
-import ./rules/link { gift }
 import ./rules/shove { Shove }
 import ./rules/slide
 import ./rules/vector { Vector }
+import ./testing/rooms { builders_shove, design_in, gift, room_in }
+import ./testing/slides { hint_in }
 
 with test_tabs
 
@@ -34,7 +35,7 @@ test "every charge reads as itself, on the trail and over the slipper" {
   set_time_limit(240s)
   (carpet, sign) = each(("wool", "+"), ("nylon", "−"))
   text = "90.45_110.100_896.400_{carpet}.300.100_{carpet}.410.100_bucket.700.200_cat.200.450"
-  design = link.read(text) else panic("unread")
+  design = design_in(text)
   marks = slide.trail_of(design.layout.place, design.aim)
   tab = open_sharp_game(address: "/?room={text}")
   play(tab, design.aim)
@@ -119,7 +120,7 @@ test "the playroom's numbers stand aside before the shove" {
 
   // This bounces off the chest, and comes back over the wool.
   text = "90.45_110.100_896.400_wool.300.100_chest.470.100_cat.200.450"
-  design = link.read(text) else panic("unread")
+  design = design_in(text)
   spots = spots_for(design.layout.place, slide.trail_of(design.layout.place, design.aim))
   tab = open_sharp_game()
   tab.store(:local, "playroom", "\"{text}\"")
@@ -149,11 +150,10 @@ test "the last trail's numbers can be read on wool, through the arrow and the do
   set_time_limit(120s)
   tab = open_sharp_game(address: "/?room={gift}")
   tab.click("Hint")
-  shove = Shove { bearing: 86, strength: 56 }
-  play(tab, shove)
+  play(tab, builders_shove)
   aim_again(tab)
-  place = link.read(gift)?.layout.place else panic("unread")
-  spots = spots_for(place, slide.trail_of(place, shove))
+  place = room_in(gift)
+  spots = spots_for(place, slide.trail_of(place, builders_shove))
   expect spots[0].distance_to(at(210.0, 463.0)) < 2.0
     and spots[5].distance_to(at(370.0, 450.0)) < 2.0
   expect spots.map(spot => read_bead(tab, spot)).join(" ") == "+1 +2 +3 +4 +5 +6"
@@ -187,7 +187,7 @@ test "a number of the last trail looks as it did, whatever is aimed, pulled or s
   choose_room(tab, level.title.replace("The ", ""))
   tab.click("Hint")
   play(tab, level.hint)
-  place = level.puzzle().hint?.basket.room() else panic("no hint")
+  place = hint_in(level).basket.room()
   marks = slide.trail_of(place, level.hint)
 
   // The slipper may cover a number, where it stops or where it starts.

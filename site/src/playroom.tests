@@ -3,11 +3,9 @@ import ./helpers {
   choose_room, click_in_room, color_in_room, drag_in_room, has_tag, headline, open_game, play,
   point_in_room, set_aim, shown_aim,
 }
+import ./testing/rooms { corridor }
 
 with test_tabs
-
-// The slipper is at (110, 100), and a strength of 51 takes it straight to the mat's middle.
-pub const corridor = "90.51_110.100_896.100_wool.300.100_cat.500.400"
 
 pub fn open_playroom() -> BrowserTab {
   tab = open_game()

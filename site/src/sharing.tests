@@ -2,9 +2,8 @@ import test_tabs { css, wait }
 import ./helpers {
   choose_room, color_in_room, drag_in_room, headline, open_game, room_title, shown_aim,
 }
-import ./playroom { corridor, forecast, mark_at, open_playroom, tags }
-import ./rules/link { gift }
-import ./rules/verdict { whirl }
+import ./playroom { forecast, mark_at, open_playroom, tags }
+import ./testing/rooms { corridor, gift, whirl }
 
 with test_tabs
 

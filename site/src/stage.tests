@@ -4,11 +4,10 @@ import ./helpers {
   shown_charge,
 }
 import ./rules/house { Level }
-import ./rules/link
 import ./rules/shove { Shove }
 import ./rules/slide
 import ./rules/vector { Vector }
-import ./rules/verdict { cat_and_chest }
+import ./testing/rooms { cat_and_chest, design_in }
 
 with test_tabs
 
@@ -276,7 +275,7 @@ test "the dashes flow away from a balloon that pushes, and toward one that pulls
   set_time_limit(120s)
   kind = each("plus", "minus")
   text = "90.40_110.100_896.100_wool.300.100_cat.800.500_{kind}.410.250"
-  design = link.read(text) else panic("unread")
+  design = design_in(text)
   tab = open_game(address: "/?room={text}")
   play(tab, design.aim)
   tab.type("Replay", "90")

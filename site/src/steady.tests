@@ -9,9 +9,9 @@ import ./helpers {
 }
 import ./rules/basket { Spot }
 import ./rules/house { Level }
-import ./rules/link
 import ./rules/shove { Shove }
 import ./rules/vector { Vector }
+import ./testing/rooms { design_in }
 
 with test_tabs
 
@@ -66,7 +66,7 @@ test "after a miss, a level drag moves a rug level" {
 
 pub fn saved_balloon(tab: BrowserTab) -> Vector {
   text = tab.stored(:local, "playroom") else panic("nothing saved")
-  design = link.read(text.replace("\"", "")) else panic("unread")
+  design = design_in(text.replace("\"", ""))
   design.layout.things.first_where(it => it.kind == :minus)?.at else panic("no balloon")
 }
 

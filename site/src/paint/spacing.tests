@@ -1,8 +1,7 @@
 import ../rules/house { Level }
-import ../rules/link
 import ../rules/shove { Shove }
 import ../rules/slide { Spark, trail_of }
-import ../rules/verdict { whirl }
+import ../testing/rooms { design_in, whirl }
 
 // This tries every point of a grid, half a unit apart.
 fn has_free_spot(home: Vector, earlier: [Vector]) -> Bool {
@@ -52,7 +51,7 @@ test "a whirl with hundreds of numbers leaves one at home only if there's no fre
   set_time_limit(120s)
   rugs = "_nylon.486.267_wool.429.192_wool.344.119_nylon.528.217_wool.462.308"
   text = "17.69_322.447_896.100_cat.40.560{"_minus.471.170".repeat(15)}_nylon.583.137{rugs}"
-  design = link.read(text) else panic("unread")
+  design = design_in(text)
   expect count_stuck(design.layout.place, trail_of(design.layout.place, design.aim)) > 200
 }
 
@@ -65,7 +64,7 @@ test "a bolt's number stands aside too" {
 }
 
 test "a number stands clear of a balloon, which is painted over the last try" {
-  design = link.read(whirl) else panic("unread")
+  design = design_in(whirl)
   place = design.layout.place
   nine = spots_for(place, trail_of(place, design.aim))[8]
   expect nine.distance_to(Vector { x: 534.0, y: 194.0 }) >= 28.0 + 13.0

@@ -1,9 +1,9 @@
+import ../testing/rooms { builders_shove }
+import ../testing/slides { ends_at, judge }
 import ./shove { Shove }
-import ./slide { Mark, trail_of }
-import ./verdict { verdict_on }
 
-// The first playroom, with its wool, its balloon and its bucket in the basket.
-fn gift() -> Basket {
+// The room that the link `gift` gives a friend, with its wool, balloon and bucket in the basket.
+fn gift_basket() -> Basket {
   own = Room {
     start: Vector { x: 110.0, y: 470.0 },
     bed: Thing(:bed, 896.0, 190.0),
@@ -13,41 +13,34 @@ fn gift() -> Basket {
   Basket(own, [:wool, :minus, :bucket])
 }
 
-fn ends_at(basket: Basket, shove: Shove, x: F64, y: F64, charge: Int) -> Bool {
-  end = trail_of(basket.room(), shove).last() else panic("no trail")
-  end.at.distance_to(Vector { x, y }) < 1.0 and end.charge == charge
-}
-
-const builders_shove = Shove { bearing: 86, strength: 56 }
-
 test "a piece does nothing in the basket, and acts like any thing of its kind on the floor" {
-  expect ends_at(gift(), builders_shove, 910.0, 409.0, 0)
-  with_wool = gift().laying(0, Spot { x: 290, y: 450 })
-  expect ends_at(with_wool, builders_shove, 910.0, 409.0, 6)
+  expect ends_at(gift_basket().room(), builders_shove, 910.0, 409.0, 0)
+  with_wool = gift_basket().laying(0, Spot { x: 290, y: 450 })
+  expect ends_at(with_wool.room(), builders_shove, 910.0, 409.0, 6)
 
   whole = with_wool.laying(2, Spot { x: 780, y: 480 }).laying(1, Spot { x: 470, y: 340 })
-  expect ends_at(whole, builders_shove, 787.0, 218.0, 6)
+  expect ends_at(whole.room(), builders_shove, 787.0, 218.0, 6)
   turned = whole.laying(0, Spot { x: 290, y: 450, is_turned: true })
-  expect ends_at(turned, builders_shove, 816.0, 227.0, 5)
-  expect verdict_on(turned.room(), trail_of(turned.room(), builders_shove)) == :delivered
+  expect ends_at(turned.room(), builders_shove, 816.0, 227.0, 5)
+  expect judge(turned.room(), builders_shove) == :delivered
   expect whole.putting_back(1).putting_back(2) == with_wool
 }
 
 test "a rug lies over the room's own" {
   shove = Shove { bearing: 60, strength: 40 }
-  expect ends_at(gift(), shove, 663.0, 151.0, -6)
-  expect ends_at(gift().laying(0, Spot { x: 600, y: 190 }), shove, 663.0, 151.0, 6)
+  expect ends_at(gift_basket().room(), shove, 663.0, 151.0, -6)
+  expect ends_at(gift_basket().laying(0, Spot { x: 600, y: 190 }).room(), shove, 663.0, 151.0, 6)
 }
 
 test "a rug lies over any that's earlier in the basket, whichever was laid first" {
   (first, second) = each((0, 1), (1, 0))
   spot = Spot { x: 400, y: 400 }
-  basket = Basket(gift().own, [:nylon, :wool]).laying(first, spot).laying(second, spot)
+  basket = Basket(gift_basket().own, [:nylon, :wool]).laying(first, spot).laying(second, spot)
   expect basket.room().carpet_at(Vector { x: 400.0, y: 400.0 }) == :wool
 }
 
 test "a balloon may touch the ring round the mat or something solid, but not the slipper" {
-  basket = gift().laying(2, Spot { x: 780, y: 480 })
+  basket = gift_basket().laying(2, Spot { x: 780, y: 480 })
   for (allowed, refused, y, obstacle) in [
     (646, 647, 190, Obstacle.mat),
     (314, 313, 170, Obstacle.solid(:cat)),
@@ -69,7 +62,7 @@ test "a piece that's moved past a wall stops at it, on whole numbers" {
     == Spot { x: 880, y: 110, is_turned: true }
 }
 
-// The ticket's rules for the gift's balloon, in whole numbers and without the game's geometry.
+// Where that basket's balloon may lie, in whole numbers and without the game's geometry.
 fn may_balloon_lie(x: Int, y: Int, bucket: Spot) -> Bool {
   (beside_bed, past_bed) = (max((x - 896).abs() - 46, 0), max((y - 190).abs() - 83, 0))
   28 <= x <= 932
@@ -84,7 +77,7 @@ fn may_balloon_lie(x: Int, y: Int, bucket: Spot) -> Bool {
 test "at every spot in the room, a balloon is allowed just if a plain model says so" {
   set_time_limit(120s)
   bucket = Spot { x: 600, y: 200 }
-  basket = gift().laying(0, Spot { x: 400, y: 400 }).laying(2, bucket)
+  basket = gift_basket().laying(0, Spot { x: 400, y: 400 }).laying(2, bucket)
   for x in 0..=960 {
     for y in 0..=600 {
       expect (basket.obstacle_at(1, Spot { x, y }) is none) == may_balloon_lie(x, y, bucket)
@@ -93,7 +86,7 @@ test "at every spot in the room, a balloon is allowed just if a plain model says
 }
 
 test "pieces that are taken out don't land on each other" (kind: Portable) {
-  var basket = Basket(gift().own, [kind, kind, kind])
+  var basket = Basket(gift_basket().own, [kind, kind, kind])
   for index in 0..3 { basket = basket.taking_out(index) else panic("no room") }
   out = basket.out()
   expect every i, thing in out { out[..i].all(other => not other.covers(thing.at)) }
@@ -108,13 +101,13 @@ test "a crowded room's only spot is found, and then there's none for the next pi
     Thing(:shelf, 480.0, 272.0).sized(2000.0, 544.0),
   ]
 
-  one_out = Basket(Room { ..gift().own, things }, [:plus, :bucket]).taking_out(0)
+  one_out = Basket(Room { ..gift_basket().own, things }, [:plus, :bucket]).taking_out(0)
   expect one_out?.pieces[0].spot == Spot { x: 932, y: 572 }
   expect one_out?.taking_out(1) is none
 }
 
 test "a press takes the piece on top, and none through the cat, the slipper or the mat" {
-  rugs = Basket(gift().own, [:wool, :plus, :nylon])
+  rugs = Basket(gift_basket().own, [:wool, :plus, :nylon])
   basket = rugs.laying(0, Spot { x: 200, y: 200 }).laying(2, Spot { x: 200, y: 300 })
   points = [(150.0, 150.0), (150.0, 250.0), (250.0, 170.0), (600.0, 190.0), (500.0, 500.0)]
   expect points.map(((x, y)) => basket.piece_at(Vector { x, y }))
@@ -127,7 +120,7 @@ test "a press takes the piece on top, and none through the cat, the slipper or t
 
 test "a pinned piece can't be moved, turned or put back until it's unpinned, and the others can" {
   spot = Spot { x: 290, y: 450 }
-  laid = gift().laying(0, spot)
+  laid = gift_basket().laying(0, spot)
   pinned = laid.toggling_pin(0)
   expect pinned.pins() == [true, false, false] and pinned.room() == laid.room()
   expect pinned.laying(0, Spot { ..spot, x: 300 }) fails Refusal { obstacle: :pin, .. }
@@ -136,11 +129,11 @@ test "a pinned piece can't be moved, turned or put back until it's unpinned, and
   expect pinned.laying(1, spot).putting_back(1) == pinned and pinned.toggling_pin(0) == laid
 }
 
-expect gift().toggling_pin(1) == gift()
+expect gift_basket().toggling_pin(1) == gift_basket()
 
 test "a press takes no pinned piece, nor any that's under one" {
   spots = [Spot { x: 400, y: 400 }, Spot { x: 500, y: 400 }, Spot { x: 550, y: 400 }]
-  var basket = Basket(gift().own, [:wool, :nylon, :plus])
+  var basket = Basket(gift_basket().own, [:wool, :nylon, :plus])
   for index, spot in spots { basket = basket.laying(index, spot) }
   points = [320.0, 450.0, 550.0].map(x => Vector { x, y: 400.0 })
   expect points.map(it => basket.toggling_pin(1).piece_at(it)) == [some(Size(0)), none, some(2)]

@@ -1,17 +1,11 @@
-import ./basket { Basket }
+import ../testing/slides { hint_in, judge }
+import ./basket { Spot }
 import ./house { Building, Level }
-import ./puzzle { Hint, Puzzle }
 import ./shove { Shove }
 import ./slide { trail_of }
 import ./verdict { Star, Verdict, stars_for, verdict_on }
 
 const levels = Building.cottage.levels()
-
-fn hint_for(level: Level) -> Hint { level.puzzle().hint else panic("no hint") }
-
-fn judge(basket: Basket, shove: Shove) -> Verdict {
-  verdict_on(basket.room(), trail_of(basket.room(), shove))
-}
 
 test "the six baskets grow from one piece to three, and use all five kinds" {
   expect levels.map(level => Int(level) + 1) == [13, 14, 15, 16, 17, 18]
@@ -32,22 +26,22 @@ test "no shove at all delivers with every piece left in the basket" {
 }
 
 test "each hint needs all of its pieces" {
-  hint = hint_for(each(levels))
+  hint = hint_in(each(levels))
   for one, _ in hint.basket.pieces {
     for another, _ in hint.basket.pieces {
-      expect judge(hint.basket.putting_back(one).putting_back(another), hint.shove) != :delivered
+      without = hint.basket.putting_back(one).putting_back(another)
+      expect judge(without.room(), hint.shove) != :delivered
     }
   }
 }
 
 test "each hint still works with one piece 10 off, across or down" {
-  hint = hint_for(each(levels))
+  hint = hint_in(each(levels))
   for index, piece in hint.basket.pieces {
     spot = piece.spot else panic("not laid")
     for (across, down) in [(-10, 0), (10, 0), (0, -10), (0, 10)] {
-      moved =
-        hint.basket.laying(index, basket.Spot { ..spot, x: spot.x + across, y: spot.y + down })
-      expect judge(moved, hint.shove) == :delivered
+      moved = hint.basket.laying(index, Spot { ..spot, x: spot.x + across, y: spot.y + down })
+      expect judge(moved.room(), hint.shove) == :delivered
     }
   }
 }
@@ -55,7 +49,7 @@ test "each hint still works with one piece 10 off, across or down" {
 // The stars for a shove, with the pieces on these spots, which have to be allowed.
 fn stars_with(level: Level, spots: [(Int, Int)], bearing: Int, strength: Int) -> List<Star> {
   var laid = level.puzzle().basket
-  for index, (x, y) in spots { laid = laid.laying(index, basket.Spot { x, y }) }
+  for index, (x, y) in spots { laid = laid.laying(index, Spot { x, y }) }
   stars_for(laid.room(), trail_of(laid.room(), Shove { bearing, strength }))
 }
 
@@ -75,7 +69,7 @@ test "every sock can be brought, but not by the hint" {
   expect stars_with(:pantry, [(260, 470), (710, 500)], 92, 68).has(:sock)
   expect stars_with(:dairy, [(230, 340), (660, 130), (530, 320)], 41, 97).has(:sock)
   expect stars_with(:loft, [(220, 410), (380, 200), (660, 340)], 55, 88).has(:sock)
-  for hint in levels.map(hint_for) {
+  for hint in levels.map(hint_in) {
     expect stars_for(hint.basket.room(), trail_of(hint.basket.room(), hint.shove)) == [:delivery]
   }
 }
@@ -86,6 +80,6 @@ test "what a cottage lesson says will save the slide really does" {
     (Level.pantry, 1, Verdict.cat_zapped),
     (Level.dairy, 1, Verdict.off_the_mat),
   ] {
-    expect judge(hint_for(level).basket.putting_back(piece), level.hint) == verdict
+    expect judge(hint_in(level).basket.putting_back(piece).room(), level.hint) == verdict
   }
 }

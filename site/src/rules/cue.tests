@@ -1,4 +1,5 @@
-import ./slide { slide_right, test_room }
+import ../testing/rooms { test_room }
+import ../testing/slides { slide_right }
 import ./thing { Thing }
 
 test "each unit is heard once, and then the spark and the cat" {

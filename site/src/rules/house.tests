@@ -1,9 +1,10 @@
+import ../testing/slides { hint_in, judge }
 import ./slide
 import ./thing { Kind }
-import ./verdict { Verdict, stars_for, verdict_on }
+import ./verdict { Verdict, stars_for }
 
 // The cottage's stars need pieces too, and are in cottage.tests.
-pub table neat_shove(level: Level) -> Shove {
+table neat_shove(level: Level) -> Shove {
   :landing  => Shove { bearing: 73, strength: 52 }
   :nursery  => Shove { bearing: 99, strength: 81 }
   :den      => Shove { bearing: 62, strength: 51 }
@@ -19,7 +20,7 @@ pub table neat_shove(level: Level) -> Shove {
   else      => panic("not in the house")
 }
 
-pub table sock_shove(level: Level) -> Shove {
+table sock_shove(level: Level) -> Shove {
   :landing  => Shove { bearing: 46, strength: 75 }
   :nursery  => Shove { bearing: 57, strength: 62 }
   :den      => Shove { bearing: 57, strength: 52 }
@@ -35,12 +36,8 @@ pub table sock_shove(level: Level) -> Shove {
   else      => panic("not in the house")
 }
 
-fn judge(place: Room, shove: Shove) -> Verdict { verdict_on(place, slide.trail_of(place, shove)) }
-
-fn as_hinted(level: Level) -> Room { level.puzzle().hint?.basket.room() else panic("no hint") }
-
 fn hint_without(level: Level, kinds: [Kind]) -> Verdict {
-  place = as_hinted(level)
+  place = hint_in(level).basket.room()
   judge(Room { ..place, things: place.things.filter(it => not kinds.has(it.kind)) }, level.hint)
 }
 
@@ -48,7 +45,7 @@ test "each room's hint delivers the slipper, and so does a shove that's one step
   level = each(Level.all)
   for turn in [i32(-1), 0, 1] {
     for harder in [i32(-1), 0, 1] {
-      expect judge(as_hinted(level), level.hint.nudged(turn, harder)) == :delivered
+      expect judge(hint_in(level).basket.room(), level.hint.nudged(turn, harder)) == :delivered
     }
   }
 }
@@ -69,7 +66,7 @@ test "each room has one cat, and a doorknob just if it asks for one" {
 
 test "where there are balloons, the hint depends on them" {
   level = each(Level.all)
-  if not as_hinted(level).things.any(it => it.kind.role is :balloon(_)) { return }
+  if not hint_in(level).basket.room().things.any(it => it.kind.role is :balloon(_)) { return }
   expect hint_without(level, [:plus, :minus]) != :delivered
 }
 

@@ -1,5 +1,5 @@
-import ./slide { trail_of }
-import ./verdict { verdict_on }
+import ../testing/rooms { builders_shove, gift }
+import ../testing/slides { judge }
 
 const sample = "90.45_110.470_896.190_cat.250.170_sofa.500.100.t"
 
@@ -64,13 +64,9 @@ test "a place that's far outside the room is brought in" {
   expect design?.layout.place.things[0].at == Vector { x: 924.0, y: 36.0 }
 }
 
-// The first playroom, with its wool, its minus balloon and its bucket marked in that order.
-pub const gift = "86.56_110.470_896.190_wool.290.450_minus.470.340_nylon.600.190_cat.250.170"
-  + "_bucket.780.480_basket.0.1.4"
-
 test "marks are written in the order that they were made" {
   layout = Layout.first().toggling_mark(0)?.toggling_mark(1)?.toggling_mark(4) else panic("refused")
-  expect describe(Design { layout, aim: Shove { bearing: 86, strength: 56 } }) == gift
+  expect describe(Design { layout, aim: builders_shove }) == gift
   expect read(gift.replace("0.1.4", "4.0"))?.layout.marked == [4, 0]
 }
 
@@ -111,9 +107,8 @@ test "whatever can be shared gives the friend a hint that makes the builder's ve
     layout = layout.toggling_mark(mark % layout.things.size) else layout
   }
 
-  aim = Shove { bearing: 86, strength: 56 }
-  puzzle = read_puzzle(write(Design { layout, aim })) else panic("unread")
-  works = verdict_on(layout.place, trail_of(layout.place, aim)) == :delivered
+  puzzle = read_puzzle(write(Design { layout, aim: builders_shove })) else panic("unread")
+  works = judge(layout.place, builders_shove) == :delivered
   expect puzzle.basket.pieces.size == layout.marked.size
   expect puzzle.hint?.basket.room()
     == if works and layout.refusal() is none { some(layout.place) } else { none }

@@ -1,8 +1,7 @@
+import ../testing/slides { ends_at, hint_in, judge }
 import ./basket { spot_near }
 import ./house { Building, Level }
 import ./vector { Vector }
-
-fn hint_in(level: Level) -> Hint { level.puzzle().hint else panic("no hint") }
 
 fn pinning_at(basket: Basket, index: Size, x: Int, y: Int) -> Basket {
   basket.laying(index, Spot { x, y }).toggling_pin(index)
@@ -16,8 +15,7 @@ test "a hint lays the other pieces round one that's pinned, if its shove still d
     == [(200, 390), (270, 260), (660, 360)].map(((x, y)) => some(Spot { x, y }))
   expect hint.basket.pins() == [false, false, true]
   expect hint.shove == Shove { bearing: 58, strength: 28 }
-  end = trail_of(hint.basket.room(), hint.shove).last() else panic("no trail")
-  expect end.at.distance_to(Vector { x: 788.0, y: 302.0 }) < 1.0 and end.charge == 7
+  expect ends_at(hint.basket.room(), hint.shove, 788.0, 302.0, 7)
 }
 
 test "there's no hint if a pinned piece spoils its shove, or is in the way of another's spot" {
@@ -76,8 +74,8 @@ test "a hint is refused only where it can't work, and never once the pieces it n
   }
 
   place = room_round_pins(level, basket)
-  works = not do_pieces_overlap(place, basket.pieces.size)
-    and verdict_on(place, trail_of(place, level.hint)) == :delivered
+  works =
+    not do_pieces_overlap(place, basket.pieces.size) and judge(place, level.hint) == :delivered
 
   expect usual.around_pins(basket).map(hint => hint.basket.room())
     == if works { some(place) } else { none }

@@ -1,19 +1,9 @@
-import ./shove { Strength }
+import ../testing/rooms { test_room }
+import ../testing/slides { end_of, slide_right }
 import ./thing { Kind, Thing }
-
-// The slipper starts at the left, and the bed is out of the way in the bottom right corner.
-pub fn test_room(things: [Thing]) -> Room {
-  Room { start: Vector { x: 100.0, y: 200.0 }, bed: Thing(:bed, 900.0, 500.0), things }
-}
-
-pub fn slide_right(things: [Thing], strength: Strength) -> Trail {
-  trail_of(test_room(things), Shove { bearing: 90, strength })
-}
 
 // Sliding across this gives five units.
 fn rug(kind: Kind) -> Thing { Thing(kind, 240.0, 200.0).sized(176.0, 100.0) }
-
-fn end_of(trail: Trail) -> Mark { trail[trail.size - 1] }
 
 test "on bare boards, each step of strength carries the slipper sixteen further" {
   for strength in [1, 10, 50] {

@@ -1,79 +1,69 @@
 import math { tau }
 import random { Rng }
+import ../testing/rooms { cat_and_chest, room_in, whirl }
+import ../testing/slides { ends_at, judge }
 import ./house { Level }
-import ./link
 import ./shove { Shove, Strength }
 import ./thing { Thing }
 import ./vector { Vector }
 
 // The mat is centered on (790, 100), straight ahead of the slipper. A strength of 51 stops on its
 // middle, since the 178 that's left at its edge is cut to 51 by the shag.
-fn corridor(things: [Thing]) -> Room {
+fn runway(things: [Thing]) -> Room {
   Room { start: Vector { x: 100.0, y: 100.0 }, bed: Thing(:bed, 900.0, 100.0), things }
 }
 
-fn shoved(place: Room, strength: Strength) -> Trail {
-  slide.trail_of(place, Shove { bearing: 90, strength })
-}
-
-fn judge(place: Room, strength: Strength = 51) -> Verdict {
-  verdict_on(place, shoved(place, strength))
-}
+fn ahead(strength: Strength) -> Shove { Shove { bearing: 90, strength } }
 
 // Sliding across this gives five units, which reach 50.
 const wool = Thing(:wool, 240.0, 100.0).sized(176.0, 100.0)
 
 test "the slipper has to stop on the mat" {
-  expect judge(corridor([]), strength: 39) == :off_the_mat
-  expect judge(corridor([]), strength: 41) == :delivered
+  expect judge(runway([]), ahead(39)) == :off_the_mat
+  expect judge(runway([]), ahead(41)) == :delivered
 }
 
 test "the cat mustn't be zapped, even by a slipper that goes on to the mat" {
-  expect judge(corridor([wool, Thing(:cat, 500.0, 205.0)])) == :cat_zapped
-  expect judge(corridor([wool, Thing(:cat, 500.0, 207.0)])) == :delivered
+  expect judge(runway([wool, Thing(:cat, 500.0, 205.0)]), ahead(51)) == :cat_zapped
+  expect judge(runway([wool, Thing(:cat, 500.0, 207.0)]), ahead(51)) == :delivered
 }
 
 test "an empty slipper may pass close to the cat, but mustn't touch it" {
-  expect judge(corridor([Thing(:cat, 500.0, 158.0)])) == :delivered
-  expect judge(corridor([Thing(:cat, 500.0, 155.0)])) == :cat_bumped
+  expect judge(runway([Thing(:cat, 500.0, 158.0)]), ahead(51)) == :delivered
+  expect judge(runway([Thing(:cat, 500.0, 155.0)]), ahead(51)) == :cat_bumped
 }
 
 test "metal that's nearer takes the spark, and spares the cat" {
   things = [wool, Thing(:cat, 500.0, 205.0), Thing(:radiator, 500.0, 35.0)]
-  expect judge(corridor(things)) == :delivered
+  expect judge(runway(things), ahead(51)) == :delivered
 }
 
 test "a room that asks for the doorknob takes no other metal in its place" {
   for (metal, expected) in [(Kind.doorknob, Verdict.delivered), (:bucket, :doorknob_missed)] {
-    place = Room { ..corridor([wool, Thing(metal, 500.0, 20.0)]), needs_doorknob: true }
-    expect judge(place) == expected
+    place = Room { ..runway([wool, Thing(metal, 500.0, 20.0)]), needs_doorknob: true }
+    expect judge(place, ahead(51)) == expected
   }
 }
 
 test "neatness and the sock each add a star, but only to a delivery" {
-  place = Room { ..corridor([wool]), sock: Vector { x: 500.0, y: 110.0 } }
-  expect stars_for(place, shoved(place, 51)) == [:delivery, :neatness, :sock]
-  expect stars_for(place, shoved(place, 42)) == [:delivery, :sock]
-  expect stars_for(place, shoved(place, 35)) == []
-  expect stars_for(corridor([]), shoved(corridor([]), 51)) == [:delivery, :neatness]
+  place = Room { ..runway([wool]), sock: Vector { x: 500.0, y: 110.0 } }
+  expect stars_for(place, trail_of(place, ahead(51))) == [:delivery, :neatness, :sock]
+  expect stars_for(place, trail_of(place, ahead(42))) == [:delivery, :sock]
+  expect stars_for(place, trail_of(place, ahead(35))) == []
+  expect stars_for(runway([]), trail_of(runway([]), ahead(51))) == [:delivery, :neatness]
 }
-
-// A room whose six balloons keep this shove going round, and over the mat when it's cut off.
-pub const whirl = "141.89_175.567_349.167_wool.525.283_cat.206.127" + "_minus.534.194".repeat(6)
-
-fn room_in(text: Str) -> Room { link.read(text)?.layout.place else panic("unread") }
 
 test "a slide that's cut off never stopped, on the mat or off it, and with a doorknob or not" {
   (bearing, from_the_mat) = each((141, 45.0), (138, 119.0))
   place = Room { ..room_in(whirl), needs_doorknob: each(false, true) }
-  trail = slide.trail_of(place, Shove { bearing, strength: 89 })
+  trail = trail_of(place, Shove { bearing, strength: 89 })
   expect trail[2400].at.distance_to(place.mat()).is_near(from_the_mat, 1.0)
   expect verdict_on(place, trail) == :never_stopped and stars_for(place, trail) == []
 }
 
 test "a bumped cat is still the reason, in a slide that's cut off" {
   place = room_in(whirl.replace("cat.206.127", "cat.310.470"))
-  trail = slide.trail_of(place, Shove { bearing: 35, strength: 89 })
+  trail = trail_of(place, Shove { bearing: 35, strength: 89 })
   expect not has_stopped(trail) and verdict_on(place, trail) == :cat_bumped
 }
 
@@ -83,41 +73,32 @@ test "a slipper that comes to rest on the very last tick has stopped" {
     at: Vector { x: 790.0 - 0.25 * F64(max(2400 - still_ticks - tick, 0)), y: 100.0 },
   })
 
-  expect verdict_on(corridor([]), trail) == expected
+  expect verdict_on(runway([]), trail) == expected
 }
 
 test "a slipper that's slow for long enough has stopped, though a balloon is still pushing it" {
   place = Level.bedroom.room()
-  trail = slide.trail_of(place, Shove { bearing: 337, strength: 75 })
+  trail = trail_of(place, Shove { bearing: 337, strength: 75 })
   expect trail.size - 1 == 519 and trail[519].charge == 9
   expect trail[519].at.distance_to(Vector { x: 276.0, y: 326.0 }) < 1.0
   expect verdict_on(place, trail) == :off_the_mat
 }
 
-// The toy chest stands 3 clear of the cat.
-pub const cat_and_chest = "281.93_442.288_896.300_cat.300.300_chest.281.223"
-
-fn ends_near(trail: Trail, x: F64, y: F64) -> Bool {
-  trail[trail.size - 1].at.distance_to(Vector { x, y }) < 1.0
-}
-
 test "a bounce off the cat and a chest at once bumps the cat, whichever was added first" {
   place = room_in(each(cat_and_chest, "281.93_442.288_896.300_chest.281.223_cat.300.300"))
-  trail = slide.trail_of(place, Shove { bearing: 281, strength: each(91..=95) })
-  expect verdict_on(place, trail) == :cat_bumped
+  expect judge(place, Shove { bearing: 281, strength: each(91..=95) }) == :cat_bumped
 }
 
 test "that slipper goes where it always did, and one that meets only the chest is delivered" {
   place = room_in(cat_and_chest)
-  expect ends_near(slide.trail_of(place, Shove { bearing: 281, strength: 93 }), 737.0, 288.0)
-  trail = slide.trail_of(place, Shove { bearing: 288, strength: 80 })
-  expect verdict_on(place, trail) == :delivered and ends_near(trail, 769.0, 302.0)
+  expect ends_at(place, Shove { bearing: 281, strength: 93 }, 737.0, 288.0, 0)
+  shove = Shove { bearing: 288, strength: 80 }
+  expect judge(place, shove) == :delivered and ends_at(place, shove, 769.0, 302.0, 0)
 }
 
 test "a bounce off the cat and a bucket at once bumps the cat" {
   place = room_in("148.74_198.219_896.300_cat.300.300_bucket.248.333")
-  trail = slide.trail_of(place, Shove { bearing: 148, strength: 74 })
-  expect verdict_on(place, trail) == :cat_bumped
+  expect judge(place, Shove { bearing: 148, strength: 74 }) == :cat_bumped
 }
 
 // A slipper that's shoved into the crook between a cat and something solid, which may be another
@@ -134,11 +115,11 @@ fn crook(edit rng: Rng) -> (Room, Shove) {
   rng.shuffle(edit things)
   start = cat.at + way * 45.0 + Vector { x: -way.y, y: way.x } * 150.0
   toward = (cat.at + way * (30.0 + rng.float() * 30.0) - start) * (1.0 + rng.float() * 0.6)
-  (Room { ..corridor(things), start }, Shove.from_pull(toward * -1.0) else panic("no pull"))
+  (Room { ..runway(things), start }, Shove.from_pull(toward * -1.0) else panic("no pull"))
 }
 
 fn path_in(place: Room, shove: Shove) -> List<Vector> {
-  slide.trail_of(place, shove).map(mark => mark.at)
+  trail_of(place, shove).map(mark => mark.at)
 }
 
 // With no carpet there's no charge, so a cat can change the path only by being hit.
@@ -152,8 +133,7 @@ test "the cat is bumped just if it changed the slipper's path, or a tick ended w
     no_cats = Room { ..place, things: place.things.filter(it => it.kind != :cat) }
     is_turned = path != path_in(no_cats, shove)
     is_near = place.things.any(it => it.kind == :cat and path.any(at => it.distance_to(at) < 21.0))
-    expect (verdict_on(place, slide.trail_of(place, shove)) == :cat_bumped)
-      == (is_turned or is_near)
+    expect (judge(place, shove) == :cat_bumped) == (is_turned or is_near)
     if is_turned and not is_near { by_path_alone += 1 }
     if not is_turned and not is_near { spared += 1 }
   }
