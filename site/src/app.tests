@@ -1,17 +1,16 @@
 import test_tabs { BrowserTab, css, wait }
-import ./arranging { has_balloon_at, in_basket, send_back }
-import ./helpers {
-  choose_room, color_in_room, drag_in_room, headline, open_game, play, room_title, set_aim,
-}
 import ./rules/house { Building }
 import ./rules/shove { Shove }
+import ./testing/canvas { color_in_room, drag_in_room, has_balloon_at, point_in_room }
+import ./testing/page {
+  choose_room, headline, in_basket, is_sliding, lies_inside, open_game, open_room, play,
+  play_the_hint, room_title, send_back, set_aim, store_deliveries, take_hints, tally,
+}
 
 with test_tabs
 
 const plain_delivery = Shove { bearing: 76, strength: 40 }
 const with_the_sock = Shove { bearing: 43, strength: 90 }
-
-fn tally(tab: BrowserTab) -> Text { tab.texts(css(".tally")).join("") }
 
 test "the whole house can be played through, one room after another" {
   set_time_limit(120s)
@@ -29,16 +28,9 @@ test "the whole house can be played through, one room after another" {
   expect room_title(tab) == "The Porch"
 }
 
-fn play_the_hint(tab: BrowserTab) {
-  for _ in 0..3 { tab.click("Hint") }
-  tab.click("Shove")
-  wait(6s)
-}
-
 test "the cottage can be played through without the house, and has an ending of its own" {
   set_time_limit(180s)
-  tab = open_game()
-  choose_room(tab, "Porch")
+  tab = open_room("Porch")
   for level in Building.cottage.levels() {
     expect room_title(tab) == level.title
     play_the_hint(tab)
@@ -53,13 +45,6 @@ test "the cottage can be played through without the house, and has an ending of 
   expect tab.count(css("dialog canvas")) == 18
   expect tab.texts(css("dialog h2 + ol .name"))
     == ["13. Porch", "14. Scullery", "15. Snug", "16. Pantry", "17. Dairy", "18. Apple Loft"]
-}
-
-// Stores a delivery for each of these rooms, as the game has always written them.
-pub fn store_deliveries(tab: BrowserTab, rooms: [Str]) {
-  awards = rooms.map(name => `{"level":"` + name + `","star":"delivery"}`).join(",")
-  tab.store(:local, "progress", `{"awards":[` + awards + `],"last_level":"landing"}`)
-  tab.reload()
 }
 
 test "the cottage's ending comes with whichever delivery completes it, and not before" {
@@ -79,8 +64,7 @@ test "the cottage's ending comes with whichever delivery completes it, and not b
 }
 
 test "the last room alone doesn't end the game" {
-  tab = open_game()
-  choose_room(tab, "Big Bedroom")
+  tab = open_room("Big Bedroom")
   play(tab, Level.bedroom.hint)
   expect headline(tab) == "Delivered!"
 }
@@ -138,10 +122,10 @@ test "a cottage slide is judged as the pieces lay, and each room's pieces outlas
   store_deliveries(tab, ["landing", "nursery", "den", "hall", "attic"])
   expect tally(tab) == "★ 5/54"
   choose_room(tab, "Porch")
-  for _ in 0..3 { tab.click("Hint") }
+  take_hints(tab, 3)
   tab.click("Shove")
   wait(600ms)
-  expect tab.is_visible("Sliding…")
+  expect is_sliding(tab)
   send_back(tab, "minus balloon")
   expect tally(tab) == "★ 6/54" and tab.texts(css(".stars .won")) == ["Deliver it (won)"]
   tab.reload()
@@ -160,8 +144,7 @@ test "a cottage slide is judged as the pieces lay, and each room's pieces outlas
 }
 
 test "laying the pieces during a miss doesn't make it a delivery" {
-  tab = open_game()
-  choose_room(tab, "Porch")
+  tab = open_room("Porch")
   set_aim(tab, Level.porch.hint)
   tab.click("Shove")
   tab.click("Hint")
@@ -185,7 +168,7 @@ test "two tabs furnish the cottage together, and neither undoes the other's work
   first.click("Hint")
   drag_in_room(first, (530.0, 390.0), (500.0, 300.0))
   send_back(second, "plus balloon")
-  helpers.point_in_room(first, 480.0, 300.0)
+  point_in_room(first, 480.0, 300.0)
   first.pointer_up()
   expect in_basket(first) == 1 and in_basket(second) == 1
   choose_room(first, "Snug")
@@ -193,8 +176,7 @@ test "two tabs furnish the cottage together, and neither undoes the other's work
 }
 
 test "saved pieces that are on the cat, or can't be read, are back in the basket" {
-  tab = open_game()
-  choose_room(tab, "Porch")
+  tab = open_room("Porch")
   for (spot, count) in [(`{"x":450,"y":300}`, 0), (`{"x":450,"y":90}`, 1), (`{"x":0.5}`, 1)] {
     tab.store(:local, "baskets", `{"rooms":[{"level":"porch","spots":[` + spot + "]}]}")
     tab.reload()
@@ -203,8 +185,7 @@ test "saved pieces that are on the cat, or can't be read, are back in the basket
 }
 
 test "a delivery without its doorknob wins nothing" {
-  tab = open_game()
-  choose_room(tab, "Hall")
+  tab = open_room("Hall")
   play(tab, Shove { bearing: 85, strength: 45 })
   expect headline(tab) == "Mind the doorknob!" and tally(tab) == "★ 0/54"
   expect tab.texts(css("[data-standing=missed]")) == ["Zap the doorknob (missed)"]
@@ -255,14 +236,6 @@ test "in a window of any shape, the room is whole, of a size to play, and clear 
       expect is_room_clear_of_the_words(tab) and not tab.overflows_horizontally(css("html"))
     }
   }
-}
-
-pub fn lies_inside(tab: BrowserTab, inner: Str, outer: Str) -> Bool {
-  (part, box) = (tab.bounding_box(css(inner)), tab.bounding_box(css(outer)))
-  box.x <= part.x
-    and box.y <= part.y
-    and part.x + part.width <= box.x + box.width
-    and part.y + part.height <= box.y + box.height
 }
 
 test "on a phone that's held sideways, Next room lies inside its box, clear of the words" {

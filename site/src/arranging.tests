@@ -1,38 +1,21 @@
 import test_tabs { BrowserTab, TestColor, css, wait }
-import ./helpers {
-  choose_room, click_in_room, color_in_room, drag_in_room, has_tag, headline, on_canvas, open_game,
-  play, point_in_room, room_canvas, set_aim, shown_aim, shown_charge,
-}
-import ./playroom { forecast, tags }
-import ./reading { open_sharp_game, read_bead }
 import ./paint/spacing { spots_for }
 import ./rules/link
 import ./rules/shove { Shove }
 import ./rules/slide { trail_of }
 import ./rules/vector { Vector }
+import ./testing/canvas {
+  click_in_room, color_in_room, drag_in_room, has_balloon_at, has_slipper_at, has_tag, on_canvas,
+  point_in_room, room_canvas, tags,
+}
+import ./testing/page {
+  choose_room, headline, in_basket, is_in_view, is_sliding, note, open_game, open_gift, open_room,
+  open_sharp_game, play, send_back, set_aim, shown_aim, shown_charge, status, store_playroom,
+}
+import ./testing/reading { read_bead }
 import ./testing/rooms { builders_shove, gift }
 
 with test_tabs
-
-pub fn open_gift() -> BrowserTab { open_game(address: "/?room={gift}") }
-pub fn note(tab: BrowserTab) -> Text { tab.texts(css("#basket-note")).join("") }
-pub fn in_basket(tab: BrowserTab) -> Int { tab.count(css(".wicker button:not(.out)")) }
-
-pub fn send_back(tab: BrowserTab, name: Str) {
-  tab.click("Select the {name}")
-  tab.click("Put back")
-}
-
-pub fn has_balloon_at(tab: BrowserTab, x: F64, y: F64) -> Bool {
-  has_tag(tab, x + 19.0, y + 19.0, layer: "#room")
-}
-
-// Nothing else that's opaque is this far to both sides of the trail.
-pub fn has_slipper_at(tab: BrowserTab, x: F64, y: F64) -> Bool {
-  [(-9.0, 0.0), (9.0, 0.0), (0.0, -9.0), (0.0, 9.0)].all(((across, down)) => {
-    color_in_room(tab, x + across, y + down).a == 255
-  })
-}
 
 test "pieces do nothing in the basket, and one that's pressed comes out to be dragged" {
   set_time_limit(120s)
@@ -47,7 +30,7 @@ test "pieces do nothing in the basket, and one that's pressed comes out to be dr
   drag_in_room(tab, (560.0, 500.0), (310.0, 470.0))
   tab.pointer_up()
   expect in_basket(tab) == 2 and tags(tab) == [true, false, false, false]
-  expect shown_aim(tab) == ["86°", "56"] and not forecast(tab).contains("would")
+  expect shown_aim(tab) == ["86°", "56"] and not status(tab).contains("would")
   play(tab, builders_shove)
   expect shown_charge(tab) == "+6" and has_slipper_at(tab, 910.0, 409.0)
 }
@@ -59,7 +42,7 @@ test "each hint lays the pieces again, and a rug can be turned where it lies" {
   tab.click("Hint")
   send_back(tab, "minus balloon")
   expect in_basket(tab) == 1 and not has_balloon_at(tab, 470.0, 340.0)
-  expect not forecast(tab).contains("works")
+  expect not status(tab).contains("works")
   tab.click("Hint")
   expect in_basket(tab) == 0 and has_balloon_at(tab, 470.0, 340.0)
   tab.click("Shove")
@@ -72,7 +55,7 @@ test "each hint lays the pieces again, and a rug can be turned where it lies" {
   expect tab.is_disabled("Turn") and headline(tab) == "Delivered!"
   click_in_room(tab, 290.0, 500.0)
   tab.click("Turn")
-  expect not forecast(tab).contains("works")
+  expect not status(tab).contains("works")
   play(tab, builders_shove)
   expect headline(tab) == "Delivered!" and shown_charge(tab) == "+5"
   expect has_slipper_at(tab, 816.0, 227.0)
@@ -155,9 +138,9 @@ test "a refused move doesn't skip a slide, and one that's allowed does" {
   tab.click("Hint")
   tab.click("Shove")
   drag_in_room(tab, (470.0, 340.0), (250.0, 170.0))
-  expect forecast(tab) == "Sliding…"
+  expect is_sliding(tab)
   point_in_room(tab, 470.0, 300.0)
-  expect forecast(tab).starts_with("To aim")
+  expect status(tab).starts_with("To aim")
 }
 
 test "a finger drags a piece, and a second finger neither aims nor takes one" {
@@ -231,7 +214,7 @@ test "the ring shows while a balloon or a bucket is being moved, for a friend or
   tab = open_gift()
   tab.click("Hint")
   if each(false, true) {
-    tab.store(:local, "playroom", "\"{gift}\"")
+    store_playroom(tab, gift)
     tab.click("Playroom")
   }
 
@@ -245,14 +228,6 @@ test "the ring shows while a balloon or a bucket is being moved, for a friend or
     wait(2s)
     expect not shows_ring(tab)
   }
-}
-
-pub fn is_in_view(tab: BrowserTab, part: Str, width: Int, height: Int) -> Bool {
-  box = tab.bounding_box(css(part))
-  box.x >= 0.0
-    and box.y >= 0.0
-    and box.x + box.width <= F64(width)
-    and box.y + box.height <= F64(height)
 }
 
 const phones = [(360, 640), (375, 667), (390, 664), (390, 844), (412, 915), (667, 375), (844, 390)]
@@ -273,8 +248,7 @@ test "on a phone, upright or sideways, the basket is in view along with the whol
 }
 
 test "on a laptop, the basket leaves Shove in view" {
-  tab = open_game()
-  choose_room(tab, "Dairy")
+  tab = open_room("Dairy")
   for (width, height) in [(1024, 768), (1280, 720), (1280, 800), (1366, 768), (1440, 900)] {
     tab.resize(width, height)
     expect [".stage", ".basket", ".controls"].all(part => is_in_view(tab, part, width, height))
@@ -308,9 +282,9 @@ test "Space shoves after a click on any of the basket's buttons, and does nothin
   tab = open_gift()
   for (button, left) in [("Take out the wool rug", 2), ("Turn", 2), ("Put back", 3)] {
     tab.click(button)
-    expect forecast(tab) != "Sliding…"
+    expect not is_sliding(tab)
     tab.press("space")
-    expect forecast(tab) == "Sliding…" and in_basket(tab) == left
+    expect is_sliding(tab) and in_basket(tab) == left
   }
 }
 

@@ -1,12 +1,11 @@
 import test_tabs { css, wait }
-import ./helpers { headline, open_game, play, set_aim, shown_aim }
 import ./rules/shove { Shove }
+import ./testing/page { headline, is_sliding, open_game, play, set_aim, shown_aim, status }
 import ./testing/rooms { whirl }
 
 with test_tabs
 
 const goals = css(".goals li")
-const status = css("[role=status]")
 
 test "a delivery ticks off every goal" {
   tab = open_game()
@@ -42,7 +41,7 @@ test "a slide that never stops is judged after twenty seconds" {
   tab = open_game(address: "/?room=90.30_110.100_896.100_wool.300.100_cat.500.500{heap}")
   tab.click("Shove")
   wait(19500ms)
-  expect tab.texts(status).has("Sliding…")
+  expect is_sliding(tab)
   wait(1s)
   expect headline(tab) == "It never stopped."
 }
@@ -52,7 +51,7 @@ test "a slipper that's cut off as it passes over the mat isn't delivered" {
   tab = open_game(address: "/?room={whirl}")
   play(tab, Shove { bearing: 141, strength: 89 })
   wait(15s)
-  expect headline(tab) == "It never stopped." and tab.has_text(status, "Try less charge")
+  expect headline(tab) == "It never stopped." and status(tab).contains("Try less charge")
   expect tab.texts(goals) == ["Stop on the bedside mat (missed)", "Spare the cat (met)"]
 }
 
@@ -69,13 +68,13 @@ test "a second press of Shove doesn't start the slide again" {
 test "the first hint gives the direction, the second the strength, and the next room starts over" {
   tab = open_game()
   tab.click("Hint")
-  expect shown_aim(tab) == ["76°", "30"] and tab.has_text(status, "This direction works.")
+  expect shown_aim(tab) == ["76°", "30"] and status(tab).contains("This direction works.")
   tab.click("Hint")
-  expect tab.has_text(status, "This one works.")
+  expect status(tab).contains("This one works.")
 
   // The words go as soon as they're no longer true.
   tab.click("Direction up")
-  expect tab.has_text(status, "Press anywhere")
+  expect status(tab).contains("Press anywhere")
   tab.click("Hint")
   tab.click("Shove")
   wait(4s)

@@ -1,17 +1,14 @@
 import test_tabs { BrowserTab, css, open_blank_tab, wait }
-import ./arranging { note }
-import ./basket_bar { open_room, saved_spots }
-import ./helpers { click_in_room, headline, open_game, play, shown_aim }
 import ./rules/basket { Spot }
 import ./rules/shove { Shove }
 import ./rules/vector { Vector }
-import ./steady { saved_balloon }
+import ./testing/canvas { click_in_room, room_canvas }
+import ./testing/page {
+  headline, is_sliding, note, open_first_playroom, open_game, open_room, play, saved_balloon,
+  saved_spots, shown_aim, status,
+}
 
 with test_tabs
-
-const status = css(".outcome p")
-
-fn is_sliding(tab: BrowserTab) -> Bool { tab.texts(status) == ["Sliding…"] }
 
 fn tab_to(tab: BrowserTab, button: Str) {
   for _ in 0..40 {
@@ -63,7 +60,7 @@ test "a button that's reached with Tab takes Space each time" {
   tab_to(tab, "Hint")
   tab.press("space")
   tab.press("space")
-  expect shown_aim(tab) == ["76°", "50"] and tab.has_text(status, "This one works.")
+  expect shown_aim(tab) == ["76°", "50"] and status(tab).contains("This one works.")
 }
 
 // The name of every button that Tab comes to. Playroom is put last, since it changes the rest.
@@ -141,8 +138,7 @@ test "however a dialog is closed, its opener takes Space again just if the keybo
 }
 
 test "a button in a dialog takes Space even after it's clicked" {
-  tab = open_game()
-  tab.click("Playroom")
+  tab = open_first_playroom()
   tab.click("Share")
   tab.click("Copy")
   tab.set_clipboard("something else")
@@ -169,8 +165,7 @@ test "Space goes by whether the keyboard or a click came to a button last" {
 }
 
 test "Space shoves after a notice is clicked away" {
-  tab = open_game()
-  tab.click("Playroom")
+  tab = open_first_playroom()
   tab.type("Strength", "10")
   if each(false, true) { tab.click("Share") } else { tab.press_in("Share", "space") }
   tab.click(css(".toast button"))
@@ -214,8 +209,7 @@ test "after a slider is clicked, Shift and an arrow moves the piece, and an arro
 }
 
 test "after Direction is clicked in the playroom, Shift and an arrow moves the balloon" {
-  tab = open_game()
-  tab.click("Playroom")
+  tab = open_first_playroom()
   click_in_room(tab, 470.0, 340.0)
   tab.click("Direction")
   aim = shown_aim(tab)
@@ -230,7 +224,7 @@ test "each moving key moves the piece and nothing else, whatever has the focus" 
   tab.click(if is_building { "Playroom" } else { "Hint" })
   var at = if is_building { Vector { x: 470.0, y: 340.0 } } else { Vector { x: 590.0, y: 400.0 } }
   click_in_room(tab, at.x, at.y)
-  for control in [helpers.room_canvas, "Strength up", "Direction", "Strength", "Replay"] {
+  for control in [room_canvas, "Strength up", "Direction", "Strength", "Replay"] {
     // Replay can have the focus only after a slide, and is disabled again by the first move.
     play(tab, Shove { bearing: 90, strength: 5 })
     tab.focus(control)

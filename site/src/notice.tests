@@ -1,7 +1,9 @@
 import test_tabs { BrowserTab, css, wait }
-import ./basket_bar { open_room, press_pin_for, saved_spots }
-import ./helpers { choose_room, click_in_room, drag_in_room, shown_aim }
 import ./rules/basket { Spot }
+import ./testing/canvas { click_in_room, drag_in_room }
+import ./testing/page {
+  choose_room, open_room, press_pin_for, saved_spots, shown_aim, store_playroom, take_hints,
+}
 import ./testing/rooms { gift }
 
 with test_tabs
@@ -23,7 +25,7 @@ test "three refused hints leave one notice, which goes when the hint is given" {
   set_time_limit(120s)
   tab = open_room("Porch")
   pin_the_balloon_astray(tab)
-  for _ in 0..3 { tab.click("Hint") }
+  take_hints(tab, 3)
   expect shows_only(tab, unpin)
   press_pin_for(tab, "minus balloon")
   tab.click("Hint")
@@ -58,7 +60,7 @@ test "any notice takes the place of the one before, and Share's goes once it sha
   tab.click("Hint")
   expect shows_only(tab, unpin)
 
-  tab.store(:local, "playroom", "\"{gift.replace("780.480", "786.60")}\"")
+  store_playroom(tab, gift.replace("780.480", "786.60"))
   tab.click("Playroom")
   for _ in 0..2 { tab.press_in("Share", "enter") }
   click_in_room(tab, 786.0, 60.0)

@@ -1,11 +1,12 @@
 import test_tabs { BrowserTab, TestColor, wait }
-import ./helpers { choose_room, color_in_room, drag_in_room, on_canvas, play, room_canvas, set_aim }
 import ./paint/spacing { spots_for }
-import ./reading { open_sharp_game, read_badge, read_bead }
 import ./rules/house { Level }
 import ./rules/shove { Shove }
 import ./rules/slide
 import ./rules/vector { Vector }
+import ./testing/canvas { color_in_room, drag_in_room, on_canvas, room_canvas }
+import ./testing/page { choose_room, open_sharp_game, play, set_aim, store_playroom }
+import ./testing/reading { read_badge, read_bead }
 import ./testing/rooms { builders_shove, design_in, gift, room_in }
 import ./testing/slides { hint_in }
 
@@ -123,7 +124,7 @@ test "the playroom's numbers stand aside before the shove" {
   design = design_in(text)
   spots = spots_for(design.layout.place, slide.trail_of(design.layout.place, design.aim))
   tab = open_sharp_game()
-  tab.store(:local, "playroom", "\"{text}\"")
+  store_playroom(tab, text)
   tab.click("Playroom")
   expect spots[8].y != 100.0 and read_bead(tab, spots[8]) == "+9"
 }

@@ -1,35 +1,26 @@
 import test_tabs { BrowserTab, css, wait }
-import ./helpers {
-  choose_room, click_in_room, color_in_room, drag_in_room, has_tag, headline, open_game, play,
-  point_in_room, set_aim, shown_aim,
+import ./testing/canvas { click_in_room, color_in_room, drag_in_room, point_in_room, tags }
+import ./testing/page {
+  choose_room, headline, mark_at, open_first_playroom, open_game, open_playroom, open_room, play,
+  room_title, selection, shown_aim, status, tally,
 }
 import ./testing/rooms { corridor }
 
 with test_tabs
 
-pub fn open_playroom() -> BrowserTab {
-  tab = open_game()
-  tab.store(:local, "playroom", "\"{corridor}\"")
-  tab.click("Playroom")
-  tab
-}
-
-pub fn forecast(tab: BrowserTab) -> Text { tab.texts(css(".outcome p")).join("") }
-fn selection(tab: BrowserTab) -> Text { tab.texts(css("#selected, #count")).join(" ") }
-
 test "the whole trail and its forecast follow a thing as it's dragged" {
   tab = open_playroom()
-  expect forecast(tab) == "This shove would deliver the slipper."
+  expect status(tab) == "This shove would deliver the slipper."
   expect color_in_room(tab, 680.0, 100.0).b == 107
 
   // It's held by its edge, so its middle comes to (500, 200), which +6 can reach.
   drag_in_room(tab, (500.0, 430.0), (500.0, 230.0))
-  expect forecast(tab) == "This shove would zap the cat."
+  expect status(tab) == "This shove would zap the cat."
   expect color_in_room(tab, 680.0, 100.0).b == 203
   tab.pointer_up()
   point_in_room(tab, 500.0, 500.0)
   wait(5s)
-  expect forecast(tab) == "This shove would zap the cat." and shown_aim(tab) == ["90°", "51"]
+  expect status(tab) == "This shove would zap the cat." and shown_aim(tab) == ["90°", "51"]
 }
 
 test "a thing can be added, moved by the keys and removed, but the only cat stays" {
@@ -43,9 +34,9 @@ test "a thing can be added, moved by the keys and removed, but the only cat stay
   tab.pointer_up()
   tab.press("delete")
   expect selection(tab) == "2/24 The only cat" and tab.is_disabled("Remove")
-  expect forecast(tab) == "This shove would deliver the slipper."
+  expect status(tab) == "This shove would deliver the slipper."
   tab.press("shift+up")
-  expect forecast(tab) == "This shove would zap the cat."
+  expect status(tab) == "This shove would zap the cat."
 }
 
 test "a thing that was already there can be selected and removed with the keys alone" {
@@ -85,13 +76,11 @@ test "removing a thing in the middle of its drag moves nothing else" {
   point_in_room(tab, 500.0, 100.0)
   tab.pointer_up()
   expect selection(tab) == "1/24 Nothing selected"
-  expect forecast(tab) == "This shove would deliver the slipper."
+  expect status(tab) == "This shove would deliver the slipper."
 }
 
 test "a press picks up the balloon that shows, and not the sofa that's under it" {
-  tab = open_game()
-  tab.store(:local, "playroom", "\"{corridor}_minus.700.400_sofa.700.400\"")
-  tab.click("Playroom")
+  tab = open_playroom(text: corridor + "_minus.700.400_sofa.700.400")
   expect color_in_room(tab, 700.0, 388.0).b == 255
   drag_in_room(tab, (700.0, 388.0), (710.0, 388.0))
   expect selection(tab) == "4/24 The minus balloon"
@@ -114,7 +103,7 @@ test "the playroom and its aim are kept, and a delivery there wins no stars" {
   tab.press("delete")
   tab.click("Add a pot plant")
   play(tab, Shove { bearing: 90, strength: 45 })
-  expect headline(tab) == "Delivered!" and tab.texts(css(".tally")) == ["★ 0/54"]
+  expect headline(tab) == "Delivered!" and tally(tab) == "★ 0/54"
   choose_room(tab, "Den")
   tab.reload()
   tab.click("Playroom")
@@ -122,12 +111,11 @@ test "the playroom and its aim are kept, and a delivery there wins no stars" {
 }
 
 test "the first playroom works as it is, and the same button leads back to the house" {
-  tab = open_game()
-  choose_room(tab, "Den")
+  tab = open_room("Den")
   tab.click("Playroom")
-  expect forecast(tab) == "This shove would deliver the slipper."
+  expect status(tab) == "This shove would deliver the slipper."
   tab.click("Playroom")
-  expect helpers.room_title(tab) == "The Den"
+  expect room_title(tab) == "The Den"
 }
 
 test "two tabs build one playroom, and neither undoes the other's work" {
@@ -143,15 +131,9 @@ test "two tabs build one playroom, and neither undoes the other's work" {
 
 const mark = "Mark for the basket"
 
-pub fn mark_at(tab: BrowserTab, x: F64, y: F64) {
-  click_in_room(tab, x, y)
-  tab.click(mark)
-}
-
 test "a marked rug comes to the top, and three things can be marked, but never the cat" {
   set_time_limit(120s)
-  tab = open_game()
-  tab.click("Playroom")
+  tab = open_first_playroom()
   click_in_room(tab, 250.0, 170.0)
   expect selection(tab) == "5/24 The only cat" and tab.is_disabled(mark)
 
@@ -159,11 +141,11 @@ test "a marked rug comes to the top, and three things can be marked, but never t
   tab.click("Add a nylon rug")
   drag_in_room(tab, (540.0, 480.0), (290.0, 450.0))
   tab.pointer_up()
-  expect forecast(tab) == "This shove would miss the mat."
+  expect status(tab) == "This shove would miss the mat."
   for _ in 0..5 { tab.press("p") }
   tab.click(mark)
   expect selection(tab) == "6/24 The wool rug, no. 1 in the basket"
-  expect forecast(tab) == "This shove would deliver the slipper."
+  expect status(tab) == "This shove would deliver the slipper."
 
   mark_at(tab, 470.0, 340.0)
   mark_at(tab, 780.0, 480.0)
@@ -172,23 +154,12 @@ test "a marked rug comes to the top, and three things can be marked, but never t
   expect selection(tab) == "6/24 The nylon rug" and tab.is_disabled(mark)
 
   mark_at(tab, 290.0, 450.0)
-  expect selection(tab) == "6/24 The wool rug" and forecast(tab) == "This shove would miss the mat."
-}
-
-// Whether the first playroom's wool, nylon, balloon and bucket wear tags.
-pub fn tags(tab: BrowserTab) -> List<Bool> {
-  [
-    has_tag(tab, 374.0, 504.0),
-    has_tag(tab, 684.0, 244.0),
-    has_tag(tab, 489.0, 359.0, layer: "#room"),
-    has_tag(tab, 795.0, 495.0),
-  ]
+  expect selection(tab) == "6/24 The wool rug" and status(tab) == "This shove would miss the mat."
 }
 
 test "marked things wear tags, and keep them and their order over a reload" {
   set_time_limit(120s)
-  tab = open_game()
-  tab.click("Playroom")
+  tab = open_first_playroom()
   expect tags(tab) == [false, false, false, false]
   mark_at(tab, 780.0, 480.0)
   expect tags(tab) == [false, false, false, true]

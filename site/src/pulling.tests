@@ -1,5 +1,6 @@
 import test_tabs { css, wait }
-import ./helpers { drag_in_room, headline, open_game, play, point_in_room, room_canvas, shown_aim }
+import ./testing/canvas { drag_in_room, point_in_room, room_canvas }
+import ./testing/page { headline, open_game, play, shown_aim }
 
 with test_tabs
 

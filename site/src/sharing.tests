@@ -1,8 +1,9 @@
 import test_tabs { css, wait }
-import ./helpers {
-  choose_room, color_in_room, drag_in_room, headline, open_game, room_title, shown_aim,
+import ./testing/canvas { color_in_room, drag_in_room, tags }
+import ./testing/page {
+  choose_room, headline, mark_at, open_first_playroom, open_game, open_playroom, room_title,
+  shown_aim, status, tally,
 }
-import ./playroom { forecast, mark_at, open_playroom, tags }
 import ./testing/rooms { corridor, gift, whirl }
 
 with test_tabs
@@ -32,7 +33,7 @@ test "a friend gets the room without its answer, and the builder's shove as the 
   tab.click("Hint")
   tab.click("Shove")
   wait(4s)
-  expect headline(tab) == "Delivered!" and tab.texts(css(".tally")) == ["★ 0/54"]
+  expect headline(tab) == "Delivered!" and tally(tab) == "★ 0/54"
 }
 
 test "a link whose shove misses has no hint" {
@@ -46,10 +47,8 @@ test "a link whose shove never stops has no hint" {
 }
 
 test "a shove that never stops is forecast as such, and can't be shared" {
-  tab = open_game()
-  tab.store(:local, "playroom", "\"{whirl}\"")
-  tab.click("Playroom")
-  expect tab.texts(css(".outcome p")) == ["This shove would never stop."]
+  tab = open_playroom(text: whirl)
+  expect status(tab) == "This shove would never stop."
   tab.click("Share")
   expect tab.count(css("dialog")) == 0 and tab.has_text(css(".toast"), "First find a shove")
 }
@@ -87,8 +86,7 @@ test "a game that isn't at the top of its site stays put after a link, and share
 
 test "a room with marks is shared, but not while a marked thing is on a forbidden spot" {
   set_time_limit(120s)
-  tab = open_game()
-  tab.click("Playroom")
+  tab = open_first_playroom()
   for (x, y) in [(290.0, 450.0), (470.0, 340.0), (780.0, 480.0)] { mark_at(tab, x, y) }
   tab.click("Share")
   expect tab.value("Link").ends_with("/?room=102_{gift}")
@@ -96,7 +94,7 @@ test "a room with marks is shared, but not while a marked thing is on a forbidde
 
   drag_in_room(tab, (780.0, 480.0), (786.0, 60.0))
   tab.pointer_up()
-  expect forecast(tab) == "This shove would deliver the slipper."
+  expect status(tab) == "This shove would deliver the slipper."
   tab.click("Share")
   expect tab.count(css("dialog")) == 0
   expect tab.has_text(css(".toast"), "The bucket has to stay outside the ring round the mat.")
@@ -116,7 +114,7 @@ test "a friend starts with the marked things in the basket, and three hints lay 
     ("86° 56", "This one works."),
   ] {
     tab.click("Hint")
-    expect shown_aim(tab).join(" ") == aim and forecast(tab).starts_with(words)
+    expect shown_aim(tab).join(" ") == aim and status(tab).starts_with(words)
     expect tags(tab) == [true, false, true, true]
   }
 

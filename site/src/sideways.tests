@@ -1,7 +1,6 @@
 // A phone that's held sideways, where the panel scrolls past the room.
 import test_tabs { BrowserTab, css, wait }
-import ./arranging { is_in_view }
-import ./helpers { choose_room, headline, open_on_touch_screen }
+import ./testing/page { choose_room, headline, is_in_view, open_on_touch_screen, status }
 
 with test_tabs
 
@@ -18,7 +17,7 @@ test "the words of each hint, the verdict and Next room are in view with Shove a
     tab.scroll_by(css("html"), 0.0, 2000.0)
     for _ in 0..hints {
       tab.tap("Hint")
-      expect tab.has_text(css(".outcome p"), " work") and shows_the_answer(tab, width, height)
+      expect status(tab).contains(" work") and shows_the_answer(tab, width, height)
     }
 
     tab.tap("Shove")

@@ -1,12 +1,10 @@
 import test_tabs { BrowserTab, TestColor, css, wait }
-import ./helpers {
-  choose_room, color_in_room, headline, on_canvas, open_game, play, room_canvas, set_aim,
-  shown_charge,
-}
 import ./rules/house { Level }
 import ./rules/shove { Shove }
 import ./rules/slide
 import ./rules/vector { Vector }
+import ./testing/canvas { color_in_room, on_canvas, room_canvas }
+import ./testing/page { choose_room, headline, open_game, open_room, play, set_aim, shown_charge }
 import ./testing/rooms { cat_and_chest, design_in }
 
 with test_tabs
@@ -168,8 +166,7 @@ test "a spark leaves a numbered bolt to its conductor, and a lone 0 on the trail
 }
 
 test "a unit that sparks away in the tick that brought it is still shown" {
-  tab = open_game()
-  choose_room(tab, "Library")
+  tab = open_room("Library")
 
   // This comes onto the nylon empty, and gets its first minus within reach of the cat.
   shove = Shove { bearing: 234, strength: 100 }

@@ -1,17 +1,14 @@
 // The room keeps still under the player's hand.
 import test_tabs { BoundingBox, BrowserTab, css, wait }
-import ./app { lies_inside, store_deliveries }
-import ./arranging { note }
-import ./basket_bar { open_room, press_pin_for, saved_spots }
-import ./helpers {
-  choose_room, click_in_room, drag_in_room, headline, on_canvas, open_game, open_on_touch_screen,
-  play, room_canvas, shown_aim,
-}
 import ./rules/basket { Spot }
 import ./rules/house { Level }
 import ./rules/shove { Shove }
 import ./rules/vector { Vector }
-import ./testing/rooms { design_in }
+import ./testing/canvas { click_in_room, drag_in_room, on_canvas, room_canvas }
+import ./testing/page {
+  choose_room, headline, lies_inside, note, open_game, open_on_touch_screen, open_room, play,
+  press_pin_for, saved_balloon, saved_spots, shown_aim, store_deliveries,
+}
 
 with test_tabs
 
@@ -62,12 +59,6 @@ test "after a miss, a level drag moves a rug level" {
   from = in_window(tab, 150.0, 430.0)
   drag_in_window(tab, from, from + Vector { x: 4.0 })
   expect saved_spots(tab)[0] == Spot { x: 205, y: 390 }
-}
-
-pub fn saved_balloon(tab: BrowserTab) -> Vector {
-  text = tab.stored(:local, "playroom") else panic("nothing saved")
-  design = design_in(text.replace("\"", ""))
-  design.layout.things.first_where(it => it.kind == :minus)?.at else panic("no balloon")
 }
 
 test "on a tablet, a touch on a marked balloon leaves it where it is" {

@@ -1,17 +1,10 @@
 // Reads a number back from the room's pixels, with no help from the code that painted it.
 import test_tabs { BrowserTab, TestColor, wait }
-import ./helpers { on_canvas, open_game, room_canvas }
-import ./rules/vector { Vector }
+import ../rules/vector { Vector }
+import ./canvas { on_canvas, room_canvas }
 
 // A point of a grid that has 12.5 steps to the font's size.
 data Dot { column: Int, row: Int }
-
-// A game whose canvas has enough pixels to read from.
-pub fn open_sharp_game(address: Str = "/") -> BrowserTab {
-  tab = open_game(address: address)
-  tab.resize(1280, 800, pixel_ratio: 2.0)
-  tab
-}
 
 // The dark writing on a disc whose middle is here.
 pub fn read_bead(tab: BrowserTab, at: Vector) -> Text {

@@ -1,33 +1,16 @@
 // Pins, as a player meets them.
-import json
 import test_tabs { BrowserTab, css, wait }
-import ./arranging { has_balloon_at, has_slipper_at, in_basket, note, open_gift, send_back }
-import ./helpers {
-  choose_room, drag_in_room, has_pin, has_tag, headline, open_game, point_in_room, shown_aim,
-  shown_charge,
-}
-import ./playroom { forecast }
 import ./rules/basket { Spot }
-import ./rules/furnishing { Furnishing }
+import ./testing/canvas {
+  drag_in_room, has_balloon_at, has_pin, has_pinned_balloon_at, has_slipper_at, has_tag,
+  point_in_room, room_canvas,
+}
+import ./testing/page {
+  headline, in_basket, is_sliding, note, open_game, open_gift, open_room, pins_in_basket,
+  press_pin_for, saved_spots, send_back, shown_aim, shown_charge, status, take_hints,
+}
 
 with test_tabs
-
-pub fn open_room(name: Str) -> BrowserTab {
-  tab = open_game()
-  choose_room(tab, name)
-  tab
-}
-
-// Whether each of the basket's places shows a pin.
-fn pins_in_basket(tab: BrowserTab) -> List<Bool> {
-  List.filled_by(tab.count(css(".wicker button")), i => {
-    tab.count(css(".wicker button:nth-child({i + 1}) .pin svg")) == 1
-  })
-}
-
-fn has_pinned_balloon_at(tab: BrowserTab, x: F64, y: F64) -> Bool {
-  has_pin(tab, x + 19.0, y + 19.0, layer: "#room") and not has_balloon_at(tab, x, y)
-}
 
 test "a pinned piece wears a pin in place of its tag, and its place in the basket shows one" {
   set_time_limit(120s)
@@ -64,18 +47,6 @@ test "a balloon that was saved before there were pins opens where it was, unpinn
   expect has_balloon_at(tab, 590.0, 400.0) and pins_in_basket(tab) == [false]
 }
 
-// Pins a piece that's out, or unpins it.
-pub fn press_pin_for(tab: BrowserTab, name: Str) {
-  tab.click("Select the {name}")
-  tab.click("Pin")
-}
-
-// Where the pieces lie in the cottage room that was changed last, as the browser has saved them.
-pub fn saved_spots(tab: BrowserTab) -> List<Spot?> {
-  furnishing = json.decode<Furnishing>(tab.stored(:local, "baskets") else panic("nothing saved"))
-  furnishing.rooms.last()?.spots else []
-}
-
 fn is_delivered_at(tab: BrowserTab, x: F64, y: F64, charge: Str) -> Bool {
   wait(6s)
   headline(tab) == "Delivered!" and shown_charge(tab) == charge and has_slipper_at(tab, x, y)
@@ -94,7 +65,7 @@ test "a drag from a pinned rug aims, and the same drag moves it once it's unpinn
   press_pin_for(tab, "wool rug")
   drag_in_room(tab, (150.0, 430.0), (93.0, 466.0))
   tab.pointer_up()
-  expect saved_spots(tab)[0] == Spot { x: 143, y: 426 } and forecast(tab).starts_with("To aim")
+  expect saved_spots(tab)[0] == Spot { x: 143, y: 426 } and status(tab).starts_with("To aim")
 }
 
 test "L pins the selected piece, and then no key moves it, turns it or puts it back" {
@@ -149,7 +120,7 @@ test "Space shoves after a click on Pin, and leaves the pin in" {
   tab.click("Take out the wool rug")
   tab.click("Pin")
   tab.press("space")
-  expect forecast(tab) == "Sliding…" and pins_in_basket(tab)[0]
+  expect is_sliding(tab) and pins_in_basket(tab)[0]
 }
 
 test "the landing and the playroom have no pins" {
@@ -160,16 +131,12 @@ test "the landing and the playroom have no pins" {
     tab.click("Mark for the basket")
 
     // Any key would bring up the tooltip of a button that kept the focus.
-    tab.focus(helpers.room_canvas)
+    tab.focus(room_canvas)
   }
 
   before = tab.screen()
   tab.press("l")
   expect tab.count(css("[aria-label=Pin]")) == 0 and tab.screen() == before
-}
-
-fn take_hints(tab: BrowserTab, count: Int) {
-  for _ in 0..count { tab.click("Hint") }
 }
 
 fn spots_at(points: [(Int, Int)]) -> List<Spot?> { points.map(((x, y)) => some(Spot { x, y })) }
@@ -189,7 +156,7 @@ test "a pin outlasts a reload, and Hint lays the other pieces round it" {
   laid = spots_at([(200, 390), (270, 260), (660, 360)])
   take_hints(tab, 3)
   expect saved_spots(tab) == laid and pins_in_basket(tab) == [false, false, true]
-  expect shown_aim(tab) == ["58°", "28"] and forecast(tab) == "This one works. Press Shove."
+  expect shown_aim(tab) == ["58°", "28"] and status(tab) == "This one works. Press Shove."
   tab.click("Shove")
   expect is_delivered_at(tab, 788.0, 302.0, "+7")
   send_back(tab, "wool rug")
@@ -236,13 +203,13 @@ test "a hint that a pinned piece would spoil or block is refused, and changes no
   )
   expect not tab.bounding_box(css(".toast")).overlaps(tab.bounding_box(css(".controls")))
   expect saved_spots(tab) == [some(Spot { x: 200, y: 390 }), none, some(Spot { x, y })]
-  expect forecast(tab) == "Sliding…" and shown_aim(tab) == ["90°", "30"]
+  expect is_sliding(tab) and shown_aim(tab) == ["90°", "30"]
 
   // That press wasn't counted, so this one gives only the direction.
   press_pin_for(tab, "minus balloon")
   tab.click("Hint")
   expect saved_spots(tab) == spots_at([(200, 390), (270, 260), (650, 360)])
-  expect shown_aim(tab) == ["58°", "30"] and forecast(tab).starts_with("This direction works.")
+  expect shown_aim(tab) == ["58°", "30"] and status(tab).starts_with("This direction works.")
 }
 
 test "pinning and unpinning leave a slide, its verdict and the aim alone" {
@@ -252,7 +219,7 @@ test "pinning and unpinning leave a slide, its verdict and the aim alone" {
   tab.click("Shove")
   wait(600ms)
   press_pin_for(tab, "minus balloon")
-  expect forecast(tab) == "Sliding…" and pins_in_basket(tab) == [true]
+  expect is_sliding(tab) and pins_in_basket(tab) == [true]
   expect is_delivered_at(tab, 785.0, 432.0, "+6")
   tab.click("Pin")
   expect pins_in_basket(tab) == [false] and shown_aim(tab) == ["71°", "42"]
@@ -271,7 +238,7 @@ test "two tabs follow each other's pins, and only a piece that moves skips the o
   first.click("Shove")
   wait(600ms)
   press_pin_for(second, "minus balloon")
-  expect forecast(first) == "Sliding…" and pins_in_basket(first) == [false]
+  expect is_sliding(first) and pins_in_basket(first) == [false]
   expect note(first) == "Drag the minus balloon where you want it."
   expect first.count(css(".stars .won")) == 0
   second.click("Put back")

@@ -1,0 +1,69 @@
+// Points at the room, and reads its pixels. Every place here is in the room's own units.
+import test_tabs { BrowserTab, TestColor, css, wait }
+
+pub const room_canvas = css("#room")
+
+// Where a point of the room is on a wide canvas, which shows 22 units of wall on each side.
+pub fn on_canvas(tab: BrowserTab, x: F64, y: F64) -> (F64, F64) {
+  scale = tab.bounding_box(room_canvas).width / 1004.0
+  ((x + 22.0) * scale, (y + 22.0) * scale)
+}
+
+pub fn point_in_room(tab: BrowserTab, x: F64, y: F64) {
+  (across, down) = on_canvas(tab, x, y)
+  tab.point_at(room_canvas, across, down)
+}
+
+pub fn click_in_room(tab: BrowserTab, x: F64, y: F64) {
+  point_in_room(tab, x, y)
+  tab.pointer_down()
+  tab.pointer_up()
+}
+
+// Presses at one point of the room and moves to another, without letting go.
+pub fn drag_in_room(tab: BrowserTab, from: (F64, F64), to: (F64, F64)) {
+  point_in_room(tab, from.0, from.1)
+  tab.pointer_down()
+  point_in_room(tab, to.0, to.1)
+}
+
+pub fn color_in_room(tab: BrowserTab, x: F64, y: F64, layer: Str = "#room") -> TestColor {
+  wait(250ms)
+  (across, down) = on_canvas(tab, x, y)
+  tab.color_at(css(layer), across, down)
+}
+
+// Whether a tag is painted here. A rug's is 26 in from its bottom right corner, and any other's 9.
+pub fn has_tag(tab: BrowserTab, x: F64, y: F64, layer: Str = "#backdrop") -> Bool {
+  color_in_room(tab, x + 3.0, y + 3.0, layer: layer) == TestColor { r: 255, g: 209, b: 102, a: 255 }
+}
+
+// The same for a pin, which takes a tag's place.
+pub fn has_pin(tab: BrowserTab, x: F64, y: F64, layer: Str = "#backdrop") -> Bool {
+  color_in_room(tab, x, y, layer: layer) == TestColor { r: 155, g: 227, b: 181, a: 255 }
+}
+
+pub fn has_balloon_at(tab: BrowserTab, x: F64, y: F64) -> Bool {
+  has_tag(tab, x + 19.0, y + 19.0, layer: "#room")
+}
+
+pub fn has_pinned_balloon_at(tab: BrowserTab, x: F64, y: F64) -> Bool {
+  has_pin(tab, x + 19.0, y + 19.0, layer: "#room") and not has_balloon_at(tab, x, y)
+}
+
+// Whether the first playroom's wool, nylon, balloon and bucket wear tags.
+pub fn tags(tab: BrowserTab) -> List<Bool> {
+  [
+    has_tag(tab, 374.0, 504.0),
+    has_tag(tab, 684.0, 244.0),
+    has_tag(tab, 489.0, 359.0, layer: "#room"),
+    has_tag(tab, 795.0, 495.0),
+  ]
+}
+
+// Nothing else that's opaque is this far to both sides of the trail.
+pub fn has_slipper_at(tab: BrowserTab, x: F64, y: F64) -> Bool {
+  [(-9.0, 0.0), (9.0, 0.0), (0.0, -9.0), (0.0, 9.0)].all(((across, down)) => {
+    color_in_room(tab, x + across, y + down).a == 255
+  })
+}
