@@ -5,8 +5,8 @@ import ./rules/shove { Shove }
 import ./rules/slide { trail_of }
 import ./rules/vector { Vector }
 import ./testing/canvas {
-  click_in_room, color_in_room, drag_in_room, has_balloon_at, has_slipper_at, has_tag, on_canvas,
-  point_in_room, room_canvas, tags,
+  click_in_room, color_in_room, drag_in_room, has_balloon_at, has_slipper_at, has_tag, next_picture,
+  on_canvas, point_in_room, room_canvas, tags,
 }
 import ./testing/page {
   choose_room, headline, in_basket, is_in_view, is_sliding, note, open_game, open_gift, open_room,
@@ -63,11 +63,9 @@ test "each hint lays the pieces again, and a rug can be turned where it lies" {
 
 // What's painted at each point of a grid, whose rows and columns are 3 apart.
 fn patch(tab: BrowserTab, left: F64, top: F64, columns: Int, rows: Int) -> List<TestColor> {
-  wait(250ms)
-  (x, y) = on_canvas(tab, left, top)
-  pitch = 3.0 * x / (left + 22.0)
+  picture = next_picture(tab)
   List.filled_by(columns * rows, i => {
-    tab.color_at(room_canvas, x + F64(i % columns) * pitch, y + F64(i / columns) * pitch)
+    picture.color_at(Vector { x: left + F64(i % columns) * 3.0, y: top + F64(i / columns) * 3.0 })
   })
 }
 

@@ -4,7 +4,7 @@ import ./rules/house { Level }
 import ./rules/shove { Shove }
 import ./rules/slide
 import ./rules/vector { Vector }
-import ./testing/canvas { color_in_room, drag_in_room, on_canvas, room_canvas }
+import ./testing/canvas { color_in_room, drag_in_room, next_picture }
 import ./testing/page { choose_room, open_sharp_game, play, set_aim, store_playroom }
 import ./testing/reading { read_badge, read_bead }
 import ./testing/rooms { builders_shove, design_in, gift, room_in }
@@ -173,11 +173,9 @@ test "the last trail's numbers can be read on nylon and on a bolt" {
 
 // What's painted at points all over each number's disc.
 fn faces_at(tab: BrowserTab, spots: [Vector]) -> List<TestColor> {
-  wait(250ms)
-  scale = on_canvas(tab, 0.0, 0.0).0 / 22.0
+  picture = next_picture(tab)
   spots.flat_map(spot => List.filled_by(13, i => {
-    point = spot + Vector.at_angle(F64(i) * 2.4) * (F64(i).sqrt() * 3.0) + at(22.0, 22.0)
-    tab.color_at(room_canvas, point.x * scale, point.y * scale)
+    picture.color_at(spot + Vector.at_angle(F64(i) * 2.4) * (F64(i).sqrt() * 3.0))
   }))
 }
 

@@ -3,8 +3,10 @@ import ./rules/house { Level }
 import ./rules/shove { Shove }
 import ./rules/slide
 import ./rules/vector { Vector }
-import ./testing/canvas { color_in_room, on_canvas, room_canvas }
-import ./testing/page { choose_room, headline, open_game, open_room, play, set_aim, shown_charge }
+import ./testing/canvas { Picture, color_in_room, next_picture }
+import ./testing/page {
+  choose_room, headline, open_game, open_room, open_sharp_game, play, set_aim, shown_charge,
+}
 import ./testing/rooms { cat_and_chest, design_in }
 
 with test_tabs
@@ -180,61 +182,24 @@ test "a unit that sparks away in the tick that brought it is still shown" {
   expect way.any(point => color_in_room(tab, point.x, point.y) == minus)
 }
 
-// A corridor whose carpet is from x = 190 to 410, which gives a unit near 222, 254 and so on.
-fn open_corridor(carpet: Str) -> BrowserTab {
-  tab = open_game(address: "/?room=90.30_110.100_896.100_{carpet}.300.100_cat.500.400")
-  tab.resize(1280, 800, pixel_ratio: 2.0)
-  tab
-}
-
-// How tall the writing is between two offsets from the middle of a number's bead.
-fn ink_height(tab: BrowserTab, bead: Vector, left: Int, right: Int) -> Int {
-  (x, y) = on_canvas(tab, bead.x, bead.y)
-  scale = x / (bead.x + 22.0)
-  var height = 0
-  for down in -7..=7 {
-    for across in left..=right {
-      if tab.color_at(room_canvas, x + F64(across) * scale, y + F64(down) * scale).r < 80 {
-        height += 1
-        break
-      }
-    }
-  }
-
-  height
-}
-
-test "a number on the trail has the sign of the charge, and then a digit" {
-  set_time_limit(120s)
-  carpet = each("wool", "nylon")
-  tab = open_corridor(carpet)
-  play(tab, Shove { bearing: 90, strength: 40 })
-
-  // The first and the last of six units come in the ticks that end here.
-  for bead in [Vector { x: 221.3, y: 100.0 }, Vector { x: 382.3, y: 100.0 }] {
-    sign = ink_height(tab, bead, -6, -2)
-    expect if carpet == "wool" { sign >= 5 } else { 1 <= sign <= 3 }
-    expect ink_height(tab, bead, 2, 6) >= 8
-  }
-}
-
 test "the aiming dots have the color of the charge to come, and stop after 300" {
   set_time_limit(120s)
   (carpet, color) = each(("wool", "coral"), ("nylon", "blue"))
-  tab = open_corridor(carpet)
+
+  // The carpet is from x = 190 to 410, which gives a unit near 222, 254 and so on.
+  tab = open_sharp_game(address: "/?room=90.30_110.100_896.100_{carpet}.300.100_cat.500.400")
   set_aim(tab, Shove { bearing: 90, strength: 25 })
-  wait(250ms)
-  expect hues_along(tab, 197, 218) == ["cream"]
-  expect hues_along(tab, 230, 330) == [color]
-  expect hues_along(tab, 370, 405) == [color] and hues_along(tab, 418, 450) == []
+  picture = next_picture(tab)
+  expect hues_along(picture, 197, 218) == ["cream"]
+  expect hues_along(picture, 230, 330) == [color]
+  expect hues_along(picture, 370, 405) == [color] and hues_along(picture, 418, 450) == []
 }
 
-// The hues, apart from ink, that are painted on part of the corridor's middle line.
-fn hues_along(tab: BrowserTab, from: Int, to: Int) -> List<Text> {
-  (left, y) = on_canvas(tab, 0.0, 100.0)
+// The hues, apart from ink, that are painted along y = 100.
+fn hues_along(picture: Picture, from: Int, to: Int) -> List<Text> {
   var hues = List<Text>()
   for x in from..=to by 2 {
-    seen = tab.color_at(room_canvas, left / 22.0 * F64(x + 22), y)
+    seen = picture.color_at(Vector { x: F64(x), y: 100.0 })
     if seen.a == 0 or seen.g < 100 { continue }
     hue = if seen.r > seen.b + 50 {
       "coral"
@@ -258,13 +223,8 @@ test "a balloon wears the sign of its charge" {
 }
 
 // How far along from `from` the strongest paint is, within one repeat of a band of dashes.
-fn dash_along(tab: BrowserTab, from: Vector, way: Vector) -> Int {
-  opacities = List.filled_by(14, i => {
-    point = from + way.with_length(F64(i))
-    (x, y) = on_canvas(tab, point.x, point.y)
-    tab.color_at(room_canvas, x, y).a
-  })
-
+fn dash_along(picture: Picture, from: Vector, way: Vector) -> Int {
+  opacities = List.filled_by(14, i => picture.color_at(from + way.with_length(F64(i))).a)
   List.filled_by(14, i => i).max_by(i => opacities[i]) else panic("no points")
 }
 
@@ -283,8 +243,8 @@ test "the dashes flow away from a balloon that pushes, and toward one that pulls
   balloon = Vector { x: 410.0, y: 250.0 }
   outward = slide.trail_of(design.layout.place, design.aim)[90].at - balloon
   from = balloon + outward.with_length(45.0)
-  before = dash_along(tab, from, outward)
+  before = dash_along(Picture(tab), from, outward)
   wait(50ms)
-  moved = (dash_along(tab, from, outward) - before).floor_mod(14)
+  moved = (dash_along(Picture(tab), from, outward) - before).floor_mod(14)
   expect if kind == "plus" { 1 <= moved <= 5 } else { 9 <= moved <= 13 }
 }

@@ -1,13 +1,15 @@
 // Points at the room, and reads its pixels. Every place here is in the room's own units.
 import test_tabs { BrowserTab, TestColor, css, wait }
+import ../rules/vector { Vector }
 
 pub const room_canvas = css("#room")
 
-// Where a point of the room is on a wide canvas, which shows 22 units of wall on each side.
-pub fn on_canvas(tab: BrowserTab, x: F64, y: F64) -> (F64, F64) {
-  scale = tab.bounding_box(room_canvas).width / 1004.0
-  ((x + 22.0) * scale, (y + 22.0) * scale)
-}
+// A wide canvas shows 22 units of wall on each side of the room's 960.
+fn scale_of(tab: BrowserTab) -> F64 { tab.bounding_box(room_canvas).width / 1004.0 }
+fn to_pixels(x: F64, y: F64, scale: F64) -> (F64, F64) { ((x + 22.0) * scale, (y + 22.0) * scale) }
+
+// Where a point of the room is on a wide canvas.
+pub fn on_canvas(tab: BrowserTab, x: F64, y: F64) -> (F64, F64) { to_pixels(x, y, scale_of(tab)) }
 
 pub fn point_in_room(tab: BrowserTab, x: F64, y: F64) {
   (across, down) = on_canvas(tab, x, y)
@@ -27,10 +29,26 @@ pub fn drag_in_room(tab: BrowserTab, from: (F64, F64), to: (F64, F64)) {
   point_in_room(tab, to.0, to.1)
 }
 
-pub fn color_in_room(tab: BrowserTab, x: F64, y: F64, layer: Str = "#room") -> TestColor {
+// For reading many pixels of one frame. It measures the canvas once, and lets no time pass.
+pub type Picture { tab: BrowserTab, layer: Text, scale: F64 }
+
+pub fn Picture.new(tab: BrowserTab, layer: Str = "#room") -> Picture {
+  Picture { tab, layer: css(layer), scale: scale_of(tab) }
+}
+
+pub fn Picture.color_at(self, point: Vector) -> TestColor {
+  (across, down) = to_pixels(point.x, point.y, @scale)
+  @tab.color_at(@layer, across, down)
+}
+
+// The picture once a frame has been painted, at the five a second that the tests use.
+pub fn next_picture(tab: BrowserTab, layer: Str = "#room") -> Picture {
   wait(250ms)
-  (across, down) = on_canvas(tab, x, y)
-  tab.color_at(css(layer), across, down)
+  Picture(tab, layer: layer)
+}
+
+pub fn color_in_room(tab: BrowserTab, x: F64, y: F64, layer: Str = "#room") -> TestColor {
+  next_picture(tab, layer: layer).color_at(Vector { x, y })
 }
 
 // Whether a tag is painted here. A rug's is 26 in from its bottom right corner, and any other's 9.

@@ -1,14 +1,17 @@
 // Reads a number back from the room's pixels, with no help from the code that painted it.
-import test_tabs { BrowserTab, TestColor, wait }
+import test_tabs { BrowserTab, TestColor }
 import ../rules/vector { Vector }
-import ./canvas { on_canvas, room_canvas }
+import ./canvas { next_picture }
 
 // A point of a grid that has 12.5 steps to the font's size.
-data Dot { column: Int, row: Int }
+data Dot { column: Int, row: Int, color: TestColor }
 
-// The dark writing on a disc whose middle is here.
+fn height_of(dots: [Dot]) -> Int { Set.of(dots.map(dot => dot.row)).size }
+
+// The dark writing on a disc whose middle is here. It's "?" if that's too small or pale to read.
 pub fn read_bead(tab: BrowserTab, at: Vector) -> Text {
-  read_dots(dots_at(tab, at, 1.0, color => color.a == 255 and max(color.r, color.b) < 150))
+  dots = dots_at(tab, at, 1.0, color => color.a == 255 and max(color.r, color.b) < 150)
+  if height_of(dots.filter(dot => dot.color.r < 80)) < 8 { "?" } else { read_dots(dots) }
 }
 
 // The bright writing over a slipper that's here.
@@ -18,17 +21,14 @@ pub fn read_badge(tab: BrowserTab, slipper: Vector) -> Text {
 }
 
 fn dots_at(tab: BrowserTab, at: Vector, step: F64, is_writing: fn(TestColor) -> Bool) -> List<Dot> {
-  wait(250ms)
-  (x, y) = on_canvas(tab, at.x, at.y)
-  pitch = step * x / (at.x + 22.0)
+  picture = next_picture(tab)
   var dots = List<Dot>()
   for column in -10..=10 {
     for row in -6..=5 {
       // This leaves out a disc's rim.
       if column * column + row * row > 112 { continue }
-      if is_writing(tab.color_at(room_canvas, x + F64(column) * pitch, y + F64(row) * pitch)) {
-        dots.push(Dot { column, row })
-      }
+      color = picture.color_at(at + Vector { x: F64(column), y: F64(row) } * step)
+      if is_writing(color) { dots.push(Dot { column, row, color }) }
     }
   }
 
@@ -40,9 +40,10 @@ fn read_dots(dots: [Dot]) -> Text {
   right = dots.map(dot => dot.column).max() else return ""
   var left = right
   while dots.any(dot => dot.column == left - 1) { left -= 1 }
-  sign = match Set.of(dots.filter(dot => dot.column < left).map(dot => dot.row)).size {
+  sign = match height_of(dots.filter(dot => dot.column < left)) {
     0 => ""
     1..=3 => "−"
+    4 => "?"
     else => "+"
   }
 
@@ -58,7 +59,7 @@ fn read_digit(shape: [Dot], left: Int, right: Int) -> Str {
   has_low_bar = shape.any(dot => dot.column == left and dot.row >= bottom - 3)
   if has_low_bar and shape.all(dot => dot.row < bottom or dot.column >= middle) { return "4" }
 
-  height = Set.of(shape.map(dot => dot.row)).size
+  height = height_of(shape)
   has_stem = any column in left..=right { shape.count(dot => dot.column == column) == height }
   has_foot = shape.any(dot => dot.column >= right - 1 and dot.row >= bottom - 1)
   match hollows_down(shape, middle) {
