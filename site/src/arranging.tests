@@ -11,6 +11,7 @@ import ./testing/canvas {
 import ./testing/page {
   choose_room, headline, in_basket, is_in_view, is_sliding, note, open_game, open_gift, open_room,
   open_sharp_game, play, send_back, set_aim, shown_aim, shown_charge, status, store_playroom,
+  take_hints,
 }
 import ./testing/reading { read_bead }
 import ./testing/rooms { builders_shove, gift }
@@ -61,12 +62,19 @@ test "each hint lays the pieces again, and a rug can be turned where it lies" {
   expect has_slipper_at(tab, 816.0, 227.0)
 }
 
-// What's painted at each point of a grid, whose rows and columns are 3 apart.
-fn patch(tab: BrowserTab, left: F64, top: F64, columns: Int, rows: Int) -> List<TestColor> {
+test "every hint lets go of the selected piece, even one that has nothing more to tell" {
+  tab = open_gift()
+  take_hints(tab, 3)
+  tab.press("n")
+  expect note(tab) == "Drag the wool rug where you want it."
+  tab.click("Hint")
+  expect note(tab) == "The basket is empty. Drag a piece to move it."
+}
+
+// What's painted where the gift's slide gathers its charge, and where it sparks.
+fn patches(tab: BrowserTab) -> List<TestColor> {
   picture = next_picture(tab)
-  List.filled_by(columns * rows, i => {
-    picture.color_at(Vector { x: left + F64(i % columns) * 3.0, y: top + F64(i / columns) * 3.0 })
-  })
+  picture.grid(200.0, 450.0, 62, 4, 3.0) + picture.grid(676.0, 420.0, 30, 18, 3.0)
 }
 
 test "the faded trail keeps its numbers and its bolt when the pieces are put back" {
@@ -86,13 +94,12 @@ test "the faded trail keeps its numbers and its bolt when the pieces are put bac
 
   // This aims away from the trail, so that no dots lie over it.
   set_aim(tab, Shove { bearing: 0, strength: 10 })
-  (counting, sparking) = (patch(tab, 200.0, 450.0, 62, 4), patch(tab, 676.0, 420.0, 30, 18))
+  before = patches(tab)
   expect spots.all(spot => color_in_room(tab, spot.x, spot.y + 9.0).a > 100)
   send_back(tab, "bucket")
   send_back(tab, "wool rug")
   expect in_basket(tab) == 3
-  expect patch(tab, 200.0, 450.0, 62, 4) == counting
-    and patch(tab, 676.0, 420.0, 30, 18) == sparking
+  expect patches(tab) == before
 }
 
 test "a balloon stays at its last allowed spot, and the page says why" {

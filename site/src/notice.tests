@@ -2,7 +2,8 @@ import test_tabs { BrowserTab, css, wait }
 import ./rules/basket { Spot }
 import ./testing/canvas { click_in_room, drag_in_room }
 import ./testing/page {
-  choose_room, open_room, press_pin_for, saved_spots, shown_aim, store_playroom, take_hints,
+  choose_room, open_playroom, open_room, press_pin_for, saved_spots, selection, shown_aim,
+  store_playroom, take_hints,
 }
 import ./testing/rooms { gift }
 
@@ -72,4 +73,12 @@ test "any notice takes the place of the one before, and Share's goes once it sha
   tab.type("Strength", "56")
   tab.press_in("Share", "enter")
   expect tab.is_visible("Link") and tab.count(css(".toast")) == 0
+}
+
+test "a notice stays when another tab changes the playroom" {
+  tab = open_playroom()
+  tab.type("Strength", "10")
+  tab.click("Share")
+  store_playroom(tab, gift)
+  expect selection(tab) == "5/24 Nothing selected" and shows_only(tab, "First find a shove")
 }

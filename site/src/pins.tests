@@ -2,12 +2,13 @@
 import test_tabs { BrowserTab, css, wait }
 import ./rules/basket { Spot }
 import ./testing/canvas {
-  drag_in_room, has_balloon_at, has_pin, has_pinned_balloon_at, has_slipper_at, has_tag,
-  point_in_room, room_canvas,
+  click_in_room, drag_in_room, has_balloon_at, has_pin, has_pinned_balloon_at, has_slipper_at,
+  has_tag, point_in_room, room_canvas,
 }
 import ./testing/page {
-  headline, in_basket, is_sliding, note, open_game, open_gift, open_room, pins_in_basket,
-  press_pin_for, saved_spots, send_back, shown_aim, shown_charge, status, take_hints,
+  choose_room, headline, in_basket, is_sliding, note, open_game, open_gift, open_room,
+  pins_in_basket, play_the_hint, press_pin_for, saved_spots, send_back, shown_aim, shown_charge,
+  status, take_hints, tally,
 }
 
 with test_tabs
@@ -255,4 +256,45 @@ test "a piece that another tab pins is let go of by the pointer that holds it" {
   first.pointer_up()
   expect saved_spots(first) == spots_at([(590, 300)]) and pins_in_basket(first) == [true]
   expect note(first) == "The minus balloon is pinned."
+}
+
+test "with every piece pinned, the page says so, and Hint names the two that are astray" {
+  set_time_limit(120s)
+  tab = open_room("Apple Loft")
+  tab.click("Hint")
+  for (from, to) in [((270.0, 260.0), (150.0, 100.0)), ((650.0, 360.0), (850.0, 60.0))] {
+    drag_in_room(tab, from, to)
+    tab.pointer_up()
+  }
+
+  for name in ["wool rug", "plus balloon", "minus balloon"] { press_pin_for(tab, name) }
+  click_in_room(tab, 500.0, 450.0)
+  expect note(tab) == "Every piece is pinned. Select one to unpin it."
+  expect status(tab) == "To aim, press anywhere but on a loose piece, pull back, and let go."
+  tab.click("Hint")
+  strays = "the plus balloon and the minus balloon"
+  expect tab.is_visible("The hint won't work with what's pinned. Unpin {strays} to take it.")
+  expect shown_aim(tab) == ["90°", "30"]
+}
+
+test "choosing the same room again keeps its pin and its star, and starts the hints over" {
+  set_time_limit(120s)
+  tab = open_room("Porch")
+  play_the_hint(tab)
+  press_pin_for(tab, "minus balloon")
+  choose_room(tab, "Porch")
+  expect has_pinned_balloon_at(tab, 590.0, 400.0) and tally(tab) == "★ 1/54"
+  expect shown_aim(tab) == ["90°", "30"] and tab.is_disabled("Replay")
+  for (aim, words) in [
+    ("90° 30", "The pieces work here. Find the shove, or take another hint."),
+    ("71° 30", "This direction works. Find the strength, or take another hint."),
+    ("71° 42", "This one works. Press Shove."),
+  ] {
+    tab.click("Hint")
+    expect shown_aim(tab).join(" ") == aim and status(tab) == words
+  }
+
+  before = tab.screen()
+  tab.click("Hint")
+  expect tab.screen() == before and has_pinned_balloon_at(tab, 590.0, 400.0)
 }

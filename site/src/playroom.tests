@@ -2,7 +2,7 @@ import test_tabs { BrowserTab, css, wait }
 import ./testing/canvas { click_in_room, color_in_room, drag_in_room, point_in_room, tags }
 import ./testing/page {
   choose_room, headline, mark_at, open_first_playroom, open_game, open_playroom, open_room, play,
-  room_title, selection, shown_aim, status, tally,
+  room_title, saved_playroom, selection, set_aim, shown_aim, status, tally,
 }
 import ./testing/rooms { corridor }
 
@@ -64,7 +64,7 @@ test "the keys reach every piece in either direction, and move just that one" {
     (before, after) = places[piece]
     tab.press(key)
     tab.press("shift+down")
-    expect tab.stored(:local, "playroom") == "\"{corridor.replace(before, after)}\""
+    expect saved_playroom(tab) == corridor.replace(before, after)
     tab.press("shift+up")
   }
 }
@@ -116,6 +116,15 @@ test "the first playroom works as it is, and the same button leads back to the h
   expect status(tab) == "This shove would deliver the slipper."
   tab.click("Playroom")
   expect room_title(tab) == "The Den"
+}
+
+test "a doorknob lands on a wall, and the forecast then says when it would be missed" {
+  tab = open_first_playroom()
+  tab.click("Add a doorknob")
+  expect saved_playroom(tab).ends_with("_doorknob.540.582") and shown_aim(tab) == ["86°", "56"]
+  expect status(tab) == "This shove would miss the doorknob."
+  set_aim(tab, Shove { bearing: 25, strength: 30 })
+  expect status(tab) == "This shove would bump the cat."
 }
 
 test "two tabs build one playroom, and neither undoes the other's work" {

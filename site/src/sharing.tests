@@ -1,8 +1,8 @@
 import test_tabs { css, wait }
 import ./testing/canvas { color_in_room, drag_in_room, tags }
 import ./testing/page {
-  choose_room, headline, mark_at, open_first_playroom, open_game, open_playroom, room_title,
-  shown_aim, status, tally,
+  choose_room, headline, mark_at, open_first_playroom, open_game, open_playroom, open_room,
+  room_title, selection, shown_aim, status, take_hints, tally,
 }
 import ./testing/rooms { corridor, gift, whirl }
 
@@ -128,4 +128,22 @@ test "a link that's edited to a forbidden spot has no hint, and one with bad mar
   expect room_title(tab) == "A Friend's Room" and not tab.is_visible("Hint")
   tab.visit("/?room={gift.replace("0.1.4", each("0.1.4.2", "3"))}")
   expect room_title(tab) == "The Landing" and tab.has_text(css(".toast"), "That link is damaged")
+}
+
+test "a friend's room leads to my own playroom, and that leads back to the room I was in" {
+  set_time_limit(120s)
+  tab = open_room("Dairy")
+  tab.visit("/?room=90.51_110.100_896.100_cat.800.500")
+  take_hints(tab, 2)
+  tab.click("Shove")
+  wait(6s)
+  expect headline(tab) == "Delivered!" and tab.texts(css(".outcome button")) == ["All rooms"]
+
+  tab.click("Playroom")
+  expect selection(tab) == "5/24 Nothing selected" and shown_aim(tab) == ["86°", "56"]
+  tab.click("Shove")
+  wait(6s)
+  expect headline(tab) == "Delivered!" and tab.count(css(".outcome button")) == 0
+  tab.click("Playroom")
+  expect room_title(tab) == "The Dairy"
 }

@@ -5,7 +5,8 @@ import ./rules/slide
 import ./rules/vector { Vector }
 import ./testing/canvas { Picture, color_in_room, next_picture }
 import ./testing/page {
-  choose_room, headline, open_game, open_room, open_sharp_game, play, set_aim, shown_charge,
+  choose_room, headline, is_sliding, open_game, open_room, open_sharp_game, play, set_aim,
+  shown_charge,
 }
 import ./testing/rooms { cat_and_chest, design_in }
 
@@ -247,4 +248,28 @@ test "the dashes flow away from a balloon that pushes, and toward one that pulls
   wait(50ms)
   moved = (dash_along(Picture(tab), from, outward) - before).floor_mod(14)
   expect if kind == "plus" { 1 <= moved <= 5 } else { 9 <= moved <= 13 }
+}
+
+fn whole_room(tab: BrowserTab) -> List<TestColor> { Picture(tab).grid(0.0, 0.0, 33, 21, 30.0) }
+
+// What's painted over the landing's cat.
+fn snores(tab: BrowserTab) -> List<TestColor> { Picture(tab).grid(760.0, 434.0, 10, 12, 3.0) }
+
+test "where less motion is asked for, a slide still plays, but there's no confetti or idling" {
+  set_time_limit(240s)
+  is_reduced = each(true, false)
+  tab = open_game()
+  tab.set_reduced_motion(is_reduced)
+  set_aim(tab, Shove { bearing: 76, strength: 50 })
+  tab.click("Shove")
+  wait(1s)
+  expect is_sliding(tab)
+  wait(1600ms)
+  expect headline(tab) == "Delivered!" and shown_charge(tab) == "+8"
+  (room, cat) = (whole_room(tab), snores(tab))
+  wait(700ms)
+  expect (whole_room(tab) == room) == is_reduced and (snores(tab) == cat) == is_reduced
+
+  // Nothing but confetti is painted this far above the mat.
+  expect Picture(tab).grid(690.0, 50.0, 30, 12, 5.0).all(color => color.a == 0) == is_reduced
 }

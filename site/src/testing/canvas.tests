@@ -41,6 +41,13 @@ pub fn Picture.color_at(self, point: Vector) -> TestColor {
   @tab.color_at(@layer, across, down)
 }
 
+// What's painted at each point of a grid, whose rows and columns are `pitch` apart.
+pub fn Picture.grid(self, left: F64, top: F64, columns: Int, rows: Int, pitch: F64) -> List<TestColor> {
+  List.filled_by(columns * rows, i => {
+    @color_at(Vector { x: left + F64(i % columns) * pitch, y: top + F64(i / columns) * pitch })
+  })
+}
+
 // The picture once a frame has been painted, at the five a second that the tests use.
 pub fn next_picture(tab: BrowserTab, layer: Str = "#room") -> Picture {
   wait(250ms)

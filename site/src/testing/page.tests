@@ -139,11 +139,14 @@ pub fn saved_spots(tab: BrowserTab) -> List<Spot?> {
   furnishing.rooms.last()?.spots else []
 }
 
+pub fn saved_playroom(tab: BrowserTab) -> Text {
+  json.decode<Text>(tab.stored(:local, "playroom") else panic("nothing saved"))
+}
+
 // Where the minus balloon is in the saved playroom.
 pub fn saved_balloon(tab: BrowserTab) -> Vector {
-  text = tab.stored(:local, "playroom") else panic("nothing saved")
-  design = design_in(text.replace("\"", ""))
-  design.layout.things.first_where(it => it.kind == :minus)?.at else panic("no balloon")
+  things = design_in(saved_playroom(tab)).layout.things
+  things.first_where(it => it.kind == :minus)?.at else panic("no balloon")
 }
 
 // The layout
