@@ -1,7 +1,7 @@
 // The room that the player builds, which the browser keeps between visits.
 import storage
 import ./game
-import ./rules/layout { Layout, Piece }
+import ./rules/layout { Layout, Movable }
 import ./rules/link { Design }
 import ./rules/shove { Shove }
 import ./rules/thing { Kind }
@@ -15,7 +15,7 @@ data Grip { pointer: Int, offset: Vector }
 live saved = storage.slot("playroom", "", on.outside_change: follow_other_tab())
 
 pub var plan = Layout.first()
-pub var selected: Piece? = none
+pub var selected: Movable? = none
 var grip: Grip? = none
 
 pub live outline = if game.is_building { @selected.map(piece => @plan.bounds(piece)) } else { none }
@@ -63,7 +63,7 @@ pub fn add(kind: Kind) {
 
 // Goes on to the next piece, or back to the one before, and round at either end.
 pub fn select(is_onward: Bool) {
-  pieces = if is_onward { @plan.pieces() } else { @plan.pieces().reversed() }
+  pieces = if is_onward { @plan.movables() } else { @plan.movables().reversed() }
   current = pieces.find_where(piece => piece == @selected) else -1
   @grip = none
   @selected = pieces[(current + 1) % pieces.size]
@@ -87,7 +87,7 @@ pub fn shift(step: Vector) {
 pub fn grab(pointer: Int, at: Vector) -> Bool {
   if not game.is_building { return false }
   if @grip is some(held) and held.pointer != pointer { return true }
-  @selected = @plan.piece_at(at)
+  @selected = @plan.movable_at(at)
   @grip = @selected.map(piece => Grip { pointer, offset: @plan.bounds(piece).0 - at })
   @grip is not none
 }

@@ -1,5 +1,5 @@
 // The tag that a basket's piece wears on the floor, or the pin that takes its place.
-import ../rules/layout { piece_at }
+import ../rules/layout { movable_at }
 import ../rules/room { Room }
 import ../rules/thing { Thing }
 import ../rules/vector { Vector }
@@ -30,7 +30,7 @@ fn corners(piece: Thing) -> List<Vector> {
 fn corner_for_pin(place: Room, index: Size) -> Vector {
   points = corners(place.things[index])
   if place.things[index].is_solid() { return points[0] }
-  points.first_where(point => piece_at(place, point) == :thing(index)) else points[0]
+  points.first_where(point => movable_at(place, point) == :thing(index)) else points[0]
 }
 
 fn tag(brush: Brush) {

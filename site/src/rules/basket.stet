@@ -15,7 +15,7 @@ pub type Portable = Kind where it is :wool | :nylon | :plus | :minus | :bucket
 // Where a piece's middle is.
 pub data Spot { x: Int, y: Int, is_turned: Bool = false }
 
-// `spot` is none while it's in the basket.
+// One of a basket's things. `spot` is none while it's in the basket.
 pub data Piece { kind: Portable, spot: Spot? = none, is_pinned: Bool = false }
 
 // What stops a piece from going somewhere.
@@ -119,7 +119,7 @@ pub fn Basket.positions_out(self) -> List<Size> {
 pub fn Basket.piece_at(self, point: Vector) -> Size? {
   claim if result is some(index) { index < @pieces.size and not @pieces[index].is_pinned }
 
-  some(:thing(index)) = layout.piece_at(@room(), point) else return none
+  some(:thing(index)) = layout.movable_at(@room(), point) else return none
   if index < @own.things.size { return none }
   position = @positions_out()[index - @own.things.size]
   if @pieces[position].is_pinned { none } else { position }

@@ -11,8 +11,8 @@ pub const most_things = 24
 // A doorknob's middle is this far from its wall.
 const knob_stem = 18.0
 
-// Something that can be picked up. A thing is named by its position in a list of things.
-pub type Piece = slipper | bed | thing(Size)
+// What a press can pick up in the playroom. A thing is named by its position in a list of things.
+pub type Movable = slipper | bed | thing(Size)
 
 // There's always a cat to spare, the slipper never starts inside anything, and a doorknob has to be
 // zapped just if there is one.
@@ -129,7 +129,7 @@ spec fn lies_over(things: [Thing], upper: Int, lower: Int) -> Bool {
 
 // What a press at `point` picks up, which is whatever is drawn on top there. A near miss will do
 // for something solid.
-pub fn piece_at(place: Room, point: Vector) -> Piece? {
+pub fn movable_at(place: Room, point: Vector) -> Movable? {
   // Away from the slipper, a press on solid things takes one of them that none of the others hides.
   spec things = place.things
   claim every index, thing in things {
@@ -157,7 +157,7 @@ fn solid_within(place: Room, reach: F64, point: Vector) -> Size? {
     else place.things.find_last_where(it => it.is_solid() and it.distance_to(point) <= reach)
 }
 
-pub fn Layout.piece_at(self, point: Vector) -> Piece? {
+pub fn Layout.movable_at(self, point: Vector) -> Movable? {
   // It's the same thing, named by its position among those that were added.
   spec order = layers(@things.size, @marked)
   claim every index, thing in @place.things {
@@ -171,27 +171,27 @@ pub fn Layout.piece_at(self, point: Vector) -> Piece? {
     }
   }
 
-  match try piece_at(@place, point) {
+  match try movable_at(@place, point) {
     :thing(layer) => :thing(layers(@things.size, @marked)[layer])
     other => other
   }
 }
 
-pub fn Layout.pieces(self) -> List<Piece> {
-  [Piece.slipper, Piece.bed] + List.filled_by(@things.size, index => Piece.thing(index))
+pub fn Layout.movables(self) -> List<Movable> {
+  [Movable.slipper, Movable.bed] + List.filled_by(@things.size, index => Movable.thing(index))
 }
 
-// A piece's middle and its size.
-pub fn Layout.bounds(self, piece: Piece) -> (Vector, Vector) {
-  match piece {
+// Its middle and its size.
+pub fn Layout.bounds(self, movable: Movable) -> (Vector, Vector) {
+  match movable {
     :slipper => (@place.start, Vector { x: 54.0, y: 54.0 })
     :bed => (@place.bed.at, @place.bed.size)
     :thing(index) => (@things[index].at, @things[index].size)
   }
 }
 
-pub fn Layout.moving(self, piece: Piece, to: Vector) -> Layout? {
-  match piece {
+pub fn Layout.moving(self, movable: Movable, to: Vector) -> Layout? {
+  match movable {
     :slipper => Layout.of(to, @place.bed, @things, marked: @marked)
     :bed => Layout.of(@place.start, Thing { ..@place.bed, at: to }, @things, marked: @marked)
     :thing(index) => @replacing(index, Thing { ..@things[index], at: to })

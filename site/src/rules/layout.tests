@@ -1,5 +1,5 @@
-fn moved(piece: Piece, x: F64, y: F64) -> Vector? {
-  (try Layout.first().moving(piece, Vector { x, y })).bounds(piece).0
+fn moved(movable: Movable, x: F64, y: F64) -> Vector? {
+  (try Layout.first().moving(movable, Vector { x, y })).bounds(movable).0
 }
 
 test "a piece stops at the walls, and can't be put on the slipper unless it's a rug" {
@@ -17,14 +17,14 @@ test "the slipper can't be put at a place that isn't a number" {
 test "a press picks up what's on top" {
   layout = Layout.first().moving(:thing(3), Vector { x: 600.0, y: 190.0 }) else panic("refused")
   points = [(110.0, 470.0), (600.0, 190.0), (510.0, 190.0), (786.0, 190.0), (480.0, 560.0)]
-  expect points.map(((x, y)) => layout.piece_at(Vector { x, y }))
+  expect points.map(((x, y)) => layout.movable_at(Vector { x, y }))
     == [some(:slipper), some(:thing(3)), some(:thing(2)), some(:bed), none]
 }
 
 test "a near miss picks up a solid thing, unless the press is on another" {
   things = [Thing(:cat, 300.0, 300.0), Thing(:plant, 370.0, 300.0)]
   layout = Layout.of(Vector { x: 50.0, y: 50.0 }, Thing(:bed, 896.0, 190.0), things)
-  expect [255.0, 257.0, 335.0, 339.0].map(x => layout?.piece_at(Vector { x, y: 300.0 }))
+  expect [255.0, 257.0, 335.0, 339.0].map(x => layout?.movable_at(Vector { x, y: 300.0 }))
     == [none, some(:thing(0)), some(:thing(0)), some(:thing(1))]
 }
 
@@ -98,7 +98,7 @@ test "a marked rug lies over the others, even a newer one, and goes back when it
   cases: List<(List<Size>, Size)> = [([0], 0), ([0, 0], 5), ([0, 5], 5), ([5, 0], 0)]
   for (indexes, top) in cases {
     layout = with_marks(covered, indexes) else panic("refused")
-    expect layout.piece_at(point) == :thing(top)
+    expect layout.movable_at(point) == :thing(top)
     expect layout.place.carpet_at(point)?.name == layout.things[top].kind.name
   }
 
