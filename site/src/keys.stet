@@ -3,19 +3,12 @@ import browser
 import widgets/shortcuts { Command }
 import ./arranging
 import ./game
-import ./playroom
+import ./hand { Move }
+import ./moving
 import ./pulling
 import ./rules/vector { Vector }
 
-pub type Act =
-  | shove
-  | nudge(turn: i32, harder: i32)
-  | cancel
-  | select(is_onward: Bool)
-  | shift(Vector)
-  | turn
-  | pin
-  | remove
+pub type Act = shove | nudge(turn: i32, harder: i32) | cancel | make(Move) | shift(Vector) | pin
 
 const for_playing: List<Command<Act>> = [
   Command { id: :shove, label: "Shove", keys: "space" },
@@ -27,24 +20,24 @@ const for_playing: List<Command<Act>> = [
 ]
 
 const for_moving: List<Command<Act>> = [
-  Command { id: :select(true), label: "Select the next piece", keys: "n" },
-  Command { id: :select(false), label: "Select the previous piece", keys: "p" },
+  Command { id: :make(:select_next(true)), label: "Select the next piece", keys: "n" },
+  Command { id: :make(:select_next(false)), label: "Select the previous piece", keys: "p" },
   Command { id: :shift(Vector { x: -10.0 }), label: "Move the piece left", keys: "shift+left" },
   Command { id: :shift(Vector { x: 10.0 }), label: "Move the piece right", keys: "shift+right" },
   Command { id: :shift(Vector { y: -10.0 }), label: "Move the piece up", keys: "shift+up" },
   Command { id: :shift(Vector { y: 10.0 }), label: "Move the piece down", keys: "shift+down" },
-  Command { id: :turn, label: "Turn the piece", keys: "t" },
+  Command { id: :make(:turn), label: "Turn the piece", keys: "t" },
 ]
 
 const for_building: List<Command<Act>> = [
-  Command { id: :remove, label: "Remove the piece", keys: "delete" },
-  Command { id: :remove, label: "Remove it, on a Mac", keys: "backspace" },
+  Command { id: :make(:remove), label: "Remove the piece", keys: "delete" },
+  Command { id: :make(:remove), label: "Remove it, on a Mac", keys: "backspace" },
 ]
 
 const for_a_basket: List<Command<Act>> = [
   Command { id: :pin, label: "Pin or unpin the piece", keys: "l" },
-  Command { id: :remove, label: "Put the piece back", keys: "delete" },
-  Command { id: :remove, label: "Put it back, on a Mac", keys: "backspace" },
+  Command { id: :make(:remove), label: "Put the piece back", keys: "delete" },
+  Command { id: :make(:remove), label: "Put it back, on a Mac", keys: "backspace" },
 ]
 
 pub live commands = if game.is_building {
@@ -53,16 +46,6 @@ pub live commands = if game.is_building {
   for_playing + for_moving + for_a_basket
 } else {
   for_playing
-}
-
-// A piece counts as being moved until a moment after the last key.
-pub live is_shifting = shift.running
-
-action shift(step: Vector) {
-  restart if running
-
-  if game.is_building { playroom.shift(step) } else { arranging.shift(step) }
-  await sleep(1500ms)
 }
 
 var listener = shortcuts.Listener()
@@ -100,12 +83,9 @@ pub fn press(event: KeyEvent) {
     :shove => if not event.repeat { game.shove() }
     :nudge(turn, harder) => game.nudge(turn, harder)
     :cancel => pulling.cancel()
-    :select(is_onward) if game.is_building => playroom.select(is_onward)
-    :select(is_onward) => arranging.select_next(is_onward)
-    :shift(step) => shift(step)
-    :turn => if game.is_building { playroom.turn() } else { arranging.turn() }
+    :make(move) => moving.make(move)
+    :shift(step) => moving.shift(step)
     :pin => if not event.repeat { arranging.toggle_pin() }
-    :remove => if game.is_building { playroom.remove() } else { arranging.put_back() }
   }
 }
 

@@ -1,8 +1,8 @@
 // The room on the screen, which is two canvases, one over the other.
 import browser
-import ./arranging
 import ./game
-import ./keys
+import ./hand
+import ./moving
 import ./paint/backdrop
 import ./paint/brush { Brush, camera_for }
 import ./paint/camera { Camera }
@@ -37,18 +37,6 @@ live pins = if game.is_building {
 } else {
   game.basket.positions_out().map(index => game.basket.pieces[index].is_pinned)
 }
-
-// The ring round the mat shows while a piece that has to stay outside it is being moved.
-live piece = if game.is_building {
-  playroom.marked_thing
-} else if arranging.can_move {
-  arranging.thing
-} else {
-  none
-}
-
-live shows_ring =
-  @piece?.is_solid() == true and (playroom.is_held or arranging.is_held or keys.is_shifting)
 
 // What the backdrop shows, or none while it's blank, as after the browser's graphics restart.
 var painted: (Room, List<Bool>, Camera)? = none
@@ -93,8 +81,8 @@ fn paint_frame(blank: Brush, seconds: F64, seconds_since_delivery: F64?) {
     so_far: planned[..1],
     spots: @spots,
     pull: pulling.band,
-    shows_ring: @shows_ring,
-    selection: playroom.outline else arranging.thing.map(thing => (thing.at, thing.size)),
+    shows_ring: moving.shows_ring,
+    selection: moving.selection.map(it => (it.at, it.size)),
   }
 
   so_far = marks[..min(game.playhead + 1, marks.size)]
@@ -140,21 +128,18 @@ fn begin_drag(event: PointerEvent) {
 
   @presses[event.id] = press
   at = press.point_of(event)
-  if playroom.grab(event.id, at) or arranging.grab(event.id, at) { return }
-  pulling.begin(event.id, at)
+  if not moving.grab(event.id, at) { pulling.begin(event.id, at) }
 }
 
 fn drag(event: PointerEvent) {
   to = @presses.get(event.id)?.point_of(event) else return
-  playroom.drag(event.id, to)
-  arranging.drag(event.id, to)
+  moving.drag(event.id, to)
   pulling.move(event.id, to)
 }
 
 fn let_go(pointer: Int) {
   _ = @presses.swap_remove(pointer)
-  playroom.drop(pointer)
-  arranging.drop(pointer)
+  hand.drop(pointer)
 }
 
 pub view Stage() {

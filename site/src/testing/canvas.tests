@@ -42,7 +42,14 @@ pub fn Picture.color_at(self, point: Vector) -> TestColor {
 }
 
 // What's painted at each point of a grid, whose rows and columns are `pitch` apart.
-pub fn Picture.grid(self, left: F64, top: F64, columns: Int, rows: Int, pitch: F64) -> List<TestColor> {
+pub fn Picture.grid(
+  self,
+  left: F64,
+  top: F64,
+  columns: Int,
+  rows: Int,
+  pitch: F64,
+) -> List<TestColor> {
   List.filled_by(columns * rows, i => {
     @color_at(Vector { x: left + F64(i % columns) * pitch, y: top + F64(i / columns) * pitch })
   })
