@@ -4,7 +4,6 @@ import ./moving
 import ./paint/brush { Brush }
 import ./paint/scene { Scene }
 import ./paint/spacing
-import ./playroom
 import ./pulling
 import ./rules/trail
 
@@ -25,19 +24,12 @@ live spots = if @shows_plan {
   spacing.spots_for(game.slid_in, game.marks)
 }
 
-// Whether each piece on the floor is pinned.
-pub live pins = if game.is_building {
-  playroom.plan.marked.map(_ => false)
-} else {
-  game.basket.positions_out().map(index => game.basket.pieces[index].is_pinned)
-}
-
 pub fn paint(blank: Brush, seconds: F64, seconds_since_delivery: F64?) {
   (place, planned, marks, slid_in) = (game.place, game.planned, game.marks, game.slid_in)
-  pinned = @pins
+  tags = moving.tags
   start = Scene {
     place,
-    pins: pinned,
+    tags,
     aim: game.aim,
     seconds,
     so_far: planned[..1],

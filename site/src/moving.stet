@@ -24,6 +24,11 @@ pub live selection = match @owner {
   :basket => arranging.selection
 }
 
+pub live tags = match @owner {
+  :playroom => playroom.plan.tags()
+  :basket => game.basket.tags()
+}
+
 pub fn make(move: Move) {
   match @owner {
     :playroom => playroom.make(move)

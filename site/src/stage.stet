@@ -2,22 +2,24 @@
 import browser
 import ./frame
 import ./game
+import ./moving
 import ./paint/backdrop
 import ./paint/brush { Brush, camera_for }
 import ./paint/camera { Camera }
 import ./pointers
+import ./rules/basket { Tag }
 import ./rules/room { Room }
 
 // What the backdrop shows, or none while it's blank, as after the browser's graphics restart.
-var painted: (Room, List<Bool>, Camera)? = none
+var painted: (Room, List<Tag>, Camera)? = none
 
 fn paint_backdrop(canvas: HTMLCanvasElement) {
   canvas.on_contextrestored(_ => @painted = none)
   loop {
     fit = camera_for(canvas)
-    if @painted != (game.place, frame.pins, fit) and Brush.on_blank(canvas, fit) is some(blank) {
-      backdrop.draw(blank, game.place, game.level?.building() else :house, pins: frame.pins)
-      @painted = (game.place, frame.pins, fit)
+    if @painted != (game.place, moving.tags, fit) and Brush.on_blank(canvas, fit) is some(blank) {
+      backdrop.draw(blank, game.place, game.level?.building() else :house, tags: moving.tags)
+      @painted = (game.place, moving.tags, fit)
     }
 
     _ = await Window.next_frame()

@@ -1,4 +1,5 @@
 // All of a room that never moves. It has a canvas of its own, which is seldom repainted.
+import ../rules/basket { Tag }
 import ../rules/house { Building }
 import ../rules/room { Room }
 import ./brush { Brush }
@@ -6,13 +7,12 @@ import ./floor
 import ./furniture
 import ./tag
 
-// The last of the room's things are a basket's pieces, and `pins` says of each whether it's pinned.
-pub fn draw(brush: Brush, place: Room, building: Building, pins: [Bool] = []) {
+pub fn draw(brush: Brush, place: Room, building: Building, tags: [Tag] = []) {
   if building == :cottage { floor.flagstones(brush) } else { floor.boards(brush) }
   for index, thing in place.things {
     :rug(carpet) = thing.kind.role else continue
     floor.rug(brush, thing, carpet)
-    tag.draw(brush, place, index, pins)
+    tag.draw(brush, place, index, tags)
   }
 
   brush.glow(place.mat(), 260.0, "255 200 120", 0.3)
@@ -22,6 +22,6 @@ pub fn draw(brush: Brush, place: Room, building: Building, pins: [Bool] = []) {
   for index, thing in place.things {
     if thing.is_figure() or not thing.is_solid() { continue }
     furniture.draw(brush, thing)
-    tag.draw(brush, place, index, pins)
+    tag.draw(brush, place, index, tags)
   }
 }

@@ -1,4 +1,5 @@
 // All that moves in a room, put together for one frame.
+import ../rules/basket { Tag }
 import ../rules/charge { signed }
 import ../rules/motion { strikes }
 import ../rules/room { Room, gap }
@@ -22,8 +23,7 @@ const confetti_seconds = 1.6
 
 pub data Scene {
   place: read Room,
-  // The last of its things are a basket's pieces, and this says of each whether it's pinned.
-  pins: [Bool] = [],
+  tags: [Tag] = [],
   aim: Shove,
   // The clock for things that idle, such as the cat's breathing.
   seconds: F64,
@@ -137,7 +137,7 @@ fn draw_figures(brush: Brush, scene: Scene, now: Mark) {
     if thing.kind.role is :balloon(held) {
       figures.tug(brush, thing.at, held, now, seconds)
       figures.balloon(brush, thing.at, held, now, seconds)
-      tag.draw(brush, place, index, scene.pins)
+      tag.draw(brush, place, index, scene.tags)
     }
   }
 }

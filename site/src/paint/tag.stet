@@ -1,16 +1,14 @@
 // The tag that a basket's piece wears on the floor, or the pin that takes its place.
+import ../rules/basket { Tag }
 import ../rules/layout { movable_at }
 import ../rules/room { Room }
 import ../rules/thing { Thing }
 import ../rules/vector { Vector }
 import ./brush { Brush, cream, gold, ink }
 
-// The last of a room's things are pieces, and `pins` says of each whether it's pinned. This passes
-// over any other thing.
-pub fn draw(brush: Brush, place: Room, index: Size, pins: [Bool]) {
-  first_piece = place.things.size - pins.size
-  if index < first_piece { return }
-  is_pinned = pins[index - first_piece]
+// `index` is a position in the room's things. This passes over one that wears no tag.
+pub fn draw(brush: Brush, place: Room, index: Size, tags: [Tag]) {
+  is_pinned = tags.first_where(it => it.thing == index)?.is_pinned else return
   at = if is_pinned { corner_for_pin(place, index) } else { corners(place.things[index])[0] }
   brush.upright(at, () => {
     brush.placed(Vector {}, 0.7, () => if is_pinned { pin(brush) } else { tag(brush) })

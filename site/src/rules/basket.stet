@@ -115,6 +115,15 @@ pub fn Basket.positions_out(self) -> List<Size> {
     .filter(index => @pieces[index].spot is not none)
 }
 
+// A piece on the floor wears a tag, or a pin in its place. `thing` is its position among the things
+// of the room that it lies in.
+pub data Tag { thing: Size, is_pinned: Bool = false }
+
+pub fn Basket.tags(self) -> List<Tag> {
+  out = @pieces.filter(piece => piece.spot is not none)
+  List.filled_by(out.size, i => Tag { thing: @own.things.size + i, is_pinned: out[i].is_pinned })
+}
+
 // The piece that a press picks up. It's none if what's on top there is pinned, or the room's own.
 pub fn Basket.piece_at(self, point: Vector) -> Size? {
   claim if result is some(index) { index < @pieces.size and not @pieces[index].is_pinned }

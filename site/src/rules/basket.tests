@@ -129,6 +129,14 @@ test "a pinned piece can't be moved, turned or put back until it's unpinned, and
   expect pinned.laying(1, spot).putting_back(1) == pinned and pinned.toggling_pin(0) == laid
 }
 
+test "each tag names the thing that wears it, whichever pieces are still in the basket" {
+  basket = gift_basket().laying(2, Spot { x: 780, y: 480 }).laying(0, Spot { x: 290, y: 450 })
+  expect basket.toggling_pin(2)
+      .tags()
+      .map(it => (basket.room().things[it.thing].kind, it.is_pinned))
+    == [(Kind.wool, false), (Kind.bucket, true)]
+}
+
 expect gift_basket().toggling_pin(1) == gift_basket()
 
 test "a press takes no pinned piece, nor any that's under one" {

@@ -1,5 +1,5 @@
 // A room that the player furnishes. Each change gives a new layout, or none if it's refused.
-import ./basket { Portable, Refusal, most_pieces }
+import ./basket { Portable, Refusal, Tag, most_pieces }
 import ./motion
 import ./puzzle
 import ./room { Room, gap, slipper_radius }
@@ -216,6 +216,11 @@ fn Layout.replacing(self, index: Size, other: Thing) -> Layout? {
 pub fn Layout.toggling_mark(self, index: Size) -> Layout? {
   marked = if @marked.has(index) { @marked.filter(it => it != index) } else { @marked + [index] }
   Layout.of(@place.start, @place.bed, @things, marked: marked)
+}
+
+// Each marked thing wears a tag.
+pub fn Layout.tags(self) -> List<Tag> {
+  List.filled_by(@marked.size, i => Tag { thing: @place.things.size - @marked.size + i })
 }
 
 // Why a friend couldn't lay the marked things where they are.
