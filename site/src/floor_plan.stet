@@ -5,7 +5,7 @@ import ./game
 import ./paint/backdrop
 import ./paint/brush { Brush, keep_painted }
 import ./paint/camera { Camera }
-import ./paint/scene { Scene }
+import ./paint/scene { Scene, ShownTrail }
 import ./rules/house { Building, Level }
 import ./rules/slide { Mark }
 import ./rules/verdict { Star }
@@ -58,5 +58,6 @@ fn paint_thumbnail(canvas: HTMLCanvasElement, level: Level) {
     aim: game.first_aim,
     seconds: 0.0,
     so_far: [Mark { at: place.start }],
+    trail: ShownTrail { place },
   })
 }

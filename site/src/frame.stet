@@ -2,7 +2,7 @@
 import ./game
 import ./moving
 import ./paint/brush { Brush }
-import ./paint/scene { Scene }
+import ./paint/scene { Handling, Scene, ShownTrail }
 import ./paint/spacing
 import ./pulling
 import ./rules/trail
@@ -15,48 +15,52 @@ live is_new_here = game.level == :landing
   and game.marks.is_empty()
   and pulling.band is none
 
-// While the player aims, the playroom shows the slide to come, and any other room the last one.
-live shows_plan = game.is_building and game.phase == :aiming
+live planned_spots = spacing.spots_for(game.place, game.planned)
+live latest_spots = spacing.spots_for(game.slid_in, game.marks)
 
-live spots = if @shows_plan {
-  spacing.spots_for(game.place, game.planned)
-} else {
-  spacing.spots_for(game.slid_in, game.marks)
+live handling = Handling {
+  pull: pulling.band,
+  selection: moving.selection.map(it => (it.at, it.size)),
+  shows_ring: moving.shows_ring,
 }
 
 pub fn paint(blank: Brush, seconds: F64, seconds_since_delivery: F64?) {
   (place, planned, marks, slid_in) = (game.place, game.planned, game.marks, game.slid_in)
-  tags = moving.tags
-  start = Scene {
+  latest = ShownTrail { place: slid_in, marks, spots: @latest_spots }
+  at_the_start = Scene {
     place,
-    tags,
-    aim: game.aim,
+    tags: moving.tags,
     seconds,
+    aim: game.aim,
     so_far: planned[..1],
-    spots: @spots,
-    pull: pulling.band,
-    shows_ring: moving.shows_ring,
-    selection: moving.selection.map(it => (it.at, it.size)),
+    trail: latest,
+    handling: @handling,
+    seconds_since_delivery,
   }
 
   so_far = marks[..min(game.playhead + 1, marks.size)]
   scene.draw(blank, match game.phase {
-    :aiming if @shows_plan => Scene { ..start, is_aiming: true, trail: planned }
-    :aiming => Scene {
-      ..start,
-      is_aiming: true,
-      is_coaching: @is_new_here,
-      ghost: marks,
-      ghost_place: slid_in,
-      preview: trail.opening(planned, preview_length),
+    // While the player aims, the playroom shows the slide to come, and any other room the last one.
+    :aiming if game.is_building => Scene {
+      ..at_the_start,
+      activity: :aiming([], false),
+      trail: ShownTrail { place, marks: planned, spots: @planned_spots },
     }
-    :sliding => Scene { ..start, so_far, trail: so_far, is_moving: true }
-    :finished => Scene {
-      ..start,
+    :aiming => Scene {
+      ..at_the_start,
+      activity: :aiming(trail.opening(planned, preview_length), @is_new_here),
+      trail: ShownTrail { ..latest, is_last_try: true },
+    }
+    :sliding => Scene {
+      ..at_the_start,
       so_far,
-      trail: marks,
-      is_moving: so_far.size < marks.size,
-      seconds_since_delivery,
+      activity: :moving,
+      trail: ShownTrail { ..latest, marks: so_far },
+    }
+    :finished => Scene {
+      ..at_the_start,
+      so_far,
+      activity: if so_far.size < marks.size { :moving } else { :resting },
     }
   })
 }

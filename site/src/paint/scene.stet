@@ -24,29 +24,38 @@ const confetti_seconds = 1.6
 pub data Scene {
   place: read Room,
   tags: [Tag] = [],
-  aim: Shove,
   // The clock for things that idle, such as the cat's breathing.
   seconds: F64,
+  aim: Shove,
   // The slide up to where the slipper is, which is a single mark before it's shoved.
   so_far: [Mark],
-  is_aiming: Bool = false,
-  is_coaching: Bool = false,
-  is_moving: Bool = false,
-  // The trail to show, which goes on past the slipper when a slide is wound back.
-  trail: [Mark] = [],
-  // While the player aims, these are the last try and the start of the next.
-  ghost: [Mark] = [],
-  preview: [Mark] = [],
-  // The room as it lay for the last try, which is where its bolts landed.
-  ghost_place: read Room? = none,
-  // Where the numbers stand, on the trail or the last try. A scene never has both.
+  activity: Activity = :resting,
+  trail: ShownTrail,
+  handling: Handling = Handling {},
+  seconds_since_delivery: F64? = none,
+}
+
+// What the slipper is doing. `preview` is the start of the slide that's being aimed.
+pub type Activity = resting | aiming(preview: [Mark], is_coaching: Bool) | moving
+
+// The one trail that's on the floor. It goes on past the slipper when a slide is wound back.
+pub data ShownTrail {
+  // The room as it lay for that slide, which is where its bolts landed.
+  place: read Room,
+  marks: [Mark] = [],
+  // Where its numbers stand.
   spots: [Vector] = [],
+  // The last try's lines are faded, and lie under all that moves.
+  is_last_try: Bool = false,
+}
+
+// What shows of the player's hand.
+pub data Handling {
   // The two ends of the band that's being pulled.
   pull: (Vector, Vector)? = none,
   // The middle and the size of what's selected.
   selection: (Vector, Vector)? = none,
   shows_ring: Bool = false,
-  seconds_since_delivery: F64? = none,
 }
 
 spec fn is_latest(mark: Mark, marks: [Mark]) -> Bool {
@@ -67,9 +76,8 @@ pub fn draw(brush: Brush, scene: Scene) {
   claim before slipper.draw(_, mark) { is_latest(mark, scene.so_far) }
   claim before slipper.reach(_, mark) { is_latest(mark, scene.so_far) }
 
-  // The last try has its numbers, as the trail on show does.
-  claim scene.so_far.is_empty() or is_written(scene.trail)
-  claim scene.so_far.is_empty() or scene.ghost_place is none or is_written(scene.ghost)
+  // The trail has its numbers, even if it's the last try's.
+  claim scene.so_far.is_empty() or is_written(scene.trail.marks)
 
   // No line or bolt of a trail is painted once a number has been, and nor is the aim.
   claim never uses track.draw except [draw_lines]
@@ -80,25 +88,23 @@ pub fn draw(brush: Brush, scene: Scene) {
   claim before track.preview(_) { not numbers.bead called }
 
   now = scene.so_far.last() else return
-  place = scene.place
-  if scene.shows_ring { effects.keep_out(brush, place.mat()) }
-  if scene.ghost_place is some(as_it_lay) {
-    brush.faded(0.45, () => draw_lines(brush, as_it_lay, scene.ghost, []))
-  }
-
+  (place, shown, handling) = (scene.place, scene.trail, scene.handling)
+  if handling.shows_ring { effects.keep_out(brush, place.mat()) }
+  if shown.is_last_try { brush.faded(0.45, () => draw_lines(brush, shown, [])) }
   slipper.reach(brush, now)
   draw_figures(brush, scene, now)
-  track.preview(brush, scene.preview)
-  has_last_numbers = scene.ghost_place is not none and not scene.spots.is_empty()
-  if scene.is_aiming { slipper.arrow(brush, now.at, scene.aim, has_last_numbers) }
-  draw_lines(brush, place, scene.trail, if scene.is_moving { scene.so_far } else { [] })
-  if scene.selection is some((at, size)) { effects.outline(brush, at, size) }
-  if scene.pull is some((from, to)) { slipper.band(brush, from, to) }
-  if scene.ghost_place is some(as_it_lay) {
-    numbers.draw(brush, as_it_lay, scene.ghost, scene.spots)
+  if scene.activity is :aiming(preview, _) {
+    track.preview(brush, preview)
+    slipper.arrow(brush, now.at, scene.aim, shown.is_last_try and not shown.spots.is_empty())
   }
 
-  numbers.draw(brush, place, scene.trail, scene.spots)
+  if not shown.is_last_try {
+    draw_lines(brush, shown, if scene.activity is :moving { scene.so_far } else { [] })
+  }
+
+  if handling.selection is some((at, size)) { effects.outline(brush, at, size) }
+  if handling.pull is some((from, to)) { slipper.band(brush, from, to) }
+  numbers.draw(brush, shown.place, shown.marks, shown.spots)
 
   heading = trail.heading(scene.so_far) else scene.aim.direction()
   if now.has_sock {
@@ -106,19 +112,22 @@ pub fn draw(brush: Brush, scene: Scene) {
   }
 
   slipper.draw(brush, now, heading)
-  if scene.is_coaching { coach.draw(brush, place, scene.seconds) }
+  if scene.activity is :aiming(_, is_coaching) and is_coaching {
+    coach.draw(brush, place, scene.seconds)
+  }
+
   if scene.seconds_since_delivery is some(since) and since < confetti_seconds {
     effects.confetti(brush, place.mat(), since / confetti_seconds)
   }
 }
 
 // A trail without its numbers. The latest sparks in `flashing` flash.
-fn draw_lines(brush: Brush, place: Room, marks: [Mark], flashing: [Mark]) {
+fn draw_lines(brush: Brush, shown: ShownTrail, flashing: [Mark]) {
   claim never uses numbers.bead
 
-  effects.bolts(brush, place, marks)
-  track.draw(brush, marks)
-  effects.flashes(brush, place, flashing)
+  effects.bolts(brush, shown.place, shown.marks)
+  track.draw(brush, shown.marks)
+  effects.flashes(brush, shown.place, flashing)
 }
 
 fn draw_figures(brush: Brush, scene: Scene, now: Mark) {
