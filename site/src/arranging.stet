@@ -61,7 +61,7 @@ pub fn pick(index: Size) {
   select(index)
   if game.basket.pieces[index].spot is not none { return }
   if game.basket.taking_out(index) is some(changed) {
-    game.rearrange(changed)
+    game.move_pieces(changed)
   } else {
     @refusal = "There's no room on the floor for the {game.basket.pieces[index].kind.label}."
   }
@@ -77,7 +77,7 @@ fn move_to(point: Vector, is_turning: Bool = false) {
   }
 
   @refusal = none
-  game.rearrange(changed)
+  game.move_pieces(changed)
 }
 
 // A pinned piece of any kind is tried, so that its refusal is shown.
@@ -97,5 +97,5 @@ pub fn put_back() {
   }
 
   select(none)
-  game.rearrange(changed)
+  game.move_pieces(changed)
 }

@@ -89,15 +89,21 @@ fn basket_in(chosen: Venue) -> Basket {
 }
 
 pub fn enter(chosen: Venue, shove: Shove = first_aim) {
-  // The playroom is entered again for each change to it.
-  if not (@is_building and chosen is :playroom(_)) { notice.take_away() }
+  notice.take_away()
+  start_afresh(chosen, shove)
+  if chosen is :house(entered) { @saved.change(it => it.last_level = entered) }
+}
+
+// The player is still in the playroom, which has been changed here or in another tab.
+pub fn change_playroom(changed: Room, shove: Shove) { start_afresh(:playroom(changed), shove) }
+
+fn start_afresh(chosen: Venue, shove: Shove) {
   take_aim(shove)
   @marks = []
   @hints_taken = 0
   @given_hint = none
   @venue = chosen
   @basket = basket_in(chosen)
-  if chosen is :house(entered) { @saved.change(it => it.last_level = entered) }
 }
 
 // Aiming during a slide skips to its end, so that nobody has to sit through a miss.
@@ -107,32 +113,33 @@ pub fn take_aim(shove: Shove) {
   @phase = :aiming
 }
 
-pub fn rearrange(changed: Basket) {
+// Lays pieces, moves them or puts them back, and leaves every pin as it is.
+pub fn move_pieces(changed: Basket) {
   proved require keeps_pins(changed, @basket)
 
-  lay(changed)
+  set_and_save_basket(changed)
 }
 
-pub fn toggle_pin(index: Size) { lay(@basket.toggling_pin(index)) }
+pub fn toggle_pin(index: Size) { set_and_save_basket(@basket.toggling_pin(index)) }
 
-fn lay(changed: Basket) {
+fn set_and_save_basket(changed: Basket) {
   // Whatever the player does, a piece that's pinned stays as it lies.
   proved require changed.pieces.size == @basket.pieces.size and every i, piece in @basket.pieces {
     not piece.is_pinned or changed.pieces[i].spot == piece.spot
   }
 
   if changed == @basket { return }
-  show(changed)
+  set_basket(changed)
   if @has_basket and @level is some(played) { @furnishing.change(it => it.record(played, changed)) }
 }
 
 fn follow_other_tab() {
-  if @level is not none { show(basket_in(@venue)) }
+  if @level is not none { set_basket(basket_in(@venue)) }
 }
 
 // Changing a piece skips a slide as aiming does, and it's judged before that piece moves. A pin
 // leaves the room as it is, so it leaves the slide and its verdict alone too.
-fn show(changed: Basket) {
+fn set_basket(changed: Basket) {
   if changed.spots() != @basket.spots() { take_aim(@aim) }
   @basket = changed
 }
@@ -149,7 +156,7 @@ pub fn take_hint() {
     return
   }
 
-  rearrange(answer.basket)
+  move_pieces(answer.basket)
   notice.take_away()
   @hints_taken += 1
   @given_hint = answer

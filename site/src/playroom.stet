@@ -28,15 +28,23 @@ pub live remarked = if @selected is some(:thing(index)) { @plan.toggling_mark(in
 pub live rank = if @selected is some(:thing(index)) { @plan.marked.find(index) } else { none }
 live marked_thing = @rank.map(rank => @plan.things[@plan.marked[rank]])
 
-fn follow_other_tab() {
-  if game.is_building { open() }
+pub fn open() {
+  aim = load()
+  game.enter(:playroom(@plan.place), shove: aim)
 }
 
-pub fn open() {
+fn follow_other_tab() {
+  if not game.is_building { return }
+  aim = load()
+  game.change_playroom(@plan.place, aim)
+}
+
+// Takes up the saved plan, and returns the aim that was saved with it.
+fn load() -> Shove {
   design = link.read(@saved.value) else Design { layout: Layout.first(), aim: first_aim }
   @plan = design.layout
   @selected = none
-  game.enter(:playroom(@plan.place), shove: design.aim)
+  design.aim
 }
 
 task save {
@@ -49,7 +57,7 @@ task save {
 
 fn change_to(take proposal: Layout?) {
   @plan = proposal else return
-  game.enter(:playroom(@plan.place), shove: game.aim)
+  game.change_playroom(@plan.place, game.aim)
 }
 
 pub fn make(move: Move) {
