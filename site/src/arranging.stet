@@ -23,7 +23,7 @@ pub live selection = @thing.map(thing => {
 })
 
 task deselect {
-  restart on game.venue, game.hints_taken
+  restart on game.venue, game.hinted?.presses
 
   select(none)
 }

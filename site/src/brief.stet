@@ -91,14 +91,14 @@ table Prompt      | words: Str {
 }
 
 fn prompt() -> Prompt {
-  if game.given_hint is some(hint) and game.basket.spots() == hint.basket.spots() {
-    if game.aim_hints_taken > 1 and game.aim == hint.shove { return :shove }
-    if game.aim_hints_taken > 0 and game.aim.bearing == hint.shove.bearing { return :find_strength }
-    if game.has_basket { return :find_shove }
+  match game.hinted?.followed(game.basket, game.aim) {
+    some(:strength) => :shove
+    some(:direction) => :find_strength
+    some(:pieces) => :find_shove
+    none if game.basket.pins().has(true) => :aim_with_pins
+    none if game.has_basket => :aim_with_pieces
+    none => :aim
   }
-
-  if game.basket.pins().has(true) { return :aim_with_pins }
-  if game.has_basket { :aim_with_pieces } else { :aim }
 }
 
 table ending_of(building: Building) -> (Str, Str) {

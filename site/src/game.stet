@@ -4,10 +4,11 @@ import ./notice
 import ./rules/basket { Basket, keeps_pins }
 import ./rules/cue { cues_in }
 import ./rules/furnishing { Furnishing }
+import ./rules/hinting { Hinted }
 import ./rules/house { Level }
 import ./rules/motion { ticks_per_second }
 import ./rules/progress { Progress }
-import ./rules/puzzle { Hint, Puzzle }
+import ./rules/puzzle { Puzzle }
 import ./rules/room { Room }
 import ./rules/shove { Shove }
 import ./rules/slide { Mark, trail_of }
@@ -27,10 +28,7 @@ pub var venue = Venue.house(@saved.value.last_level)
 pub var basket = basket_in(@venue)
 pub var phase = Phase.aiming
 pub var aim = first_aim
-pub var hints_taken = 0
-
-// The latest hint that was taken here, with any pinned pieces as they lay then.
-pub var given_hint: Hint? = none
+pub var hinted: Hinted? = none
 
 // Whether the latest slide won the last delivery that the cottage lacked.
 pub var has_completed_cottage = false
@@ -53,9 +51,6 @@ pub live hint = match @venue {
 }
 
 pub live has_basket = not @basket.pieces.is_empty()
-
-// Where there's a basket, the first hint only lays its pieces.
-pub live aim_hints_taken = if @has_basket { @hints_taken - 1 } else { @hints_taken }
 
 pub live place = @basket.room()
 pub live planned = trail_of(@place, @aim)
@@ -100,8 +95,7 @@ pub fn change_playroom(changed: Room, shove: Shove) { start_afresh(:playroom(cha
 fn start_afresh(chosen: Venue, shove: Shove) {
   take_aim(shove)
   @marks = []
-  @hints_taken = 0
-  @given_hint = none
+  @hinted = none
   @venue = chosen
   @basket = basket_in(chosen)
 }
@@ -146,8 +140,7 @@ fn set_basket(changed: Basket) {
 
 pub fn nudge(turn: i32, harder: i32) { take_aim(@aim.nudged(turn, harder)) }
 
-// Every hint lays the pieces that aren't pinned. Then one gives away the direction, and the next
-// the strength too.
+// Every press lays the pieces that aren't pinned, and gives the next clue if there's one left.
 pub fn take_hint() {
   usual = @hint else return
   answer = usual.around_pins(@basket) else {
@@ -158,13 +151,9 @@ pub fn take_hint() {
 
   move_pieces(answer.basket)
   notice.take_away()
-  @hints_taken += 1
-  @given_hint = answer
-  take_aim(match @aim_hints_taken {
-    0 => @aim
-    1 => Shove { ..@aim, bearing: answer.shove.bearing }
-    else => answer.shove
-  })
+  latest = Hinted { hint: answer, presses: (@hinted?.presses else 0) + 1 }
+  @hinted = latest
+  take_aim(latest.applied_to(@aim))
 }
 
 pub fn shove() {
