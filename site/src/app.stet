@@ -13,7 +13,7 @@ import ./keys
 import ./meter { Meter }
 import ./notice
 import ./playroom
-import ./rules/house { Level }
+import ./rules/level { Level }
 import ./rules/verdict { Star }
 import ./sound
 import ./stage { Stage }
@@ -31,7 +31,7 @@ var shows_help = false
 action go_to(level: Level) {
   restart if running
 
-  game.enter(:house(level))
+  game.enter(:level(level))
   @shows_plan = false
 
   // The room takes the focus once the dialog has gone, so that Space shoves.

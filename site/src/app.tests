@@ -1,5 +1,5 @@
 import test_tabs { BrowserTab, css, wait }
-import ./rules/house { Building }
+import ./rules/level { Building }
 import ./rules/shove { Shove }
 import ./testing/canvas { color_in_room, drag_in_room, has_balloon_at, point_in_room }
 import ./testing/page {
@@ -16,8 +16,8 @@ test "the whole house can be played through, one room after another" {
   set_time_limit(120s)
   tab = open_game()
   for level in Building.house.levels() {
-    expect room_title(tab) == level.title
-    play(tab, level.hint)
+    expect room_title(tab) == level.blueprint().title
+    play(tab, level.blueprint().shove)
     if level == :bedroom { break }
     expect headline(tab) == "Delivered!"
     tab.click("Next room")
@@ -32,7 +32,7 @@ test "the cottage can be played through without the house, and has an ending of 
   set_time_limit(180s)
   tab = open_room("Porch")
   for level in Building.cottage.levels() {
-    expect room_title(tab) == level.title
+    expect room_title(tab) == level.blueprint().title
     play_the_hint(tab)
     if level == :loft { break }
     expect headline(tab) == "Delivered!"
@@ -65,7 +65,7 @@ test "the cottage's ending comes with whichever delivery completes it, and not b
 
 test "the last room alone doesn't end the game" {
   tab = open_room("Big Bedroom")
-  play(tab, Level.bedroom.hint)
+  play(tab, Level.bedroom.blueprint().shove)
   expect headline(tab) == "Delivered!"
 }
 
@@ -145,7 +145,7 @@ test "a cottage slide is judged as the pieces lay, and each room's pieces outlas
 
 test "laying the pieces during a miss doesn't make it a delivery" {
   tab = open_room("Porch")
-  set_aim(tab, Level.porch.hint)
+  set_aim(tab, Level.porch.blueprint().shove)
   tab.click("Shove")
   tab.click("Hint")
   wait(6s)

@@ -2,12 +2,16 @@
 import icons { Icon }
 import ./game
 import ./rules/goal { goals_of }
-import ./rules/house { Building, Level, lesson_of }
+import ./rules/level { Building, Level }
 import ./rules/verdict { Star, Verdict }
 
 pub view Brief() {
   (eyebrow, title, lesson) = match game.venue {
-    :house(level) => ("Room {Int(level) + 1} of {Level.all.size}", level.title, lesson_of(level))
+    :level(level) => (
+      "Room {Int(level) + 1} of {Level.all.size}",
+      level.blueprint().title,
+      level.blueprint().lesson,
+    )
     :visit(..) => (
       "From a link",
       "A Friend's Room",
@@ -109,12 +113,12 @@ table ending_of(building: Building) -> (Str, Str) {
 // The words that take the place of "Delivered!" once a whole building is done.
 fn ending() -> (Str, Str)? {
   if game.outcome != :delivered { return none }
-  if game.level == :bedroom and game.progress.is_complete(:house) { return ending_of(:house) }
-  if game.has_completed_cottage or (game.level == :loft and game.progress.is_complete(:cottage)) {
-    return ending_of(:cottage)
+  played = game.level else return none
+  if played.is_last_in_building() and game.progress.is_complete(played.building) {
+    return ending_of(played.building)
   }
 
-  none
+  if game.has_completed_cottage { ending_of(:cottage) } else { none }
 }
 
 pub view Outcome(on.next) {
@@ -145,7 +149,7 @@ pub view Outcome(on.next) {
       <SpareVerdict words={words_for(it)} has_button={it == :delivered}/>
     }
     if game.level is some(level) {
-      <SpareVerdict words={ending_of(level.building())} has_button={true}/>
+      <SpareVerdict words={ending_of(level.building)} has_button={true}/>
     }
   </div>
 }

@@ -6,7 +6,7 @@ import ./paint/backdrop
 import ./paint/brush { Brush, keep_painted }
 import ./paint/camera { Camera }
 import ./paint/scene { Scene, ShownTrail }
-import ./rules/house { Building, Level }
+import ./rules/level { Building, Level }
 import ./rules/slide { Mark }
 import ./rules/verdict { Star }
 import ./titled_dialog { TitledDialog }
@@ -29,17 +29,18 @@ view Rooms(building: Building, on.choose: Level) {
 
 view RoomButton(level: Level, on.choose) {
   live stars = game.progress.stars_in(level)
+  live title = level.blueprint().title
 
   <button
     class="plain"
-    aria-label="{level.title}, {@stars.with_noun("star")}"
+    aria-label="{@title}, {@stars.with_noun("star")}"
     aria-current={game.level == level}
     autofocus={game.level == level}
     on.click={on.choose()}
   >
     <canvas on.mount={await keep_painted(element, () => paint_thumbnail(element, level))}></canvas>
     <span class="name">
-      "{Int(level) + 1}. {level.title.strip_prefix("The ") else level.title}"
+      "{Int(level) + 1}. {@title.strip_prefix("The ") else @title}"
     </span>
     <span class="score">
       for star in Star.all {
@@ -52,7 +53,7 @@ view RoomButton(level: Level, on.choose) {
 fn paint_thumbnail(canvas: HTMLCanvasElement, level: Level) {
   place = level.room()
   blank = Brush.on_blank(canvas, Camera { width: 502.0, height: 322.0 }) else return
-  backdrop.draw(blank, place, level.building())
+  backdrop.draw(blank, place, level.building)
   scene.draw(blank, Scene {
     place,
     aim: game.first_aim,

@@ -5,7 +5,7 @@ import ./rules/basket { Basket, keeps_pins }
 import ./rules/cue { cues_in }
 import ./rules/furnishing { Furnishing }
 import ./rules/hinting { Hinted }
-import ./rules/house { Level }
+import ./rules/level { Level }
 import ./rules/motion { ticks_per_second }
 import ./rules/progress { Progress }
 import ./rules/puzzle { Puzzle }
@@ -17,14 +17,15 @@ import ./sound
 
 pub const first_aim = Shove { bearing: 90, strength: 30 }
 
-pub type Venue = house(Level) | playroom(Room) | visit(Puzzle)
+// A level is a room of the house or the cottage, and a visit is to a friend's room.
+pub type Venue = level(Level) | playroom(Room) | visit(Puzzle)
 pub type Phase = aiming | sliding | finished
 
 live saved = storage.slot("progress", Progress {})
 pub live progress = @saved.value
 live furnishing = storage.slot("baskets", Furnishing {}, on.outside_change: follow_other_tab())
 
-pub var venue = Venue.house(@saved.value.last_level)
+pub var venue = Venue.level(@saved.value.last_level)
 pub var basket = basket_in(@venue)
 pub var phase = Phase.aiming
 pub var aim = first_aim
@@ -40,12 +41,12 @@ pub var playhead = 0
 // The room as it lay for that slide, whose faded trail doesn't change when a piece does.
 pub var slid_in = @basket.room()
 
-pub live level = if @venue is :house(it) { it } else { none }
+pub live level = if @venue is :level(it) { it } else { none }
 pub live next_level = if @level is some(it) { Level.all.get(Int(it) + 1) } else { none }
 pub live is_building = @venue is :playroom(_)
 
 pub live hint = match @venue {
-  :house(it) => it.puzzle().hint
+  :level(it) => it.puzzle().hint
   :playroom(_) => none
   :visit(it) => it.hint
 }
@@ -77,7 +78,7 @@ tested claim @basket.own == basket_in(@venue).own
 
 fn basket_in(chosen: Venue) -> Basket {
   match chosen {
-    :house(it) => @furnishing.value.restore(it, it.puzzle().basket)
+    :level(it) => @furnishing.value.restore(it, it.puzzle().basket)
     :playroom(it) => Basket(it, [])
     :visit(it) => it.basket
   }
@@ -86,7 +87,7 @@ fn basket_in(chosen: Venue) -> Basket {
 pub fn enter(chosen: Venue, shove: Shove = first_aim) {
   notice.take_away()
   start_afresh(chosen, shove)
-  if chosen is :house(entered) { @saved.change(it => it.last_level = entered) }
+  if chosen is :level(entered) { @saved.change(it => it.last_level = entered) }
 }
 
 // The player is still in the playroom, which has been changed here or in another tab.

@@ -1,6 +1,6 @@
 import test_tabs { BrowserTab, TestColor, wait }
 import ./paint/spacing { spots_for }
-import ./rules/house { Level }
+import ./rules/level { Level }
 import ./rules/shove { Shove }
 import ./rules/slide
 import ./rules/vector { Vector }
@@ -183,11 +183,11 @@ test "a number of the last trail looks as it did, whatever is aimed, pulled or s
   set_time_limit(240s)
   level = each(Level.library, Level.snug, Level.dairy, Level.loft)
   tab = open_sharp_game()
-  choose_room(tab, level.title.replace("The ", ""))
+  choose_room(tab, level.blueprint().title.replace("The ", ""))
   tab.click("Hint")
-  play(tab, level.hint)
+  play(tab, level.blueprint().shove)
   place = hint_in(level).basket.room()
-  marks = slide.trail_of(place, level.hint)
+  marks = slide.trail_of(place, level.blueprint().shove)
 
   // The slipper may cover a number, where it stops or where it starts.
   spots = spots_for(place, marks).filter(spot => {
@@ -199,7 +199,7 @@ test "a number of the last trail looks as it did, whatever is aimed, pulled or s
   aim_again(tab)
   tab.press("n")
   expect faces_at(tab, spots) == when_finished
-  set_aim(tab, level.hint.nudged(2, 30))
+  set_aim(tab, level.blueprint().shove.nudged(2, 30))
   expect faces_at(tab, spots) == when_finished
   drag_in_room(tab, (place.start.x, place.start.y), (spots[2].x, spots[2].y))
   expect faces_at(tab, spots) == when_finished

@@ -18,7 +18,7 @@ fn paint_backdrop(canvas: HTMLCanvasElement) {
   loop {
     fit = camera_for(canvas)
     if @painted != (game.place, moving.tags, fit) and Brush.on_blank(canvas, fit) is some(blank) {
-      backdrop.draw(blank, game.place, game.level?.building() else :house, tags: moving.tags)
+      backdrop.draw(blank, game.place, game.level?.building else :house, tags: moving.tags)
       @painted = (game.place, moving.tags, fit)
     }
 

@@ -1,5 +1,5 @@
 import test_tabs { BrowserTab, TestColor, css, wait }
-import ./rules/house { Level }
+import ./rules/level { Level }
 import ./rules/shove { Shove }
 import ./rules/slide
 import ./rules/vector { Vector }

@@ -1,7 +1,7 @@
 // The room keeps still under the player's hand.
 import test_tabs { BoundingBox, BrowserTab, css, wait }
 import ./rules/basket { Spot }
-import ./rules/house { Level }
+import ./rules/level { Level }
 import ./rules/shove { Shove }
 import ./rules/vector { Vector }
 import ./testing/canvas { click_in_room, drag_in_room, on_canvas, room_canvas }
@@ -112,8 +112,8 @@ test "no hint, verdict or note moves the room, in any window" {
   }
 
   for (aim, words) in [
-    (Level.dairy.hint, "Home, sweet home!"),
-    (Level.dairy.hint, "Delivered!"),
+    (Level.dairy.blueprint().shove, "Home, sweet home!"),
+    (Level.dairy.blueprint().shove, "Delivered!"),
     (feeble, "Not on the mat."),
     (Shove { bearing: 74, strength: 20 }, "You bumped the cat!"),
   ] {

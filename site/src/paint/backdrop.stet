@@ -1,6 +1,6 @@
 // All of a room that never moves. It has a canvas of its own, which is seldom repainted.
 import ../rules/basket { Tag }
-import ../rules/house { Building }
+import ../rules/level { Building }
 import ../rules/room { Room }
 import ./brush { Brush }
 import ./floor

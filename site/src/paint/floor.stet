@@ -2,7 +2,7 @@
 import browser
 import math { tau }
 import ../rules/charge { Carpet }
-import ../rules/house { Building }
+import ../rules/level { Building }
 import ../rules/room { height, mat_radius, width }
 import ../rules/thing { Thing }
 import ../rules/vector { Vector }

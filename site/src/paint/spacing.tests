@@ -1,4 +1,4 @@
-import ../rules/house { Level }
+import ../rules/level { Level }
 import ../rules/shove { Shove }
 import ../rules/slide { Spark, trail_of }
 import ../testing/rooms { design_in, whirl }

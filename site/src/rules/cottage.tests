@@ -1,6 +1,6 @@
 import ../testing/slides { hint_in, judge }
 import ./basket { Spot }
-import ./house { Building, Level }
+import ./level { Building, Level }
 import ./shove { Shove }
 import ./slide { trail_of }
 import ./verdict { Star, Verdict, stars_for, verdict_on }
@@ -10,8 +10,9 @@ const levels = Building.cottage.levels()
 test "the six baskets grow from one piece to three, and use all five kinds" {
   expect levels.map(level => Int(level) + 1) == [13, 14, 15, 16, 17, 18]
   expect levels.map(level => level.puzzle().basket.pieces.size) == [1, 1, 2, 2, 3, 3]
-  expect Set.of(levels.flat_map(level => level.answer().map(piece => piece.kind))).size == 5
-  expect Building.house.levels().all(level => level.answer().is_empty())
+  expect Set.of(levels.flat_map(level => level.blueprint().answer.map(piece => piece.kind))).size
+    == 5
+  expect Building.house.levels().all(level => level.blueprint().answer.is_empty())
 }
 
 test "no shove at all delivers with every piece left in the basket" {
@@ -80,6 +81,7 @@ test "what a cottage lesson says will save the slide really does" {
     (Level.pantry, 1, Verdict.cat_zapped),
     (Level.dairy, 1, Verdict.off_the_mat),
   ] {
-    expect judge(hint_in(level).basket.putting_back(piece).room(), level.hint) == verdict
+    expect judge(hint_in(level).basket.putting_back(piece).room(), level.blueprint().shove)
+      == verdict
   }
 }

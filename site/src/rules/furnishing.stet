@@ -1,7 +1,7 @@
 // Where the pieces lie in each of the cottage's rooms, and which are pinned. The browser keeps it.
 import json { Json }
 import ./basket { Basket, Spot, is_same_set }
-import ./house { Level }
+import ./level { Level }
 
 pub data Furnished { level: Level, spots: List<Spot?>, pins: List<Bool> = [] }
 pub data Furnishing { rooms: List<Furnished> = [] }

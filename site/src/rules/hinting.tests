@@ -1,5 +1,5 @@
 import ../testing/slides { hint_in }
-import ./house { Level }
+import ./level { Level }
 
 const aim = Shove { bearing: 90, strength: 30 }
 

@@ -1,105 +1,16 @@
-// The rooms of the house and then the cottage's, in the order that they're played.
-import ./cottage
-import ./puzzle { Puzzle }
+// The rooms of the house. level.stet puts them in order.
+import ./blueprint { Blueprint }
 import ./room { Room }
 import ./shove { Shove }
 import ./thing { Thing }
 import ./vector { Vector }
 
-// `hint` is a shove that delivers the slipper, with some leeway on every side. In the cottage it
-// needs the pieces where `answer` has them.
-pub table Level | title: Str        | hint: Shove {
-  landing       | "The Landing"     | Shove { bearing: 76, strength: 50 }
-  nursery       | "The Nursery"     | Shove { bearing: 98, strength: 54 }
-  den           | "The Den"         | Shove { bearing: 69, strength: 45 }
-  sewing        | "The Sewing Room" | Shove { bearing: 81, strength: 62 }
-  hall          | "The Hall"        | Shove { bearing: 40, strength: 80 }
-  laundry       | "The Laundry"     | Shove { bearing: 112, strength: 48 }
-  library       | "The Library"     | Shove { bearing: 108, strength: 48 }
-  party         | "The Party Room"  | Shove { bearing: 75, strength: 53 }
-  workshop      | "The Workshop"    | Shove { bearing: 89, strength: 44 }
-  guest         | "The Guest Room"  | Shove { bearing: 76, strength: 50 }
-  attic         | "The Attic"       | Shove { bearing: 149, strength: 57 }
-  bedroom       | "The Big Bedroom" | Shove { bearing: 33, strength: 75 }
-  porch         | "The Porch"       | Shove { bearing: 71, strength: 42 }
-  scullery      | "The Scullery"    | Shove { bearing: 106, strength: 48 }
-  snug          | "The Snug"        | Shove { bearing: 248, strength: 53 }
-  pantry        | "The Pantry"      | Shove { bearing: 86, strength: 41 }
-  dairy         | "The Dairy"       | Shove { bearing: 39, strength: 92 }
-  loft          | "The Apple Loft"  | Shove { bearing: 58, strength: 28 }
-}
-
-pub type Building = house | cottage
-
-pub fn Level.building(self) -> Building {
-  if Int(self) < 12 { :house } else { :cottage }
-}
-
-pub fn Building.levels(self) -> List<Level> { Level.all.filter(level => level.building() == self) }
-
-pub table lesson_of(level: Level) -> Str {
-  :landing  => "Wool rubs plus onto the slipper, one unit at a time. Watch the trail count up."
-  :nursery  => "Opposites attract. Gather plus from the wool, and let the minus balloon swing you round."
-  :den      => "Like repels like. A plus balloon will push a plus slipper back over the sofa."
-  :sewing   => "Nylon gives minus, so now it's the plus balloon that pulls."
-  :hall     => "The more charge, the further a spark can jump. Bounce off the wall, close to the doorknob."
-  :laundry  => "Cats conduct too. Lose your charge to the bucket before you pass the whiskers."
-  :library  => "There's no metal here. Let the nylon undo the wool before you reach the cat."
-  :party    => "Cross from wool to nylon, and balloons that pulled will start to push."
-  :workshop => "Swing round the balloon, then spark on the robot to let go in a straight line."
-  :guest    => "The bed is behind the sofa. With enough charge, two balloons make a cushion."
-  :attic    => "A spark takes the nearest conductor. Make sure that's the doorknob."
-  :bedroom  => "Charge, zap, charge the other way, and curl in. Then it's lights out."
-  :porch    => "No shove gets past this sofa. Lay the balloon where it will swing you round."
-  :scullery => "You can't miss the nylon. Stand the bucket where it takes the charge before the cat does."
-  :snug     => "A bare floor gives no charge. Lay the wool, and then a balloon to push off."
-  :pantry   => "Cover the wool with nylon, and the balloon will pull. Then spark, to let go."
-  :dairy    => "The doorknob takes all that you have. Save a rug for afterwards."
-  :loft     => "Make an S. One balloon pushes you past the sofa, and the other pulls you home."
-}
-
-pub fn Level.room(self) -> Room {
-  match self {
-    :landing => landing()
-    :nursery => nursery()
-    :den => den()
-    :sewing => sewing()
-    :hall => hall()
-    :laundry => laundry()
-    :library => library()
-    :party => party()
-    :workshop => workshop()
-    :guest => guest()
-    :attic => attic()
-    :bedroom => bedroom()
-    :porch => cottage.porch()
-    :scullery => cottage.scullery()
-    :snug => cottage.snug()
-    :pantry => cottage.pantry()
-    :dairy => cottage.dairy()
-    :loft => cottage.loft()
-  }
-}
-
-// The pieces of a room's basket, where its hint lays them.
-pub fn Level.answer(self) -> List<Thing> {
-  match self {
-    :porch => [Thing(:minus, 590.0, 400.0)]
-    :scullery => [Thing(:bucket, 430.0, 360.0)]
-    :snug => [Thing(:wool, 560.0, 260.0), Thing(:plus, 370.0, 400.0)]
-    :pantry => [Thing(:nylon, 250.0, 490.0), Thing(:bucket, 700.0, 380.0)]
-    :dairy => [Thing(:wool, 230.0, 340.0), Thing(:nylon, 550.0, 140.0), Thing(:plus, 530.0, 390.0)]
-    :loft => [Thing(:wool, 200.0, 390.0), Thing(:plus, 270.0, 260.0), Thing(:minus, 650.0, 360.0)]
-    else => []
-  }
-}
-
-pub fn Level.puzzle(self) -> Puzzle { Puzzle(@room(), @answer(), @hint) }
-
 fn at(x: F64, y: F64) -> Vector { Vector { x, y } }
 
-fn landing() -> Room {
-  Room {
+pub const landing = Blueprint {
+  title: "The Landing",
+  lesson: "Wool rubs plus onto the slipper, one unit at a time. Watch the trail count up.",
+  room: Room {
     start: at(170.0, 400.0),
     bed: Thing(:bed, 896.0, 220.0),
     sock: at(560.0, 70.0),
@@ -110,11 +21,14 @@ fn landing() -> Room {
       Thing(:plant, 906.0, 546.0),
       Thing(:chest, 70.0, 552.0),
     ],
-  }
+  },
+  shove: Shove { bearing: 76, strength: 50 },
 }
 
-fn nursery() -> Room {
-  Room {
+pub const nursery = Blueprint {
+  title: "The Nursery",
+  lesson: "Opposites attract. Gather plus from the wool, and let the minus balloon swing you round.",
+  room: Room {
     start: at(130.0, 150.0),
     bed: Thing(:bed, 896.0, 410.0),
     sock: at(520.0, 100.0),
@@ -126,11 +40,14 @@ fn nursery() -> Room {
       Thing(:plant, 906.0, 54.0),
       Thing(:shelf, 130.0, 568.0),
     ],
-  }
+  },
+  shove: Shove { bearing: 98, strength: 54 },
 }
 
-fn den() -> Room {
-  Room {
+pub const den = Blueprint {
+  title: "The Den",
+  lesson: "Like repels like. A plus balloon will push a plus slipper back over the sofa.",
+  room: Room {
     start: at(130.0, 470.0),
     bed: Thing(:bed, 896.0, 440.0),
     sock: at(450.0, 250.0),
@@ -141,11 +58,14 @@ fn den() -> Room {
       Thing(:cat, 850.0, 90.0),
       Thing(:plant, 54.0, 54.0),
     ],
-  }
+  },
+  shove: Shove { bearing: 69, strength: 45 },
 }
 
-fn sewing() -> Room {
-  Room {
+pub const sewing = Blueprint {
+  title: "The Sewing Room",
+  lesson: "Nylon gives minus, so now it's the plus balloon that pulls.",
+  room: Room {
     start: at(130.0, 480.0),
     bed: Thing(:bed, 896.0, 200.0),
     sock: at(350.0, 560.0),
@@ -158,11 +78,14 @@ fn sewing() -> Room {
       Thing(:cat, 250.0, 170.0),
       Thing(:plant, 54.0, 54.0),
     ],
-  }
+  },
+  shove: Shove { bearing: 81, strength: 62 },
 }
 
-fn hall() -> Room {
-  Room {
+pub const hall = Blueprint {
+  title: "The Hall",
+  lesson: "The more charge, the further a spark can jump. Bounce off the wall, close to the doorknob.",
+  room: Room {
     start: at(130.0, 400.0),
     bed: Thing(:bed, 896.0, 330.0),
     sock: at(460.0, 150.0),
@@ -174,11 +97,14 @@ fn hall() -> Room {
       Thing(:plant, 906.0, 54.0),
       Thing(:shelf, 780.0, 568.0),
     ],
-  }
+  },
+  shove: Shove { bearing: 40, strength: 80 },
 }
 
-fn laundry() -> Room {
-  Room {
+pub const laundry = Blueprint {
+  title: "The Laundry",
+  lesson: "Cats conduct too. Lose your charge to the bucket before you pass the whiskers.",
+  room: Room {
     start: at(120.0, 160.0),
     bed: Thing(:bed, 896.0, 400.0),
     sock: at(340.0, 370.0),
@@ -191,11 +117,14 @@ fn laundry() -> Room {
       Thing(:radiator, 230.0, 580.0),
       Thing(:plant, 906.0, 54.0),
     ],
-  }
+  },
+  shove: Shove { bearing: 112, strength: 48 },
 }
 
-fn library() -> Room {
-  Room {
+pub const library = Blueprint {
+  title: "The Library",
+  lesson: "There's no metal here. Let the nylon undo the wool before you reach the cat.",
+  room: Room {
     start: at(120.0, 160.0),
     bed: Thing(:bed, 896.0, 230.0),
     sock: at(420.0, 340.0),
@@ -208,11 +137,14 @@ fn library() -> Room {
       Thing(:plant, 906.0, 546.0),
       Thing(:sofa, 106.0, 552.0).turned(),
     ],
-  }
+  },
+  shove: Shove { bearing: 108, strength: 48 },
 }
 
-fn party() -> Room {
-  Room {
+pub const party = Blueprint {
+  title: "The Party Room",
+  lesson: "Cross from wool to nylon, and balloons that pulled will start to push.",
+  room: Room {
     start: at(110.0, 480.0),
     bed: Thing(:bed, 896.0, 100.0),
     sock: at(380.0, 530.0),
@@ -224,11 +156,14 @@ fn party() -> Room {
       Thing(:sofa, 730.0, 330.0),
       Thing(:cat, 250.0, 200.0),
     ],
-  }
+  },
+  shove: Shove { bearing: 75, strength: 53 },
 }
 
-fn workshop() -> Room {
-  Room {
+pub const workshop = Blueprint {
+  title: "The Workshop",
+  lesson: "Swing round the balloon, then spark on the robot to let go in a straight line.",
+  room: Room {
     start: at(120.0, 490.0),
     bed: Thing(:bed, 896.0, 160.0),
     sock: at(380.0, 385.0),
@@ -241,11 +176,14 @@ fn workshop() -> Room {
       Thing(:chest, 70.0, 48.0),
       Thing(:sofa, 400.0, 106.0),
     ],
-  }
+  },
+  shove: Shove { bearing: 89, strength: 44 },
 }
 
-fn guest() -> Room {
-  Room {
+pub const guest = Blueprint {
+  title: "The Guest Room",
+  lesson: "The bed is behind the sofa. With enough charge, two balloons make a cushion.",
+  room: Room {
     start: at(130.0, 480.0),
     bed: Thing(:bed, 64.0, 160.0),
     sock: at(420.0, 60.0),
@@ -257,11 +195,14 @@ fn guest() -> Room {
       Thing(:cat, 850.0, 110.0),
       Thing(:plant, 906.0, 546.0),
     ],
-  }
+  },
+  shove: Shove { bearing: 76, strength: 50 },
 }
 
-fn attic() -> Room {
-  Room {
+pub const attic = Blueprint {
+  title: "The Attic",
+  lesson: "A spark takes the nearest conductor. Make sure that's the doorknob.",
+  room: Room {
     start: at(100.0, 200.0),
     bed: Thing(:bed, 896.0, 470.0),
     sock: at(300.0, 535.0),
@@ -276,11 +217,14 @@ fn attic() -> Room {
       Thing(:radiator, 520.0, 20.0),
       Thing(:plant, 906.0, 54.0),
     ],
-  }
+  },
+  shove: Shove { bearing: 149, strength: 57 },
 }
 
-fn bedroom() -> Room {
-  Room {
+pub const bedroom = Blueprint {
+  title: "The Big Bedroom",
+  lesson: "Charge, zap, charge the other way, and curl in. Then it's lights out.",
+  room: Room {
     start: at(110.0, 400.0),
     bed: Thing(:bed, 896.0, 420.0),
     sock: at(45.0, 290.0),
@@ -294,5 +238,6 @@ fn bedroom() -> Room {
       Thing(:cat, 480.0, 330.0),
       Thing(:sofa, 480.0, 494.0),
     ],
-  }
+  },
+  shove: Shove { bearing: 33, strength: 75 },
 }

@@ -1,6 +1,6 @@
 // What the player has won, which the browser keeps between visits.
 import json { Json }
-import ./house { Building, Level }
+import ./level { Building, Level }
 import ./verdict { Star }
 
 pub data Award { level: Level, star: Star }

@@ -1,6 +1,6 @@
 import ../testing/slides { ends_at, hint_in, judge }
 import ./basket { spot_near }
-import ./house { Building, Level }
+import ./level { Building, Level }
 import ./vector { Vector }
 
 fn pinning_at(basket: Basket, index: Size, x: Int, y: Int) -> Basket {
@@ -39,7 +39,7 @@ test "every room gives its usual hint while nothing is pinned" {
 
 // The hint's room with the pinned pieces in place of its own, made with no help from a basket.
 fn room_round_pins(level: Level, basket: Basket) -> Room {
-  var things = level.answer()
+  var things = level.blueprint().answer
   for index, piece in basket.pieces {
     if piece.is_pinned and piece.thing() is some(thing) { things[index] = thing }
   }
@@ -61,7 +61,7 @@ test "a hint is refused only where it can't work, and never once the pieces it n
   var basket = usual.basket
   for (piece, across, down, is_turned) in moves {
     index = Size(piece % basket.pieces.size)
-    from = level.answer()[index]
+    from = level.blueprint().answer[index]
     to = from.at + Vector { x: F64(across), y: F64(down) } * F64(piece % 4)
     basket = basket.laying(
       index,
@@ -74,8 +74,8 @@ test "a hint is refused only where it can't work, and never once the pieces it n
   }
 
   place = room_round_pins(level, basket)
-  works =
-    not do_pieces_overlap(place, basket.pieces.size) and judge(place, level.hint) == :delivered
+  works = not do_pieces_overlap(place, basket.pieces.size)
+    and judge(place, level.blueprint().shove) == :delivered
 
   expect usual.around_pins(basket).map(hint => hint.basket.room())
     == if works { some(place) } else { none }

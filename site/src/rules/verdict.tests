@@ -2,7 +2,7 @@ import math { tau }
 import random { Rng }
 import ../testing/rooms { cat_and_chest, room_in, whirl }
 import ../testing/slides { ends_at, judge }
-import ./house { Level }
+import ./level { Level }
 import ./shove { Shove, Strength }
 import ./thing { Thing }
 import ./vector { Vector }

@@ -1,5 +1,5 @@
 // Makes slides and judges them, with no page.
-import ../rules/house { Level }
+import ../rules/level { Level }
 import ../rules/puzzle { Hint }
 import ../rules/room { Room }
 import ../rules/shove { Shove, Strength }

@@ -1,4 +1,5 @@
 import ../testing/slides { hint_in, judge }
+import ./shove { Shove }
 import ./slide
 import ./thing { Kind }
 import ./verdict { Verdict, stars_for }
@@ -38,14 +39,15 @@ table sock_shove(level: Level) -> Shove {
 
 fn hint_without(level: Level, kinds: [Kind]) -> Verdict {
   place = hint_in(level).basket.room()
-  judge(Room { ..place, things: place.things.filter(it => not kinds.has(it.kind)) }, level.hint)
+  things = place.things.filter(it => not kinds.has(it.kind))
+  judge(Room { ..place, things }, level.blueprint().shove)
 }
 
 test "each room's hint delivers the slipper, and so does a shove that's one step off" {
-  level = each(Level.all)
+  hint = hint_in(each(Level.all))
   for turn in [i32(-1), 0, 1] {
     for harder in [i32(-1), 0, 1] {
-      expect judge(hint_in(level).basket.room(), level.hint.nudged(turn, harder)) == :delivered
+      expect judge(hint.basket.room(), hint.shove.nudged(turn, harder)) == :delivered
     }
   }
 }
@@ -55,7 +57,7 @@ test "every star can be won, but the hint doesn't give away the sock" {
   place = level.room()
   expect stars_for(place, slide.trail_of(place, neat_shove(level))).has(:neatness)
   expect stars_for(place, slide.trail_of(place, sock_shove(level))).has(:sock)
-  expect not stars_for(place, slide.trail_of(place, level.hint)).has(:sock)
+  expect not stars_for(place, slide.trail_of(place, level.blueprint().shove)).has(:sock)
 }
 
 test "each room has one cat, and a doorknob just if it asks for one" {
