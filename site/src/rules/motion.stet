@@ -2,7 +2,7 @@
 import ./charge { Charge }
 import ./room { Room, gap, slipper_radius }
 import ./shove { Shove }
-import ./thing { Kind, Thing }
+import ./thing { Thing }
 import ./vector { Vector }
 
 pub const ticks_per_second = 120
@@ -19,10 +19,9 @@ const top_speed = 1200.0
 
 pub data Motion { at: Vector, velocity: Vector }
 
-// One tick can have several bounces. `kind` is what the last was off, or none for a wall, and
-// `speed` is how fast the slipper was closing on that. `struck` has the position of each of the
-// room's things that it bounced off.
-pub data Bump { kind: Kind?, speed: F64, struck: List<Size> = [] }
+// One tick can have several bounces. `speed` is how fast the slipper was closing at the last, and
+// `struck` has the position of each of the room's things that it bounced off.
+pub data Bump { speed: F64, struck: List<Size> = [] }
 
 pub spec fn strikes(bump: Bump?, index: Int) -> Bool {
   bump is some(it) and any position in it.struck { position == index }
@@ -159,7 +158,7 @@ fn Motion.bounce_off(edit self, thing: Thing) -> Bump? {
   if overlap <= 0.0 { return none }
   outward = thing.offset_of(@at).with_length(1.0)
   @at += outward * overlap
-  Bump { kind: thing.kind, speed: @rebound(outward, thing.kind.bounce) }
+  Bump { speed: @rebound(outward, thing.kind.bounce) }
 }
 
 fn Motion.bounce_off_walls(edit self) -> Bump? {
@@ -172,7 +171,7 @@ fn Motion.bounce_off_walls(edit self) -> Bump? {
   across = @rebound(Vector { x: inside.x - @at.x }.with_length(1.0), wall_bounce)
   down = @rebound(Vector { y: inside.y - @at.y }.with_length(1.0), wall_bounce)
   @at = inside
-  Bump { kind: none, speed: max(across, down) }
+  Bump { speed: max(across, down) }
 }
 
 // Turns back the part of the velocity that goes into a surface, and returns how much that was.

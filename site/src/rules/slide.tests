@@ -121,7 +121,7 @@ test "a solid thing sends it back with its own share of the speed" {
   trail = slide_right([thing], 60)
   hit = trail.find_where(mark => mark.bump is not none) else panic("no bump")
   arriving = trail[hit - 1].velocity.x - 150.0 / 120.0
-  expect trail[hit].bump?.kind == kind and trail[hit].velocity.x.is_near(-share * arriving, 1e-9)
+  expect trail[hit].bump?.struck == [0] and trail[hit].velocity.x.is_near(-share * arriving, 1e-9)
   expect trail[hit].at.x.is_near(500.0 - kind.width / 2.0 - 20.0, 1e-9)
 }
 
