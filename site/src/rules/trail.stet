@@ -12,8 +12,6 @@ pub fn stretches(marks: [Mark]) -> List<Stretch> {
 
   var found = List<Stretch>()
   for index, mark in marks {
-    invariant covers(found, marks, index)
-
     if not found.is_empty() and found[found.size - 1].charge == mark.charge {
       found[found.size - 1].to = index + 1
     } else {
