@@ -25,6 +25,9 @@ const config = site.Config { base: "./" }
 claim never uses toasts.show
 claim never uses toasts.show_with_button except [notice.show]
 
+// A phone that's held sideways, or any window as low as one. This has to match layout.css.
+const short_window = "(max-height: 32rem)"
+
 var shows_plan = false
 var shows_help = false
 
@@ -38,8 +41,8 @@ action go_to(level: Level) {
   await next_draw()
   Window.focus("room")
 
-  // On a phone that's held sideways, Next room can be pressed far below the new room's basket.
-  if Window.matches_media("(max-height: 32rem)") { Window.scroll("html", 0, 0) }
+  // In a short window, Next room can be pressed far below the new room's basket.
+  if Window.matches_media(short_window) { Window.scroll("html", 0, 0) }
 }
 
 fn go_on() {

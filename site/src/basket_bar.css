@@ -85,13 +85,3 @@ p { margin: 0 }
 
   .basket > button:first-of-type { grid-column: 3 }
 }
-
-/* On one that's held sideways, the pieces and the buttons still share a row. */
-@media (max-height: 32rem) and (width > 34rem) {
-  .basket { column-gap: 0.25rem }
-
-  .wicker button {
-    width: 2.2rem;
-    height: 2.2rem;
-  }
-}

@@ -6,6 +6,8 @@ import ./game
 import ./paint/token
 import ./rules/basket { Refusal }
 
+// An unseen copy of this keeps the note's box one size, so that no note moves the room. See
+// `.steady` in layout.css.
 const longest_note = Refusal { kind: :minus, obstacle: :mat }.reason()
 
 live note = if arranging.refusal is some(reason) {

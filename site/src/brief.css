@@ -62,9 +62,9 @@
   .stars .won :global(svg) { animation: none }
 }
 
+/* layout.css says how tall it is. */
 .outcome {
   --next-width: 6.4rem;
-  min-height: 5.5rem;
   margin-top: auto;
   padding: 0.6rem 0.85rem;
   border-radius: var(--radius);
@@ -79,6 +79,7 @@
   gap: 0.5rem;
 }
 
+/* A spare verdict is set as the real one is, so that it wraps at the same words. */
 .beside-next { margin-inline-end: calc(var(--next-width) + 0.5rem) }
 
 .outcome p {
@@ -128,18 +129,8 @@
   .goals li { gap: 0.25rem }
 
   .outcome {
-    min-height: 4.4rem;
     padding-block: 0.2rem;
     background: var(--panel);
-    font-size: 0.87rem;
-  }
-}
-
-/* On a phone that's held sideways, the panel is narrow. */
-@media (max-height: 32rem) and (width > 34rem) {
-  .outcome {
-    --next-width: 3.75rem;
-    padding-block: 0.35rem;
     font-size: 0.87rem;
   }
 }

@@ -143,6 +143,8 @@ pub view Outcome(on.next) {
         </button>
       }
     </div>
+    // Unseen copies of all that may be said here keep the box one size, so that no words move the
+    // room. See `.steady` in layout.css.
     for it in Prompt.all { <span data-spare={it.words}></span> }
     for it in Verdict.all {
       <span data-spare={forecast_of(it)}></span>
@@ -154,6 +156,7 @@ pub view Outcome(on.next) {
   </div>
 }
 
+// Takes up the space that a verdict would, with its headline and any button, and shows nothing.
 view SpareVerdict(words: (Str, Str), has_button: Bool) {
   <span class.beside-next={has_button} data-headline={words.0} data-spare={words.1}></span>
 }

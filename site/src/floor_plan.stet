@@ -39,9 +39,7 @@ view RoomButton(level: Level, on.choose) {
     on.click={on.choose()}
   >
     <canvas on.mount={await keep_painted(element, () => paint_thumbnail(element, level))}></canvas>
-    <span class="name">
-      "{Int(level) + 1}. {@title.strip_prefix("The ") else @title}"
-    </span>
+    <span class="name">"{Int(level) + 1}. {@title.strip_prefix("The ") else @title}"</span>
     <span class="score">
       for star in Star.all {
         <Icon name={icons.star} class.won={game.progress.has(level, star)}/>

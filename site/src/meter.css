@@ -56,11 +56,3 @@ input {
   flex: 1;
   min-width: 0;
 }
-
-/* On a phone that's held sideways, one row leaves the most height for the room. */
-@media (max-height: 32rem) and (width > 44rem) {
-  .readout {
-    grid-template-columns: minmax(0, 3fr) minmax(0, 2fr);
-    column-gap: 1rem;
-  }
-}

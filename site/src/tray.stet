@@ -20,6 +20,10 @@ fn ranked(name: Str, rank: Size?) -> Text {
   if rank is some(it) { "{name}, no. {it + 1} in the basket" } else { name }
 }
 
+// An unseen copy of this keeps the note's box one size, so that no selection moves the room. See
+// `.steady` in layout.css.
+const longest_note = ranked("The {Kind.minus.label}", 0)
+
 pub view Tray() {
   <section class="tray" aria-label="Things">
     <div class="kinds">
@@ -38,7 +42,7 @@ pub view Tray() {
     <div class="selection">
       <div class="note steady">
         <span id="selected" aria-live="polite">{ranked(@note, playroom.rank)}</span>
-        <span data-spare={ranked("The {Kind.minus.label}", 0)}></span>
+        <span data-spare={longest_note}></span>
       </div>
       <button
         class="icon"
