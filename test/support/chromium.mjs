@@ -44,11 +44,14 @@ function connect(chromium) {
 // These are for the functions that a test runs in the page.
 function addHelpers(level) {
   localStorage.progress = JSON.stringify({ awards: [], last_level: level })
+
+  // The page draws only after the script that changed it has given way.
+  const letThePageDraw = () => new Promise(resolve => setTimeout(resolve, 20))
   window.until = async condition => {
     const deadline = Date.now() + 60_000
     do {
       if (Date.now() > deadline) throw new Error(`this never came true: ${condition}`)
-      await new Promise(resolve => setTimeout(resolve, 20))
+      await letThePageDraw()
     } while (!condition())
   }
 
@@ -57,7 +60,7 @@ function addHelpers(level) {
   window.press = async name => {
     await until(() => button(name))
     button(name).click()
-    await until(() => true)
+    await letThePageDraw()
   }
 
   window.fillStorage = () => {
@@ -95,6 +98,9 @@ export async function withChromium(flags, test) {
   const server = await serve(process.env.SITE)
   const address = `http://127.0.0.1:${server.address().port}/`
   const profile = fs.mkdtempSync(path.join(os.tmpdir(), 'doorknob-'))
+
+  // Chromium won't start its own sandbox as root, which is how tests are often run in a container.
+  // Going without is safe enough here, since it opens only this game, from the loopback address.
   const chromium = spawn(
     process.env.CHROME_PATH ?? process.env.CHROME ?? 'chromium',
     ['--headless', '--no-sandbox', '--remote-debugging-pipe', `--user-data-dir=${profile}`, ...flags],
