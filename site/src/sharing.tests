@@ -1,8 +1,9 @@
 import test_tabs { css, wait }
 import ./testing/canvas { color_in_room, drag_in_room, tags }
 import ./testing/page {
-  choose_room, headline, mark_at, open_first_playroom, open_game, open_playroom, open_room,
-  room_title, selection, shown_aim, status, take_hints, tally,
+  choose_room, headline, in_basket, mark_at, open_first_playroom, open_game, open_playroom,
+  open_room, play_the_hint, room_title, selection, shown_aim, shown_charge, status, take_hints,
+  tally,
 }
 import ./testing/rooms { corridor, gift, whirl }
 
@@ -146,4 +147,13 @@ test "a friend's room leads to my own playroom, and that leads back to the room 
   expect headline(tab) == "Delivered!" and tab.count(css(".outcome button")) == 0
   tab.click("Playroom")
   expect room_title(tab) == "The Dairy"
+}
+
+// Its other example, the landing at 76° and 50, is in stage.tests.
+test "the friend's link in README.md plays as it says" {
+  set_time_limit(120s)
+  tab = open_game(address: "/?room=102_{gift}")
+  expect room_title(tab) == "A Friend's Room" and in_basket(tab) == 3
+  play_the_hint(tab)
+  expect headline(tab) == "Delivered!" and shown_charge(tab) == "+6"
 }
