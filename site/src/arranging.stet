@@ -22,6 +22,7 @@ pub live selection = @thing.map(thing => {
   Selection { at: thing.at, size: thing.size, minds_ring: @can_move and thing.is_solid() }
 })
 
+// Every hint does this, even one that leaves the pieces as they lie.
 task deselect {
   restart on game.venue, game.hinted?.presses
 

@@ -84,6 +84,7 @@ pub fn add(kind: Kind) {
 pub fn turn() { change_to(@turned) }
 pub fn toggle_mark() { change_to(@remarked) }
 
+// In the middle of a drag, the pointer keeps its grip on nothing, so a second finger still waits.
 pub fn remove() {
   smaller = @removed else return
   @selected = none
